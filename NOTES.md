@@ -1,0 +1,14 @@
+# Notes
+
+## Open questions about the spec
+- **Which corner policies are there?** SPEC.md names only the one that counts every touched cell. There are also two common ones: straight through the corner, and around it one axis at a time.
+- **Whose is a stretch of ray that lies on the boundary between cells?** All of its share goes to the cell with the higher index, whichever way the ray runs. Splitting it evenly would also add up to one.
+- **What is the share of a ray of no length?** It's 1, in the cell that holds the point, so that the shares still add up.
+- **Is a walk that skips blocks complete?** Yes. A skipped run is reported as one step with the share of the whole run.
+
+## Rules that must always hold
+1. The shares of a complete walk add up to exactly one.
+2. Cells come in the order that the ray reaches them, and each entry time is exact, however large or fine the fractions are.
+3. Under the policy that counts every touched cell, I get each cell that the ray touches, once, and no other. So reversing the ray visits the same cells.
+4. Skipping empty blocks never changes which occupied cell is hit first.
+5. Once my function says stop, it isn't called again.
