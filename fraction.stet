@@ -1,0 +1,80 @@
+// Exact fractions, for a ray's endpoints, a grid's cell sizes and the times along a walk.
+import big
+import ./whole { Whole }
+
+// A fraction of any size. It's always in lowest terms, so `==` compares values.
+pub type Fraction { internal readonly top: Whole, internal readonly bottom: Whole }
+  where whole.zero.is_less(bottom)
+
+Fraction is Equal
+
+// A fraction prints as "-7/2", or as "3" if it's whole.
+pub Fraction is Shown {
+  fn text(self) -> Text {
+    if @bottom == whole.one { "{@numerator()}" } else { "{@numerator()}/{@denominator()}" }
+  }
+}
+
+// `Fraction(7, 2)` is three and a half, and `Fraction(3)` is three.
+pub fn Fraction.new(numerator: Int, denominator: Int = 1) -> Fraction {
+  require denominator != 0
+
+  ratio(Whole(numerator), Whole(denominator))
+}
+
+// Returns none if the denominator is zero.
+pub fn Fraction.from_big(numerator: big.Integer, denominator: big.Integer) -> Fraction? {
+  if denominator.is_zero() { return none }
+  ratio(Whole.from_big(numerator), Whole.from_big(denominator))
+}
+
+// Returns a float's exact value, or none for an infinity or a NaN. Note that the float 0.1 is a
+// little more than 1/10.
+pub fn Fraction.from_float(number: F64) -> Fraction? {
+  // A float has 53 significant bits, so scaling its mantissa by 2^53 leaves no fraction to drop.
+  (mantissa, exponent) = number.frexp()
+  digits = Whole(try (mantissa * F64(1 << 53)).to_int())
+  scale = Whole.from_big(big.Integer.from_int(1).shl((exponent - 53).abs()))
+  if exponent < 53 { ratio(digits, scale) } else { ratio(digits.mul(scale), whole.one) }
+}
+
+// Divides one whole number by another, which can't be zero.
+internal fn ratio(top: Whole, bottom: Whole) -> Fraction {
+  require not bottom.equals(whole.zero)
+
+  signed_top = if bottom.is_less(whole.zero) { whole.zero.sub(top) } else { top }
+  common = top.gcd(bottom.abs())
+  Fraction { top: signed_top.floor_div(common), bottom: bottom.abs().floor_div(common) }
+}
+
+pub fn Fraction.numerator(self) -> big.Integer { @top.to_big() }
+
+// The denominator is always positive.
+pub fn Fraction.denominator(self) -> big.Integer { @bottom.to_big() }
+
+// Returns the nearest float, which is an infinity if the fraction is too large for any other.
+pub fn Fraction.to_float(self) -> F64 {
+  @numerator().divide_to_float(@denominator()) else (F64(@numerator().sign()) * F64.infinity())
+}
+
+pub fn Fraction.is_less(self, other: Fraction) -> Bool {
+  @top.mul(other.bottom).is_less(other.top.mul(@bottom))
+}
+
+pub fn Fraction.add(self, other: Fraction) -> Fraction {
+  ratio(@top.mul(other.bottom).add(other.top.mul(@bottom)), @bottom.mul(other.bottom))
+}
+
+pub fn Fraction.sub(self, other: Fraction) -> Fraction {
+  ratio(@top.mul(other.bottom).sub(other.top.mul(@bottom)), @bottom.mul(other.bottom))
+}
+
+pub fn Fraction.mul(self, other: Fraction) -> Fraction {
+  ratio(@top.mul(other.top), @bottom.mul(other.bottom))
+}
+
+// Returns none if the divisor is zero.
+pub fn Fraction.div(self, divisor: Fraction) -> Fraction? {
+  if divisor.top.equals(whole.zero) { return none }
+  ratio(@top.mul(divisor.bottom), @bottom.mul(divisor.top))
+}
