@@ -1,7 +1,73 @@
 // Walks a ray through the cells of a flat or three-dimensional grid, in order and exactly.
+//
+// The grid has no edges. On each axis, cell i runs from i times the cell size to i + 1 times it.
 
 pub module
 
 import ./fraction
+import ./step as steps
+import ./timetable { Span, Timetable }
+import ./walker { Walker }
+import ./whole
 
 pub type Fraction = fraction.Fraction
+pub type Face = steps.Face
+pub type Step<n> = steps.Step<n>
+
+// What a walk should do after a step.
+pub type Next = go_on | stop
+
+// Why a ray was refused. Each case holds the axis, which is 0 for x, 1 for y and 2 for z.
+pub type RayError = cell_size_not_positive(Int) | out_of_range(Int)
+
+RayError is Shown {
+  fn text(self) -> Text {
+    match self {
+      :cell_size_not_positive(index) => "the cell size on axis {index} isn't positive"
+      :out_of_range(index) =>
+        "the ray touches a cell whose index on axis {index} doesn't fit in an Int"
+    }
+  }
+}
+
+// A straight line between two points of a grid with n axes, where n is 2 or 3.
+pub type Ray<n> { timetable: Timetable<n> }
+
+pub fn Ray.new<n>(
+  from: [Fraction; n],
+  to: [Fraction; n],
+  cell_size: [Fraction; n] = [Fraction(1); n],
+) -> Ray<n> fails RayError {
+  require 2 <= n <= 3
+
+  var spans = [Span { from: whole.zero, to: whole.zero, width: whole.one }; n]
+  for index in 0..n {
+    if not whole.zero.is_less(cell_size[index].top) { fail :cell_size_not_positive(index) }
+    spans[index] = Span(from[index], to[index], cell_size[index])
+    if not spans[index].is_in_range() { fail :out_of_range(index) }
+  }
+
+  Ray { timetable: Timetable(spans) }
+}
+
+// Calls `visit` with each step in order. Returns the step at which it said to stop, or none if the
+// walk is complete. If `visit` fails, so does the walk.
+pub fn Ray.walk<n, E>(self, visit: fn(Step<n>) -> Next fails E) -> Step<n>? fails E {
+  require 2 <= n <= 3
+
+  var walker = Walker(@timetable)
+  while walker.next() is some(step) {
+    if visit(step) is :stop { return step }
+  }
+
+  none
+}
+
+// Returns all the steps of a complete walk.
+pub fn Ray.steps<n>(self) -> List<Step<n>> {
+  require 2 <= n <= 3
+
+  var walker = Walker(@timetable), found = List<Step<n>>()
+  while walker.next() is some(step) { found.push(step) }
+  found
+}

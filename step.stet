@@ -1,0 +1,45 @@
+// What a walk reports about each cell.
+import ./fraction { Fraction, ratio }
+import ./whole { Whole }
+
+// A side of a cell. `outward` is the direction along `axis` in which it faces, so a ray that moves
+// toward higher x enters cells through low_x.
+pub table Face | axis: Int | outward: Int {
+  low_x        | 0         | -1
+  high_x       | 0         | 1
+  low_y        | 1         | -1
+  high_y       | 1         | 1
+  low_z        | 2         | -1
+  high_z       | 2         | 1
+}
+
+// A ray's visit to one cell. Its times run from 0 at the ray's start to 1 at its end.
+pub type Step<n> {
+  pub readonly cell: [Int; n],
+  // The face that the ray entered by, or none if it started in the cell. At an edge or a corner,
+  // it's the face of the last axis that was crossed, in the order x, y, z.
+  pub readonly face: Face?,
+  // The times are kept as ticks, since reducing a fraction costs more than the whole step.
+  internal readonly entry_tick: Whole,
+  internal readonly exit_tick: Whole,
+  internal readonly duration: Whole,
+} where whole.zero.is_less(duration)
+
+internal inline fn new_step<n>(
+  cell: [Int; n],
+  face: Face?,
+  entry_tick: Whole,
+  exit_tick: Whole,
+  duration: Whole,
+) -> Step<n> {
+  Step { cell, face, entry_tick, exit_tick, duration }
+}
+
+// The time at which the ray enters the cell.
+pub fn Step.entry<n>(self) -> Fraction { ratio(@entry_tick, @duration) }
+
+// The time at which the ray leaves the cell or ends, which is the next step's entry.
+pub fn Step.exit<n>(self) -> Fraction { ratio(@exit_tick, @duration) }
+
+// The part of the ray's length that is inside the cell.
+pub fn Step.share<n>(self) -> Fraction { ratio(@exit_tick.sub(@entry_tick), @duration) }

@@ -1,0 +1,85 @@
+// Works out when a ray crosses the boundaries between cells, one axis at a time.
+//
+// Time is counted in ticks. The ray's duration is chosen so that every crossing, on every axis,
+// falls on a whole tick. A walk then only has to add and compare whole numbers.
+import ./fraction { Fraction }
+import ./whole { Whole }
+
+// A ray's endpoints on one axis, in a unit that makes both of them and a cell's width whole.
+pub data Span { from: Whole, to: Whole, width: Whole } where whole.zero.is_less(width)
+
+pub fn Span.new(from: Fraction, to: Fraction, cell_size: Fraction) -> Span {
+  require whole.zero.is_less(cell_size.top)
+
+  // The least common denominator keeps the numbers small, and so the walk fast.
+  common = from.bottom.gcd(to.bottom)
+  from_scale = to.bottom.floor_div(common)
+  to_scale = from.bottom.floor_div(common)
+  Span {
+    from: from.top.mul(from_scale).mul(cell_size.bottom),
+    to: to.top.mul(to_scale).mul(cell_size.bottom),
+    width: from.bottom.mul(from_scale).mul(cell_size.top),
+  }
+}
+
+// What this axis multiplies the ray's duration by: the distance that it covers, or 1 if it has
+// none.
+fn Span.clock_factor(self) -> Whole {
+  if @from.equals(@to) { whole.one } else { @to.sub(@from).abs() }
+}
+
+// Whether each cell that the span touches has an index that fits in an Int.
+pub fn Span.is_in_range(self) -> Bool {
+  low = Whole(Int.min_value()).mul(@width)
+  high = Whole(i128(Int.max_value()) + 1).mul(@width)
+  low.is_less(@from) and low.is_less(@to) and @from.is_less(high) and @to.is_less(high)
+}
+
+pub type Direction = Int where -1 <= it <= 1
+
+// The crossings of one axis. The ray leaves first_cell at first_exit, and another cell after each
+// period. If it doesn't move on this axis, first_exit is after the ray's end.
+pub data Axis {
+  direction: Direction = 0,
+  first_cell: Int = 0,
+  starts_on_boundary: Bool = false,
+  first_exit: Whole = whole.one,
+  period: Whole = whole.one,
+}
+
+// `pace` is the number of ticks that the ray takes to cover one of the span's units.
+fn Axis.new(span: Span, pace: Whole) -> Axis {
+  require span.is_in_range()
+
+  Span { from, to, width } = span
+  direction = if from.is_less(to) { 1 } else if to.is_less(from) { -1 } else { 0 }
+  cell = from.floor_div(width)
+  offset = from.sub(cell.mul(width))
+  starts_on_boundary = offset.equals(whole.zero)
+
+  // A ray that starts on a boundary begins in the cell that it moves into.
+  first_cell =
+    (cell.to_int() else panic("the span is in range")) - Int(direction < 0 and starts_on_boundary)
+
+  first_exit = match direction {
+    0 => pace.add(whole.one)
+    1 => width.sub(offset).mul(pace)
+    else => (if starts_on_boundary { width } else { offset }).mul(pace)
+  }
+
+  Axis { direction, first_cell, starts_on_boundary, first_exit, period: width.mul(pace) }
+}
+
+pub data Timetable<n> { axes: [Axis; n], duration: Whole }
+
+pub fn Timetable.new<n>(spans: [Span; n]) -> Timetable<n> {
+  var factors = [whole.one; n], duration = whole.one
+  for index, span in spans {
+    factors[index] = span.clock_factor()
+    duration = duration.mul(factors[index])
+  }
+
+  var axes = [Axis {}; n]
+  for index, span in spans { axes[index] = Axis(span, duration.floor_div(factors[index])) }
+  Timetable { axes, duration }
+}
