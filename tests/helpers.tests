@@ -19,3 +19,49 @@ pub fn ray<n>(from: [Int; n], to: [Int; n], denominator: Int = 1) -> Ray<n> {
 pub fn describe<n>(steps: [Step<n>]) -> List<Text> {
   steps.map(step => "{step.cell} {step.face?.name else "inside"} {step.entry()} +{step.share()}")
 }
+
+pub data Scene<n> { from: [Fraction; n], to: [Fraction; n], cell_size: [Fraction; n] }
+
+pub fn Scene.ray<n>(self) -> Ray<n> { Ray(@from, @to, @cell_size) }
+
+// Tries every ray whose coordinates are among these numbers of half cells. Many of those start on,
+// end on or run along a boundary, or meet a corner.
+pub fn each_small_scene<n, E>(halves: [Int], check: fn(Scene<n>) fails E) fails E {
+  for choice in 0..halves.size.pow(2 * n) {
+    var from = [0; n], to = [0; n]
+    for axis in 0..n {
+      from[axis] = halves[choice / halves.size.pow(axis) % halves.size]
+      to[axis] = halves[choice / halves.size.pow(n + axis) % halves.size]
+    }
+
+    check(Scene { from: point(from, 2), to: point(to, 2), cell_size: point([1; n]) })
+  }
+}
+
+pub type Positive = Int where it > 0
+pub type FewCells = Int where -4 <= it <= 4
+
+// Some whole cells, and a part of another.
+pub data Offset { cells: FewCells, part: Int, parts: Positive }
+
+// One axis of a generated ray. It can be far out and have any denominators, but it's only a few
+// cells long, since the model is slow.
+pub data Near { cell: i32, from: Offset, to: Offset, cell_size: (Positive, Positive) }
+
+fn Near.coordinate(self, offset: Offset, size: Fraction) -> Fraction {
+  Fraction(Int(@cell) + offset.cells)
+    .add(Fraction(offset.part % offset.parts, offset.parts))
+    .mul(size)
+}
+
+pub fn near_scene<n>(axes: [Near; n]) -> Scene<n> {
+  var scene = Scene { from: point([0; n]), to: point([0; n]), cell_size: point([1; n]) }
+  for index, axis in axes {
+    size = Fraction(axis.cell_size.0, axis.cell_size.1)
+    scene.cell_size[index] = size
+    scene.from[index] = axis.coordinate(axis.from, size)
+    scene.to[index] = axis.coordinate(axis.to, size)
+  }
+
+  scene
+}

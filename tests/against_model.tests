@@ -1,0 +1,63 @@
+import gridray { Fraction, Ray, Step }
+import ./helpers { Scene, each_small_scene, near_scene, Near, point }
+import ./model { Extent, Rational, Visit }
+
+fn rational(fraction: Fraction) -> Rational {
+  Rational { top: fraction.numerator(), bottom: fraction.denominator() }
+}
+
+fn visits<n>(steps: [Step<n>]) -> List<Visit> {
+  steps.map(step => Visit {
+    cell: step.cell.list(),
+    face: step.face.map(face => "{face.name}"),
+    entry: rational(step.entry()),
+    share: rational(step.share()),
+  })
+}
+
+fn expect_model<n>(scene: Scene<n>) {
+  extents = List.filled_by(n, axis => Extent {
+    from: rational(scene.from[axis]),
+    to: rational(scene.to[axis]),
+    size: rational(scene.cell_size[axis]),
+  })
+
+  steps = scene.ray().steps()
+  expect visits(steps) == model.crossed(extents)
+  expect_shares_fill_the_ray(steps)
+}
+
+fn expect_shares_fill_the_ray<n>(steps: [Step<n>]) {
+  var total = Fraction(0)
+  for step in steps {
+    expect step.entry() == total
+    total = total.add(step.share())
+    expect step.exit() == total
+  }
+
+  expect total == Fraction(1)
+}
+
+test "every flat ray between half cells matches the model" {
+  each_small_scene<2>([-3, -2, 0, 1, 2, 4], expect_model)
+}
+
+test "every short solid ray between half cells matches the model" {
+  each_small_scene<3>([-1, 0, 1, 2], expect_model)
+}
+
+test "a flat ray with any fractions matches the model" (axes: [Near; 2]) {
+  expect_model(near_scene(axes))
+}
+
+test "a solid ray with any fractions matches the model" (axes: [Near; 3]) {
+  expect_model(near_scene(axes))
+}
+
+test "a ray that misses a corner by 2^-1074 is seen to miss it" {
+  tiny = Fraction.from_float(F64.from_bits(1)) else panic("it's finite")
+  from = point([1, 1], 2)
+  to = [Fraction(3, 2), Fraction(3, 2).add(tiny)]
+  expect Ray(from, to).steps().map(step => step.cell) == [[0, 0], [0, 1], [1, 1]]
+  expect_model(Scene { from, to, cell_size: point([1, 1]) })
+}

@@ -1,0 +1,112 @@
+// A slow model of a walk, which uses none of the package's code. It takes each cell near the ray,
+// and works out when the ray is in that cell's box.
+import big
+
+// In lowest terms, with a positive denominator.
+pub data Rational { top: big.Integer, bottom: big.Integer }
+
+fn floor_of(top: big.Integer, bottom: big.Integer) -> big.Integer {
+  top.div_rem_floor(bottom)?.quotient else panic("the model divided by zero")
+}
+
+fn reduced(top: big.Integer, bottom: big.Integer) -> Rational {
+  common = top.magnitude.gcd(bottom.magnitude).to_integer().mul_int(bottom.sign())
+  Rational { top: floor_of(top, common), bottom: floor_of(bottom, common) }
+}
+
+pub fn number(value: Int) -> Rational {
+  Rational { top: big.Integer.from_int(value), bottom: big.Integer.from_int(1) }
+}
+
+fn minus(a: Rational, b: Rational) -> Rational {
+  reduced(a.top.mul(b.bottom).sub(b.top.mul(a.bottom)), a.bottom.mul(b.bottom))
+}
+
+fn over(a: Rational, b: Rational) -> Rational { reduced(a.top.mul(b.bottom), a.bottom.mul(b.top)) }
+
+pub fn is_less(a: Rational, b: Rational) -> Bool {
+  a.top.mul(b.bottom).compare(b.top.mul(a.bottom)) < 0
+}
+
+fn least(a: Rational, b: Rational) -> Rational {
+  if is_less(a, b) { a } else { b }
+}
+
+fn most(a: Rational, b: Rational) -> Rational {
+  if is_less(a, b) { b } else { a }
+}
+
+fn floor(a: Rational) -> Int {
+  floor_of(a.top, a.bottom).to_int() else panic("it's out of range")
+}
+
+// A ray's endpoints and the cell size, on one axis.
+pub data Extent { from: Rational, to: Rational, size: Rational }
+
+pub data Visit { cell: List<Int>, face: Text?, entry: Rational, share: Rational }
+
+// The times for which the whole line is between a cell's walls. A line that lies on a wall belongs
+// to the cell above it.
+data Stay { cell: List<Int>, face: Text?, from: Rational, to: Rational, is_owner: Bool }
+
+fn stays_on_axis(extent: Extent, name: Str) -> List<Stay> {
+  (a, b) = (over(extent.from, extent.size), over(extent.to, extent.size))
+  var stays = List<Stay>()
+  for cell in floor(least(a, b)) - 1..=floor(most(a, b)) {
+    if a != b {
+      low = over(minus(number(cell), a), minus(b, a))
+      high = over(minus(number(cell + 1), a), minus(b, a))
+      face = if is_less(low, high) { "low_{name}" } else { "high_{name}" }
+      stays.push(Stay {
+        cell: [cell],
+        face,
+        from: least(low, high),
+        to: most(low, high),
+        is_owner: true,
+      })
+    } else if cell == floor(a) or number(cell + 1) == a {
+      stays.push(Stay {
+        cell: [cell],
+        face: none,
+        from: number(-1),
+        to: number(2),
+        is_owner: cell == floor(a),
+      })
+    }
+  }
+
+  stays
+}
+
+// Every cell whose box has a point in common with the ray, in order of entry.
+pub fn touched(extents: [Extent]) -> List<Visit> {
+  var stays: List<Stay> = [
+    Stay { cell: [], face: none, from: number(0), to: number(1), is_owner: true },
+  ]
+  for index, extent in extents {
+    slabs = stays_on_axis(extent, ["x", "y", "z"][index])
+    stays = stays.flat_map(stay => slabs.filter_map(slab => overlap(stay, slab)))
+  }
+
+  var visits = stays.map(stay => Visit {
+    cell: stay.cell,
+    face: stay.face,
+    entry: stay.from,
+    share: if stay.is_owner { minus(stay.to, stay.from) } else { number(0) },
+  })
+
+  visits.sort_with((a, b) => is_less(a.entry, b.entry))
+  visits
+}
+
+fn overlap(stay: Stay, slab: Stay) -> Stay? {
+  (from, to) = (most(stay.from, slab.from), least(stay.to, slab.to))
+  if is_less(to, from) { return none }
+  face = if slab.from == from { slab.face } else { stay.face }
+  Stay { cell: stay.cell + slab.cell, face, from, to, is_owner: stay.is_owner and slab.is_owner }
+}
+
+// The cells that hold some of the ray's length.
+pub fn crossed(extents: [Extent]) -> List<Visit> {
+  touched(extents).filter(visit => visit.share != number(0))
+}
