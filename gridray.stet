@@ -4,6 +4,7 @@
 
 pub module
 
+import ./corners as policies
 import ./fraction
 import ./step as steps
 import ./timetable { Span, Timetable }
@@ -11,6 +12,7 @@ import ./walker { Walker }
 import ./whole
 
 pub type Fraction = fraction.Fraction
+pub type Corners = policies.Corners
 pub type Face = steps.Face
 pub type Step<n> = steps.Step<n>
 
@@ -52,10 +54,11 @@ pub fn Ray.new<n>(
 
 // Calls `visit` with each step in order. Returns the step at which it said to stop, or none if the
 // walk is complete. If `visit` fails, so does the walk.
-pub fn Ray.walk<n, E>(self, visit: fn(Step<n>) -> Next fails E) -> Step<n>? fails E {
+pub fn Ray.walk<n, E>(self, corners: Corners, visit: fn(Step<n>) -> Next fails E) -> Step<n>?
+    fails E {
   require 2 <= n <= 3
 
-  var walker = Walker(@timetable)
+  var walker = Walker(@timetable, corners)
   while walker.next() is some(step) {
     if visit(step) is :stop { return step }
   }
@@ -64,10 +67,10 @@ pub fn Ray.walk<n, E>(self, visit: fn(Step<n>) -> Next fails E) -> Step<n>? fail
 }
 
 // Returns all the steps of a complete walk.
-pub fn Ray.steps<n>(self) -> List<Step<n>> {
+pub fn Ray.steps<n>(self, corners: Corners) -> List<Step<n>> {
   require 2 <= n <= 3
 
-  var walker = Walker(@timetable), found = List<Step<n>>()
+  var walker = Walker(@timetable, corners), found = List<Step<n>>()
   while walker.next() is some(step) { found.push(step) }
   found
 }

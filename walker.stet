@@ -1,42 +1,91 @@
 // Moves along a ray's timetable, a step at a time.
+import ./corners { AxisSet, Contact, Corners, is_reported }
 import ./step { Face, Step, new_step }
 import ./timetable { Timetable }
 import ./whole { Whole }
 
-// A set of axes, with bit 0 for x, bit 1 for y and bit 2 for z.
-type AxisSet = Int where 0 <= it < 8
-
 pub type Walker<n> {
   timetable: read Timetable<n>,
+  corners: Corners,
   // The cell that the ray is in just after `now`, and the tick at which each axis moves on from it.
   cell: [Int; n],
   exits: [Whole; n],
   now: Whole,
-  // The axes on which the ray crosses a boundary at `now`.
-  crossed: AxisSet,
+  // The boundaries that the ray is on at `now`.
+  contact: Contact,
+  // The cells that are grazed at `now` come before `cell`. This counts down through them.
+  behind: AxisSet,
   is_done: Bool,
 }
 
-pub fn Walker.new<n>(timetable: Timetable<n>) -> Walker<n> {
+pub fn Walker.new<n>(timetable: Timetable<n>, corners: Corners) -> Walker<n> {
   require 2 <= n <= 3
 
-  var cell = [0; n], exits = [whole.zero; n], crossed = 0
+  var cell = [0; n], exits = [whole.zero; n], crossed = 0, lies_on = 0
   for index, axis in timetable.axes {
     cell[index] = axis.first_cell
     exits[index] = axis.first_exit
-    if axis.starts_on_boundary and axis.direction != 0 { crossed |= 1 << index }
+    if axis.starts_on_boundary {
+      if axis.direction == 0 { lies_on |= 1 << index } else { crossed |= 1 << index }
+    }
   }
 
-  Walker { timetable, cell, exits, now: whole.zero, crossed, is_done: false }
+  Walker {
+    timetable,
+    corners,
+    cell,
+    exits,
+    now: whole.zero,
+    contact: Contact { crossed, lies_on, is_start: true },
+    behind: crossed | lies_on,
+    is_done: false,
+  }
 }
 
 // Returns the next step, or none if the walk is complete.
 pub inline fn Walker.next<n>(edit self) -> Step<n>? {
   if @is_done { return none }
+  if @behind != 0 and @next_grazed() is some(step) { return step }
   exit = @next_exit()
-  step = new_step(@cell, @face(@crossed), @now, exit, @timetable.duration)
-  if exit.is_less(@timetable.duration) { @cross(exit) } else { @is_done = true }
+  step = new_step(@cell, @face(@contact.crossed), @now, exit, @timetable.duration)
+  if exit.is_less(@timetable.duration) or @touches_more_at_end() {
+    @cross(exit)
+  } else {
+    @is_done = true
+  }
+
   step
+}
+
+// Returns the next cell that the policy reports at `now`, before the current one.
+fn Walker.next_grazed<n>(edit self) -> Step<n>? {
+  while @behind != 0 {
+    behind = @behind
+    @behind -= 1
+    if is_reported(@corners, @contact, behind) {
+      face = @face(@contact.crossed & ~behind)
+      return new_step(@cell_behind(behind), face, @now, @now, @timetable.duration)
+    }
+  }
+
+  none
+}
+
+// The cell that's one back on these axes. Where the ray lies on a boundary, that's the lower cell.
+fn Walker.cell_behind<n>(self, behind: AxisSet) -> [Int; n] {
+  var cell = @cell
+  for index, axis in @timetable.axes {
+    if (behind & (1 << index)) != 0 {
+      cell[index] += if axis.direction < 0 { 1 } else { -1 }
+    }
+  }
+
+  cell
+}
+
+// Whether the ray ends on a boundary, and the policy counts the cells beyond it.
+fn Walker.touches_more_at_end<n>(self) -> Bool {
+  @corners is :all_touched and @exits.any(exit => exit.equals(@timetable.duration))
 }
 
 // The tick at which the ray leaves the current cell or ends.
@@ -52,14 +101,17 @@ inline fn Walker.next_exit<n>(self) -> Whole {
 // Moves over each boundary that the ray reaches at this tick.
 inline fn Walker.cross<n>(edit self, tick: Whole) {
   @now = tick
-  @crossed = 0
+  var crossed = 0
   for index in 0..n {
     if @exits[index].equals(tick) {
       @cell[index] += @timetable.axes[index].direction
       @exits[index] = @exits[index].add(@timetable.axes[index].period)
-      @crossed |= 1 << index
+      crossed |= 1 << index
     }
   }
+
+  @contact = Contact { ..@contact, crossed, is_start: false }
+  if not @contact.is_plain() { @behind = crossed | @contact.lies_on }
 }
 
 // The face that the ray enters by when it crosses these axes.

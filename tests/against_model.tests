@@ -1,5 +1,5 @@
-import gridray { Fraction, Ray, Step }
-import ./helpers { Scene, each_small_scene, near_scene, Near, point }
+import gridray { Corners, Fraction, Ray, Step }
+import ./helpers { Near, Scene, cells, each_small_scene, near_scene, point }
 import ./model { Extent, Rational, Visit }
 
 fn rational(fraction: Fraction) -> Rational {
@@ -22,9 +22,24 @@ fn expect_model<n>(scene: Scene<n>) {
     size: rational(scene.cell_size[axis]),
   })
 
-  steps = scene.ray().steps()
-  expect visits(steps) == model.crossed(extents)
-  expect_shares_fill_the_ray(steps)
+  ray = scene.ray()
+  expect visits(ray.steps(:diagonal)) == model.crossed(extents)
+  expect visits(ray.steps(:staircase)) == model.staircase(extents)
+
+  // The model has no order for the cells that are first touched at the same moment.
+  touched = visits(ray.steps(:all_touched))
+  expect touched.sorted_by(visit => visit.cell[..])
+    == model.touched(extents).sorted_by(visit => visit.cell[..])
+
+  for corners in Corners.all { expect_shares_fill_the_ray(ray.steps(corners)) }
+
+  back = Scene { ..scene, from: scene.to, to: scene.from }.ray()
+  expect shares_by_cell(back.steps(:all_touched)) == shares_by_cell(ray.steps(:all_touched))
+  expect cells(back.steps(:diagonal)) == cells(ray.steps(:diagonal)).reversed()
+}
+
+fn shares_by_cell<n>(steps: [Step<n>]) -> Map<[Int; n], Fraction> {
+  Map.of(steps, step => (step.cell, step.share()))
 }
 
 fn expect_shares_fill_the_ray<n>(steps: [Step<n>]) {
@@ -58,6 +73,6 @@ test "a ray that misses a corner by 2^-1074 is seen to miss it" {
   tiny = Fraction.from_float(F64.from_bits(1)) else panic("it's finite")
   from = point([1, 1], 2)
   to = [Fraction(3, 2), Fraction(3, 2).add(tiny)]
-  expect Ray(from, to).steps().map(step => step.cell) == [[0, 0], [0, 1], [1, 1]]
+  expect cells(Ray(from, to).steps(:diagonal)) == [[0, 0], [0, 1], [1, 1]]
   expect_model(Scene { from, to, cell_size: point([1, 1]) })
 }

@@ -15,6 +15,8 @@ pub fn ray<n>(from: [Int; n], to: [Int; n], denominator: Int = 1) -> Ray<n> {
   Ray(point(from, denominator), point(to, denominator))
 }
 
+pub fn cells<n>(steps: [Step<n>]) -> List<[Int; n]> { steps.map(step => step.cell) }
+
 // Gives each step as its cell, its face, its entry time and its share.
 pub fn describe<n>(steps: [Step<n>]) -> List<Text> {
   steps.map(step => "{step.cell} {step.face?.name else "inside"} {step.entry()} +{step.share()}")

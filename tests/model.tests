@@ -110,3 +110,23 @@ fn overlap(stay: Stay, slab: Stay) -> Stay? {
 pub fn crossed(extents: [Extent]) -> List<Visit> {
   touched(extents).filter(visit => visit.share != number(0))
 }
+
+// Those cells, with each gap between two of them bridged along x, then y, then z.
+pub fn staircase(extents: [Extent]) -> List<Visit> {
+  var visits = List<Visit>()
+  for target in crossed(extents) {
+    var cell = copy (visits.last()?.cell else target.cell)
+    for axis, name in ["x", "y", "z"][..extents.size] {
+      if cell[axis] == target.cell[axis] { continue }
+      face = if cell[axis] < target.cell[axis] { "low_{name}" } else { "high_{name}" }
+      cell[axis] = target.cell[axis]
+      if cell != target.cell {
+        visits.push(Visit { cell, face, entry: target.entry, share: number(0) })
+      }
+    }
+
+    visits.push(target)
+  }
+
+  visits
+}

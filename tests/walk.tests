@@ -2,7 +2,7 @@ import gridray { Fraction, Ray }
 import ./helpers { describe, point, ray }
 
 test "each step has its cell, face, entry time and share" {
-  expect describe(ray([1, 1], [7, 3], 2).steps()) == [
+  expect describe(ray([1, 1], [7, 3], 2).steps(:diagonal)) == [
     "[0, 0] inside 0 +1/6",
     "[1, 0] low_x 1/6 +1/3",
     "[2, 1] low_y 1/2 +1/3",
@@ -13,7 +13,7 @@ test "each step has its cell, face, entry time and share" {
 test "cells can have a different size on each axis, and negative indexes" {
   beam =
     Ray(point([1, 1, 1], 4), point([-3, 1, -11], 4), [Fraction(1, 2), Fraction(1, 7), Fraction(2)])
-  expect describe(beam.steps()) == [
+  expect describe(beam.steps(:diagonal)) == [
     "[0, 1, 0] inside 0 +1/12",
     "[0, 1, -1] high_z 1/12 +1/6",
     "[-1, 1, -1] high_x 1/4 +1/2",
@@ -22,31 +22,31 @@ test "cells can have a different size on each axis, and negative indexes" {
 }
 
 test "a ray between two boundaries visits only the cells between them" {
-  expect describe(ray([0, 1], [4, 1], 2).steps())
+  expect describe(ray([0, 1], [4, 1], 2).steps(:diagonal))
     == ["[0, 0] low_x 0 +1/2", "[1, 0] low_x 1/2 +1/2"]
-  expect describe(ray([4, 1], [0, 1], 2).steps())
+  expect describe(ray([4, 1], [0, 1], 2).steps(:diagonal))
     == ["[1, 0] high_x 0 +1/2", "[0, 0] high_x 1/2 +1/2"]
 }
 
 test "a ray of no length is wholly in one cell" {
-  expect describe(ray([-1, 4], [-1, 4], 2).steps()) == ["[-1, 2] inside 0 +1"]
+  expect describe(ray([-1, 4], [-1, 4], 2).steps(:diagonal)) == ["[-1, 2] inside 0 +1"]
 }
 
 test "a walk ends at the step that says stop, and returns it" {
   var seen = List<Int>()
-  hit = ray([0, 0], [1 << 60, 1]).walk(step => {
+  hit = ray([0, 0], [1 << 60, 1]).walk(:diagonal, step => {
     seen.push(step.cell[0])
     if step.cell[0] == 2 { :stop } else { :go_on }
   })
 
   expect seen == [0, 1, 2] and hit?.entry() == Fraction(2, 1 << 60)
-  expect ray([0, 0], [3, 1]).walk(_ => :go_on) is none
+  expect ray([0, 0], [3, 1]).walk(:diagonal, _ => :go_on) is none
 }
 
 data Unloaded { x: Int }
 
 test "a walk ends at its function's first failure" {
-  expect ray([0, 0], [9, 1]).walk(step => {
+  expect ray([0, 0], [9, 1]).walk(:diagonal, step => {
     if step.cell[0] >= 4 { fail Unloaded { x: step.cell[0] } }
     :go_on
   }) fails Unloaded { x: 4 }
@@ -61,7 +61,7 @@ test "a ray can reach the outermost cells, but can't touch the ones past them" {
   half = Fraction(1, 2)
   corner = [low.add(half), high.add(half)]
   beside = [low.add(Fraction(1)), high.sub(half)]
-  expect Ray(beside, corner).steps().map(step => step.cell)
+  expect Ray(beside, corner).steps(:diagonal).map(step => step.cell)
     == [[Int.min_value(), Int.max_value() - 1], [Int.min_value(), Int.max_value()]]
 
   expect Ray(corner, [low, high]) fails :out_of_range(0)
