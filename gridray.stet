@@ -4,6 +4,7 @@
 
 pub module
 
+import ./block
 import ./corners as policies
 import ./fraction
 import ./step as steps
@@ -12,6 +13,7 @@ import ./walker { Walker }
 import ./whole
 
 pub type Fraction = fraction.Fraction
+pub type Block<n> = block.Block<n>
 pub type Corners = policies.Corners
 pub type Face = steps.Face
 pub type Step<n> = steps.Step<n>
@@ -58,8 +60,25 @@ pub fn Ray.walk<n, E>(self, corners: Corners, visit: fn(Step<n>) -> Next fails E
     fails E {
   require 2 <= n <= 3
 
+  @walk_skipping(corners, _ => none, visit)
+}
+
+// Like `walk`, but crosses each empty block in one step, however large it is.
+//
+// `empty_block` is given a cell that the ray is in or beside. It returns an empty block that holds
+// that cell, or none if it knows of none. A block that doesn't hold the cell is ignored. `visit`
+// gets the same steps as in `walk`, except that each run through a block becomes one step that
+// `is_skipped`. It may still get some empty cells, such as those that the ray grazes.
+pub fn Ray.walk_skipping<n, E>(
+  self,
+  corners: Corners,
+  empty_block: fn([Int; n]) -> Block<n>? fails E,
+  visit: fn(Step<n>) -> Next fails E,
+) -> Step<n>? fails E {
+  require 2 <= n <= 3
+
   var walker = Walker(@timetable, corners)
-  while walker.next() is some(step) {
+  while walker.next(empty_block) is some(step) {
     if visit(step) is :stop { return step }
   }
 
@@ -71,6 +90,6 @@ pub fn Ray.steps<n>(self, corners: Corners) -> List<Step<n>> {
   require 2 <= n <= 3
 
   var walker = Walker(@timetable, corners), found = List<Step<n>>()
-  while walker.next() is some(step) { found.push(step) }
+  while walker.next(_ => none) is some(step) { found.push(step) }
   found
 }

@@ -1,4 +1,5 @@
 // Moves along a ray's timetable, a step at a time.
+import ./block { Block }
 import ./corners { AxisSet, Contact, Corners, is_reported }
 import ./step { Face, Step, new_step }
 import ./timetable { Timetable }
@@ -43,11 +44,24 @@ pub fn Walker.new<n>(timetable: Timetable<n>, corners: Corners) -> Walker<n> {
 }
 
 // Returns the next step, or none if the walk is complete.
-pub inline fn Walker.next<n>(edit self) -> Step<n>? {
+pub inline fn Walker.next<n, E>(
+  edit self,
+  empty_block: fn([Int; n]) -> Block<n>? fails E,
+) -> Step<n>? fails E {
   if @is_done { return none }
   if @behind != 0 and @next_grazed() is some(step) { return step }
+  cell = @cell
+  empty_until = @empty_until(empty_block)
+  if empty_until is some(tick) { @leap(tick) }
   exit = @next_exit()
-  step = new_step(@cell, @face(@contact.crossed), @now, exit, @timetable.duration)
+  step = new_step(
+    cell,
+    @face(@contact.crossed),
+    empty_until is not none,
+    @now,
+    exit,
+    @timetable.duration,
+  )
   if exit.is_less(@timetable.duration) or @touches_more_at_end() {
     @cross(exit)
   } else {
@@ -64,7 +78,7 @@ fn Walker.next_grazed<n>(edit self) -> Step<n>? {
     @behind -= 1
     if is_reported(@corners, @contact, behind) {
       face = @face(@contact.crossed & ~behind)
-      return new_step(@cell_behind(behind), face, @now, @now, @timetable.duration)
+      return new_step(@cell_behind(behind), face, false, @now, @now, @timetable.duration)
     }
   }
 
@@ -86,6 +100,52 @@ fn Walker.cell_behind<n>(self, behind: AxisSet) -> [Int; n] {
 // Whether the ray ends on a boundary, and the policy counts the cells beyond it.
 fn Walker.touches_more_at_end<n>(self) -> Bool {
   @corners is :all_touched and @exits.any(exit => exit.equals(@timetable.duration))
+}
+
+// The tick until which all the cells that the policy would report are declared empty, or none if
+// one of them isn't even now.
+inline fn Walker.empty_until<n, E>(self, empty_block: fn([Int; n]) -> Block<n>? fails E) -> Whole?
+    fails E {
+  var until = try @block_exit(@cell, try empty_block(@cell))
+  if @corners is not :all_touched { return until }
+
+  // A ray that lies on a boundary also touches the cells across it, which may be in other blocks.
+  for behind in 1..=@contact.lies_on {
+    if (behind & ~@contact.lies_on) != 0 { continue }
+    beside = @cell_behind(behind)
+    exit = try @block_exit(beside, try empty_block(beside))
+    if exit.is_less(until) { until = exit }
+  }
+
+  until
+}
+
+// The tick at which the ray leaves a block or ends, or none if the block doesn't hold `cell`. That
+// is the current cell, or one beside it on axes where the ray doesn't move.
+fn Walker.block_exit<n>(self, cell: [Int; n], block: Block<n>) -> Whole? {
+  if not block.has(cell) { return none }
+  var first = @timetable.duration
+  for index, axis in @timetable.axes {
+    if axis.direction == 0 { continue }
+    edge = if axis.direction > 0 { block.high[index] } else { block.low[index] }
+    cells_left = Whole((i128(edge) - cell[index]).abs())
+    exit = @exits[index].add(cells_left.mul(axis.period))
+    if exit.is_less(first) { first = exit }
+  }
+
+  first
+}
+
+// Moves over every boundary that the ray reaches before this tick. Those that it reaches at the
+// tick are left to `cross`, so the block's own corners follow the policy like any others.
+fn Walker.leap<n>(edit self, tick: Whole) {
+  for index, axis in @timetable.axes {
+    if not @exits[index].is_less(tick) { continue }
+    crossings = tick.sub(@exits[index]).ceil_div(axis.period)
+    cell = Whole(@cell[index]).add(crossings.mul(Whole(axis.direction)))
+    @cell[index] = cell.to_int() else panic("the ray's cells are in range")
+    @exits[index] = @exits[index].add(crossings.mul(axis.period))
+  }
 }
 
 // The tick at which the ray leaves the current cell or ends.

@@ -77,6 +77,13 @@ pub fn Whole.floor_div(self, divisor: Whole) -> Whole {
   Whole.from_big(division.quotient)
 }
 
+// Divides by a positive number, and rounds up.
+pub fn Whole.ceil_div(self, divisor: Whole) -> Whole {
+  require zero.is_less(divisor)
+
+  @sub(one).floor_div(divisor).add(one)
+}
+
 // Returns the greatest common divisor of this number and a positive one.
 pub fn Whole.gcd(self, other: Whole) -> Whole {
   require zero.is_less(other)

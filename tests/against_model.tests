@@ -1,5 +1,7 @@
 import gridray { Corners, Fraction, Ray, Step }
-import ./helpers { Near, Scene, cells, each_small_scene, near_scene, point }
+import ./helpers {
+  Near, Scene, cells, each_small_scene, expect_shares_fill_the_ray, near_scene, point,
+}
 import ./model { Extent, Rational, Visit }
 
 fn rational(fraction: Fraction) -> Rational {
@@ -40,17 +42,6 @@ fn expect_model<n>(scene: Scene<n>) {
 
 fn shares_by_cell<n>(steps: [Step<n>]) -> Map<[Int; n], Fraction> {
   Map.of(steps, step => (step.cell, step.share()))
-}
-
-fn expect_shares_fill_the_ray<n>(steps: [Step<n>]) {
-  var total = Fraction(0)
-  for step in steps {
-    expect step.entry() == total
-    total = total.add(step.share())
-    expect step.exit() == total
-  }
-
-  expect total == Fraction(1)
 }
 
 test "every flat ray between half cells matches the model" {

@@ -67,3 +67,14 @@ pub fn near_scene<n>(axes: [Near; n]) -> Scene<n> {
 
   scene
 }
+
+pub fn expect_shares_fill_the_ray<n>(steps: [Step<n>]) {
+  var total = Fraction(0)
+  for step in steps {
+    expect step.entry() == total
+    total = total.add(step.share())
+    expect step.exit() == total
+  }
+
+  expect total == Fraction(1)
+}

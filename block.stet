@@ -1,0 +1,28 @@
+// Boxes of cells, which a caller can declare to be empty.
+
+// The cells from `low` to `high` on each axis, including both.
+pub data Block<n> { low: [Int; n], high: [Int; n] }
+
+// Divides the grid into chunks of this many cells on each axis, with one that starts at cell 0, and
+// returns the chunk that holds `cell`.
+pub fn Block.around<n>(cell: [Int; n], size: [Int; n]) -> Block<n> {
+  require size.all(cells => cells > 0)
+
+  var block = Block { low: cell, high: cell }
+  for axis in 0..n {
+    // There are no cells past the ends of Int, so the outermost chunks may be cut short.
+    offset = cell[axis].floor_mod(size[axis])
+    block.low[axis] = cell[axis].saturating_sub(offset)
+    block.high[axis] = cell[axis].saturating_add(size[axis] - 1 - offset)
+  }
+
+  block
+}
+
+pub fn Block.has<n>(self, cell: [Int; n]) -> Bool {
+  for axis in 0..n {
+    if not (@low[axis] <= cell[axis] <= @high[axis]) { return false }
+  }
+
+  true
+}

@@ -1,0 +1,125 @@
+import gridray { Block, Corners, Fraction, Ray, Step }
+import random
+import ./helpers {
+  Near, Scene, cells, describe, each_small_scene, expect_shares_fill_the_ray, near_scene, ray,
+}
+
+fn skipping_steps<n>(
+  beam: Ray<n>,
+  corners: Corners,
+  empty_block: fn([Int; n]) -> Block<n>?,
+) -> List<Step<n>> {
+  var steps = List<Step<n>>()
+  _ = beam.walk_skipping(corners, empty_block, step => {
+    steps.push(step)
+    :go_on
+  })
+
+  steps
+}
+
+expect Block.around([-1, 17], [16, 4]) == Block { low: [-16, 16], high: [-1, 19] }
+
+expect Block.around([Int.min_value(), Int.max_value()], [3, 3]) == Block {
+  low: [Int.min_value(), Int.max_value() - 1],
+  high: [Int.min_value() + 1, Int.max_value()],
+}
+
+test "a run through an empty block is one step, with the whole run's share" {
+  steps =
+    skipping_steps(ray([1, 1], [13, 3], 2), :diagonal, _ => Block { low: [1, 0], high: [4, 9] })
+  expect describe(steps) == [
+    "[0, 0] inside 0 +1/12",
+    "[1, 0] low_x 1/12 +2/3",
+    "[5, 1] low_x 3/4 +1/6",
+    "[6, 1] low_x 11/12 +1/12",
+  ]
+
+  expect steps.map(step => step.is_skipped) == [false, true, false, false]
+}
+
+test "cells that are grazed at a block's corner are still reported" {
+  steps =
+    skipping_steps(ray([1, 1], [9, 9], 2), :all_touched, _ => Block { low: [0, 0], high: [3, 3] })
+  expect cells(steps) == [[0, 0], [4, 3], [3, 4], [4, 4]]
+}
+
+test "a ray along the side of an empty block still hits what's across the boundary" {
+  sky = Block { low: [0, 0], high: [99, 99] }
+  hit = ray([1, 0], [99, 0], 2).walk_skipping(
+    :all_touched,
+    _ => sky,
+    step => {
+      if step.cell == [7, -1] { :stop } else { :go_on }
+    },
+  )
+
+  expect hit?.cell == [7, -1]
+}
+
+test "a ray along the edge between four empty blocks skips them all" {
+  beam = ray([1, 0, 0], [(1 << 61) + 1, 0, 0], 2)
+  steps = skipping_steps(beam, :all_touched, cell => Block.around(cell, [1 << 59; 3]))
+  expect steps.count(step => step.is_skipped) == 3 and steps.size == 12
+}
+
+test "one step can cross the whole range of cells" {
+  (low, high) = (Int.min_value(), Int.max_value())
+  beam = ray([low + 1, high, 0], [high, low + 1, 7])
+  steps = skipping_steps(beam, :diagonal, _ => Block { low: [low; 3], high: [high; 3] })
+  expect steps.map(step => step.share()) == [Fraction(1)]
+
+  steps_to_wall = skipping_steps(beam, :diagonal, _ => Block { low: [low; 3], high: [high - 2; 3] })
+  expect steps_to_wall.last()?.cell == [high - 1, low + 1, 6]
+}
+
+data Unloaded {}
+
+test "a walk ends if the function that finds blocks fails" {
+  expect ray([0, 0], [9, 1])
+    .walk_skipping(:diagonal, _ => fail Unloaded {}, _ => :go_on) fails Unloaded {}
+}
+
+// Tries each touched cell in turn as the only occupied one. The blocks are drawn afresh at each
+// call, so they overlap, aren't aligned, and sometimes miss the cell that was asked about.
+fn expect_same_hits<n>(scene: Scene<n>, edit rng: random.Rng) {
+  beam = scene.ray()
+  for occupied in cells(beam.steps(:all_touched)) {
+    for corners in Corners.all {
+      plain = beam.steps(corners)
+      skipping = skipping_steps(beam, corners, cell => empty_block_near(cell, occupied, edit rng))
+      expect describe(skipping.filter(step => step.cell == occupied))
+        == describe(plain.filter(step => step.cell == occupied))
+
+      // Skipping adds no step, and leaves no gap in the shares.
+      all_plain = describe(plain)
+      expect describe(skipping.filter(step => not step.is_skipped)).all(step => all_plain.has(step))
+      expect_shares_fill_the_ray(skipping)
+    }
+  }
+}
+
+fn empty_block_near<n>(cell: [Int; n], occupied: [Int; n], edit rng: random.Rng) -> Block<n>? {
+  var block = Block { low: cell, high: cell }
+  for axis in 0..n {
+    block.low[axis] -= rng.below(4)
+    block.high[axis] += if rng.below(20) == 0 { -1 } else { rng.below(4) }
+  }
+
+  if block.has(occupied) { none } else { block }
+}
+
+test "skipping changes no hit on flat rays between half cells" {
+  var rng = random.new(1)
+  each_small_scene<2>([-4, -3, 0, 1, 4, 6], scene => expect_same_hits(scene, edit rng))
+}
+
+test "skipping changes no hit on solid rays between half cells" {
+  var rng = random.new(2)
+  each_small_scene<3>([-2, 1, 4], scene => expect_same_hits(scene, edit rng))
+}
+
+test "skipping changes no hit on a ray with any fractions" (axes: [Near; 3], seed: u64) {
+  var rng = random.new(seed)
+  expect_same_hits(near_scene(axes), edit rng)
+}
