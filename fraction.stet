@@ -23,7 +23,7 @@ pub fn Fraction.new(numerator: Int, denominator: Int = 1) -> Fraction {
 }
 
 // Returns none if the denominator is zero.
-pub fn Fraction.from_big(numerator: big.Integer, denominator: big.Integer) -> Fraction? {
+pub fn Fraction.from_big(take numerator: big.Integer, take denominator: big.Integer) -> Fraction? {
   if denominator.is_zero() { return none }
   ratio(Whole.from_big(numerator), Whole.from_big(denominator))
 }

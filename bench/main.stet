@@ -1,0 +1,85 @@
+// Times the package on random rays through a three-dimensional grid.
+import gridray { Block, Corners, Fraction, Ray }
+import random
+
+type Point = [Fraction; 3]
+
+// Returns pairs of endpoints up to `reach` cells out, in 65,536ths of a cell or else as raw floats.
+fn endpoints(count: Size, reach: Int, as_floats: Bool = false) -> List<(Point, Point)> {
+  var rng = random.new(7)
+  List.filled_by(count, _ => (point(edit rng, reach, as_floats), point(edit rng, reach, as_floats)))
+}
+
+fn point(edit rng: random.Rng, reach: Int, as_floats: Bool) -> Point {
+  var coordinates = [Fraction(0); 3]
+  for edit coordinate in coordinates {
+    coordinate = if as_floats {
+      Fraction.from_float(rng.float() * F64(reach)) else panic("it's finite")
+    } else {
+      Fraction(rng.below(reach << 16), 1 << 16)
+    }
+  }
+
+  coordinates
+}
+
+// `work` returns how many units it did on one ray.
+fn time(name: Str, unit: Str, pairs: [(Point, Point)], work: fn(Ray<3>) -> Int) {
+  start = Clock.monotonic()
+  var units = 0
+  for (from, to) in pairs { units += work(Ray(from, to)) }
+  nanoseconds = (Clock.monotonic() - start).float_seconds() * 1e9 / F64(units)
+  Console.print("{name.pad_end(28)} {nanoseconds.to_fixed(1).pad_start(8)} ns a {unit}")
+}
+
+fn count_steps(ray: Ray<3>, corners: Corners) -> Int {
+  var steps = 0
+  _ = ray.walk(corners, step => {
+    steps += 1
+    if step.cell[1] < -1 { :stop } else { :go_on }
+  })
+
+  steps
+}
+
+fn count_chunks(ray: Ray<3>) -> Int {
+  var chunks = 0
+  _ = ray.walk_skipping(
+    :diagonal,
+    cell => Block.around(cell, [16; 3]),
+    _ => {
+      chunks += 1
+      :go_on
+    },
+  )
+
+  chunks
+}
+
+fn count_shares(ray: Ray<3>) -> Int {
+  var steps = 0, total = 0.0
+  _ = ray.walk(:diagonal, step => {
+    steps += 1
+    total += step.share().to_float()
+    if total > 2.0 { :stop } else { :go_on }
+  })
+
+  steps
+}
+
+fn main() {
+  long = endpoints(10_000, 1000)
+  for corners in Corners.all {
+    time(corners.name, "step", long, ray => count_steps(ray, corners))
+  }
+
+  time(
+    "raw floats",
+    "step",
+    endpoints(1000, 1000, as_floats: true),
+    ray => count_steps(ray, :diagonal),
+  )
+  time("empty chunks", "chunk", long, count_chunks)
+  time("reading each share", "step", long[..1000], count_shares)
+  time("a few cells long", "ray", endpoints(200_000, 8), ray => min(count_steps(ray, :diagonal), 1))
+}
