@@ -10,7 +10,7 @@ import ./fraction
 import ./step as steps
 import ./timetable { Span, Timetable }
 import ./walker { Walker }
-import ./whole
+import ./whole { Whole }
 
 pub type Fraction = fraction.Fraction
 pub type Block<n> = block.Block<n>
@@ -92,4 +92,17 @@ pub fn Ray.steps<n>(self, corners: Corners) -> List<Step<n>> {
   var walker = Walker(@timetable, corners), found = List<Step<n>>()
   while walker.next(_ => none) is some(step) { found.push(step) }
   found
+}
+
+// Adds up each cell's weight times its share, as for the fog along a beam. That's many times faster
+// than adding the steps' fractions, and just as exact. Every corner policy has the same total.
+pub fn Ray.weighted_sum<n, E>(self, weight: fn([Int; n]) -> Int fails E) -> Fraction fails E {
+  require 2 <= n <= 3
+
+  var walker = Walker(@timetable, :diagonal), total = whole.zero
+  while walker.next(_ => none) is some(step) {
+    total = total.add(Whole(weight(step.cell)).mul(step.exit_tick.sub(step.entry_tick)))
+  }
+
+  fraction.ratio(total, @timetable.duration)
 }

@@ -67,6 +67,17 @@ fn count_shares(ray: Ray<3>) -> Int {
   steps
 }
 
+fn count_weights(ray: Ray<3>) -> Int {
+  var steps = 0
+  total = ray.weighted_sum(cell => {
+    steps += 1
+    cell[0] & 7
+  })
+
+  if total.is_less(Fraction(0)) { panic("no weight is negative") }
+  steps
+}
+
 fn main() {
   long = endpoints(10_000, 1000)
   for corners in Corners.all {
@@ -80,6 +91,7 @@ fn main() {
     ray => count_steps(ray, :diagonal),
   )
   time("empty chunks", "chunk", long, count_chunks)
+  time("weighted_sum", "step", long, count_weights)
   time("reading each share", "step", long[..1000], count_shares)
   time("a few cells long", "ray", endpoints(200_000, 8), ray => min(count_steps(ray, :diagonal), 1))
 }

@@ -1,5 +1,5 @@
-import gridray { Fraction, Ray }
-import ./helpers { describe, point, ray }
+import gridray { Corners, Fraction, Ray }
+import ./helpers { Near, describe, near_scene, point, ray }
 
 test "each step has its cell, face, entry time and share" {
   expect describe(ray([1, 1], [7, 3], 2).steps(:diagonal)) == [
@@ -41,6 +41,22 @@ test "a walk ends at the step that says stop, and returns it" {
 
   expect seen == [0, 1, 2] and hit?.entry() == Fraction(2, 1 << 60)
   expect ray([0, 0], [3, 1]).walk(:diagonal, _ => :go_on) is none
+}
+
+expect ray([1, 1], [7, 3], 2).weighted_sum(cell => 10 * cell[0]) == Fraction(15)
+
+test "a weighted sum adds up each weight times its share" (
+  axes: [Near; 3],
+  weights: [Int; 5],
+  corners: Corners,
+) {
+  beam = near_scene(axes).ray()
+  var total = Fraction(0)
+  for step in beam.steps(corners) {
+    total = total.add(step.share().mul(Fraction(weights[step.cell.sum().floor_mod(5)])))
+  }
+
+  expect beam.weighted_sum(cell => weights[cell.sum().floor_mod(5)]) == total
 }
 
 data Unloaded { x: Int }
