@@ -15,9 +15,15 @@ pub Fraction is Shown {
   }
 }
 
+// Whether the fraction equals top / bottom.
+pub spec fn Fraction.is_ratio(self, top: Int, bottom: Int) -> Bool {
+  bottom != 0 and @top.value() * bottom == top * @bottom.value()
+}
+
 // `Fraction(7, 2)` is three and a half, and `Fraction(3)` is three.
 pub fn Fraction.new(numerator: Int, denominator: Int = 1) -> Fraction {
   require denominator != 0
+  claim result.is_ratio(numerator, denominator)
 
   ratio(Whole(numerator), Whole(denominator))
 }
@@ -41,10 +47,11 @@ pub fn Fraction.from_float(number: F64) -> Fraction? {
 // Divides one whole number by another, which can't be zero.
 internal fn ratio(top: Whole, bottom: Whole) -> Fraction {
   require not bottom.equals(whole.zero)
+  claim result.is_ratio(top.value(), bottom.value())
 
   signed_top = if bottom.is_less(whole.zero) { whole.zero.sub(top) } else { top }
   common = top.gcd(bottom.abs())
-  Fraction { top: signed_top.floor_div(common), bottom: bottom.abs().floor_div(common) }
+  Fraction { top: signed_top.exact_div(common), bottom: bottom.abs().exact_div(common) }
 }
 
 pub fn Fraction.numerator(self) -> big.Integer { @top.to_big() }

@@ -13,8 +13,8 @@ pub fn Span.new(from: Fraction, to: Fraction, cell_size: Fraction) -> Span {
 
   // The least common denominator keeps the numbers small, and so the walk fast.
   common = from.bottom.gcd(to.bottom)
-  from_scale = to.bottom.floor_div(common)
-  to_scale = from.bottom.floor_div(common)
+  from_scale = to.bottom.exact_div(common)
+  to_scale = from.bottom.exact_div(common)
   Span {
     from: from.top.mul(from_scale).mul(cell_size.bottom),
     to: to.top.mul(to_scale).mul(cell_size.bottom),
@@ -80,6 +80,6 @@ pub fn Timetable.new<n>(spans: [Span; n]) -> Timetable<n> {
   }
 
   var axes = [Axis {}; n]
-  for index, span in spans { axes[index] = Axis(span, duration.floor_div(factors[index])) }
+  for index, span in spans { axes[index] = Axis(span, duration.exact_div(factors[index])) }
   Timetable { axes, duration }
 }

@@ -11,13 +11,28 @@ pub type Whole = small(i128) | large(Frozen<big.Integer>)
 pub const zero: Whole = :small(0)
 pub const one: Whole = :small(1)
 
-pub fn Whole.new(number: i128) -> Whole { :small(number) }
+pub spec fn Whole.value(self) -> Int {
+  match self {
+    :small(number) => number
+    :large(number) => number.value.value()
+  }
+}
+
+pub fn Whole.new(number: i128) -> Whole {
+  claim result.value() == number
+
+  :small(number)
+}
 
 pub fn Whole.from_big(take number: big.Integer) -> Whole {
+  claim result.value() == (old number).value()
+
   if number.to_i128() is some(fitted) { :small(fitted) } else { :large(Frozen.of(number)) }
 }
 
 pub fn Whole.to_big(self) -> big.Integer {
+  claim result.value() == @value()
+
   match self {
     :small(number) => big.Integer.from_i128(number)
     :large(number) => number.value
@@ -26,6 +41,8 @@ pub fn Whole.to_big(self) -> big.Integer {
 
 // Returns none if the number doesn't fit in an Int.
 pub fn Whole.to_int(self) -> Int? {
+  claim if result is some(number) { number == @value() }
+
   match self {
     :small(number) => Int.of(number)
     :large(_) => none
@@ -33,14 +50,20 @@ pub fn Whole.to_int(self) -> Int? {
 }
 
 pub inline fn Whole.is_less(self, other: Whole) -> Bool {
+  claim result == (@value() < other.value())
+
   if self is :small(a) and other is :small(b) { a < b } else { compare_large(self, other) < 0 }
 }
 
 pub inline fn Whole.equals(self, other: Whole) -> Bool {
+  claim result == (@value() == other.value())
+
   if self is :small(a) and other is :small(b) { a == b } else { compare_large(self, other) == 0 }
 }
 
 pub inline fn Whole.add(self, other: Whole) -> Whole {
+  claim result.value() == @value() + other.value()
+
   if self is :small(a) and other is :small(b) and a.checked_add(b) is some(sum) {
     return :small(sum)
   }
@@ -49,6 +72,8 @@ pub inline fn Whole.add(self, other: Whole) -> Whole {
 }
 
 pub fn Whole.sub(self, other: Whole) -> Whole {
+  claim result.value() == @value() - other.value()
+
   if self is :small(a) and other is :small(b) and a.checked_sub(b) is some(difference) {
     return :small(difference)
   }
@@ -57,6 +82,8 @@ pub fn Whole.sub(self, other: Whole) -> Whole {
 }
 
 pub fn Whole.mul(self, other: Whole) -> Whole {
+  claim result.value() == @value() * other.value()
+
   if self is :small(a) and other is :small(b) and a.checked_mul(b) is some(product) {
     return :small(product)
   }
@@ -65,21 +92,35 @@ pub fn Whole.mul(self, other: Whole) -> Whole {
 }
 
 pub fn Whole.abs(self) -> Whole {
+  claim result.value() == max(@value(), -@value())
+
   if @is_less(zero) { zero.sub(self) } else { self }
 }
 
 // Divides by a positive number, and rounds down.
 pub fn Whole.floor_div(self, divisor: Whole) -> Whole {
   require zero.is_less(divisor)
+  claim 0 <= @value() - result.value() * divisor.value() < divisor.value()
 
   if self is :small(a) and divisor is :small(b) { return :small(a.floor_div(b)) }
   division = @to_big().div_rem_floor(divisor.to_big()) else panic("the divisor is positive")
   Whole.from_big(division.quotient)
 }
 
+// Divides by a positive number that's known to be a factor.
+pub fn Whole.exact_div(self, divisor: Whole) -> Whole {
+  require zero.is_less(divisor)
+  claim result.value() * divisor.value() == @value()
+
+  quotient = @floor_div(divisor)
+  if not quotient.mul(divisor).equals(self) { panic("the divisor isn't a factor") }
+  quotient
+}
+
 // Divides by a positive number, and rounds up.
 pub fn Whole.ceil_div(self, divisor: Whole) -> Whole {
   require zero.is_less(divisor)
+  claim 0 <= result.value() * divisor.value() - @value() < divisor.value()
 
   @sub(one).floor_div(divisor).add(one)
 }

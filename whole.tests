@@ -22,6 +22,7 @@ fn expect_same_as_big(a: big.Integer, b: big.Integer) {
   if b.sign() > 0 {
     expect x.floor_div(y).to_big() == a.div_rem_floor(b)?.quotient
     expect x.ceil_div(y).to_big() == a.neg().div_rem_floor(b)?.quotient.neg()
+    expect x.mul(y).exact_div(y) == x
     expect x.gcd(y) == Whole.from_big(a.magnitude.gcd(b.magnitude).to_integer())
   }
 }
