@@ -1,0 +1,84 @@
+// Keeps a place on a ray's timetable, and moves it forward by one boundary or by many.
+import ./block { Block }
+import ./corners { AxisSet }
+import ./timetable { Timetable }
+import ./whole { Whole }
+
+// A cell, and the tick at which each axis moves on from it.
+pub type Cursor<n> {
+  pub readonly timetable: read Timetable<n>,
+  pub readonly cell: [Int; n],
+  pub readonly exits: [Whole; n],
+}
+
+pub fn Cursor.new<n>(timetable: Timetable<n>) -> Cursor<n> {
+  var cell = [0; n], exits = [whole.zero; n]
+  for index, axis in timetable.axes {
+    cell[index] = axis.first_cell
+    exits[index] = axis.first_exit
+  }
+
+  Cursor { timetable, cell, exits }
+}
+
+// The tick at which the ray leaves the cell or ends.
+pub inline fn Cursor.next_exit<n>(self) -> Whole {
+  var first = 0
+  for index in 1..n {
+    if @exits[index].is_less(@exits[first]) { first = index }
+  }
+
+  if @exits[first].is_less(@timetable.duration) { @exits[first] } else { @timetable.duration }
+}
+
+// Moves over each boundary that the ray reaches at this tick, and returns their axes.
+pub inline fn Cursor.cross<n>(edit self, tick: Whole) -> AxisSet {
+  var crossed = 0
+  for index in 0..n {
+    if @exits[index].equals(tick) {
+      @cell[index] += @timetable.axes[index].direction
+      @exits[index] = @exits[index].add(@timetable.axes[index].period)
+      crossed |= 1 << index
+    }
+  }
+
+  crossed
+}
+
+// Moves over every boundary that the ray reaches before this tick. Those that it reaches at the
+// tick are left to `cross`, so a block's own corners follow the policy like any others.
+pub fn Cursor.leap<n>(edit self, tick: Whole) {
+  for index, axis in @timetable.axes {
+    if not @exits[index].is_less(tick) { continue }
+    crossings = tick.sub(@exits[index]).ceil_div(axis.period)
+    cell = Whole(@cell[index]).add(crossings.mul(Whole(axis.direction)))
+    @cell[index] = cell.to_int() else panic("the ray's cells are in range")
+    @exits[index] = @exits[index].add(crossings.mul(axis.period))
+  }
+}
+
+// The tick at which the ray passes one of a block's far sides, or ends.
+pub fn Cursor.block_exit<n>(self, block: Block<n>) -> Whole {
+  var first = @timetable.duration
+  for index, axis in @timetable.axes {
+    if axis.direction == 0 { continue }
+    edge = if axis.direction > 0 { block.high[index] } else { block.low[index] }
+    cells_left = Whole((i128(edge) - @cell[index]).abs())
+    exit = @exits[index].add(cells_left.mul(axis.period))
+    if exit.is_less(first) { first = exit }
+  }
+
+  first
+}
+
+// The cell that's one back on these axes. Where the ray lies on a boundary, that's the lower cell.
+pub fn Cursor.cell_behind<n>(self, behind: AxisSet) -> [Int; n] {
+  var cell = @cell
+  for index, axis in @timetable.axes {
+    if (behind & (1 << index)) != 0 {
+      cell[index] += if axis.direction < 0 { 1 } else { -1 }
+    }
+  }
+
+  cell
+}
