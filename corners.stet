@@ -11,6 +11,8 @@ pub type Corners = diagonal | staircase | all_touched
 // A set of axes, with bit 0 for x, bit 1 for y and bit 2 for z.
 pub type AxisSet = Int where 0 <= it < 8
 
+pub fn has_axis(axes: AxisSet, index: Int) -> Bool { (axes & (1 << index)) != 0 }
+
 // The boundaries that the ray is on at one moment.
 pub data Contact { crossed: AxisSet, lies_on: AxisSet, is_start: Bool }
 

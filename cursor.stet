@@ -1,6 +1,6 @@
 // Keeps a place on a ray's timetable, and moves it forward by one boundary or by many.
 import ./block { Block }
-import ./corners { AxisSet }
+import ./corners { AxisSet, has_axis }
 import ./timetable { Timetable }
 import ./whole { Whole }
 
@@ -10,8 +10,20 @@ pub type Cursor<n> {
   pub readonly cell: [Int; n],
   pub readonly exits: [Whole; n],
 }
+  claim every index in 0..n {
+    @timetable.is_exit(index, @cell[index], @exits[index].value())
+  }
+
+// Whether the ray is in the cell just after this tick.
+pub spec fn Cursor.is_at<n>(self, tick: Int) -> Bool {
+  every index, axis in @timetable.axes {
+    axis.direction == 0 or tick < @exits[index].value() <= tick + axis.period.value()
+  }
+}
 
 pub fn Cursor.new<n>(timetable: Timetable<n>) -> Cursor<n> {
+  claim identical(result.timetable, timetable) and result.is_at(0)
+
   var cell = [0; n], exits = [whole.zero; n]
   for index, axis in timetable.axes {
     cell[index] = axis.first_cell
@@ -23,6 +35,11 @@ pub fn Cursor.new<n>(timetable: Timetable<n>) -> Cursor<n> {
 
 // The tick at which the ray leaves the cell or ends.
 pub inline fn Cursor.next_exit<n>(self) -> Whole {
+  claim result.value() <= @timetable.duration.value()
+    and every exit in @exits { result.value() <= exit.value() }
+  claim result.value() == @timetable.duration.value()
+    or any exit in @exits { result.value() == exit.value() }
+
   var first = 0
   for index in 1..n {
     if @exits[index].is_less(@exits[first]) { first = index }
@@ -33,6 +50,20 @@ pub inline fn Cursor.next_exit<n>(self) -> Whole {
 
 // Moves over each boundary that the ray reaches at this tick, and returns their axes.
 pub inline fn Cursor.cross<n>(edit self, tick: Whole) -> AxisSet {
+  proved require tick.value() <= @timetable.duration.value()
+  claim identical(@timetable, old @timetable)
+  claim every index, axis in @timetable.axes {
+    if (old @exits)[index].value() == tick.value() {
+      has_axis(result, index)
+        and @cell[index] == (old @cell)[index] + axis.direction
+        and @exits[index].value() == tick.value() + axis.period.value()
+    } else {
+      not has_axis(result, index)
+        and @cell[index] == (old @cell)[index]
+        and @exits[index].value() == (old @exits)[index].value()
+    }
+  }
+
   var crossed = 0
   for index in 0..n {
     if @exits[index].equals(tick) {
@@ -48,6 +79,16 @@ pub inline fn Cursor.cross<n>(edit self, tick: Whole) -> AxisSet {
 // Moves over every boundary that the ray reaches before this tick. Those that it reaches at the
 // tick are left to `cross`, so a block's own corners follow the policy like any others.
 pub fn Cursor.leap<n>(edit self, tick: Whole) {
+  proved require tick.value() <= @timetable.duration.value()
+  claim identical(@timetable, old @timetable)
+  claim every index, axis in @timetable.axes {
+    if (old @exits)[index].value() < tick.value() {
+      tick.value() <= @exits[index].value() < tick.value() + axis.period.value()
+    } else {
+      @cell[index] == (old @cell)[index] and @exits[index].value() == (old @exits)[index].value()
+    }
+  }
+
   for index, axis in @timetable.axes {
     if not @exits[index].is_less(tick) { continue }
     crossings = tick.sub(@exits[index]).ceil_div(axis.period)
@@ -59,6 +100,8 @@ pub fn Cursor.leap<n>(edit self, tick: Whole) {
 
 // The tick at which the ray passes one of a block's far sides, or ends.
 pub fn Cursor.block_exit<n>(self, block: Block<n>) -> Whole {
+  claim result.value() <= @timetable.duration.value()
+
   var first = @timetable.duration
   for index, axis in @timetable.axes {
     if axis.direction == 0 { continue }
@@ -75,7 +118,7 @@ pub fn Cursor.block_exit<n>(self, block: Block<n>) -> Whole {
 pub fn Cursor.cell_behind<n>(self, behind: AxisSet) -> [Int; n] {
   var cell = @cell
   for index, axis in @timetable.axes {
-    if (behind & (1 << index)) != 0 {
+    if has_axis(behind, index) {
       cell[index] += if axis.direction < 0 { 1 } else { -1 }
     }
   }

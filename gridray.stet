@@ -79,18 +79,42 @@ pub fn Ray.walk_skipping<n, E>(
 
   var walker = Walker(@timetable, corners)
   while walker.next(empty_block) is some(step) {
+    invariant walker.is_valid()
+
     if visit(step) is :stop { return step }
   }
 
   none
 }
 
-// Returns all the steps of a complete walk.
+// Returns all the steps of a complete `walk`.
 pub fn Ray.steps<n>(self, corners: Corners) -> List<Step<n>> {
   require 2 <= n <= 3
+  claim shares_add_up(result, @timetable.duration.value())
+
+  @steps_skipping(corners, _ => none)
+}
+
+// Returns all the steps of a complete `walk_skipping`.
+pub fn Ray.steps_skipping<n, E>(
+  self,
+  corners: Corners,
+  empty_block: fn([Int; n]) -> Block<n>? fails E,
+) -> List<Step<n>> fails E {
+  require 2 <= n <= 3
+  claim if succeeds { shares_add_up(result, @timetable.duration.value()) }
 
   var walker = Walker(@timetable, corners), found = List<Step<n>>()
-  while walker.next(_ => none) is some(step) { found.push(step) }
+  while walker.next(empty_block) is some(step) {
+    invariant walker.is_valid() and walker.duration() == @timetable.duration.value()
+    invariant found.sum(earlier => earlier.ticks()) == walker.now.value()
+    invariant every earlier in found {
+      earlier.duration.value() == walker.duration() and earlier.ticks() >= 0
+    }
+
+    found.push(step)
+  }
+
   found
 }
 
@@ -101,8 +125,16 @@ pub fn Ray.weighted_sum<n, E>(self, weight: fn([Int; n]) -> Int fails E) -> Frac
 
   var walker = Walker(@timetable, :diagonal), total = whole.zero
   while walker.next(_ => none) is some(step) {
+    invariant walker.is_valid()
+
     total = total.add(Whole(weight(step.cell)).mul(step.exit_tick.sub(step.entry_tick)))
   }
 
   fraction.ratio(total, @timetable.duration)
+}
+
+// Each share is ticks / duration, so this says that none is negative, and that their sum is 1.
+spec fn shares_add_up<n>(all: [Step<n>], duration: Int) -> Bool {
+  all.sum(step => step.ticks()) == duration
+    and every step in all { step.duration.value() == duration and step.ticks() >= 0 }
 }

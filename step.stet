@@ -40,10 +40,24 @@ internal inline fn new_step<n>(
 }
 
 // The time at which the ray enters the cell.
-pub fn Step.entry<n>(self) -> Fraction { ratio(@entry_tick, @duration) }
+pub fn Step.entry<n>(self) -> Fraction {
+  claim result.is_ratio(@entry_tick.value(), @duration.value())
+
+  ratio(@entry_tick, @duration)
+}
 
 // The time at which the ray leaves the cell or ends, which is the next step's entry.
-pub fn Step.exit<n>(self) -> Fraction { ratio(@exit_tick, @duration) }
+pub fn Step.exit<n>(self) -> Fraction {
+  claim result.is_ratio(@exit_tick.value(), @duration.value())
+
+  ratio(@exit_tick, @duration)
+}
 
 // The part of the ray's length that is inside the cell.
-pub fn Step.share<n>(self) -> Fraction { ratio(@exit_tick.sub(@entry_tick), @duration) }
+pub fn Step.share<n>(self) -> Fraction {
+  claim result.is_ratio(@ticks(), @duration.value())
+
+  ratio(@exit_tick.sub(@entry_tick), @duration)
+}
+
+pub spec fn Step.ticks<n>(self) -> Int { @exit_tick.value() - @entry_tick.value() }

@@ -25,6 +25,8 @@ pub fn Span.new(from: Fraction, to: Fraction, cell_size: Fraction) -> Span {
 // What this axis multiplies the ray's duration by: the distance that it covers, or 1 if it has
 // none.
 fn Span.clock_factor(self) -> Whole {
+  claim result.value() == max(1, (@to.value() - @from.value()).abs())
+
   if @from.equals(@to) { whole.one } else { @to.sub(@from).abs() }
 }
 
@@ -50,6 +52,8 @@ pub data Axis {
 // `pace` is the number of ticks that the ray takes to cover one of the span's units.
 fn Axis.new(span: Span, pace: Whole) -> Axis {
   require span.is_in_range()
+  proved require pace.value() > 0
+  claim result.is_valid(pace.value() * span.clock_factor().value())
 
   Span { from, to, width } = span
   direction = if from.is_less(to) { 1 } else if to.is_less(from) { -1 } else { 0 }
@@ -70,9 +74,27 @@ fn Axis.new(span: Span, pace: Whole) -> Axis {
   Axis { direction, first_cell, starts_on_boundary, first_exit, period: width.mul(pace) }
 }
 
-pub data Timetable<n> { axes: [Axis; n], duration: Whole }
+pub type Timetable<n> { pub readonly axes: [Axis; n], pub readonly duration: Whole }
+  claim @duration.value() > 0
+  claim every axis in @axes { axis.is_valid(@duration.value()) }
+
+// The tick at which the line leaves a cell, on an axis along which it moves.
+pub spec fn Axis.exit_from(self, cell: Int) -> Int {
+  @first_exit.value() + (cell - @first_cell) * @direction * @period.value()
+}
+
+pub spec fn Axis.is_valid(self, duration: Int) -> Bool {
+  (exit, period) = (@first_exit.value(), @period.value())
+  if @direction == 0 {
+    exit > duration
+  } else {
+    0 < exit <= period and @starts_on_boundary == (exit == period)
+  }
+}
 
 pub fn Timetable.new<n>(spans: [Span; n]) -> Timetable<n> {
+  require 2 <= n <= 3
+
   var factors = [whole.one; n], duration = whole.one
   for index, span in spans {
     factors[index] = span.clock_factor()
@@ -82,4 +104,16 @@ pub fn Timetable.new<n>(spans: [Span; n]) -> Timetable<n> {
   var axes = [Axis {}; n]
   for index, span in spans { axes[index] = Axis(span, duration.exact_div(factors[index])) }
   Timetable { axes, duration }
+}
+
+// Whether `tick` is when the ray moves on from this cell on one axis.
+pub spec fn Timetable.is_exit<n>(self, index: Int, cell: Int, tick: Int) -> Bool {
+  require 0 <= index < n
+
+  axis = @axes[index]
+  if axis.direction == 0 {
+    cell == axis.first_cell and tick > @duration.value()
+  } else {
+    tick == axis.exit_from(cell)
+  }
 }

@@ -8,7 +8,7 @@ import ./whole { Whole }
 
 pub type Walker<n> {
   corners: Corners,
-  now: Whole,
+  pub readonly now: Whole,
   // The cell that the ray is in just after `now`.
   cursor: Cursor<n>,
   // The boundaries that the ray is on at `now`.
@@ -18,8 +18,18 @@ pub type Walker<n> {
   is_done: Bool,
 }
 
+pub spec fn Walker.duration<n>(self) -> Int { @cursor.timetable.duration.value() }
+
+pub spec fn Walker.is_valid<n>(self) -> Bool {
+  0 <= @now.value() <= @duration()
+    and if @is_done { @now.value() == @duration() } else { @cursor.is_at(@now.value()) }
+}
+
 pub fn Walker.new<n>(timetable: Timetable<n>, corners: Corners) -> Walker<n> {
   require 2 <= n <= 3
+  claim result.is_valid()
+    and result.now.value() == 0
+    and result.duration() == timetable.duration.value()
 
   var crossed = 0, lies_on = 0
   for index, axis in timetable.axes {
@@ -43,6 +53,15 @@ pub inline fn Walker.next<n, E>(
   edit self,
   empty_block: fn([Int; n]) -> Block<n>? fails E,
 ) -> Step<n>? fails E {
+  proved require @is_valid()
+  claim @duration() == (old self).duration()
+  claim if succeeds { @is_valid() }
+  claim if succeeds and result is none { (old @now).value() == @duration() }
+  claim if succeeds and result is some(step) {
+    step.duration.value() == @duration()
+      and (old @now).value() == step.entry_tick.value() <= step.exit_tick.value() == @now.value()
+  }
+
   if @is_done { return none }
   if @behind != 0 and @next_grazed() is some(step) { return step }
   cell = @cursor.cell
@@ -57,6 +76,12 @@ pub inline fn Walker.next<n, E>(
 
 // Returns the next cell that the policy reports at `now`, before the cursor's.
 fn Walker.next_grazed<n>(edit self) -> Step<n>? {
+  claim identical(self, Walker { ..old self, behind: @behind })
+  claim if result is some(step) {
+    step.duration.value() == @duration()
+      and step.entry_tick.value() == @now.value() == step.exit_tick.value()
+  }
+
   while @behind != 0 {
     behind = @behind
     @behind -= 1
@@ -90,6 +115,8 @@ fn Walker.touches_more_at_end<n>(self) -> Bool {
 // one of them isn't even now.
 inline fn Walker.empty_until<n, E>(self, empty_block: fn([Int; n]) -> Block<n>? fails E) -> Whole?
     fails E {
+  claim if succeeds and result is some(tick) { tick.value() <= @duration() }
+
   var until = @cursor.block_exit(try block_at(@cursor.cell, empty_block))
   if @corners is not :all_touched { return until }
 

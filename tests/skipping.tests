@@ -18,6 +18,13 @@ fn skipping_steps<n>(
   steps
 }
 
+test "the lists of steps are those that the walks give" (axes: [Near; 3], corners: Corners) {
+  beam = near_scene(axes).ray()
+  expect describe(beam.steps(corners)) == describe(skipping_steps(beam, corners, _ => none))
+  expect describe(beam.steps_skipping(corners, cell => Block.around(cell, [2, 3, 4])))
+    == describe(skipping_steps(beam, corners, cell => Block.around(cell, [2, 3, 4])))
+}
+
 expect Block.around([-1, 17], [16, 4]) == Block { low: [-16, 16], high: [-1, 19] }
 
 expect Block.around([Int.min_value(), Int.max_value()], [3, 3]) == Block {
