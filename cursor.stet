@@ -51,7 +51,7 @@ pub inline fn Cursor.next_exit<n>(self) -> Whole {
 // Moves over each boundary that the ray reaches at this tick, and returns their axes.
 pub inline fn Cursor.cross<n>(edit self, tick: Whole) -> AxisSet {
   proved require tick.value() <= @timetable.duration.value()
-  claim identical(@timetable, old @timetable)
+  claim identical(@timetable, old @timetable) and result < 1 << n
   claim every index, axis in @timetable.axes {
     if (old @exits)[index].value() == tick.value() {
       has_axis(result, index)
@@ -116,6 +116,12 @@ pub fn Cursor.block_exit<n>(self, block: Block<n>) -> Whole {
 
 // The cell that's one back on these axes. Where the ray lies on a boundary, that's the lower cell.
 pub fn Cursor.cell_behind<n>(self, behind: AxisSet) -> [Int; n] {
+  claim every index, axis in @timetable.axes {
+    result[index]
+      == @cell[index]
+        + if not has_axis(behind, index) { 0 } else if axis.direction < 0 { 1 } else { -1 }
+  }
+
   var cell = @cell
   for index, axis in @timetable.axes {
     if has_axis(behind, index) {

@@ -7,8 +7,9 @@ pub module
 import ./block
 import ./corners as policies
 import ./fraction
+import ./geometry { Scene }
 import ./step as steps
-import ./timetable { Span, Timetable }
+import ./timetable { Span, Timetable, follows_scene }
 import ./walker { Walker }
 import ./whole { Whole }
 
@@ -35,7 +36,7 @@ RayError is Shown {
 }
 
 // A straight line between two points of a grid with n axes, where n is 2 or 3.
-pub type Ray<n> { timetable: Timetable<n> }
+pub type Ray<n> { internal readonly timetable: Timetable<n> }
 
 pub fn Ray.new<n>(
   from: [Fraction; n],
@@ -43,6 +44,7 @@ pub fn Ray.new<n>(
   cell_size: [Fraction; n] = [Fraction(1); n],
 ) -> Ray<n> fails RayError {
   require 2 <= n <= 3
+  claim if succeeds { result.timetable.follows(Scene { from, to, cell_size }) }
 
   var spans = [Span { from: whole.zero, to: whole.zero, width: whole.one }; n]
   for index in 0..n {
@@ -51,7 +53,9 @@ pub fn Ray.new<n>(
     if not spans[index].is_in_range() { fail :out_of_range(index) }
   }
 
-  Ray { timetable: Timetable(spans) }
+  timetable = Timetable(spans)
+  proof follows_scene(timetable, spans, Scene { from, to, cell_size })
+  Ray { timetable }
 }
 
 // Calls `visit` with each step in order. Returns the step at which it said to stop, or none if the
@@ -103,13 +107,18 @@ pub fn Ray.steps_skipping<n, E>(
 ) -> List<Step<n>> fails E {
   require 2 <= n <= 3
   claim if succeeds { shares_add_up(result, @timetable.duration.value()) }
+  claim if succeeds {
+    every step in result { step.is_true_of(@timetable) }
+  }
 
   var walker = Walker(@timetable, corners), found = List<Step<n>>()
   while walker.next(empty_block) is some(step) {
-    invariant walker.is_valid() and walker.duration() == @timetable.duration.value()
+    invariant walker.is_valid() and identical(walker.timetable(), @timetable)
     invariant found.sum(earlier => earlier.ticks()) == walker.now.value()
     invariant every earlier in found {
-      earlier.duration.value() == walker.duration() and earlier.ticks() >= 0
+      earlier.duration.value() == walker.duration()
+        and earlier.ticks() >= 0
+        and earlier.is_true_of(@timetable)
     }
 
     found.push(step)

@@ -1,5 +1,6 @@
 // What a walk reports about each cell.
 import ./fraction { Fraction, ratio }
+import ./timetable { Timetable }
 import ./whole { Whole }
 
 // A side of a cell. `outward` is the direction along `axis` in which it faces, so a ray that moves
@@ -60,4 +61,11 @@ pub fn Step.share<n>(self) -> Fraction {
   ratio(@exit_tick.sub(@entry_tick), @duration)
 }
 
-pub spec fn Step.ticks<n>(self) -> Int { @exit_tick.value() - @entry_tick.value() }
+internal spec fn Step.ticks<n>(self) -> Int { @exit_tick.value() - @entry_tick.value() }
+
+// Whether the ray is in the cell when the step says that it is.
+internal spec fn Step.is_true_of<n>(self, timetable: Timetable<n>) -> Bool {
+  0 <= @entry_tick.value() <= @exit_tick.value() <= timetable.duration.value()
+    and timetable.holds(@cell, @entry_tick.value())
+    and (@is_skipped or timetable.holds(@cell, @exit_tick.value()))
+}

@@ -2,7 +2,11 @@
 //
 // Time is counted in ticks. The ray's duration is chosen so that every crossing, on every axis,
 // falls on a whole tick. A walk then only has to add and compare whole numbers.
+
+part proofs/timetable
+
 import ./fraction { Fraction }
+import ./geometry { Scene, is_in_slab, scaled }
 import ./whole { Whole }
 
 // A ray's endpoints on one axis, in a unit that makes both of them and a cell's width whole.
@@ -10,16 +14,27 @@ pub data Span { from: Whole, to: Whole, width: Whole } where whole.zero.is_less(
 
 pub fn Span.new(from: Fraction, to: Fraction, cell_size: Fraction) -> Span {
   require whole.zero.is_less(cell_size.top)
+  claim result.is_like(
+    scaled(from, to, cell_size),
+    scaled(to, from, cell_size),
+    scaled(cell_size, from, to),
+  )
 
   // The least common denominator keeps the numbers small, and so the walk fast.
   common = from.bottom.gcd(to.bottom)
   from_scale = to.bottom.exact_div(common)
   to_scale = from.bottom.exact_div(common)
-  Span {
+  span = Span {
     from: from.top.mul(from_scale).mul(cell_size.bottom),
     to: to.top.mul(to_scale).mul(cell_size.bottom),
     width: from.bottom.mul(from_scale).mul(cell_size.top),
   }
+
+  prove scaled(from, to, cell_size) == common.value() * span.from.value()
+  prove scaled(to, from, cell_size) == common.value() * span.to.value()
+  prove scaled(cell_size, from, to) == common.value() * span.width.value()
+  prove scaled(cell_size, from, to) / span.width.value() == common.value()
+  span
 }
 
 // What this axis multiplies the ray's duration by: the distance that it covers, or 1 if it has
@@ -49,12 +64,15 @@ pub data Axis {
   period: Whole = whole.one,
 }
 
-// `pace` is the number of ticks that the ray takes to cover one of the span's units.
-fn Axis.new(span: Span, pace: Whole) -> Axis {
+// `duration` has to be a multiple of the span's clock factor.
+fn Axis.new(span: Span, duration: Whole) -> Axis {
   require span.is_in_range()
-  proved require pace.value() > 0
-  claim result.is_valid(pace.value() * span.clock_factor().value())
+  proved require duration.value() > 0
+  claim result.is_valid(duration.value())
+  claim result.follows(span.from.value(), span.to.value(), span.width.value(), duration.value())
 
+  // The ray takes this many ticks to cover one of the span's units.
+  pace = duration.exact_div(span.clock_factor())
   Span { from, to, width } = span
   direction = if from.is_less(to) { 1 } else if to.is_less(from) { -1 } else { 0 }
   cell = from.floor_div(width)
@@ -71,49 +89,43 @@ fn Axis.new(span: Span, pace: Whole) -> Axis {
     else => (if starts_on_boundary { width } else { offset }).mul(pace)
   }
 
-  Axis { direction, first_cell, starts_on_boundary, first_exit, period: width.mul(pace) }
+  axis = Axis { direction, first_cell, starts_on_boundary, first_exit, period: width.mul(pace) }
+  spec wall = first_cell * width.value()
+  prove if direction > 0 {
+    axis.first_exit.value() == (wall + width.value() - from.value()) * pace.value()
+      and duration.value() == pace.value() * (to.value() - from.value())
+  }
+
+  prove if direction < 0 {
+    axis.first_exit.value() == (from.value() - wall) * pace.value()
+      and duration.value() == pace.value() * (from.value() - to.value())
+  }
+
+  prove axis.follows(from.value(), to.value(), width.value(), duration.value()) by {
+    cases direction
+    unfold axis.follows(from.value(), to.value(), width.value(), duration.value())
+  }
+
+  axis
 }
 
 pub type Timetable<n> { pub readonly axes: [Axis; n], pub readonly duration: Whole }
   claim @duration.value() > 0
   claim every axis in @axes { axis.is_valid(@duration.value()) }
 
-// The tick at which the line leaves a cell, on an axis along which it moves.
-pub spec fn Axis.exit_from(self, cell: Int) -> Int {
-  @first_exit.value() + (cell - @first_cell) * @direction * @period.value()
-}
-
-pub spec fn Axis.is_valid(self, duration: Int) -> Bool {
-  (exit, period) = (@first_exit.value(), @period.value())
-  if @direction == 0 {
-    exit > duration
-  } else {
-    0 < exit <= period and @starts_on_boundary == (exit == period)
-  }
-}
-
 pub fn Timetable.new<n>(spans: [Span; n]) -> Timetable<n> {
   require 2 <= n <= 3
-
-  var factors = [whole.one; n], duration = whole.one
-  for index, span in spans {
-    factors[index] = span.clock_factor()
-    duration = duration.mul(factors[index])
+  claim every index, span in spans {
+    result.axes[index].follows(
+      span.from.value(),
+      span.to.value(),
+      span.width.value(),
+      result.duration.value(),
+    )
   }
 
-  var axes = [Axis {}; n]
-  for index, span in spans { axes[index] = Axis(span, duration.exact_div(factors[index])) }
+  var duration = whole.one, axes = [Axis {}; n]
+  for span in spans { duration = duration.mul(span.clock_factor()) }
+  for index, span in spans { axes[index] = Axis(span, duration) }
   Timetable { axes, duration }
-}
-
-// Whether `tick` is when the ray moves on from this cell on one axis.
-pub spec fn Timetable.is_exit<n>(self, index: Int, cell: Int, tick: Int) -> Bool {
-  require 0 <= index < n
-
-  axis = @axes[index]
-  if axis.direction == 0 {
-    cell == axis.first_cell and tick > @duration.value()
-  } else {
-    tick == axis.exit_from(cell)
-  }
 }

@@ -1,6 +1,6 @@
 // Turns a cursor's moves into steps, following a corner policy and skipping empty blocks.
 import ./block { Block }
-import ./corners { AxisSet, Contact, Corners, is_reported }
+import ./corners { AxisSet, Contact, Corners, has_axis, is_reported }
 import ./cursor { Cursor }
 import ./step { Face, Step, new_step }
 import ./timetable { Timetable }
@@ -22,14 +22,35 @@ pub spec fn Walker.duration<n>(self) -> Int { @cursor.timetable.duration.value()
 
 pub spec fn Walker.is_valid<n>(self) -> Bool {
   0 <= @now.value() <= @duration()
-    and if @is_done { @now.value() == @duration() } else { @cursor.is_at(@now.value()) }
+    and if @is_done {
+      @now.value() == @duration()
+    } else {
+      @cursor.is_at(@now.value()) and @is_contact_right()
+    }
 }
+
+spec fn Walker.is_contact_right<n>(self) -> Bool {
+  @contact.crossed < 1 << n
+    and @contact.is_start == (@now.value() == 0)
+    and @is_lies_on_right()
+    and every index, axis in @cursor.timetable.axes {
+      has_axis(@contact.crossed, index)
+        == (axis.direction != 0
+          and @cursor.exits[index].value() == @now.value() + axis.period.value())
+    }
+}
+
+spec fn Walker.is_lies_on_right<n>(self) -> Bool {
+  @contact.lies_on < 1 << n and every index, axis in @cursor.timetable.axes {
+    has_axis(@contact.lies_on, index) == (axis.direction == 0 and axis.starts_on_boundary)
+  }
+}
+
+pub spec fn Walker.timetable<n>(self) -> Timetable<n> { @cursor.timetable }
 
 pub fn Walker.new<n>(timetable: Timetable<n>, corners: Corners) -> Walker<n> {
   require 2 <= n <= 3
-  claim result.is_valid()
-    and result.now.value() == 0
-    and result.duration() == timetable.duration.value()
+  claim result.is_valid() and result.now.value() == 0 and identical(result.timetable(), timetable)
 
   var crossed = 0, lies_on = 0
   for index, axis in timetable.axes {
@@ -54,13 +75,15 @@ pub inline fn Walker.next<n, E>(
   empty_block: fn([Int; n]) -> Block<n>? fails E,
 ) -> Step<n>? fails E {
   proved require @is_valid()
-  claim @duration() == (old self).duration()
+  claim identical(@timetable(), (old self).timetable())
   claim if succeeds { @is_valid() }
   claim if succeeds and result is none { (old @now).value() == @duration() }
   claim if succeeds and result is some(step) {
     step.duration.value() == @duration()
       and (old @now).value() == step.entry_tick.value() <= step.exit_tick.value() == @now.value()
   }
+
+  claim if succeeds and result is some(step) { step.is_true_of(@timetable()) }
 
   if @is_done { return none }
   if @behind != 0 and @next_grazed() is some(step) { return step }
@@ -82,6 +105,9 @@ fn Walker.next_grazed<n>(edit self) -> Step<n>? {
       and step.entry_tick.value() == @now.value() == step.exit_tick.value()
   }
 
+  proved require @is_valid() and not @is_done
+  claim if result is some(step) { step.is_true_of(@timetable()) }
+
   while @behind != 0 {
     behind = @behind
     @behind -= 1
@@ -96,6 +122,13 @@ fn Walker.next_grazed<n>(edit self) -> Step<n>? {
 }
 
 inline fn Walker.leave_cell<n>(edit self, take exit: Whole) {
+  proved require not @is_done and @is_lies_on_right() and 0 < exit.value() <= @duration()
+  proved require @cursor.is_at(exit.value() - 1)
+    or (exit.value() == @duration() and @cursor.is_at(exit.value()))
+  claim @is_valid()
+    and @now.value() == (old exit).value()
+    and identical(@timetable(), (old self).timetable())
+
   if exit.is_less(@cursor.timetable.duration) or @touches_more_at_end() {
     @contact = Contact { ..@contact, crossed: @cursor.cross(exit), is_start: false }
     if not @contact.is_plain() { @behind = @contact.crossed | @contact.lies_on }

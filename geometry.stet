@@ -1,0 +1,46 @@
+// Says what it means for a ray to be in a cell, in terms of the caller's fractions alone. The
+// claims in proved.stet are judged by this, and no code uses it.
+import ./fraction { Fraction }
+
+// Whether cell * width <= from + (to - from) * time <= (cell + 1) * width, where the time is
+// ticks / duration.
+pub spec fn is_in_slab(
+  from: Int,
+  to: Int,
+  width: Int,
+  cell: Int,
+  ticks: Int,
+  duration: Int,
+) -> Bool {
+  opaque
+  cell * width * duration <= from * duration + (to - from) * ticks <= (cell + 1) * width * duration
+}
+
+// One of three fractions, multiplied by all three denominators so that it's whole.
+pub spec fn scaled(number: Fraction, second: Fraction, third: Fraction) -> Int {
+  number.top.value() * second.bottom.value() * third.bottom.value()
+}
+
+// A ray and its grid, as the caller gives them.
+pub data Scene<n> { from: [Fraction; n], to: [Fraction; n], cell_size: [Fraction; n] }
+
+// Whether the ray's point at the time ticks / duration is in this cell, or on its boundary.
+pub spec fn Scene.holds<n>(self, cell: [Int; n], ticks: Int, duration: Int) -> Bool {
+  0 <= ticks <= duration
+    and duration > 0
+    and every index in 0..n { @holds_on_axis(index, cell[index], ticks, duration) }
+}
+
+pub spec fn Scene.holds_on_axis<n>(self, index: Int, cell: Int, ticks: Int, duration: Int) -> Bool {
+  require 0 <= index < n
+
+  (from, to, size) = (@from[index], @to[index], @cell_size[index])
+  is_in_slab(
+    scaled(from, to, size),
+    scaled(to, from, size),
+    scaled(size, from, to),
+    cell,
+    ticks,
+    duration,
+  )
+}

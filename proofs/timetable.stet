@@ -1,0 +1,197 @@
+// What a timetable means, and why it agrees with the geometry.
+
+part of timetable
+
+// The tick at which the line leaves a cell, on an axis along which it moves.
+pub spec fn Axis.exit_from(self, cell: Int) -> Int {
+  opaque
+  @first_exit.value() + (cell - @first_cell) * @direction * @period.value()
+}
+
+pub spec fn Axis.is_valid(self, duration: Int) -> Bool {
+  (exit, period) = (@first_exit.value(), @period.value())
+  if @direction == 0 {
+    exit > duration
+  } else {
+    0 < exit <= period and @starts_on_boundary == (exit == period)
+  }
+}
+
+// Whether `tick` is when the ray moves on from this cell on one axis.
+pub spec fn Timetable.is_exit<n>(self, index: Int, cell: Int, tick: Int) -> Bool {
+  require 0 <= index < n
+
+  axis = @axes[index]
+  if axis.direction == 0 {
+    cell == axis.first_cell and tick > @duration.value()
+  } else {
+    tick == axis.exit_from(cell)
+  }
+}
+
+pub spec fn Axis.entry_to(self, cell: Int) -> Int { @exit_from(cell) - @period.value() }
+
+// Whether the line stays in this cell, or on its boundary, on an axis along which it doesn't move.
+pub spec fn Axis.lies_in(self, cell: Int) -> Bool {
+  cell == @first_cell or (@starts_on_boundary and cell == @first_cell - 1)
+}
+
+// Whether the ray is in this cell, or on its boundary, at this tick.
+pub spec fn Timetable.holds<n>(self, cell: [Int; n], tick: Int) -> Bool {
+  every index, axis in @axes {
+    if axis.direction == 0 {
+      axis.lies_in(cell[index])
+    } else {
+      axis.entry_to(cell[index]) <= tick <= axis.exit_from(cell[index])
+    }
+  }
+}
+
+// Cells are left in order, a period apart.
+pub proof fn exits_are_in_order(axis: Axis, earlier: Int, later: Int) {
+  about axis.exit_from(earlier), axis.exit_from(later)
+  spec apart = axis.exit_from(later) - axis.exit_from(earlier)
+  spec cells = if axis.direction > 0 { later - earlier } else { earlier - later }
+  claim if axis.direction != 0 and cells == 1 { apart == axis.period.value() }
+  claim if axis.direction != 0 and axis.period.value() > 0 and cells > 1 {
+    apart >= 2 * axis.period.value()
+  }
+
+  unfold axis.exit_from(earlier)
+  unfold axis.exit_from(later)
+}
+
+// Whether these are the span's measurements in a unit that's a whole number of times smaller.
+pub spec fn Span.is_like(self, from: Int, to: Int, width: Int) -> Bool {
+  times = width / max(1, @width.value())
+  times > 0
+    and from == times * @from.value()
+    and to == times * @to.value()
+    and width == times * @width.value()
+}
+
+// Whether these are the crossings of a point that takes `duration` ticks to go from `from` to `to`.
+pub spec fn Axis.follows(self, from: Int, to: Int, width: Int, duration: Int) -> Bool {
+  opaque
+  wall = @first_cell * width
+  (exit, period) = (@first_exit.value(), @period.value())
+  width > 0 and match @direction {
+    0 => from == to and wall <= from < wall + width and @starts_on_boundary == (from == wall)
+    1 => from < to
+      and (to - from) * period == width * duration
+      and (to - from) * exit == (wall + width - from) * duration
+    else => from > to
+      and (from - to) * period == width * duration
+      and (from - to) * exit == (from - wall) * duration
+  }
+}
+
+pub spec fn Timetable.follows<n>(self, scene: Scene<n>) -> Bool {
+  every index, axis in @axes {
+    (from, to, size) = (scene.from[index], scene.to[index], scene.cell_size[index])
+    axis.follows(
+      scaled(from, to, size),
+      scaled(to, from, size),
+      scaled(size, from, to),
+      @duration.value(),
+    )
+  }
+}
+
+pub proof fn unit_is_ignored(
+  axis: Axis,
+  span: Span,
+  from: Int,
+  to: Int,
+  width: Int,
+  duration: Int,
+) {
+  require span.is_like(from, to, width),
+    axis.follows(span.from.value(), span.to.value(), span.width.value(), duration)
+  claim axis.follows(from, to, width, duration)
+
+  unfold axis.follows(from, to, width, duration)
+  unfold axis.follows(span.from.value(), span.to.value(), span.width.value(), duration)
+}
+
+// The crossings say exactly when the point is in each cell, even at times between ticks.
+pub proof fn crossings_are_right(
+  axis: Axis,
+  from: Int,
+  to: Int,
+  width: Int,
+  duration: Int,
+  cell: Int,
+  time: Int,
+  end: Int,
+) {
+  require axis.follows(from, to, width, duration), duration > 0, end > 0
+  claim is_in_slab(from, to, width, cell, time, end)
+    == if axis.direction == 0 {
+      axis.lies_in(cell)
+    } else {
+      axis.entry_to(cell) * end <= time * duration <= axis.exit_from(cell) * end
+    }
+
+  unfold axis.follows(from, to, width, duration)
+  unfold is_in_slab(from, to, width, cell, time, end)
+  unfold axis.exit_from(cell)
+}
+
+pub proof fn follows_scene<n>(timetable: Timetable<n>, spans: [Span; n], scene: Scene<n>) {
+  require every index, span in spans {
+    (from, to, size) = (scene.from[index], scene.to[index], scene.cell_size[index])
+    span.is_like(scaled(from, to, size), scaled(to, from, size), scaled(size, from, to))
+      and timetable.axes[index].follows(
+        span.from.value(),
+        span.to.value(),
+        span.width.value(),
+        timetable.duration.value(),
+      )
+  }
+
+  claim timetable.follows(scene)
+
+  prove every index, axis in timetable.axes {
+    (from, to, size) = (scene.from[index], scene.to[index], scene.cell_size[index])
+    axis.follows(
+      scaled(from, to, size),
+      scaled(to, from, size),
+      scaled(size, from, to),
+      timetable.duration.value(),
+    )
+  } by {
+    (from, to, size) = (scene.from[index], scene.to[index], scene.cell_size[index])
+    unit_is_ignored(
+      axis,
+      spans[index],
+      scaled(from, to, size),
+      scaled(to, from, size),
+      scaled(size, from, to),
+      timetable.duration.value(),
+    )
+  }
+}
+
+// A cell that the timetable has the ray in at a tick holds the ray's point at that time.
+pub proof fn held_in_scene<n>(timetable: Timetable<n>, scene: Scene<n>, cell: [Int; n], tick: Int) {
+  spec duration = timetable.duration.value()
+
+  require timetable.follows(scene), timetable.holds(cell, tick), 0 <= tick <= duration
+
+  claim scene.holds(cell, tick, duration)
+
+  prove every index in 0..n { scene.holds_on_axis(index, cell[index], tick, duration) } by {
+    (from, to, size) = (scene.from[index], scene.to[index], scene.cell_size[index])
+    crossings_are_right(
+      timetable.axes[index],
+      scaled(from, to, size),
+      scaled(to, from, size),
+      scaled(size, from, to),
+      duration,
+      cell[index],
+      tick,
+      duration,
+    )
+  }
+}
