@@ -20,6 +20,8 @@ pub fn Block.around<n>(cell: [Int; n], size: [Int; n]) -> Block<n> {
 }
 
 pub fn Block.has<n>(self, cell: [Int; n]) -> Bool {
+  claim result == every axis in 0..n { @low[axis] <= cell[axis] <= @high[axis] }
+
   for axis in 0..n {
     if not (@low[axis] <= cell[axis] <= @high[axis]) { return false }
   }

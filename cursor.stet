@@ -101,6 +101,7 @@ pub fn Cursor.leap<n>(edit self, tick: Whole) {
 // The tick at which the ray passes one of a block's far sides, or ends.
 pub fn Cursor.block_exit<n>(self, block: Block<n>) -> Whole {
   claim result.value() <= @timetable.duration.value()
+  claim @is_short_of_far_sides(block, result.value())
 
   var first = @timetable.duration
   for index, axis in @timetable.axes {
@@ -108,6 +109,13 @@ pub fn Cursor.block_exit<n>(self, block: Block<n>) -> Whole {
     edge = if axis.direction > 0 { block.high[index] } else { block.low[index] }
     cells_left = Whole((i128(edge) - @cell[index]).abs())
     exit = @exits[index].add(cells_left.mul(axis.period))
+    prove if (edge - @cell[index]) * axis.direction >= 0 {
+      exit.value() == axis.exit_from(edge)
+    } by {
+      unfold axis.exit_from(edge)
+      unfold axis.exit_from(@cell[index])
+    }
+
     if exit.is_less(first) { first = exit }
   }
 
@@ -130,4 +138,45 @@ pub fn Cursor.cell_behind<n>(self, behind: AxisSet) -> [Int; n] {
   }
 
   cell
+}
+
+// Whether the cursor has yet to reach this cell, on some axis.
+pub spec fn Cursor.is_before<n>(self, cell: [Int; n]) -> Bool {
+  any index, axis in @timetable.axes {
+    (axis.direction > 0 and cell[index] > @cell[index])
+      or (axis.direction < 0 and cell[index] < @cell[index])
+  }
+}
+
+// The axes on which this cell differs from the cursor's.
+pub spec fn Cursor.lag<n>(self, cell: [Int; n]) -> Int {
+  claim 0 <= result < 8
+
+  (if n > 0 and cell[0] != @cell[0] { 1 } else { 0 })
+    + (if n > 1 and cell[1] != @cell[1] { 2 } else { 0 })
+    + (if n > 2 and cell[2] != @cell[2] { 4 } else { 0 })
+}
+
+// Whether, by this tick, the ray hasn't passed any of a block's far sides that are still ahead.
+pub spec fn Cursor.is_short_of_far_sides<n>(self, block: Block<n>, tick: Int) -> Bool {
+  every index, axis in @timetable.axes {
+    (if axis.direction > 0 and @cell[index] <= block.high[index] {
+      tick <= axis.exit_from(block.high[index])
+    })
+      and (if axis.direction < 0 and @cell[index] >= block.low[index] {
+        tick <= axis.exit_from(block.low[index])
+      })
+  }
+}
+
+// Whether the ray has entered the cell on every axis before it leaves on any, or ends.
+pub spec fn Cursor.is_in_step<n>(self) -> Bool {
+  every index, axis in @timetable.axes {
+    entry = @exits[index].value() - axis.period.value()
+    axis.direction == 0
+      or (entry <= @timetable.duration.value() and every exit in @exits {
+        entry < exit.value()
+          and (entry < @timetable.duration.value() or exit.value() > @timetable.duration.value())
+      })
+  }
 }

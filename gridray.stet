@@ -10,7 +10,7 @@ import ./fraction
 import ./geometry { Scene }
 import ./step as steps
 import ./timetable { Span, Timetable, follows_scene }
-import ./walker { Walker }
+import ./walker { Walker, is_declared }
 import ./whole { Whole }
 
 pub type Fraction = fraction.Fraction
@@ -95,6 +95,13 @@ pub fn Ray.walk_skipping<n, E>(
 pub fn Ray.steps<n>(self, corners: Corners) -> List<Step<n>> {
   require 2 <= n <= 3
   claim shares_add_up(result, @timetable.duration.value())
+  claim is_in_order(result)
+    and every step in result { step.is_true_of(@timetable) and not step.is_skipped }
+  claim every cell: [Int; n] {
+    if @timetable.counts(corners, cell) { reports(result, cell) }
+  }
+
+  claim if corners is :all_touched { has_no_repeats(result) }
 
   @steps_skipping(corners, _ => none)
 }
@@ -111,6 +118,24 @@ pub fn Ray.steps_skipping<n, E>(
     every step in result { step.is_true_of(@timetable) }
   }
 
+  claim if succeeds { is_in_order(result) }
+
+  claim if succeeds {
+    every step in result {
+      if step.is_skipped { is_declared(step.cell, empty_block) }
+    }
+  }
+
+  claim if succeeds {
+    every cell: [Int; n] {
+      if @timetable.counts(corners, cell) {
+        reports(result, cell) or is_declared(cell, empty_block)
+      }
+    }
+  }
+
+  claim if succeeds and corners is :all_touched { has_no_repeats(result) }
+
   var walker = Walker(@timetable, corners), found = List<Step<n>>()
   while walker.next(empty_block) is some(step) {
     invariant walker.is_valid() and identical(walker.timetable(), @timetable)
@@ -119,6 +144,24 @@ pub fn Ray.steps_skipping<n, E>(
       earlier.duration.value() == walker.duration()
         and earlier.ticks() >= 0
         and earlier.is_true_of(@timetable)
+    }
+
+    invariant walker.corners == corners
+    invariant is_in_order(found)
+      and walker.now.value()
+        == if found.is_empty() { 0 } else { found[found.size - 1].exit_tick.value() }
+    invariant every earlier in found {
+      if earlier.is_skipped { is_declared(earlier.cell, empty_block) }
+    }
+
+    invariant every cell: [Int; n] {
+      if @timetable.counts(corners, cell) {
+        walker.is_pending(cell) or reports(found, cell) or is_declared(cell, empty_block)
+      }
+    }
+
+    invariant if corners is :all_touched {
+      has_no_repeats(found) and every earlier in found { not walker.is_pending(earlier.cell) }
     }
 
     found.push(step)
@@ -146,4 +189,21 @@ pub fn Ray.weighted_sum<n, E>(self, weight: fn([Int; n]) -> Int fails E) -> Frac
 spec fn shares_add_up<n>(all: [Step<n>], duration: Int) -> Bool {
   all.sum(step => step.ticks()) == duration
     and every step in all { step.duration.value() == duration and step.ticks() >= 0 }
+}
+
+internal spec fn reports<n>(all: [Step<n>], cell: [Int; n]) -> Bool {
+  any step in all { step.cell == cell }
+}
+
+internal spec fn has_no_repeats<n>(all: [Step<n>]) -> Bool {
+  every later, step in all {
+    every earlier in 0..later { all[earlier].cell != step.cell }
+  }
+}
+
+// Whether the first step begins at 0, and each of the others when the one before it ends.
+internal spec fn is_in_order<n>(all: [Step<n>]) -> Bool {
+  every index, step in all {
+    step.entry_tick.value() == if index == 0 { 0 } else { all[index - 1].exit_tick.value() }
+  }
 }

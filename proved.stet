@@ -37,5 +37,7 @@ pub fn in_two_and_three_dimensions(
   corners: Corners,
 ) {
   _ = skipping_walk(flat, corners, flat_blocks)
+  _ = Ray(flat.from, flat.to).steps(corners)
+  _ = Ray(solid.from, solid.to).steps(corners)
   _ = skipping_walk(solid, corners, solid_blocks)
 }

@@ -65,7 +65,10 @@ internal spec fn Step.ticks<n>(self) -> Int { @exit_tick.value() - @entry_tick.v
 
 // Whether the ray is in the cell when the step says that it is.
 internal spec fn Step.is_true_of<n>(self, timetable: Timetable<n>) -> Bool {
+  opaque
   0 <= @entry_tick.value() <= @exit_tick.value() <= timetable.duration.value()
+    and @duration.value() == timetable.duration.value()
     and timetable.holds(@cell, @entry_tick.value())
+    and timetable.is_first_tick(@cell, @entry_tick.value())
     and (@is_skipped or timetable.holds(@cell, @exit_tick.value()))
 }

@@ -5,6 +5,7 @@
 
 part proofs/timetable
 
+import ./corners { Corners }
 import ./fraction { Fraction }
 import ./geometry { Scene, is_in_slab, scaled }
 import ./whole { Whole }

@@ -1,4 +1,7 @@
 // Turns a cursor's moves into steps, following a corner policy and skipping empty blocks.
+
+part proofs/walker
+
 import ./block { Block }
 import ./corners { AxisSet, Contact, Corners, has_axis, is_reported }
 import ./cursor { Cursor }
@@ -7,7 +10,7 @@ import ./timetable { Timetable }
 import ./whole { Whole }
 
 pub type Walker<n> {
-  corners: Corners,
+  pub readonly corners: Corners,
   pub readonly now: Whole,
   // The cell that the ray is in just after `now`.
   cursor: Cursor<n>,
@@ -18,39 +21,11 @@ pub type Walker<n> {
   is_done: Bool,
 }
 
-pub spec fn Walker.duration<n>(self) -> Int { @cursor.timetable.duration.value() }
-
-pub spec fn Walker.is_valid<n>(self) -> Bool {
-  0 <= @now.value() <= @duration()
-    and if @is_done {
-      @now.value() == @duration()
-    } else {
-      @cursor.is_at(@now.value()) and @is_contact_right()
-    }
-}
-
-spec fn Walker.is_contact_right<n>(self) -> Bool {
-  @contact.crossed < 1 << n
-    and @contact.is_start == (@now.value() == 0)
-    and @is_lies_on_right()
-    and every index, axis in @cursor.timetable.axes {
-      has_axis(@contact.crossed, index)
-        == (axis.direction != 0
-          and @cursor.exits[index].value() == @now.value() + axis.period.value())
-    }
-}
-
-spec fn Walker.is_lies_on_right<n>(self) -> Bool {
-  @contact.lies_on < 1 << n and every index, axis in @cursor.timetable.axes {
-    has_axis(@contact.lies_on, index) == (axis.direction == 0 and axis.starts_on_boundary)
-  }
-}
-
-pub spec fn Walker.timetable<n>(self) -> Timetable<n> { @cursor.timetable }
-
 pub fn Walker.new<n>(timetable: Timetable<n>, corners: Corners) -> Walker<n> {
   require 2 <= n <= 3
   claim result.is_valid() and result.now.value() == 0 and identical(result.timetable(), timetable)
+  claim result.corners == corners
+    and every cell: [Int; n] { result.is_pending(cell) == timetable.counts(corners, cell) }
 
   var crossed = 0, lies_on = 0
   for index, axis in timetable.axes {
@@ -59,7 +34,7 @@ pub fn Walker.new<n>(timetable: Timetable<n>, corners: Corners) -> Walker<n> {
     }
   }
 
-  Walker {
+  walker = Walker {
     corners,
     now: whole.zero,
     cursor: Cursor(timetable),
@@ -67,6 +42,12 @@ pub fn Walker.new<n>(timetable: Timetable<n>, corners: Corners) -> Walker<n> {
     behind: crossed | lies_on,
     is_done: false,
   }
+
+  prove every cell: [Int; n] { walker.is_pending(cell) == timetable.counts(corners, cell) } by {
+    all_pending_at_start(walker, cell)
+  }
+
+  walker
 }
 
 // Returns the next step, or none if the walk is complete.
@@ -75,45 +56,113 @@ pub inline fn Walker.next<n, E>(
   empty_block: fn([Int; n]) -> Block<n>? fails E,
 ) -> Step<n>? fails E {
   proved require @is_valid()
-  claim identical(@timetable(), (old self).timetable())
-  claim if succeeds { @is_valid() }
-  claim if succeeds and result is none { (old @now).value() == @duration() }
-  claim if succeeds and result is some(step) {
-    step.duration.value() == @duration()
-      and (old @now).value() == step.entry_tick.value() <= step.exit_tick.value() == @now.value()
+  claim if succeeds { @is_valid() and @is_same_walk(old self) }
+  claim if succeeds and result is some(step) { @took_step(old self, step, empty_block) }
+  claim if succeeds and result is none {
+    (old @now).value() == @duration() and every cell: [Int; n] { not (old self).is_pending(cell) }
   }
-
-  claim if succeeds and result is some(step) { step.is_true_of(@timetable()) }
 
   if @is_done { return none }
   if @behind != 0 and @next_grazed() is some(step) { return step }
+  @next_crossed(empty_block)
+}
+
+// Returns the step for the cursor's cell, or for the empty run that begins there, and moves on.
+inline fn Walker.next_crossed<n, E>(
+  edit self,
+  empty_block: fn([Int; n]) -> Block<n>? fails E,
+) -> Step<n> fails E {
+  proved require @is_valid() and not @is_done and @behind == 0
+  claim if succeeds { @is_valid() and @is_same_walk(old self) }
+  claim if succeeds { @took_step(old self, result, empty_block) }
+
   cell = @cursor.cell
-  empty_until = @empty_until(empty_block)
-  if empty_until is some(tick) { @cursor.leap(tick) }
+  is_skipped = @skip_empty(empty_block)
   exit = @cursor.next_exit()
-  is_skipped = empty_until is not none
   step = new_step(cell, @face(@contact.crossed), is_skipped, @now, exit, @cursor.timetable.duration)
+  proof cursor_step_is_true(old self, step)
   @leave_cell(exit)
+  prove every other: [Int; n] {
+    (old self).is_pending(other)
+      == (@timetable().counts(@corners, other)
+        and (other == cell or (old @cursor).is_before(other)))
+  } by {
+    unfold (old self).is_pending(other)
+  }
+
+  proof cells_at_contact(old self, cell)
   step
+}
+
+// Moves the cursor to the last cell of the empty run that it's in, or returns false if there's
+// none.
+inline fn Walker.skip_empty<n, E>(edit self, empty_block: fn([Int; n]) -> Block<n>? fails E) -> Bool
+    fails E {
+  proved require @is_valid() and not @is_done
+  claim identical(self, Walker { ..old self, cursor: @cursor }) and @is_same_walk(old self)
+  claim if succeeds {
+    if result { is_declared((old @cursor).cell, empty_block) } else { identical(self, old self) }
+  }
+
+  claim if succeeds {
+    @cursor.is_in_step() and every exit in @cursor.exits { exit.value() > @now.value() }
+  }
+
+  claim if succeeds {
+    every cell: [Int; n] {
+      passed_only_declared(@cursor, old @cursor, @corners, cell, empty_block)
+    }
+  }
+
+  tick = @empty_until(empty_block) else return false
+  @cursor.leap(tick)
+  prove every cell: [Int; n] {
+    passed_only_declared(@cursor, old @cursor, @corners, cell, empty_block)
+  } by {
+    if @timetable().counts(@corners, cell) {
+      leap_passes_only(old self, @cursor, tick.value(), cell)
+    }
+  }
+
+  true
 }
 
 // Returns the next cell that the policy reports at `now`, before the cursor's.
 fn Walker.next_grazed<n>(edit self) -> Step<n>? {
+  proved require @is_valid() and not @is_done
   claim identical(self, Walker { ..old self, behind: @behind })
   claim if result is some(step) {
-    step.duration.value() == @duration()
+    step.is_true_of(@timetable())
+      and not step.is_skipped
       and step.entry_tick.value() == @now.value() == step.exit_tick.value()
+      and (@corners is not :all_touched or (old self).is_pending(step.cell))
+  } else {
+    @behind == 0
   }
 
-  proved require @is_valid() and not @is_done
-  claim if result is some(step) { step.is_true_of(@timetable()) }
+  claim every cell: [Int; n] {
+    @is_pending(cell)
+      == ((old self).is_pending(cell) and not (result is some(step) and step.cell == cell))
+  }
 
   while @behind != 0 {
+    invariant identical(self, Walker { ..old self, behind: @behind })
+    invariant every cell: [Int; n] { @is_pending(cell) == (old self).is_pending(cell) }
+
+    spec before = self
     behind = @behind
     @behind -= 1
     if is_reported(@corners, @contact, behind) {
       face = @face(@contact.crossed & ~behind)
       cell = @cursor.cell_behind(behind)
+      proof graze_settles_one(before, cell, cell)
+      proof grazed_cell_is_entered(before, cell)
+      prove every other: [Int; n] {
+        @is_pending(other) == (before.is_pending(other) and other != cell)
+      } by {
+        graze_settles_one(before, cell, other)
+      }
+
       return new_step(cell, face, false, @now, @now, @cursor.timetable.duration)
     }
   }
@@ -122,12 +171,18 @@ fn Walker.next_grazed<n>(edit self) -> Step<n>? {
 }
 
 inline fn Walker.leave_cell<n>(edit self, take exit: Whole) {
-  proved require not @is_done and @is_lies_on_right() and 0 < exit.value() <= @duration()
-  proved require @cursor.is_at(exit.value() - 1)
-    or (exit.value() == @duration() and @cursor.is_at(exit.value()))
-  claim @is_valid()
-    and @now.value() == (old exit).value()
-    and identical(@timetable(), (old self).timetable())
+  proved require every later in @cursor.exits { exit.value() <= later.value() }
+  proved require exit.value() == @duration()
+    or any later in @cursor.exits { exit.value() == later.value() }
+  proved require not @is_done
+    and @behind == 0
+    and @is_lies_on_right()
+    and 0 < exit.value() <= @duration()
+  proved require @cursor.is_in_step()
+  claim @is_valid() and @now.value() == (old exit).value() and @is_same_walk(old self)
+  claim every cell: [Int; n] {
+    @is_pending(cell) == (@timetable().counts(@corners, cell) and (old @cursor).is_before(cell))
+  }
 
   if exit.is_less(@cursor.timetable.duration) or @touches_more_at_end() {
     @contact = Contact { ..@contact, crossed: @cursor.cross(exit), is_start: false }
@@ -137,6 +192,11 @@ inline fn Walker.leave_cell<n>(edit self, take exit: Whole) {
   }
 
   @now = exit
+  prove every cell: [Int; n] {
+    @is_pending(cell) == (@timetable().counts(@corners, cell) and (old @cursor).is_before(cell))
+  } by {
+    if not @is_done { crossing_loses_none(old @cursor, self, cell) }
+  }
 }
 
 // Whether the ray ends on a boundary, and the policy counts the cells beyond it.
@@ -148,28 +208,67 @@ fn Walker.touches_more_at_end<n>(self) -> Bool {
 // one of them isn't even now.
 inline fn Walker.empty_until<n, E>(self, empty_block: fn([Int; n]) -> Block<n>? fails E) -> Whole?
     fails E {
-  claim if succeeds and result is some(tick) { tick.value() <= @duration() }
+  proved require @is_valid() and not @is_done
+  claim if succeeds and result is some(tick) {
+    tick.value() <= @duration() and is_declared(@cursor.cell, empty_block)
+  }
 
-  var until = @cursor.block_exit(try block_at(@cursor.cell, empty_block))
+  claim if succeeds and result is some(tick) {
+    every cell: [Int; n] {
+      if @meets_before(cell, tick.value()) { is_declared(cell, empty_block) }
+    }
+  }
+
+  var until = try @lane_empty_until(0, empty_block)
   if @corners is not :all_touched { return until }
 
   // A ray that lies on a boundary also touches the cells across it, which may be in other blocks.
-  for behind in 1..=@contact.lies_on {
-    if (behind & ~@contact.lies_on) != 0 { continue }
-    exit = @cursor.block_exit(try block_at(@cursor.cell_behind(behind), empty_block))
+  for lane in 1..@contact.lies_on + 1 {
+    invariant until.value() <= @duration()
+    invariant every cell: [Int; n] {
+      if @meets_before(cell, until.value()) and @lane(cell) < lane {
+        is_declared(cell, empty_block)
+      }
+    }
+
+    if (lane & ~@contact.lies_on) != 0 { continue }
+    exit = try @lane_empty_until(lane, empty_block)
     if exit.is_less(until) { until = exit }
   }
 
   until
 }
 
-// Asks the caller for an empty block, and ignores one that doesn't hold the cell.
-inline fn block_at<n, E>(
-  cell: [Int; n],
+// The same for one lane of cells, which is behind the cursor on the axes in `lane`.
+inline fn Walker.lane_empty_until<n, E>(
+  self,
+  lane: AxisSet,
   empty_block: fn([Int; n]) -> Block<n>? fails E,
-) -> Block<n>? fails E {
-  block = try empty_block(cell)
-  if block.has(cell) { block } else { none }
+) -> Whole? fails E {
+  proved require @is_valid() and not @is_done
+  claim if succeeds and result is some(tick) {
+    tick.value() <= @duration() and (lane != 0 or is_declared(@cursor.cell, empty_block))
+  }
+
+  claim if succeeds and result is some(tick) {
+    every cell: [Int; n] {
+      if @meets_before(cell, tick.value()) and @lane(cell) == lane {
+        is_declared(cell, empty_block)
+      }
+    }
+  }
+
+  asked = @cursor.cell_behind(lane)
+  block = try empty_block(asked)
+  if not block.has(asked) { return none }
+  exit = @cursor.block_exit(block)
+  prove every cell: [Int; n] {
+    if @meets_before(cell, exit.value()) and @lane(cell) == lane { block.has(cell) }
+  } by {
+    block_covers_lane(self, block, asked, exit.value(), cell)
+  }
+
+  exit
 }
 
 // The face that the ray enters by when it crosses these axes.

@@ -195,3 +195,83 @@ pub proof fn held_in_scene<n>(timetable: Timetable<n>, scene: Scene<n>, cell: [I
     )
   }
 }
+
+// Whether there's a time at which the ray is in this cell or on its boundary. That's so if the
+// ray's own times and those for which it's between the cell's walls on each axis all overlap.
+pub spec fn Timetable.touches<n>(self, cell: [Int; n]) -> Bool {
+  every index, axis in @axes {
+    if axis.direction == 0 {
+      axis.lies_in(cell[index])
+    } else {
+      axis.entry_to(cell[index]) <= @duration.value()
+        and axis.exit_from(cell[index]) >= 0
+        and every at, other in @axes {
+          other.direction == 0 or other.entry_to(cell[at]) <= axis.exit_from(cell[index])
+        }
+    }
+  }
+}
+
+// Whether the cell's share is more than zero.
+pub spec fn Timetable.crosses<n>(self, cell: [Int; n]) -> Bool {
+  every index, axis in @axes {
+    if axis.direction == 0 {
+      cell[index] == axis.first_cell
+    } else {
+      axis.entry_to(cell[index]) < @duration.value()
+        and axis.exit_from(cell[index]) > 0
+        and every at, other in @axes {
+          other.direction == 0 or other.entry_to(cell[at]) < axis.exit_from(cell[index])
+        }
+    }
+  }
+}
+
+// Whether a walk with this policy has to report the cell.
+pub spec fn Timetable.counts<n>(self, corners: Corners, cell: [Int; n]) -> Bool {
+  if corners is :all_touched { @touches(cell) } else { @crosses(cell) }
+}
+
+// Whether the ray starts at this tick, or reaches one of the cell's near walls then.
+pub spec fn Timetable.is_first_tick<n>(self, cell: [Int; n], tick: Int) -> Bool {
+  tick == 0
+    or any index, axis in @axes { axis.direction != 0 and axis.entry_to(cell[index]) == tick }
+}
+
+// If the ray's point is in a cell at any time, the timetable has it touch that cell, and no later.
+pub proof fn touched_in_timetable<n>(
+  timetable: Timetable<n>,
+  scene: Scene<n>,
+  cell: [Int; n],
+  time: Int,
+  end: Int,
+) {
+  spec duration = timetable.duration.value()
+
+  require timetable.follows(scene), scene.holds(cell, time, end)
+
+  claim timetable.touches(cell)
+  claim every index, axis in timetable.axes {
+    axis.direction == 0 or axis.entry_to(cell[index]) * end <= time * duration
+  }
+
+  prove every index, axis in timetable.axes {
+    if axis.direction == 0 {
+      axis.lies_in(cell[index])
+    } else {
+      axis.entry_to(cell[index]) * end <= time * duration <= axis.exit_from(cell[index]) * end
+    }
+  } by {
+    (from, to, size) = (scene.from[index], scene.to[index], scene.cell_size[index])
+    crossings_are_right(
+      axis,
+      scaled(from, to, size),
+      scaled(to, from, size),
+      scaled(size, from, to),
+      duration,
+      cell[index],
+      time,
+      end,
+    )
+  }
+}

@@ -1,0 +1,331 @@
+// What a walker's state means, and which cells it has still to report.
+
+part of walker
+
+pub spec fn Walker.duration<n>(self) -> Int { @cursor.timetable.duration.value() }
+
+pub spec fn Walker.is_valid<n>(self) -> Bool {
+  0 <= @now.value() <= @duration()
+    and if @is_done {
+      @now.value() == @duration()
+    } else {
+      @cursor.is_at(@now.value()) and @is_contact_right()
+    }
+}
+
+spec fn Walker.is_contact_right<n>(self) -> Bool {
+  @contact.crossed < 1 << n
+    and @contact.is_start == (@now.value() == 0)
+    and (@contact.is_start or @contact.crossed != 0)
+    and @is_lies_on_right()
+    and every index, axis in @cursor.timetable.axes {
+      has_axis(@contact.crossed, index)
+        == (axis.direction != 0
+          and @cursor.exits[index].value() == @now.value() + axis.period.value())
+    }
+}
+
+spec fn Walker.is_lies_on_right<n>(self) -> Bool {
+  @contact.lies_on < 1 << n and every index, axis in @cursor.timetable.axes {
+    has_axis(@contact.lies_on, index) == (axis.direction == 0 and axis.starts_on_boundary)
+  }
+}
+
+pub spec fn Walker.timetable<n>(self) -> Timetable<n> { @cursor.timetable }
+
+// Whether the policy has to report this cell, and the walker hasn't yet come to it.
+pub spec fn Walker.is_pending<n>(self, cell: [Int; n]) -> Bool {
+  opaque
+  not @is_done
+    and @timetable().counts(@corners, cell)
+    and (@cursor.is_before(cell) or cell == @cursor.cell or @will_graze(cell))
+}
+
+spec fn Walker.will_graze<n>(self, cell: [Int; n]) -> Bool {
+  lag = @cursor.lag(cell)
+  @corners is :all_touched
+    and @timetable().holds(cell, @now.value())
+    and 0 < lag <= @behind
+    and is_reported(@corners, @contact, lag)
+}
+
+// Whether the caller gives an empty block that holds this cell, when it's asked about some cell.
+pub spec fn is_declared<n, E>(
+  cell: [Int; n],
+  empty_block: fn([Int; n]) -> Block<n>? fails E,
+) -> Bool {
+  opaque
+  any asked: [Int; n] { empty_block(asked) returns some(block) and block.has(cell) }
+}
+
+pub spec fn Walker.is_same_walk<n>(self, before: Walker<n>) -> Bool {
+  identical(@timetable(), before.timetable()) and @corners == before.corners
+}
+
+// Whether `step` is true, and accounts for all that has changed since `before`. A cell stops being
+// pending only by being reported or declared empty, and never starts again.
+pub spec fn Walker.took_step<n, E>(
+  self,
+  before: Walker<n>,
+  step: Step<n>,
+  empty_block: fn([Int; n]) -> Block<n>? fails E,
+) -> Bool {
+  step.is_true_of(@timetable())
+    and step.duration.value() == @duration()
+    and before.now.value() == step.entry_tick.value() <= step.exit_tick.value() == @now.value()
+    and (if step.is_skipped { is_declared(step.cell, empty_block) })
+    and (if @corners is :all_touched {
+      before.is_pending(step.cell) and not @is_pending(step.cell)
+    })
+    and every cell: [Int; n] {
+      if @is_pending(cell) {
+        before.is_pending(cell)
+      } else if before.is_pending(cell) {
+        step.cell == cell or is_declared(cell, empty_block)
+      }
+    }
+}
+
+// Whether the cursor hasn't moved back from a cell since `before`, or past it unless it's empty.
+spec fn passed_only_declared<n, E>(
+  after: Cursor<n>,
+  before: Cursor<n>,
+  corners: Corners,
+  cell: [Int; n],
+  empty_block: fn([Int; n]) -> Block<n>? fails E,
+) -> Bool {
+  if before.timetable.counts(corners, cell) {
+    if after.is_before(cell) {
+      before.is_before(cell)
+    } else if before.is_before(cell) {
+      is_declared(cell, empty_block)
+    }
+  }
+}
+
+// Whether the cell is one back from the cursor's on the axes in `behind`, and level on the rest.
+spec fn Walker.is_behind<n>(self, cell: [Int; n], behind: AxisSet) -> Bool {
+  every index, axis in @cursor.timetable.axes {
+    cell[index]
+      == @cursor.cell[index]
+        + if not has_axis(behind, index) { 0 } else if axis.direction < 0 { 1 } else { -1 }
+  }
+}
+
+// The cells that the ray is on at `now` are those behind the cursor on some of the contact's axes.
+proof fn cells_at_contact<n>(walker: Walker<n>, cell: [Int; n]) {
+  spec lag = walker.cursor.lag(cell)
+
+  require 2 <= n <= 3, walker.is_valid(), not walker.is_done
+  require walker.timetable().holds(cell, walker.now.value())
+
+  claim walker.is_behind(cell, lag)
+  claim every index in 0..n {
+    if has_axis(lag, index) {
+      has_axis(walker.contact.crossed, index) or has_axis(walker.contact.lies_on, index)
+    }
+  }
+
+  claim walker.timetable().touches(cell) and not walker.cursor.is_before(cell)
+}
+
+// Every one of those cells is reported at the first contact at which the ray is on it.
+proof fn grazed_if_new<n>(walker: Walker<n>, cell: [Int; n]) {
+  spec lag = walker.cursor.lag(cell)
+  spec contact = walker.contact
+
+  require 2 <= n <= 3, walker.is_valid(), not walker.is_done
+  require walker.timetable().holds(cell, walker.now.value()), cell != walker.cursor.cell
+
+  claim 0 < lag <= (contact.crossed | contact.lies_on)
+  claim is_reported(:all_touched, contact, lag)
+    == (contact.is_start or any index in 0..n {
+      has_axis(contact.crossed, index) and cell[index] == walker.cursor.cell[index]
+    })
+
+  claim if contact.is_plain() { not is_reported(:all_touched, contact, lag) }
+
+  cells_at_contact(walker, cell)
+  prove every index in 0..n {
+    has_axis(lag, index) == (cell[index] != walker.cursor.cell[index])
+  }
+
+  prove lag < 1 << n
+  axis_sets(contact, lag)
+}
+
+proof fn axis_sets(contact: Contact, lag: AxisSet) {
+  require lag != 0
+  require every index in 0..3 {
+    if has_axis(lag, index) {
+      has_axis(contact.crossed, index) or has_axis(contact.lies_on, index)
+    }
+  }
+
+  claim lag <= (contact.crossed | contact.lies_on)
+  claim is_reported(:all_touched, contact, lag)
+    == (contact.is_start or any index in 0..3 {
+      has_axis(contact.crossed, index) and not has_axis(lag, index)
+    })
+
+  claim if contact.is_plain() { not is_reported(:all_touched, contact, lag) }
+}
+
+proof fn all_pending_at_start<n>(walker: Walker<n>, cell: [Int; n]) {
+  require 2 <= n <= 3, walker.is_valid(), not walker.is_done, walker.now.value() == 0
+  require walker.behind == (walker.contact.crossed | walker.contact.lies_on)
+  claim walker.is_pending(cell) == walker.timetable().counts(walker.corners, cell)
+
+  unfold walker.is_pending(cell)
+  if walker.timetable().counts(walker.corners, cell)
+      and not walker.cursor.is_before(cell)
+      and cell != walker.cursor.cell {
+    prove walker.corners is :all_touched
+    prove walker.timetable().holds(cell, 0)
+    grazed_if_new(walker, cell)
+  }
+}
+
+// Reporting a grazed cell settles that cell and no other.
+proof fn graze_settles_one<n>(walker: Walker<n>, grazed: [Int; n], cell: [Int; n]) {
+  require 2 <= n <= 3, walker.is_valid(), not walker.is_done, walker.behind > 0
+  require is_reported(walker.corners, walker.contact, walker.behind),
+    walker.is_behind(grazed, walker.behind)
+
+  spec after = Walker { ..walker, behind: walker.behind - 1 }
+  claim after.is_pending(cell) == (walker.is_pending(cell) and cell != grazed)
+  claim if walker.corners is :all_touched { walker.is_pending(grazed) }
+
+  grazed_cell_is_entered(walker, grazed)
+  prove walker.behind < 1 << n
+  prove walker.cursor.lag(grazed) == walker.behind
+  cells_at_contact(walker, grazed)
+  if walker.timetable().holds(cell, walker.now.value()) { cells_at_contact(walker, cell) }
+  unfold walker.is_pending(cell)
+  unfold walker.is_pending(grazed)
+  unfold after.is_pending(cell)
+}
+
+// After a crossing, the cells that are pending are those that the cursor hadn't reached before it.
+proof fn crossing_loses_none<n>(before: Cursor<n>, walker: Walker<n>, cell: [Int; n]) {
+  require 2 <= n <= 3, walker.is_valid(), not walker.is_done, walker.now.value() > 0
+  require identical(before.timetable, walker.timetable())
+  require every index, axis in before.timetable.axes {
+    walker.cursor.cell[index]
+      == before.cell[index]
+        + if has_axis(walker.contact.crossed, index) { axis.direction } else { 0 }
+  }
+
+  require walker.contact.crossed != 0
+  require walker.behind
+    == if walker.contact.is_plain() { 0 } else { walker.contact.crossed | walker.contact.lies_on }
+  claim walker.is_pending(cell)
+    == (walker.timetable().counts(walker.corners, cell) and before.is_before(cell))
+
+  unfold walker.is_pending(cell)
+  if walker.cursor.is_before(cell) or cell == walker.cursor.cell {
+    prove before.is_before(cell)
+  } else if walker.timetable().counts(walker.corners, cell) {
+    if walker.timetable().holds(cell, walker.now.value()) {
+      cells_at_contact(walker, cell)
+      grazed_if_new(walker, cell)
+      prove before.is_before(cell) == any index in 0..n {
+        has_axis(walker.contact.crossed, index) and cell[index] == walker.cursor.cell[index]
+      }
+
+      if walker.corners is not :all_touched { prove not before.is_before(cell) }
+    } else {
+      prove not before.is_before(cell)
+    }
+  }
+}
+
+// Whether the ray has yet to leave this cell, and enters it before `tick`, on each axis.
+spec fn Walker.meets_before<n>(self, cell: [Int; n], tick: Int) -> Bool {
+  every index, axis in @cursor.timetable.axes {
+    if axis.direction == 0 {
+      cell[index] == axis.first_cell or (@corners is :all_touched and axis.lies_in(cell[index]))
+    } else {
+      (if axis.direction > 0 {
+        cell[index] >= @cursor.cell[index]
+      } else {
+        cell[index] <= @cursor.cell[index]
+      }) and axis.entry_to(cell[index]) < tick
+    }
+  }
+}
+
+// The axes on which the ray lies on a boundary and this cell is below it.
+spec fn Walker.lane<n>(self, cell: [Int; n]) -> Int {
+  claim 0 <= result <= @contact.lies_on
+
+  @cursor.lag(cell) & @contact.lies_on
+}
+
+// Until the ray passes a far side of a block that holds one cell of a lane, it holds them all.
+proof fn block_covers_lane<n>(
+  walker: Walker<n>,
+  block: Block<n>,
+  asked: [Int; n],
+  tick: Int,
+  cell: [Int; n],
+) {
+  require 2 <= n <= 3, walker.is_valid(), not walker.is_done
+  require walker.meets_before(cell, tick),
+    walker.is_behind(asked, walker.lane(cell)),
+    block.has(asked)
+  require walker.cursor.is_short_of_far_sides(block, tick)
+  claim block.has(cell)
+
+  prove every index in 0..n {
+    has_axis(walker.lane(cell), index)
+      == (walker.timetable().axes[index].direction == 0
+        and cell[index] != walker.cursor.cell[index])
+  }
+}
+
+// The cells that a leap passes are met before its tick.
+proof fn leap_passes_only<n>(walker: Walker<n>, after: Cursor<n>, tick: Int, cell: [Int; n]) {
+  require 2 <= n <= 3, walker.is_valid(), not walker.is_done
+  require identical(after.timetable, walker.timetable())
+  require every index, axis in after.timetable.axes {
+    after.cell[index] == walker.cursor.cell[index]
+      or (walker.cursor.exits[index].value()
+        < tick
+        <= after.exits[index].value()
+        < tick + axis.period.value())
+  }
+
+  require walker.timetable().counts(walker.corners, cell)
+  claim if after.is_before(cell) { walker.cursor.is_before(cell) }
+  claim if walker.cursor.is_before(cell) and not after.is_before(cell) {
+    walker.meets_before(cell, tick)
+  }
+}
+
+proof fn cursor_step_is_true<n>(walker: Walker<n>, step: Step<n>) {
+  require 2 <= n <= 3, walker.is_valid(), not walker.is_done
+  require step.cell == walker.cursor.cell, step.duration.value() == walker.duration()
+  require walker.now.value()
+    == step.entry_tick.value()
+    <= step.exit_tick.value()
+    <= walker.duration()
+  require step.is_skipped
+    or every exit in walker.cursor.exits { step.exit_tick.value() <= exit.value() }
+  claim step.is_true_of(walker.timetable())
+    and walker.timetable().holds(step.cell, walker.now.value())
+
+  unfold step.is_true_of(walker.timetable())
+}
+
+proof fn grazed_cell_is_entered<n>(walker: Walker<n>, grazed: [Int; n]) {
+  require 2 <= n <= 3, walker.is_valid(), not walker.is_done, walker.behind > 0
+  require is_reported(walker.corners, walker.contact, walker.behind),
+    walker.is_behind(grazed, walker.behind)
+  claim walker.timetable().holds(grazed, walker.now.value())
+  claim walker.timetable().is_first_tick(grazed, walker.now.value())
+
+  prove walker.contact.is_start or any index in 0..n {
+    has_axis(walker.contact.crossed, index) and not has_axis(walker.behind, index)
+  }
+}
