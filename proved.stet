@@ -1,43 +1,153 @@
 // The package's rules, in terms of the caller's own fractions. This file is only here for its
 // proofs, and the package's users can't import it.
-import ./geometry { Scene }
-import ./gridray { Block, Corners, Ray, Step }
-import ./timetable { held_in_scene }
 
-// The list stands for whatever blocks a caller declares empty.
-fn skipping_walk<n>(scene: Scene<n>, corners: Corners, blocks: [Block<n>]) -> List<Step<n>> {
-  // The ray is in each step's cell at its entry time, and still there at its exit time.
+part proofs/proved
+
+import ./geometry { Scene, is_in_slab, scaled }
+import ./gridray { Block, Corners, Fraction, Ray, Step, reports }
+import ./timetable { Timetable, held_in_scene, touched_in_timetable }
+
+// Each step is entered when the ray first reaches its cell, and the ray is still there at its exit.
+fn times_are_exact<n>(scene: Scene<n>, corners: Corners, blocks: [Block<n>]) -> List<Step<n>> {
   claim if succeeds {
-    every step in result { is_in_its_cell(scene, step) }
+    every step in result { is_exact(scene, step) }
   }
 
   ray = Ray(scene.from, scene.to, scene.cell_size)
   steps = ray.steps_skipping(corners, cell => blocks.first_where(block => block.has(cell)))
-  prove every step in steps { is_in_its_cell(scene, step) } by {
-    held_in_scene(ray.timetable, scene, step.cell, step.entry_tick.value())
-    if not step.is_skipped {
-      held_in_scene(ray.timetable, scene, step.cell, step.exit_tick.value())
-    }
+  prove every step in steps { is_exact(scene, step) } by {
+    true_step_is_exact(ray.timetable, scene, step)
   }
 
   steps
 }
 
-spec fn is_in_its_cell<n>(scene: Scene<n>, step: Step<n>) -> Bool {
-  scene.holds(step.cell, step.entry_tick.value(), step.duration.value())
-    and (step.is_skipped or scene.holds(step.cell, step.exit_tick.value(), step.duration.value()))
+spec fn is_exact<n>(scene: Scene<n>, step: Step<n>) -> Bool {
+  (entry, duration) = (step.entry_tick.value(), step.duration.value())
+  scene.holds(step.cell, entry, duration)
+    and (step.is_skipped or scene.holds(step.cell, step.exit_tick.value(), duration))
+    and every time: Fraction {
+      if scene.holds(step.cell, time.top.value(), time.bottom.value()) {
+        entry * time.bottom.value() <= time.top.value() * duration
+      }
+    }
+}
+
+// Whatever time one picks, each cell that the ray is in or on at that time is reported.
+fn no_touched_cell_is_missed<n>(scene: Scene<n>, cell: [Int; n], time: Fraction) -> List<Step<n>> {
+  claim if succeeds and scene.holds(cell, time.top.value(), time.bottom.value()) {
+    reports(result, cell)
+  }
+
+  ray = Ray(scene.from, scene.to, scene.cell_size)
+  proof if scene.holds(cell, time.top.value(), time.bottom.value()) {
+    touched_in_timetable(ray.timetable, scene, cell, time.top.value(), time.bottom.value())
+  }
+
+  ray.steps(:all_touched)
+}
+
+// Each cell that a ray visits is visited by its reverse. The reverse is a ray too, so they have the
+// same cells.
+fn reversing_keeps_the_cells<n>(scene: Scene<n>) -> (List<Step<n>>, List<Step<n>>) {
+  claim if succeeds {
+    every step in result.0 { reports(result.1, step.cell) }
+  }
+
+  forward = Ray(scene.from, scene.to, scene.cell_size)
+  backward = Ray(scene.to, scene.from, scene.cell_size)
+  steps = forward.steps(:all_touched)
+  prove every step in steps { backward.timetable.touches(step.cell) } by {
+    reversed = Scene { ..scene, from: scene.to, to: scene.from }
+    (entry, duration) = (step.entry_tick.value(), step.duration.value())
+    true_step_is_exact(forward.timetable, scene, step)
+    reverse_has_same_points(scene, step.cell, entry, duration)
+    touched_in_timetable(backward.timetable, reversed, step.cell, duration - entry, duration)
+  }
+
+  (steps, backward.steps(:all_touched))
+}
+
+// With and without skipping, the ray enters the same occupied cells at the same times. Any cell
+// that's in none of the blocks may be occupied.
+fn skipping_keeps_the_hits<n>(
+  ray: Ray<n>,
+  corners: Corners,
+  blocks: [Block<n>],
+) -> (List<Step<n>>, List<Step<n>>) {
+  claim has_each_hit(result.0, result.1, corners, blocks)
+    and has_each_hit(result.1, result.0, corners, blocks)
+
+  plain = ray.steps(corners)
+  skipping = ray.steps_skipping(corners, cell => blocks.first_where(block => block.has(cell)))
+  prove every step in plain {
+    if corners is :all_touched or step.ticks() > 0 { ray.timetable.counts(corners, step.cell) }
+  } by {
+    true_step_counts(ray.timetable, step)
+  }
+
+  prove every step in skipping {
+    if not step.is_skipped and (corners is :all_touched or step.ticks() > 0) {
+      ray.timetable.counts(corners, step.cell)
+    }
+  } by {
+    true_step_counts(ray.timetable, step)
+  }
+
+  prove every step in plain {
+    every other in skipping {
+      if other.cell == step.cell { is_same_entry(step, other) }
+    }
+  } by {
+    one_entry_to_a_cell(ray.timetable, step, other)
+  }
+
+  (plain, skipping)
+}
+
+// This leaves out the cells that a staircase only grazes.
+spec fn has_each_hit<n>(
+  steps: [Step<n>],
+  others: [Step<n>],
+  corners: Corners,
+  blocks: [Block<n>],
+) -> Bool {
+  every step in steps {
+    if (corners is :all_touched or step.ticks() > 0)
+        and not any block in blocks { block.has(step.cell) } {
+      any other in others { other.cell == step.cell and is_same_entry(step, other) }
+    }
+  }
+}
+
+spec fn is_same_entry<n>(a: Step<n>, b: Step<n>) -> Bool {
+  a.entry_tick.value() == b.entry_tick.value() and a.duration.value() == b.duration.value()
 }
 
 // A generic function is proved for the sizes that it's called with.
-pub fn in_two_and_three_dimensions(
-  flat: Scene<2>,
-  flat_blocks: [Block<2>],
-  solid: Scene<3>,
-  solid_blocks: [Block<3>],
+pub fn flat_laws(
+  scene: Scene<2>,
   corners: Corners,
+  blocks: [Block<2>],
+  cell: [Int; 2],
+  time: Fraction,
 ) {
-  _ = skipping_walk(flat, corners, flat_blocks)
-  _ = Ray(flat.from, flat.to).steps(corners)
-  _ = Ray(solid.from, solid.to).steps(corners)
-  _ = skipping_walk(solid, corners, solid_blocks)
+  laws(scene, corners, blocks, cell, time)
+}
+
+pub fn solid_laws(
+  scene: Scene<3>,
+  corners: Corners,
+  blocks: [Block<3>],
+  cell: [Int; 3],
+  time: Fraction,
+) {
+  laws(scene, corners, blocks, cell, time)
+}
+
+fn laws<n>(scene: Scene<n>, corners: Corners, blocks: [Block<n>], cell: [Int; n], time: Fraction) {
+  _ = times_are_exact(scene, corners, blocks)
+  _ = no_touched_cell_is_missed(scene, cell, time)
+  _ = reversing_keeps_the_cells(scene)
+  _ = skipping_keeps_the_hits(Ray(scene.from, scene.to, scene.cell_size), corners, blocks)
 }

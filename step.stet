@@ -70,5 +70,6 @@ internal spec fn Step.is_true_of<n>(self, timetable: Timetable<n>) -> Bool {
     and @duration.value() == timetable.duration.value()
     and timetable.holds(@cell, @entry_tick.value())
     and timetable.is_first_tick(@cell, @entry_tick.value())
+    and (@ticks() == 0 or timetable.is_in_main_lane(@cell))
     and (@is_skipped or timetable.holds(@cell, @exit_tick.value()))
 }

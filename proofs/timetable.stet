@@ -275,3 +275,8 @@ pub proof fn touched_in_timetable<n>(
     )
   }
 }
+
+// Whether the cell is the one that gets the ray's share, on each axis along which it doesn't move.
+pub spec fn Timetable.is_in_main_lane<n>(self, cell: [Int; n]) -> Bool {
+  every index, axis in @axes { axis.direction != 0 or cell[index] == axis.first_cell }
+}
