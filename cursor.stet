@@ -109,12 +109,7 @@ pub fn Cursor.block_exit<n>(self, block: Block<n>) -> Whole {
     edge = if axis.direction > 0 { block.high[index] } else { block.low[index] }
     cells_left = Whole((i128(edge) - @cell[index]).abs())
     exit = @exits[index].add(cells_left.mul(axis.period))
-    prove if (edge - @cell[index]) * axis.direction >= 0 {
-      exit.value() == axis.exit_from(edge)
-    } by {
-      unfold axis.exit_from(edge)
-      unfold axis.exit_from(@cell[index])
-    }
+    prove if (edge - @cell[index]) * axis.direction >= 0 { exit.value() == axis.exit_from(edge) }
 
     if exit.is_less(first) { first = exit }
   }

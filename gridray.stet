@@ -83,8 +83,6 @@ pub fn Ray.walk_skipping<n, E>(
 
   var walker = Walker(@timetable, corners)
   while walker.next(empty_block) is some(step) {
-    invariant walker.is_valid()
-
     if visit(step) is :stop { return step }
   }
 
@@ -177,8 +175,6 @@ pub fn Ray.weighted_sum<n, E>(self, weight: fn([Int; n]) -> Int fails E) -> Frac
 
   var walker = Walker(@timetable, :diagonal), total = whole.zero
   while walker.next(_ => none) is some(step) {
-    invariant walker.is_valid()
-
     total = total.add(Whole(weight(step.cell)).mul(step.exit_tick.sub(step.entry_tick)))
   }
 

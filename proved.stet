@@ -61,7 +61,8 @@ fn reversing_keeps_the_cells<n>(scene: Scene<n>) -> (List<Step<n>>, List<Step<n>
     reversed = Scene { ..scene, from: scene.to, to: scene.from }
     (entry, duration) = (step.entry_tick.value(), step.duration.value())
     true_step_is_exact(forward.timetable, scene, step)
-    reverse_has_same_points(scene, step.cell, entry, duration)
+
+    // The reverse is at the same point when it has as long left as the ray has gone.
     touched_in_timetable(backward.timetable, reversed, step.cell, duration - entry, duration)
   }
 
@@ -90,8 +91,6 @@ fn skipping_keeps_the_hits<n>(
     if not step.is_skipped and (corners is :all_touched or step.ticks() > 0) {
       ray.timetable.counts(corners, step.cell)
     }
-  } by {
-    true_step_counts(ray.timetable, step)
   }
 
   prove every step in plain {

@@ -31,8 +31,6 @@ pub fn Span.new(from: Fraction, to: Fraction, cell_size: Fraction) -> Span {
     width: from.bottom.mul(from_scale).mul(cell_size.top),
   }
 
-  prove scaled(from, to, cell_size) == common.value() * span.from.value()
-  prove scaled(to, from, cell_size) == common.value() * span.to.value()
   prove scaled(cell_size, from, to) == common.value() * span.width.value()
   prove scaled(cell_size, from, to) / span.width.value() == common.value()
   span
@@ -102,10 +100,7 @@ fn Axis.new(span: Span, duration: Whole) -> Axis {
       and duration.value() == pace.value() * (from.value() - to.value())
   }
 
-  prove axis.follows(from.value(), to.value(), width.value(), duration.value()) by {
-    cases direction
-    unfold axis.follows(from.value(), to.value(), width.value(), duration.value())
-  }
+  prove axis.follows(from.value(), to.value(), width.value(), duration.value())
 
   axis
 }

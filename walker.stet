@@ -82,15 +82,7 @@ inline fn Walker.next_crossed<n, E>(
   step = new_step(cell, @face(@contact.crossed), is_skipped, @now, exit, @cursor.timetable.duration)
   proof cursor_step_is_true(old self, step)
   @leave_cell(exit)
-  prove every other: [Int; n] {
-    (old self).is_pending(other)
-      == (@timetable().counts(@corners, other)
-        and (other == cell or (old @cursor).is_before(other)))
-  } by {
-    unfold (old self).is_pending(other)
-  }
 
-  proof cells_at_contact(old self, cell)
   step
 }
 
@@ -146,16 +138,12 @@ fn Walker.next_grazed<n>(edit self) -> Step<n>? {
   }
 
   while @behind != 0 {
-    invariant identical(self, Walker { ..old self, behind: @behind })
-    invariant every cell: [Int; n] { @is_pending(cell) == (old self).is_pending(cell) }
-
     spec before = self
     behind = @behind
     @behind -= 1
     if is_reported(@corners, @contact, behind) {
       face = @face(@contact.crossed & ~behind)
       cell = @cursor.cell_behind(behind)
-      proof graze_settles_one(before, cell, cell)
       proof grazed_cell_is_entered(before, cell)
       prove every other: [Int; n] {
         @is_pending(other) == (before.is_pending(other) and other != cell)

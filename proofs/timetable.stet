@@ -56,9 +56,6 @@ pub proof fn exits_are_in_order(axis: Axis, earlier: Int, later: Int) {
   claim if axis.direction != 0 and axis.period.value() > 0 and cells > 1 {
     apart >= 2 * axis.period.value()
   }
-
-  unfold axis.exit_from(earlier)
-  unfold axis.exit_from(later)
 }
 
 // Whether these are the span's measurements in a unit that's a whole number of times smaller.
@@ -109,9 +106,6 @@ pub proof fn unit_is_ignored(
   require span.is_like(from, to, width),
     axis.follows(span.from.value(), span.to.value(), span.width.value(), duration)
   claim axis.follows(from, to, width, duration)
-
-  unfold axis.follows(from, to, width, duration)
-  unfold axis.follows(span.from.value(), span.to.value(), span.width.value(), duration)
 }
 
 // The crossings say exactly when the point is in each cell, even at times between ticks.
@@ -135,7 +129,6 @@ pub proof fn crossings_are_right(
 
   unfold axis.follows(from, to, width, duration)
   unfold is_in_slab(from, to, width, cell, time, end)
-  unfold axis.exit_from(cell)
 }
 
 pub proof fn follows_scene<n>(timetable: Timetable<n>, spans: [Span; n], scene: Scene<n>) {

@@ -146,11 +146,7 @@ proof fn grazed_if_new<n>(walker: Walker<n>, cell: [Int; n]) {
   claim if contact.is_plain() { not is_reported(:all_touched, contact, lag) }
 
   cells_at_contact(walker, cell)
-  prove every index in 0..n {
-    has_axis(lag, index) == (cell[index] != walker.cursor.cell[index])
-  }
 
-  prove lag < 1 << n
   axis_sets(contact, lag)
 }
 
@@ -197,13 +193,8 @@ proof fn graze_settles_one<n>(walker: Walker<n>, grazed: [Int; n], cell: [Int; n
   claim if walker.corners is :all_touched { walker.is_pending(grazed) }
 
   grazed_cell_is_entered(walker, grazed)
-  prove walker.behind < 1 << n
   prove walker.cursor.lag(grazed) == walker.behind
-  cells_at_contact(walker, grazed)
   if walker.timetable().holds(cell, walker.now.value()) { cells_at_contact(walker, cell) }
-  unfold walker.is_pending(cell)
-  unfold walker.is_pending(grazed)
-  unfold after.is_pending(cell)
 }
 
 // After a crossing, the cells that are pending are those that the cursor hadn't reached before it.
@@ -223,11 +214,9 @@ proof fn crossing_loses_none<n>(before: Cursor<n>, walker: Walker<n>, cell: [Int
     == (walker.timetable().counts(walker.corners, cell) and before.is_before(cell))
 
   unfold walker.is_pending(cell)
-  if walker.cursor.is_before(cell) or cell == walker.cursor.cell {
-    prove before.is_before(cell)
-  } else if walker.timetable().counts(walker.corners, cell) {
+  is_passed = not walker.cursor.is_before(cell) and cell != walker.cursor.cell
+  if is_passed and walker.timetable().counts(walker.corners, cell) {
     if walker.timetable().holds(cell, walker.now.value()) {
-      cells_at_contact(walker, cell)
       grazed_if_new(walker, cell)
       prove before.is_before(cell) == any index in 0..n {
         has_axis(walker.contact.crossed, index) and cell[index] == walker.cursor.cell[index]
