@@ -3,7 +3,6 @@
 // A ray's times have a denominator that is a product over its axes. That nearly always fits in 128
 // bits, but the answers have to be exact when it doesn't.
 import big
-import hint
 
 // A number is large only if it can't be small, so `==` compares values.
 pub type Whole = small(i128) | large(Frozen<big.Integer>)
@@ -146,15 +145,13 @@ fn gcd_small(first: i128, second: i128) -> i128 {
   b
 }
 
-// These two are kept out of line, so that the walk's inner loop stays small.
+// These two are functions of their own, so that the walk's inner loop stays small.
 
 fn compare_large(a: Whole, b: Whole) -> Int {
-  hint.no_inline()
   if a is :large(x) and b is :large(y) { x.compare(y) } else { a.to_big().compare(b.to_big()) }
 }
 
 fn add_large(a: Whole, b: Whole) -> Whole {
-  hint.no_inline()
   Whole.from_big(
     if a is :large(x) and b is :large(y) { x.add(y) } else { a.to_big().add(b.to_big()) }
   )
