@@ -130,3 +130,41 @@ test "skipping changes no hit on a ray with any fractions" (axes: [Near; 3], see
   var rng = random.new(seed)
   expect_same_hits(near_scene(axes), edit rng)
 }
+
+// Several cells are occupied here, so it also matters which comes first where they meet at a
+// corner.
+fn expect_same_first_hit<n>(scene: Scene<n>, edit rng: random.Rng) {
+  beam = scene.ray()
+  occupied = cells(beam.steps(:all_touched)).filter(_ => rng.below(4) == 0)
+  for corners in Corners.all {
+    plain = beam.walk(corners, step => if occupied.has(step.cell) { :stop } else { :go_on })
+    var has_stopped = false
+    skipping = beam.walk_skipping(
+      corners,
+      cell => largest_empty_chunk(cell, occupied),
+      step => {
+        expect not has_stopped
+        has_stopped = occupied.has(step.cell)
+        if has_stopped { :stop } else { :go_on }
+      },
+    )
+
+    expect skipping.map(hit => describe([hit])) == plain.map(hit => describe([hit]))
+  }
+}
+
+// Answers as an octree would.
+fn largest_empty_chunk<n>(cell: [Int; n], occupied: [[Int; n]]) -> Block<n>? {
+  for size in [8, 4, 2, 1] {
+    chunk = Block.around(cell, [size; n])
+    if not occupied.any(other => chunk.has(other)) { return chunk }
+  }
+
+  none
+}
+
+test "an octree's empty blocks don't change the first hit" {
+  var rng = random.new(3)
+  each_small_scene<2>([-8, -3, 0, 1, 4, 8], scene => expect_same_first_hit(scene, edit rng))
+  each_small_scene<3>([-4, 0, 1, 4], scene => expect_same_first_hit(scene, edit rng))
+}
