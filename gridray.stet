@@ -117,7 +117,6 @@ pub fn Ray.steps_skipping<n, E>(
   }
 
   claim if succeeds { is_in_order(result) }
-
   claim if succeeds {
     every step in result {
       if step.is_skipped { is_declared(step.cell, empty_block) }

@@ -29,7 +29,11 @@ fn look_through_the_crack() {
 }
 
 fn shine_through_the_fog() {
-  beam = Ray(center(3, 0), center(9, 2))
+  beam = Ray(center(4, 0), center(7, 2))
+  for step in beam.steps(:diagonal) {
+    Console.print("{step.share()} of the beam is in {step.cell}")
+  }
+
   density = beam.weighted_sum(cell => tile(cell).to_digit(10) else 0)
   Console.print("the fog's mean density is {density}")
 }
