@@ -16,6 +16,6 @@
 ## Other rules
 - Where the ray enters a cell through an edge or a corner, the face is that of the last axis crossed, in the order x, y, z.
 - A ray that starts on a boundary begins in the cell that it moves into, and enters it by that face at time 0. Only `:all_touched` reports the cell behind it, or the cell past an end that's on a boundary.
-- Cells that are only grazed come before the cell that the ray moves into at that moment. If those are the cells around a corner, the one across x comes first, then the one across y.
+- Cells that are only grazed come before the cell that the ray moves into at that moment. They go in order of z, then y, then x, each the way that the ray runs, or upward if it doesn't move on that axis. So around a corner, the one across x comes first, then the one across y.
 - A block that doesn't hold the cell that was asked about is ignored. Blocks may overlap, and needn't be aligned.
 - A walk that skips may still report empty cells one at a time: those that are grazed, and under `:all_touched`, those along a boundary whose other side isn't declared empty.

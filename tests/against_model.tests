@@ -27,11 +27,7 @@ fn expect_model<n>(scene: Scene<n>) {
   ray = scene.ray()
   expect visits(ray.steps(:diagonal)) == model.crossed(extents)
   expect visits(ray.steps(:staircase)) == model.staircase(extents)
-
-  // The model has no order for the cells that are first touched at the same moment.
-  touched = visits(ray.steps(:all_touched))
-  expect touched.sorted_by(visit => visit.cell[..])
-    == model.touched(extents).sorted_by(visit => visit.cell[..])
+  expect visits(ray.steps(:all_touched)) == model.touched(extents)
 
   for corners in Corners.all { expect_shares_fill_the_ray(ray.steps(corners)) }
 

@@ -19,6 +19,11 @@ test "eight cells meet at a solid grid's corner" {
   expect beam.steps(:all_touched).size == 8
 }
 
+test "the cells around a solid grid's corner come across x, then y, then z" {
+  expect cells(ray([1, 1, 1], [3, 3, 3], 2).steps(:all_touched))
+    == [[0, 0, 0], [1, 0, 0], [0, 1, 0], [1, 1, 0], [0, 0, 1], [1, 0, 1], [0, 1, 1], [1, 1, 1]]
+}
+
 test "a ray on a boundary touches both sides, and the higher one gets its share" {
   beam = ray([1, 2], [3, 2], 2)
   expect cells(beam.steps(:diagonal)) == [[0, 1], [1, 1]]

@@ -95,8 +95,19 @@ pub fn touched(extents: [Extent]) -> List<Visit> {
     share: if stay.is_owner { minus(stay.to, stay.from) } else { number(0) },
   })
 
+  // The second sort is stable, so the first one decides its ties.
+  visits.sort_by(visit => tie_breaker(visit.cell, extents))
   visits.sort_with((a, b) => is_less(a.entry, b.entry))
   visits
+}
+
+// Cells that are entered at the same moment go by z, then y, then x, each the way the ray runs.
+fn tie_breaker(cell: [Int], extents: [Extent]) -> List<Int> {
+  List
+    .filled_by(cell.size, axis => {
+      if is_less(extents[axis].to, extents[axis].from) { -cell[axis] } else { cell[axis] }
+    })
+    .reversed()
 }
 
 fn overlap(stay: Stay, slab: Stay) -> Stay? {

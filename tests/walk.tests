@@ -28,6 +28,16 @@ test "a ray between two boundaries visits only the cells between them" {
     == ["[1, 0] high_x 0 +1/2", "[0, 0] high_x 1/2 +1/2"]
 }
 
+test "a face's axis and direction lead back to the cell that the ray came from" {
+  (axis, way) = (each(0..3), each(-1, 1))
+  var to = [1; 3]
+  to[axis] += 2 * way
+  [start, entered] = ray([1; 3], to, 2).steps(:diagonal) else panic("it crosses one boundary")
+  face = entered.face else panic("it came from outside")
+  expect face.name == "{if way > 0 { "low" } else { "high" }}_{["x", "y", "z"][axis]}"
+  expect face.axis == axis and entered.cell[axis] + face.outward == start.cell[axis]
+}
+
 test "a ray of no length is wholly in one cell" {
   expect describe(ray([-1, 4], [-1, 4], 2).steps(:diagonal)) == ["[-1, 2] inside 0 +1"]
 }
