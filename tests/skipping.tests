@@ -1,4 +1,4 @@
-import gridray { Block, Corners, Fraction, Ray, Step }
+import gridray { Block, Corners, Face, Fraction, Ray, Step }
 import random
 import ./helpers {
   Near, Scene, cells, describe, each_small_scene, expect_shares_fill_the_ray, near_scene, ray,
@@ -107,13 +107,18 @@ fn expect_same_hits<n>(scene: Scene<n>, edit rng: random.Rng) {
 }
 
 fn empty_block_near<n>(cell: [Int; n], occupied: [Int; n], edit rng: random.Rng) -> Block<n>? {
+  block = block_near(cell, edit rng)
+  if block.has(occupied) { none } else { block }
+}
+
+fn block_near<n>(cell: [Int; n], edit rng: random.Rng) -> Block<n> {
   var block = Block { low: cell, high: cell }
   for axis in 0..n {
     block.low[axis] -= rng.below(4)
     block.high[axis] += if rng.below(20) == 0 { -1 } else { rng.below(4) }
   }
 
-  if block.has(occupied) { none } else { block }
+  block
 }
 
 test "skipping changes no hit on flat rays between half cells" {
@@ -129,6 +134,102 @@ test "skipping changes no hit on solid rays between half cells" {
 test "skipping changes no hit on a ray with any fractions" (axes: [Near; 3], seed: u64) {
   var rng = random.new(seed)
   expect_same_hits(near_scene(axes), edit rng)
+}
+
+// A slow model of skipping, which merges a plain walk's steps. Gives each step as its cell, its
+// face, its entry time and whether it's skipped.
+fn merged_steps<n>(
+  scene: Scene<n>,
+  corners: Corners,
+  empty_block: fn([Int; n]) -> Block<n>?,
+) -> List<([Int; n], Face?, Fraction, Bool)> {
+  plain = scene.ray().steps(corners)
+  var merged = List<([Int; n], Face?, Fraction, Bool)>(), resumes_at = Fraction(0)
+  for index, step in plain {
+    if step.entry().is_less(resumes_at) { continue }
+    is_grazed = plain.get(index + 1)?.entry() == step.entry()
+    run_end = if is_grazed { none } else { end_of_run(scene, corners, step, empty_block) }
+    merged.push((step.cell, step.face, step.entry(), run_end is not none))
+    resumes_at = run_end else resumes_at
+  }
+
+  merged
+}
+
+// A run lasts until the ray leaves its first cell's block. Under :all_touched, a ray that lies on a
+// boundary also has to stay beside the block that's across it.
+fn end_of_run<n>(
+  scene: Scene<n>,
+  corners: Corners,
+  first: Step<n>,
+  empty_block: fn([Int; n]) -> Block<n>?,
+) -> Fraction? {
+  var offsets: List<[Int; n]> = [[0; n]]
+  for axis in 0..n {
+    position = scene.from[axis].div(scene.cell_size[axis])
+    if corners is :all_touched
+        and scene.from[axis] == scene.to[axis]
+        and position == Fraction(first.cell[axis]) {
+      var down = [0; n]
+      down[axis] = -1
+      offsets += offsets.map(offset => moved(offset, down))
+    }
+  }
+
+  ahead = scene.ray().steps(:diagonal).filter(step => first.entry().is_less(step.entry()))
+  var end = Fraction(1)
+  for offset in offsets {
+    block = try empty_block(moved(first.cell, offset))
+    if not block.has(moved(first.cell, offset)) { return none }
+    if ahead.first_where(step => not block.has(moved(step.cell, offset))) is some(outside)
+        and outside.entry().is_less(end) {
+      end = outside.entry()
+    }
+  }
+
+  end
+}
+
+fn moved<n>(cell: [Int; n], offset: [Int; n]) -> [Int; n] {
+  var sum = cell
+  for axis in 0..n { sum[axis] += offset[axis] }
+  sum
+}
+
+// The same cell always gets the same block, but its neighbors' blocks overlap it in any way.
+fn block_by_seed<n>(cell: [Int; n], seed: u64) -> Block<n>? {
+  var mixed = seed
+  for index in cell { mixed = mixed *% 1_000_003 +% u64.wrap(index) }
+  var rng = random.new(mixed)
+  if rng.below(6) == 0 { none } else { block_near(cell, edit rng) }
+}
+
+fn expect_whole_runs_skipped<n>(scene: Scene<n>, seed: u64) {
+  for corners in Corners.all {
+    steps = skipping_steps(scene.ray(), corners, cell => block_by_seed(cell, seed))
+    expect steps.map(step => (step.cell, step.face, step.entry(), step.is_skipped))
+      == merged_steps(scene, corners, cell => block_by_seed(cell, seed))
+  }
+}
+
+test "each run through a block is one step, on rays between half cells" {
+  var rng = random.new(4)
+  each_small_scene<2>([-8, -3, 0, 1, 4, 8], scene => {
+    expect_whole_runs_skipped(scene, u64(rng.below(1000)))
+  })
+
+  each_small_scene<3>([-4, 0, 1, 4], scene => {
+    expect_whole_runs_skipped(scene, u64(rng.below(1000)))
+  })
+}
+
+test "each run through a block is one step, on rays with any fractions" (
+  flat: [Near; 2],
+  solid: [Near; 3],
+  seed: u64,
+) {
+  expect_whole_runs_skipped(near_scene(flat), seed)
+  expect_whole_runs_skipped(near_scene(solid), seed)
 }
 
 // Several cells are occupied here, so it also matters which comes first where they meet at a
