@@ -7,6 +7,13 @@ pub data Block<n> { low: [Int; n], high: [Int; n] }
 // returns the chunk that holds `cell`.
 pub fn Block.around<n>(cell: [Int; n], size: [Int; n]) -> Block<n> {
   require size.all(cells => cells > 0)
+  claim every axis in 0..n {
+    start = cell[axis] - cell[axis].floor_mod(size[axis])
+    result.low[axis] == max(start, Int.min_value())
+      and result.high[axis] == min(start + size[axis] - 1, Int.max_value())
+  }
+
+  claim result.has(cell)
 
   var block = Block { low: cell, high: cell }
   for axis in 0..n {

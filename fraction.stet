@@ -30,6 +30,9 @@ pub fn Fraction.new(numerator: Int, denominator: Int = 1) -> Fraction {
 
 // Returns none if the denominator is zero.
 pub fn Fraction.from_big(take numerator: big.Integer, take denominator: big.Integer) -> Fraction? {
+  claim (result is none) == (denominator.value() == 0)
+  claim if result is some(fraction) { fraction.is_ratio(numerator.value(), denominator.value()) }
+
   if denominator.is_zero() { return none }
   ratio(Whole.from_big(numerator), Whole.from_big(denominator))
 }
@@ -54,10 +57,18 @@ internal fn ratio(top: Whole, bottom: Whole) -> Fraction {
   Fraction { top: signed_top.exact_div(common), bottom: bottom.abs().exact_div(common) }
 }
 
-pub fn Fraction.numerator(self) -> big.Integer { @top.to_big() }
+pub fn Fraction.numerator(self) -> big.Integer {
+  claim result.value() == @top.value()
+
+  @top.to_big()
+}
 
 // The denominator is always positive.
-pub fn Fraction.denominator(self) -> big.Integer { @bottom.to_big() }
+pub fn Fraction.denominator(self) -> big.Integer {
+  claim result.value() == @bottom.value() > 0
+
+  @bottom.to_big()
+}
 
 // Returns the nearest float, which is an infinity if the fraction is too large for any other.
 pub fn Fraction.to_float(self) -> F64 {
@@ -65,23 +76,42 @@ pub fn Fraction.to_float(self) -> F64 {
 }
 
 pub fn Fraction.is_less(self, other: Fraction) -> Bool {
+  claim result == (@top.value() * other.bottom.value() < other.top.value() * @bottom.value())
+
   @top.mul(other.bottom).is_less(other.top.mul(@bottom))
 }
 
 pub fn Fraction.add(self, other: Fraction) -> Fraction {
+  claim result.is_ratio(
+    @top.value() * other.bottom.value() + other.top.value() * @bottom.value(),
+    @bottom.value() * other.bottom.value(),
+  )
+
   ratio(@top.mul(other.bottom).add(other.top.mul(@bottom)), @bottom.mul(other.bottom))
 }
 
 pub fn Fraction.sub(self, other: Fraction) -> Fraction {
+  claim result.is_ratio(
+    @top.value() * other.bottom.value() - other.top.value() * @bottom.value(),
+    @bottom.value() * other.bottom.value(),
+  )
+
   ratio(@top.mul(other.bottom).sub(other.top.mul(@bottom)), @bottom.mul(other.bottom))
 }
 
 pub fn Fraction.mul(self, other: Fraction) -> Fraction {
+  claim result.is_ratio(@top.value() * other.top.value(), @bottom.value() * other.bottom.value())
+
   ratio(@top.mul(other.top), @bottom.mul(other.bottom))
 }
 
 // Returns none if the divisor is zero.
 pub fn Fraction.div(self, divisor: Fraction) -> Fraction? {
+  claim (result is none) == (divisor.top.value() == 0)
+  claim if result is some(quotient) {
+    quotient.is_ratio(@top.value() * divisor.bottom.value(), @bottom.value() * divisor.top.value())
+  }
+
   if divisor.top.equals(whole.zero) { return none }
   ratio(@top.mul(divisor.bottom), @bottom.mul(divisor.top))
 }

@@ -29,6 +29,13 @@ test "subtraction and division undo the others" (a: (Int, NonZero), b: (NonZero,
   expect x.add(y).sub(y) == x and x.mul(y).div(y) == x
 }
 
+test "fractions that round to the same float are still in order" (start: (Int, NonZero)) {
+  low = Fraction(start.0, start.1)
+  gap = Fraction.from_big(big.Integer.from_int(1), big.Integer.from_int(1).shl(each(60, 120, 2000)))
+  high = low.add(gap else panic("its denominator isn't zero"))
+  expect low.is_less(high) and not high.is_less(low) and not high.is_less(high)
+}
+
 test "a finite float comes back unchanged" (number: F64) {
   expect Fraction.from_float(number)?.to_float() == if number.is_finite() { number } else { none }
 }
