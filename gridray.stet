@@ -95,11 +95,8 @@ pub fn Ray.steps<n>(self, corners: Corners) -> List<Step<n>> {
   claim shares_add_up(result, @timetable.duration.value())
   claim is_in_order(result)
     and every step in result { step.is_true_of(@timetable) and not step.is_skipped }
-  claim every cell: [Int; n] {
-    if @timetable.counts(corners, cell) { reports(result, cell) }
-  }
-
-  claim if corners is :all_touched { has_no_repeats(result) }
+  claim every cell: [Int; n] { reports(result, cell) == @timetable.counts(corners, cell) }
+  claim has_no_repeats(result)
 
   @steps_skipping(corners, _ => none)
 }
@@ -113,7 +110,9 @@ pub fn Ray.steps_skipping<n, E>(
   require 2 <= n <= 3
   claim if succeeds { shares_add_up(result, @timetable.duration.value()) }
   claim if succeeds {
-    every step in result { step.is_true_of(@timetable) }
+    every step in result {
+      step.is_true_of(@timetable) and @timetable.counts(corners, step.cell)
+    }
   }
 
   claim if succeeds { is_in_order(result) }
@@ -131,7 +130,7 @@ pub fn Ray.steps_skipping<n, E>(
     }
   }
 
-  claim if succeeds and corners is :all_touched { has_no_repeats(result) }
+  claim if succeeds { has_no_repeats(result) }
 
   var walker = Walker(@timetable, corners), found = List<Step<n>>()
   while walker.next(empty_block) is some(step) {
@@ -141,6 +140,7 @@ pub fn Ray.steps_skipping<n, E>(
       earlier.duration.value() == walker.duration()
         and earlier.ticks() >= 0
         and earlier.is_true_of(@timetable)
+        and @timetable.counts(corners, earlier.cell)
     }
 
     invariant walker.corners == corners
@@ -157,9 +157,8 @@ pub fn Ray.steps_skipping<n, E>(
       }
     }
 
-    invariant if corners is :all_touched {
-      has_no_repeats(found) and every earlier in found { not walker.is_pending(earlier.cell) }
-    }
+    invariant has_no_repeats(found)
+      and every earlier in found { not walker.is_pending(earlier.cell) }
 
     found.push(step)
   }

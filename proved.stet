@@ -76,23 +76,10 @@ fn skipping_keeps_the_hits<n>(
   corners: Corners,
   blocks: [Block<n>],
 ) -> (List<Step<n>>, List<Step<n>>) {
-  claim has_each_hit(result.0, result.1, corners, blocks)
-    and has_each_hit(result.1, result.0, corners, blocks)
+  claim has_each_hit(result.0, result.1, blocks) and has_each_hit(result.1, result.0, blocks)
 
   plain = ray.steps(corners)
   skipping = ray.steps_skipping(corners, cell => blocks.first_where(block => block.has(cell)))
-  prove every step in plain {
-    if corners is :all_touched or step.ticks() > 0 { ray.timetable.counts(corners, step.cell) }
-  } by {
-    true_step_counts(ray.timetable, step)
-  }
-
-  prove every step in skipping {
-    if not step.is_skipped and (corners is :all_touched or step.ticks() > 0) {
-      ray.timetable.counts(corners, step.cell)
-    }
-  }
-
   prove every step in plain {
     every other in skipping {
       if other.cell == step.cell { is_same_entry(step, other) }
@@ -104,16 +91,9 @@ fn skipping_keeps_the_hits<n>(
   (plain, skipping)
 }
 
-// This leaves out the cells that a staircase only grazes.
-spec fn has_each_hit<n>(
-  steps: [Step<n>],
-  others: [Step<n>],
-  corners: Corners,
-  blocks: [Block<n>],
-) -> Bool {
+spec fn has_each_hit<n>(steps: [Step<n>], others: [Step<n>], blocks: [Block<n>]) -> Bool {
   every step in steps {
-    if (corners is :all_touched or step.ticks() > 0)
-        and not any block in blocks { block.has(step.cell) } {
+    if not any block in blocks { block.has(step.cell) } {
       any other in others { other.cell == step.cell and is_same_entry(step, other) }
     }
   }

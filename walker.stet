@@ -127,7 +127,7 @@ fn Walker.next_grazed<n>(edit self) -> Step<n>? {
     step.is_true_of(@timetable())
       and not step.is_skipped
       and step.entry_tick.value() == @now.value() == step.exit_tick.value()
-      and (@corners is not :all_touched or (old self).is_pending(step.cell))
+      and (old self).is_pending(step.cell)
   } else {
     @behind == 0
   }

@@ -18,12 +18,6 @@ proof fn true_step_is_exact<n>(timetable: Timetable<n>, scene: Scene<n>, step: S
   }
 }
 
-proof fn true_step_counts<n>(timetable: Timetable<n>, step: Step<n>) {
-  require step.is_true_of(timetable)
-  claim timetable.touches(step.cell)
-  claim if step.ticks() > 0 and not step.is_skipped { timetable.crosses(step.cell) }
-}
-
 proof fn one_entry_to_a_cell<n>(timetable: Timetable<n>, a: Step<n>, b: Step<n>) {
   require a.is_true_of(timetable), b.is_true_of(timetable)
   claim if a.cell == b.cell { is_same_entry(a, b) }

@@ -220,9 +220,31 @@ pub spec fn Timetable.crosses<n>(self, cell: [Int; n]) -> Bool {
   }
 }
 
-// Whether a walk with this policy has to report the cell.
+// Whether the ray would cross the cell if, at each corner, it passed the wall on x first, then the
+// one on y, then the one on z.
+pub spec fn Timetable.is_on_staircase<n>(self, cell: [Int; n]) -> Bool {
+  every index, axis in @axes {
+    if axis.direction == 0 {
+      cell[index] == axis.first_cell
+    } else {
+      axis.entry_to(cell[index]) < @duration.value()
+        and axis.exit_from(cell[index]) > 0
+        and every at, other in @axes {
+          other.direction == 0
+            or other.entry_to(cell[at]) < axis.exit_from(cell[index])
+            or (other.entry_to(cell[at]) == axis.exit_from(cell[index]) and at < index)
+        }
+    }
+  }
+}
+
+// Whether a walk with this policy reports the cell.
 pub spec fn Timetable.counts<n>(self, corners: Corners, cell: [Int; n]) -> Bool {
-  if corners is :all_touched { @touches(cell) } else { @crosses(cell) }
+  match corners {
+    :diagonal => @crosses(cell)
+    :staircase => @is_on_staircase(cell)
+    :all_touched => @touches(cell)
+  }
 }
 
 // Whether the ray starts at this tick, or reaches one of the cell's near walls then.

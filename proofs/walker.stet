@@ -9,7 +9,9 @@ pub spec fn Walker.is_valid<n>(self) -> Bool {
     and if @is_done {
       @now.value() == @duration()
     } else {
-      @cursor.is_at(@now.value()) and @is_contact_right()
+      @cursor.is_at(@now.value())
+        and @is_contact_right()
+        and (@now.value() < @duration() or @corners is :all_touched)
     }
 }
 
@@ -43,8 +45,7 @@ pub spec fn Walker.is_pending<n>(self, cell: [Int; n]) -> Bool {
 
 spec fn Walker.will_graze<n>(self, cell: [Int; n]) -> Bool {
   lag = @cursor.lag(cell)
-  @corners is :all_touched
-    and @timetable().holds(cell, @now.value())
+  @timetable().holds(cell, @now.value())
     and 0 < lag <= @behind
     and is_reported(@corners, @contact, lag)
 }
@@ -74,9 +75,9 @@ pub spec fn Walker.took_step<n, E>(
     and step.duration.value() == @duration()
     and before.now.value() == step.entry_tick.value() <= step.exit_tick.value() == @now.value()
     and (if step.is_skipped { is_declared(step.cell, empty_block) })
-    and (if @corners is :all_touched {
-      before.is_pending(step.cell) and not @is_pending(step.cell)
-    })
+    and @timetable().counts(@corners, step.cell)
+    and before.is_pending(step.cell)
+    and not @is_pending(step.cell)
     and every cell: [Int; n] {
       if @is_pending(cell) {
         before.is_pending(cell)
@@ -150,6 +151,43 @@ proof fn grazed_if_new<n>(walker: Walker<n>, cell: [Int; n]) {
   axis_sets(contact, lag)
 }
 
+// A staircase goes through those that it has entered on lower axes than it has yet to leave them
+// on.
+proof fn grazed_if_counted<n>(walker: Walker<n>, cell: [Int; n]) {
+  spec lag = walker.cursor.lag(cell)
+  spec contact = walker.contact
+
+  require 2 <= n <= 3, walker.is_valid(), not walker.is_done
+  require walker.timetable().holds(cell, walker.now.value()), cell != walker.cursor.cell
+
+  claim lag > 0
+  claim is_reported(walker.corners, contact, lag)
+    == (walker.timetable().counts(walker.corners, cell) and is_reported(:all_touched, contact, lag))
+
+  cells_at_contact(walker, cell)
+  grazed_if_new(walker, cell)
+  staircase_axis_sets(contact, lag)
+  cases walker.corners
+}
+
+proof fn staircase_axis_sets(contact: Contact, lag: AxisSet) {
+  require lag != 0
+  require every index in 0..3 {
+    if has_axis(lag, index) {
+      has_axis(contact.crossed, index) or has_axis(contact.lies_on, index)
+    }
+  }
+
+  claim is_reported(:staircase, contact, lag)
+    == (not contact.is_start and is_reported(:all_touched, contact, lag) and every index in 0..3 {
+      if has_axis(lag, index) {
+        not has_axis(contact.lies_on, index) and every at in 0..3 {
+          if has_axis(contact.crossed, at) and not has_axis(lag, at) { at < index }
+        }
+      }
+    })
+}
+
 proof fn axis_sets(contact: Contact, lag: AxisSet) {
   require lag != 0
   require every index in 0..3 {
@@ -190,10 +228,11 @@ proof fn graze_settles_one<n>(walker: Walker<n>, grazed: [Int; n], cell: [Int; n
 
   spec after = Walker { ..walker, behind: walker.behind - 1 }
   claim after.is_pending(cell) == (walker.is_pending(cell) and cell != grazed)
-  claim if walker.corners is :all_touched { walker.is_pending(grazed) }
+  claim walker.is_pending(grazed)
 
   grazed_cell_is_entered(walker, grazed)
   prove walker.cursor.lag(grazed) == walker.behind
+  grazed_if_counted(walker, grazed)
   if walker.timetable().holds(cell, walker.now.value()) { cells_at_contact(walker, cell) }
 }
 
@@ -218,11 +257,10 @@ proof fn crossing_loses_none<n>(before: Cursor<n>, walker: Walker<n>, cell: [Int
   if is_passed and walker.timetable().counts(walker.corners, cell) {
     if walker.timetable().holds(cell, walker.now.value()) {
       grazed_if_new(walker, cell)
+      grazed_if_counted(walker, cell)
       prove before.is_before(cell) == any index in 0..n {
         has_axis(walker.contact.crossed, index) and cell[index] == walker.cursor.cell[index]
       }
-
-      if walker.corners is not :all_touched { prove not before.is_before(cell) }
     } else {
       prove not before.is_before(cell)
     }
