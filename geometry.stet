@@ -44,3 +44,27 @@ pub spec fn Scene.holds_on_axis<n>(self, index: Int, cell: Int, ticks: Int, dura
     duration,
   )
 }
+
+// Whether the ray's point is on one of a cell's two walls on this axis, and moving inward. The wall
+// is the low one if `outward` is -1, and the high one if it's 1.
+pub spec fn Scene.enters_wall<n>(
+  self,
+  index: Int,
+  outward: Int,
+  cell: Int,
+  ticks: Int,
+  duration: Int,
+) -> Bool {
+  require 0 <= index < n
+
+  (from, to, size) = (@from[index], @to[index], @cell_size[index])
+  is_inward = if outward < 0 {
+    scaled(from, to, size) < scaled(to, from, size)
+  } else {
+    scaled(from, to, size) > scaled(to, from, size)
+  }
+
+  is_inward
+    and @holds_on_axis(index, cell, ticks, duration)
+    and @holds_on_axis(index, cell + outward, ticks, duration)
+}

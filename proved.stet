@@ -5,7 +5,7 @@ part proofs/proved
 
 import ./geometry { Scene, is_in_slab, scaled }
 import ./gridray { Block, Corners, Fraction, Ray, Step, reports }
-import ./timetable { Timetable, held_in_scene, touched_in_timetable }
+import ./timetable { Timetable, held_in_scene, wall_in_scene, touched_in_timetable }
 
 // Each step is entered when the ray first reaches its cell, and the ray is still there at its exit.
 fn times_are_exact<n>(scene: Scene<n>, corners: Corners, blocks: [Block<n>]) -> List<Step<n>> {
@@ -31,6 +31,34 @@ spec fn is_exact<n>(scene: Scene<n>, step: Step<n>) -> Bool {
         entry * time.bottom.value() <= time.top.value() * duration
       }
     }
+}
+
+// Each step's face is the wall that the ray is entering by. If there are several, it's the one on
+// the last axis.
+fn faces_are_right<n>(scene: Scene<n>, corners: Corners, blocks: [Block<n>]) -> List<Step<n>> {
+  claim if succeeds {
+    every step in result { has_right_face(scene, step) }
+  }
+
+  ray = Ray(scene.from, scene.to, scene.cell_size)
+  steps = ray.steps_skipping(corners, cell => blocks.first_where(block => block.has(cell)))
+  prove every step in steps { has_right_face(scene, step) } by {
+    true_step_has_right_face(ray.timetable, scene, step)
+  }
+
+  steps
+}
+
+spec fn has_right_face<n>(scene: Scene<n>, step: Step<n>) -> Bool {
+  (entry, duration) = (step.entry_tick.value(), step.duration.value())
+  (step.face?.axis else -1) < n and every index in 0..n {
+    if step.face is some(face) and index <= face.axis {
+      index < face.axis or scene.enters_wall(index, face.outward, step.cell[index], entry, duration)
+    } else {
+      not scene.enters_wall(index, -1, step.cell[index], entry, duration)
+        and not scene.enters_wall(index, 1, step.cell[index], entry, duration)
+    }
+  }
 }
 
 // Whatever time one picks, each cell that the ray is in or on at that time is reported.
@@ -126,6 +154,7 @@ pub fn solid_laws(
 
 fn laws<n>(scene: Scene<n>, corners: Corners, blocks: [Block<n>], cell: [Int; n], time: Fraction) {
   _ = times_are_exact(scene, corners, blocks)
+  _ = faces_are_right(scene, corners, blocks)
   _ = no_touched_cell_is_missed(scene, cell, time)
   _ = reversing_keeps_the_cells(scene)
   _ = skipping_keeps_the_hits(Ray(scene.from, scene.to, scene.cell_size), corners, blocks)

@@ -72,4 +72,23 @@ internal spec fn Step.is_true_of<n>(self, timetable: Timetable<n>) -> Bool {
     and timetable.is_first_tick(@cell, @entry_tick.value())
     and (@ticks() == 0 or timetable.is_in_main_lane(@cell))
     and (@is_skipped or timetable.holds(@cell, @exit_tick.value()))
+    and is_face_entered(@face, timetable, @cell, @entry_tick.value())
+}
+
+// Whether, of the cell's walls that the ray reaches at this tick, the face is the one on the last
+// axis.
+internal spec fn is_face_entered<n>(
+  face: Face?,
+  timetable: Timetable<n>,
+  cell: [Int; n],
+  tick: Int,
+) -> Bool {
+  (face?.axis else -1) < n and every index, axis in timetable.axes {
+    is_reached = axis.direction != 0 and axis.entry_to(cell[index]) == tick
+    if face is some(entered) and index <= entered.axis {
+      index < entered.axis or (is_reached and entered.outward == -axis.direction)
+    } else {
+      not is_reached
+    }
+  }
 }

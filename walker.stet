@@ -5,7 +5,7 @@ part proofs/walker
 import ./block { Block }
 import ./corners { AxisSet, Contact, Corners, has_axis, is_reported }
 import ./cursor { Cursor }
-import ./step { Face, Step, new_step }
+import ./step { Face, Step, is_face_entered, new_step }
 import ./timetable { Timetable }
 import ./whole { Whole }
 
@@ -145,6 +145,7 @@ fn Walker.next_grazed<n>(edit self) -> Step<n>? {
       face = @face(@contact.crossed & ~behind)
       cell = @cursor.cell_behind(behind)
       proof grazed_cell_is_entered(before, cell)
+      proof face_is_entered(before, cell, behind, face)
       prove every other: [Int; n] {
         @is_pending(other) == (before.is_pending(other) and other != cell)
       } by {
@@ -261,6 +262,9 @@ inline fn Walker.lane_empty_until<n, E>(
 
 // The face that the ray enters by when it crosses these axes.
 inline fn Walker.face<n>(self, crossed: AxisSet) -> Face? {
+  proved require crossed < 1 << n
+  claim @is_face_of(crossed, result)
+
   if crossed == 0 { return none }
   last = Int(crossed >= 2) + Int(crossed >= 4)
   Face.all[2 * last + Int(@cursor.timetable.axes[last].direction < 0)]

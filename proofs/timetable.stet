@@ -166,6 +166,68 @@ pub proof fn follows_scene<n>(timetable: Timetable<n>, spans: [Span; n], scene: 
   }
 }
 
+// On one axis, the timetable has the ray between a cell's walls at just the ticks that it's there.
+pub proof fn slab_in_scene<n>(
+  timetable: Timetable<n>,
+  scene: Scene<n>,
+  index: Int,
+  cell: Int,
+  tick: Int,
+) {
+  require timetable.follows(scene), 0 <= index < n
+
+  spec axis = timetable.axes[index]
+  spec duration = timetable.duration.value()
+
+  claim scene.holds_on_axis(index, cell, tick, duration)
+    == if axis.direction == 0 {
+      axis.lies_in(cell)
+    } else {
+      axis.entry_to(cell) <= tick <= axis.exit_from(cell)
+    }
+
+  (from, to, size) = (scene.from[index], scene.to[index], scene.cell_size[index])
+  crossings_are_right(
+    axis,
+    scaled(from, to, size),
+    scaled(to, from, size),
+    scaled(size, from, to),
+    duration,
+    cell,
+    tick,
+    duration,
+  )
+}
+
+pub proof fn wall_in_scene<n>(
+  timetable: Timetable<n>,
+  scene: Scene<n>,
+  index: Int,
+  cell: Int,
+  tick: Int,
+) {
+  require timetable.follows(scene), 0 <= index < n
+
+  spec axis = timetable.axes[index]
+  spec duration = timetable.duration.value()
+
+  claim scene.enters_wall(index, -1, cell, tick, duration)
+    == (axis.direction > 0 and axis.entry_to(cell) == tick)
+  claim scene.enters_wall(index, 1, cell, tick, duration)
+    == (axis.direction < 0 and axis.entry_to(cell) == tick)
+
+  slab_in_scene(timetable, scene, index, cell - 1, tick)
+  slab_in_scene(timetable, scene, index, cell, tick)
+  slab_in_scene(timetable, scene, index, cell + 1, tick)
+  (from, to, size) = (scene.from[index], scene.to[index], scene.cell_size[index])
+  unfold axis.follows(
+    scaled(from, to, size),
+    scaled(to, from, size),
+    scaled(size, from, to),
+    duration,
+  )
+}
+
 // A cell that the timetable has the ray in at a tick holds the ray's point at that time.
 pub proof fn held_in_scene<n>(timetable: Timetable<n>, scene: Scene<n>, cell: [Int; n], tick: Int) {
   spec duration = timetable.duration.value()
@@ -175,17 +237,7 @@ pub proof fn held_in_scene<n>(timetable: Timetable<n>, scene: Scene<n>, cell: [I
   claim scene.holds(cell, tick, duration)
 
   prove every index in 0..n { scene.holds_on_axis(index, cell[index], tick, duration) } by {
-    (from, to, size) = (scene.from[index], scene.to[index], scene.cell_size[index])
-    crossings_are_right(
-      timetable.axes[index],
-      scaled(from, to, size),
-      scaled(to, from, size),
-      scaled(size, from, to),
-      duration,
-      cell[index],
-      tick,
-      duration,
-    )
+    slab_in_scene(timetable, scene, index, cell[index], tick)
   }
 }
 

@@ -337,11 +337,13 @@ proof fn cursor_step_is_true<n>(walker: Walker<n>, step: Step<n>) {
     == step.entry_tick.value()
     <= step.exit_tick.value()
     <= walker.duration()
+  require walker.is_face_of(walker.contact.crossed, step.face)
   require step.is_skipped
     or every exit in walker.cursor.exits { step.exit_tick.value() <= exit.value() }
   claim step.is_true_of(walker.timetable())
     and walker.timetable().holds(step.cell, walker.now.value())
 
+  face_is_entered(walker, step.cell, 0, step.face)
   unfold step.is_true_of(walker.timetable())
 }
 
@@ -354,5 +356,32 @@ proof fn grazed_cell_is_entered<n>(walker: Walker<n>, grazed: [Int; n]) {
 
   prove walker.contact.is_start or any index in 0..n {
     has_axis(walker.contact.crossed, index) and not has_axis(walker.behind, index)
+  }
+}
+
+// Whether the face is on the last of these axes, and looks back along the ray.
+spec fn Walker.is_face_of<n>(self, crossed: AxisSet, face: Face?) -> Bool {
+  (face?.axis else -1) < n and every index, axis in @cursor.timetable.axes {
+    if face is some(entered) and index <= entered.axis {
+      index < entered.axis
+        or (has_axis(crossed, index) and entered.outward == if axis.direction < 0 { 1 } else { -1 })
+    } else {
+      not has_axis(crossed, index)
+    }
+  }
+}
+
+// A cell at a contact has just been entered on the crossed axes on which it isn't behind.
+proof fn face_is_entered<n>(walker: Walker<n>, cell: [Int; n], behind: AxisSet, face: Face?) {
+  spec entered = walker.contact.crossed & ~behind
+
+  require 2 <= n <= 3, walker.is_valid(), not walker.is_done
+  require walker.is_behind(cell, behind), walker.is_face_of(entered, face)
+
+  claim is_face_entered(face, walker.timetable(), cell, walker.now.value())
+
+  prove every index in 0..3 {
+    has_axis(entered, index)
+      == (has_axis(walker.contact.crossed, index) and not has_axis(behind, index))
   }
 }
