@@ -96,7 +96,7 @@ pub fn Ray.steps<n>(self, corners: Corners) -> List<Step<n>> {
   claim is_in_order(result)
     and every step in result { step.is_true_of(@timetable) and not step.is_skipped }
   claim every cell: [Int; n] { reports(result, cell) == @timetable.counts(corners, cell) }
-  claim has_no_repeats(result)
+  claim has_no_repeats(result) and is_sorted(result, @timetable)
 
   @steps_skipping(corners, _ => none)
 }
@@ -130,7 +130,7 @@ pub fn Ray.steps_skipping<n, E>(
     }
   }
 
-  claim if succeeds { has_no_repeats(result) }
+  claim if succeeds { has_no_repeats(result) and is_sorted(result, @timetable) }
 
   var walker = Walker(@timetable, corners), found = List<Step<n>>()
   while walker.next(empty_block) is some(step) {
@@ -159,6 +159,12 @@ pub fn Ray.steps_skipping<n, E>(
 
     invariant has_no_repeats(found)
       and every earlier in found { not walker.is_pending(earlier.cell) }
+
+    invariant is_sorted(found, @timetable) and every earlier in found {
+      every cell: [Int; n] {
+        if walker.is_pending(cell) { @timetable.comes_before(earlier.cell, cell) }
+      }
+    }
 
     found.push(step)
   }
@@ -192,6 +198,12 @@ internal spec fn reports<n>(all: [Step<n>], cell: [Int; n]) -> Bool {
 internal spec fn has_no_repeats<n>(all: [Step<n>]) -> Bool {
   every later, step in all {
     every earlier in 0..later { all[earlier].cell != step.cell }
+  }
+}
+
+internal spec fn is_sorted<n>(all: [Step<n>], timetable: Timetable<n>) -> Bool {
+  every later, step in all {
+    every earlier in 0..later { timetable.comes_before(all[earlier].cell, step.cell) }
   }
 }
 

@@ -69,9 +69,10 @@ internal spec fn Step.is_true_of<n>(self, timetable: Timetable<n>) -> Bool {
   0 <= @entry_tick.value() <= @exit_tick.value() <= timetable.duration.value()
     and @duration.value() == timetable.duration.value()
     and timetable.holds(@cell, @entry_tick.value())
-    and timetable.is_first_tick(@cell, @entry_tick.value())
+    and @entry_tick.value() == timetable.first_tick(@cell)
     and (@ticks() == 0 or timetable.is_in_main_lane(@cell))
     and (@is_skipped or timetable.holds(@cell, @exit_tick.value()))
+    and (@is_skipped or @exit_tick.value() == timetable.last_tick(@cell))
     and is_face_entered(@face, timetable, @cell, @entry_tick.value())
 }
 

@@ -81,6 +81,7 @@ inline fn Walker.next_crossed<n, E>(
   exit = @cursor.next_exit()
   step = new_step(cell, @face(@contact.crossed), is_skipped, @now, exit, @cursor.timetable.duration)
   proof cursor_step_is_true(old self, step)
+  proof countdown_is_in_order(old self, cell)
   @leave_cell(exit)
 
   step
@@ -128,6 +129,7 @@ fn Walker.next_grazed<n>(edit self) -> Step<n>? {
       and not step.is_skipped
       and step.entry_tick.value() == @now.value() == step.exit_tick.value()
       and (old self).is_pending(step.cell)
+      and (old self).is_next(step.cell)
   } else {
     @behind == 0
   }
@@ -145,6 +147,7 @@ fn Walker.next_grazed<n>(edit self) -> Step<n>? {
       face = @face(@contact.crossed & ~behind)
       cell = @cursor.cell_behind(behind)
       proof grazed_cell_is_entered(before, cell)
+      proof countdown_is_in_order(before, cell)
       proof face_is_entered(before, cell, behind, face)
       prove every other: [Int; n] {
         @is_pending(other) == (before.is_pending(other) and other != cell)

@@ -299,12 +299,6 @@ pub spec fn Timetable.counts<n>(self, corners: Corners, cell: [Int; n]) -> Bool 
   }
 }
 
-// Whether the ray starts at this tick, or reaches one of the cell's near walls then.
-pub spec fn Timetable.is_first_tick<n>(self, cell: [Int; n], tick: Int) -> Bool {
-  tick == 0
-    or any index, axis in @axes { axis.direction != 0 and axis.entry_to(cell[index]) == tick }
-}
-
 // If the ray's point is in a cell at any time, the timetable has it touch that cell, and no later.
 pub proof fn touched_in_timetable<n>(
   timetable: Timetable<n>,
@@ -346,4 +340,54 @@ pub proof fn touched_in_timetable<n>(
 // Whether the cell is the one that gets the ray's share, on each axis along which it doesn't move.
 pub spec fn Timetable.is_in_main_lane<n>(self, cell: [Int; n]) -> Bool {
   every index, axis in @axes { axis.direction != 0 or cell[index] == axis.first_cell }
+}
+
+// The tick at which the ray first has a point in common with a cell that it touches.
+pub spec fn Timetable.first_tick<n>(self, cell: [Int; n]) -> Int {
+  max(0, max(@entry_on(0, cell), max(@entry_on(1, cell), @entry_on(2, cell))))
+}
+
+spec fn Timetable.entry_on<n>(self, index: Int, cell: [Int; n]) -> Int {
+  if 0 <= index < n and @axes[index].direction != 0 {
+    @axes[index].entry_to(cell[index])
+  } else {
+    0
+  }
+}
+
+// The tick at which the cell's share ends. A cell that's below a boundary which the ray lies on has
+// none.
+pub spec fn Timetable.last_tick<n>(self, cell: [Int; n]) -> Int {
+  if not @is_in_main_lane(cell) { return @first_tick(cell) }
+  min(@duration.value(), min(@exit_on(0, cell), min(@exit_on(1, cell), @exit_on(2, cell))))
+}
+
+spec fn Timetable.exit_on<n>(self, index: Int, cell: [Int; n]) -> Int {
+  if 0 <= index < n and @axes[index].direction != 0 {
+    @axes[index].exit_from(cell[index])
+  } else {
+    @duration.value()
+  }
+}
+
+// The order of a walk. Cells that are entered at the same moment go by z, then y, then x, each the
+// way that the ray runs, or upward if it doesn't move on that axis.
+pub spec fn Timetable.comes_before<n>(self, a: [Int; n], b: [Int; n]) -> Bool {
+  opaque
+  if @first_tick(a) != @first_tick(b) { return @first_tick(a) < @first_tick(b) }
+  index = if n > 2 and a[n - 1] != b[n - 1] {
+    n - 1
+  } else if n > 1 and a[1] != b[1] {
+    1
+  } else {
+    0
+  }
+
+  n > 0 and if @axes[index].direction < 0 { a[index] > b[index] } else { a[index] < b[index] }
+}
+
+pub proof fn order_is_strict<n>(timetable: Timetable<n>, a: [Int; n], b: [Int; n]) {
+  require 2 <= n <= 3
+  claim not (timetable.comes_before(a, b) and timetable.comes_before(b, a))
+  claim a == b or timetable.comes_before(a, b) or timetable.comes_before(b, a)
 }

@@ -50,6 +50,13 @@ spec fn Walker.will_graze<n>(self, cell: [Int; n]) -> Bool {
     and is_reported(@corners, @contact, lag)
 }
 
+// Whether this cell comes before all the others that are pending.
+pub spec fn Walker.is_next<n>(self, next: [Int; n]) -> Bool {
+  every cell: [Int; n] {
+    if @is_pending(cell) and cell != next { @timetable().comes_before(next, cell) }
+  }
+}
+
 // Whether the caller gives an empty block that holds this cell, when it's asked about some cell.
 pub spec fn is_declared<n, E>(
   cell: [Int; n],
@@ -78,6 +85,7 @@ pub spec fn Walker.took_step<n, E>(
     and @timetable().counts(@corners, step.cell)
     and before.is_pending(step.cell)
     and not @is_pending(step.cell)
+    and before.is_next(step.cell)
     and every cell: [Int; n] {
       if @is_pending(cell) {
         before.is_pending(cell)
@@ -340,6 +348,9 @@ proof fn cursor_step_is_true<n>(walker: Walker<n>, step: Step<n>) {
   require walker.is_face_of(walker.contact.crossed, step.face)
   require step.is_skipped
     or every exit in walker.cursor.exits { step.exit_tick.value() <= exit.value() }
+  require step.is_skipped
+    or step.exit_tick.value() == walker.duration()
+    or any exit in walker.cursor.exits { step.exit_tick.value() == exit.value() }
   claim step.is_true_of(walker.timetable())
     and walker.timetable().holds(step.cell, walker.now.value())
 
@@ -352,10 +363,17 @@ proof fn grazed_cell_is_entered<n>(walker: Walker<n>, grazed: [Int; n]) {
   require is_reported(walker.corners, walker.contact, walker.behind),
     walker.is_behind(grazed, walker.behind)
   claim walker.timetable().holds(grazed, walker.now.value())
-  claim walker.timetable().is_first_tick(grazed, walker.now.value())
+  claim walker.timetable().first_tick(grazed)
+    == walker.now.value()
+    == walker.timetable().last_tick(grazed)
 
   prove walker.contact.is_start or any index in 0..n {
     has_axis(walker.contact.crossed, index) and not has_axis(walker.behind, index)
+  }
+
+  prove any index in 0..n {
+    has_axis(walker.behind, index)
+      and (has_axis(walker.contact.crossed, index) or has_axis(walker.contact.lies_on, index))
   }
 }
 
@@ -383,5 +401,28 @@ proof fn face_is_entered<n>(walker: Walker<n>, cell: [Int; n], behind: AxisSet, 
   prove every index in 0..3 {
     has_axis(entered, index)
       == (has_axis(walker.contact.crossed, index) and not has_axis(behind, index))
+  }
+}
+
+// Counting down through `behind` goes through a contact's cells in order, and ends at the cursor's.
+proof fn countdown_is_in_order<n>(walker: Walker<n>, next: [Int; n]) {
+  require 2 <= n <= 3, walker.is_valid(), not walker.is_done
+  require walker.is_behind(next, walker.behind), walker.behind < 1 << n
+  require walker.timetable().first_tick(next) == walker.now.value()
+  claim walker.is_next(next)
+
+  prove every cell: [Int; n] {
+    if walker.is_pending(cell) and cell != next { walker.timetable().comes_before(next, cell) }
+  } by {
+    unfold walker.is_pending(cell)
+    unfold walker.timetable().comes_before(next, cell)
+    prove walker.cursor.lag(next) == walker.behind
+    if walker.cursor.is_before(cell) {
+      prove walker.timetable().first_tick(cell) > walker.now.value()
+    } else {
+      cells_at_contact(walker, cell)
+      if cell != walker.cursor.cell { grazed_if_new(walker, cell) }
+      prove walker.timetable().first_tick(cell) == walker.now.value()
+    }
   }
 }
