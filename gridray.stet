@@ -4,6 +4,8 @@
 
 pub module
 
+part promises
+
 import ./block
 import ./corners as policies
 import ./fraction
@@ -63,6 +65,17 @@ pub fn Ray.new<n>(
 pub fn Ray.walk<n, E>(self, corners: Corners, visit: fn(Step<n>) -> Next fails E) -> Step<n>?
     fails E {
   require 2 <= n <= 3
+  claim before show(_, _) { is_going_on() }
+  claim before show<n>(step, _) {
+    comes_next(step, @timetable, corners) and not step.is_skipped
+  }
+
+  claim if succeeds { ended_with(result, @timetable) }
+  claim if succeeds {
+    every cell: [Int; n] {
+      if is_passed(cell, result, @timetable, corners) { went_on_from(cell) }
+    }
+  }
 
   @walk_skipping(corners, _ => none, visit)
 }
@@ -80,13 +93,48 @@ pub fn Ray.walk_skipping<n, E>(
   visit: fn(Step<n>) -> Next fails E,
 ) -> Step<n>? fails E {
   require 2 <= n <= 3
+  claim before show(_, _) { is_going_on() }
+  claim before show<n>(step, _) { comes_next(step, @timetable, corners) }
+  claim every show<n>(step, _) returned _ {
+    if step.is_skipped { is_declared(step.cell, empty_block) }
+  }
+
+  claim if succeeds { ended_with(result, @timetable) }
+  claim if succeeds {
+    every cell: [Int; n] {
+      if is_passed(cell, result, @timetable, corners) {
+        went_on_from(cell) or is_declared(cell, empty_block)
+      }
+    }
+  }
 
   var walker = Walker(@timetable, corners)
   while walker.next(empty_block) is some(step) {
-    if visit(step) is :stop { return step }
+    invariant walker.is_valid()
+      and identical(walker.timetable(), @timetable)
+      and walker.corners == corners
+    invariant is_going_on() and has_shown_until<n>(walker.now.value())
+    invariant every show<n>(earlier, _) returned _ {
+      (if earlier.is_skipped { is_declared(earlier.cell, empty_block) }) and every cell: [Int; n] {
+        if walker.is_pending(cell) { @timetable.comes_before(earlier.cell, cell) }
+      }
+    }
+
+    invariant every cell: [Int; n] {
+      if @timetable.counts(corners, cell) {
+        walker.is_pending(cell) or went_on_from(cell) or is_declared(cell, empty_block)
+      }
+    }
+
+    if show(step, visit) is :stop { return step }
   }
 
   none
+}
+
+// A claim can't name the calls of a parameter, so `visit` must only be called through this.
+inline fn show<n, E>(step: Step<n>, visit: fn(Step<n>) -> Next fails E) -> Next fails E {
+  visit(step)
 }
 
 // Returns all the steps of a complete `walk`.
@@ -183,33 +231,4 @@ pub fn Ray.weighted_sum<n, E>(self, weight: fn([Int; n]) -> Int fails E) -> Frac
   }
 
   fraction.ratio(total, @timetable.duration)
-}
-
-// Each share is ticks / duration, so this says that none is negative, and that their sum is 1.
-spec fn shares_add_up<n>(all: [Step<n>], duration: Int) -> Bool {
-  all.sum(step => step.ticks()) == duration
-    and every step in all { step.duration.value() == duration and step.ticks() >= 0 }
-}
-
-internal spec fn reports<n>(all: [Step<n>], cell: [Int; n]) -> Bool {
-  any step in all { step.cell == cell }
-}
-
-internal spec fn has_no_repeats<n>(all: [Step<n>]) -> Bool {
-  every later, step in all {
-    every earlier in 0..later { all[earlier].cell != step.cell }
-  }
-}
-
-internal spec fn is_sorted<n>(all: [Step<n>], timetable: Timetable<n>) -> Bool {
-  every later, step in all {
-    every earlier in 0..later { timetable.comes_before(all[earlier].cell, step.cell) }
-  }
-}
-
-// Whether the first step begins at 0, and each of the others when the one before it ends.
-internal spec fn is_in_order<n>(all: [Step<n>]) -> Bool {
-  every index, step in all {
-    step.entry_tick.value() == if index == 0 { 0 } else { all[index - 1].exit_tick.value() }
-  }
 }

@@ -1,4 +1,4 @@
-import gridray { Corners, Fraction, Ray }
+import gridray { Corners, Fraction, Ray, Step }
 import ./helpers { Near, describe, near_scene, point, ray }
 
 test "each step has its cell, face, entry time and share" {
@@ -51,6 +51,18 @@ test "a walk ends at the step that says stop, and returns it" {
 
   expect seen == [0, 1, 2] and hit?.entry() == Fraction(2, 1 << 60)
   expect ray([0, 0], [3, 1]).walk(:diagonal, _ => :go_on) is none
+}
+
+test "a walk's function can start another walk along the same ray" {
+  beam = ray([1, 1], [7, 3], 2)
+  var found = List<Step<2>>()
+  _ = beam.walk(:all_touched, step => {
+    again = beam.walk(:all_touched, other => if other.cell == step.cell { :stop } else { :go_on })
+    found.push(again else panic("both walks have the same cells"))
+    :go_on
+  })
+
+  expect describe(found) == describe(beam.steps(:all_touched))
 }
 
 expect ray([1, 1], [7, 3], 2).weighted_sum(cell => 10 * cell[0]) == Fraction(15)
