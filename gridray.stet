@@ -70,7 +70,7 @@ pub fn Ray.walk<n, E>(self, corners: Corners, visit: fn(Step<n>) -> Next fails E
     comes_next(step, @timetable, corners) and not step.is_skipped
   }
 
-  claim if succeeds { ended_with(result, @timetable) }
+  claim if succeeds { ended_with(result, @timetable, corners) }
   claim if succeeds {
     every cell: [Int; n] {
       if is_passed(cell, result, @timetable, corners) { went_on_from(cell) }
@@ -99,7 +99,7 @@ pub fn Ray.walk_skipping<n, E>(
     if step.is_skipped { is_declared(step.cell, empty_block) }
   }
 
-  claim if succeeds { ended_with(result, @timetable) }
+  claim if succeeds { ended_with(result, @timetable, corners) }
   claim if succeeds {
     every cell: [Int; n] {
       if is_passed(cell, result, @timetable, corners) {

@@ -22,16 +22,18 @@ spec fn comes_next<n>(step: Step<n>, timetable: Timetable<n>, corners: Corners) 
 }
 
 // Whether `visit` said to stop at `hit`, or if that's none, whether it went on to the ray's end.
-spec fn ended_with<n>(hit: Step<n>?, timetable: Timetable<n>) -> Bool {
+spec fn ended_with<n>(hit: Step<n>?, timetable: Timetable<n>, corners: Corners) -> Bool {
   if hit is some(final) {
-    any show<n>(step, _) returned :stop { identical(step, final) }
+    final.is_true_of(timetable)
+      and timetable.counts(corners, final.cell)
+      and any show<n>(step, _) returned :stop { identical(step, final) }
   } else {
     is_going_on() and has_shown_until<n>(timetable.duration.value())
   }
 }
 
 // Whether the policy reports this cell, and before the step at which the walk stopped, if it did.
-spec fn is_passed<n>(
+internal spec fn is_passed<n>(
   cell: [Int; n],
   hit: Step<n>?,
   timetable: Timetable<n>,

@@ -4,17 +4,24 @@
 part proofs/proved
 
 import ./geometry { Scene, is_in_slab, scaled }
-import ./gridray { Block, Corners, Fraction, Ray, Step, reports }
-import ./timetable { Timetable, held_in_scene, wall_in_scene, touched_in_timetable }
+import ./gridray { Block, Corners, Fraction, Ray, Step, is_passed, reports }
+import ./timetable {
+  Timetable, held_in_scene, order_is_strict, wall_in_scene, touched_in_timetable,
+}
+import ./walker { is_declared }
 
 // Each step is entered when the ray first reaches its cell, and the ray is still there at its exit.
-fn times_are_exact<n>(scene: Scene<n>, corners: Corners, blocks: [Block<n>]) -> List<Step<n>> {
+fn times_are_exact<n>(
+  scene: Scene<n>,
+  corners: Corners,
+  empty_block: fn([Int; n]) -> Block<n>?,
+) -> List<Step<n>> {
   claim if succeeds {
     every step in result { is_exact(scene, step) }
   }
 
   ray = Ray(scene.from, scene.to, scene.cell_size)
-  steps = ray.steps_skipping(corners, cell => blocks.first_where(block => block.has(cell)))
+  steps = ray.steps_skipping(corners, empty_block)
   prove every step in steps { is_exact(scene, step) } by {
     true_step_is_exact(ray.timetable, scene, step)
   }
@@ -35,13 +42,17 @@ spec fn is_exact<n>(scene: Scene<n>, step: Step<n>) -> Bool {
 
 // Each step's face is the wall that the ray is entering by. If there are several, it's the one on
 // the last axis.
-fn faces_are_right<n>(scene: Scene<n>, corners: Corners, blocks: [Block<n>]) -> List<Step<n>> {
+fn faces_are_right<n>(
+  scene: Scene<n>,
+  corners: Corners,
+  empty_block: fn([Int; n]) -> Block<n>?,
+) -> List<Step<n>> {
   claim if succeeds {
     every step in result { has_right_face(scene, step) }
   }
 
   ray = Ray(scene.from, scene.to, scene.cell_size)
-  steps = ray.steps_skipping(corners, cell => blocks.first_where(block => block.has(cell)))
+  steps = ray.steps_skipping(corners, empty_block)
   prove every step in steps { has_right_face(scene, step) } by {
     true_step_has_right_face(ray.timetable, scene, step)
   }
@@ -97,65 +108,149 @@ fn reversing_keeps_the_cells<n>(scene: Scene<n>) -> (List<Step<n>>, List<Step<n>
   (steps, backward.steps(:all_touched))
 }
 
-// With and without skipping, the ray enters the same occupied cells at the same times. Any cell
-// that's in none of the blocks may be occupied.
+// With and without skipping, each occupied cell has the same step. Any cell that isn't declared
+// empty may be occupied.
 fn skipping_keeps_the_hits<n>(
   ray: Ray<n>,
   corners: Corners,
-  blocks: [Block<n>],
+  empty_block: fn([Int; n]) -> Block<n>?,
 ) -> (List<Step<n>>, List<Step<n>>) {
-  claim has_each_hit(result.0, result.1, blocks) and has_each_hit(result.1, result.0, blocks)
+  claim has_each_hit(result.0, result.1, empty_block)
+    and has_each_hit(result.1, result.0, empty_block)
 
   plain = ray.steps(corners)
-  skipping = ray.steps_skipping(corners, cell => blocks.first_where(block => block.has(cell)))
+  skipping = ray.steps_skipping(corners, empty_block)
   prove every step in plain {
     every other in skipping {
-      if other.cell == step.cell { is_same_entry(step, other) }
+      if other.cell == step.cell and not other.is_skipped { is_same_step(step, other) }
     }
   } by {
-    one_entry_to_a_cell(ray.timetable, step, other)
+    one_step_to_a_cell(ray.timetable, step, other)
   }
 
   (plain, skipping)
 }
 
-spec fn has_each_hit<n>(steps: [Step<n>], others: [Step<n>], blocks: [Block<n>]) -> Bool {
+spec fn has_each_hit<n>(
+  steps: [Step<n>],
+  others: [Step<n>],
+  empty_block: fn([Int; n]) -> Block<n>?,
+) -> Bool {
   every step in steps {
-    if not any block in blocks { block.has(step.cell) } {
-      any other in others { other.cell == step.cell and is_same_entry(step, other) }
+    if not is_declared(step.cell, empty_block) {
+      any other in others { is_same_step(step, other) }
     }
   }
 }
 
-spec fn is_same_entry<n>(a: Step<n>, b: Step<n>) -> Bool {
-  a.entry_tick.value() == b.entry_tick.value() and a.duration.value() == b.duration.value()
+// Skipping never changes the first hit: with it or without it, a walk that stops at an occupied
+// cell returns the first hit, and there's only one of those.
+fn first_hit<n>(ray: Ray<n>, corners: Corners, occupied: [[Int; n]]) -> Step<n>? {
+  claim every gridray.show<n>(step, _) returned next { (next is :stop) == occupied.has(step.cell) }
+  claim is_first_hit(result, ray.timetable, corners, occupied)
+
+  ray.walk(corners, step => if occupied.has(step.cell) { :stop } else { :go_on })
 }
 
-// A generic function is proved for the sizes that it's called with.
-pub fn flat_laws(
-  scene: Scene<2>,
+fn first_hit_skipping<n>(
+  ray: Ray<n>,
   corners: Corners,
-  blocks: [Block<2>],
-  cell: [Int; 2],
-  time: Fraction,
-) {
-  laws(scene, corners, blocks, cell, time)
+  empty_block: fn([Int; n]) -> Block<n>?,
+  occupied: [[Int; n]],
+) -> Step<n>? {
+  claim every gridray.show<n>(step, _) returned next { (next is :stop) == occupied.has(step.cell) }
+  claim if every cell in occupied { not is_declared(cell, empty_block) } {
+    is_first_hit(result, ray.timetable, corners, occupied)
+  }
+
+  ray.walk_skipping(corners, empty_block, step => if occupied.has(step.cell) {
+    :stop
+  } else {
+    :go_on
+  })
 }
 
-pub fn solid_laws(
-  scene: Scene<3>,
+fn only_one_hit_is_first<n>(
+  ray: Ray<n>,
   corners: Corners,
-  blocks: [Block<3>],
-  cell: [Int; 3],
-  time: Fraction,
+  occupied: [[Int; n]],
+  first: Step<n>?,
+  second: Step<n>?,
 ) {
-  laws(scene, corners, blocks, cell, time)
+  require 2 <= n <= 3
+  claim if is_first_hit(first, ray.timetable, corners, occupied)
+      and is_first_hit(second, ray.timetable, corners, occupied) {
+    is_same_hit(first, second)
+  }
+
+  proof if first is some(a) and second is some(b) {
+    order_is_strict(ray.timetable, a.cell, b.cell)
+    one_step_to_a_cell(ray.timetable, a, b)
+  }
 }
 
-fn laws<n>(scene: Scene<n>, corners: Corners, blocks: [Block<n>], cell: [Int; n], time: Fraction) {
-  _ = times_are_exact(scene, corners, blocks)
-  _ = faces_are_right(scene, corners, blocks)
+// Whether this is the step for the first occupied cell that the policy reports, or none if there's
+// none.
+spec fn is_first_hit<n>(
+  hit: Step<n>?,
+  timetable: Timetable<n>,
+  corners: Corners,
+  occupied: [[Int; n]],
+) -> Bool {
+  (if hit is some(step) {
+    occupied.has(step.cell)
+      and timetable.counts(corners, step.cell)
+      and step.is_true_of(timetable)
+      and not step.is_skipped
+  }) and every cell in occupied { not is_passed(cell, hit, timetable, corners) }
+}
+
+spec fn is_same_hit<n>(first: Step<n>?, second: Step<n>?) -> Bool {
+  if first is some(a) and second is some(b) {
+    is_same_step(a, b)
+  } else {
+    first is none and second is none
+  }
+}
+
+spec fn is_same_step<n>(a: Step<n>, b: Step<n>) -> Bool {
+  a.cell == b.cell
+    and a.face == b.face
+    and a.is_skipped == b.is_skipped
+    and a.entry_tick.value() == b.entry_tick.value()
+    and a.duration.value() == b.duration.value()
+    and a.ticks() == b.ticks()
+}
+
+// A generic function is proved for the sizes that it's called with, and for any function that a
+// public one passes on to it. The laws are plain functions, since a generic lemma that no claim's
+// proof cites is never checked.
+pub fn flat_laws(given: Given<2>, empty_block: fn([Int; 2]) -> Block<2>?) {
+  laws(given, empty_block)
+}
+
+pub fn solid_laws(given: Given<3>, empty_block: fn([Int; 3]) -> Block<3>?) {
+  laws(given, empty_block)
+}
+
+pub data Given<n> {
+  scene: Scene<n>,
+  corners: Corners,
+  occupied: List<[Int; n]>,
+  cell: [Int; n],
+  time: Fraction,
+}
+
+fn laws<n>(given: Given<n>, empty_block: fn([Int; n]) -> Block<n>?) {
+  Given { scene, corners, occupied, cell, time } = given
+  _ = times_are_exact(scene, corners, empty_block)
+  _ = faces_are_right(scene, corners, empty_block)
   _ = no_touched_cell_is_missed(scene, cell, time)
   _ = reversing_keeps_the_cells(scene)
-  _ = skipping_keeps_the_hits(Ray(scene.from, scene.to, scene.cell_size), corners, blocks)
+
+  ray = Ray(scene.from, scene.to, scene.cell_size)
+  _ = skipping_keeps_the_hits(ray, corners, empty_block)
+  plain = first_hit(ray, corners, occupied)
+  skipping = first_hit_skipping(ray, corners, empty_block, occupied)
+  only_one_hit_is_first(ray, corners, occupied, plain, skipping)
 }

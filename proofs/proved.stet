@@ -18,11 +18,6 @@ proof fn true_step_is_exact<n>(timetable: Timetable<n>, scene: Scene<n>, step: S
   }
 }
 
-proof fn one_entry_to_a_cell<n>(timetable: Timetable<n>, a: Step<n>, b: Step<n>) {
-  require a.is_true_of(timetable), b.is_true_of(timetable)
-  claim if a.cell == b.cell { is_same_entry(a, b) }
-}
-
 proof fn true_step_has_right_face<n>(timetable: Timetable<n>, scene: Scene<n>, step: Step<n>) {
   require 2 <= n <= 3, timetable.follows(scene), step.is_true_of(timetable)
   claim has_right_face(scene, step)
@@ -32,4 +27,17 @@ proof fn true_step_has_right_face<n>(timetable: Timetable<n>, scene: Scene<n>, s
   wall_in_scene(timetable, scene, 0, cell[0], entry)
   wall_in_scene(timetable, scene, 1, cell[1], entry)
   if n > 2 { wall_in_scene(timetable, scene, n - 1, cell[n - 1], entry) }
+}
+
+proof fn one_step_to_a_cell<n>(timetable: Timetable<n>, a: Step<n>, b: Step<n>) {
+  claim if a.is_true_of(timetable)
+      and b.is_true_of(timetable)
+      and a.cell == b.cell
+      and not a.is_skipped
+      and not b.is_skipped {
+    is_same_step(a, b)
+  }
+
+  unfold a.is_true_of(timetable)
+  unfold b.is_true_of(timetable)
 }
