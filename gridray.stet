@@ -224,11 +224,33 @@ pub fn Ray.steps_skipping<n, E>(
 // than adding the steps' fractions, and just as exact. Every corner policy has the same total.
 pub fn Ray.weighted_sum<n, E>(self, weight: fn([Int; n]) -> Int fails E) -> Fraction fails E {
   require 2 <= n <= 3
+  claim if succeeds {
+    any sum: Sum<n> {
+      sum.is_for(@timetable) and result.is_ratio(sum.ticks(), @timetable.duration.value())
+    }
+  }
 
   var walker = Walker(@timetable, :diagonal), total = whole.zero
+  spec var sum = Sum<n> { terms: [] }
   while walker.next(_ => none) is some(step) {
-    total = total.add(Whole(weight(step.cell)).mul(step.exit_tick.sub(step.entry_tick)))
+    invariant walker.is_valid()
+      and identical(walker.timetable(), @timetable)
+      and walker.corners is :diagonal
+    invariant total.value() == sum.ticks() and sum.is_true_of(@timetable)
+    invariant every term in sum.terms { not walker.is_pending(term.step.cell) }
+    invariant every cell: [Int; n] {
+      if @timetable.crosses(cell) { walker.is_pending(cell) or sum.has(cell) }
+    }
+
+    factor = weigh(step, weight)
+    total = total.add(Whole(factor).mul(step.exit_tick.sub(step.entry_tick)))
+    spec sum = Sum { terms: sum.terms + [Term { step, weight: factor }] }
   }
 
   fraction.ratio(total, @timetable.duration)
+}
+
+// Likewise, `weight` must only be called through this.
+inline fn weigh<n, E>(step: Step<n>, weight: fn([Int; n]) -> Int fails E) -> Int fails E {
+  weight(step.cell)
 }

@@ -77,3 +77,38 @@ internal spec fn is_in_order<n>(all: [Step<n>]) -> Bool {
     step.entry_tick.value() == if index == 0 { 0 } else { all[index - 1].exit_tick.value() }
   }
 }
+
+// These are about a weighted sum.
+
+data Term<n> { step: Step<n>, weight: Int }
+
+// This is a type of its own because a plain List couldn't hold the steps of the longest rays.
+spec data Sum<n> { terms: List<Term<n>> }
+
+spec fn Sum.ticks<n>(self) -> Int { @terms.sum(term => term.weight * term.step.ticks()) }
+
+spec fn Sum.has<n>(self, cell: [Int; n]) -> Bool {
+  any term in @terms { term.step.cell == cell }
+}
+
+// Whether there's one term for each cell that has a share of the ray.
+spec fn Sum.is_for<n>(self, timetable: Timetable<n>) -> Bool {
+  @is_true_of(timetable) and every cell: [Int; n] {
+    if timetable.crosses(cell) { @has(cell) }
+  }
+}
+
+// Whether no two terms have the same cell, and each has its true step and the weight given for it.
+spec fn Sum.is_true_of<n>(self, timetable: Timetable<n>) -> Bool {
+  every later, term in @terms {
+    term.step.is_true_of(timetable)
+      and not term.step.is_skipped
+      and timetable.crosses(term.step.cell)
+      and was_weighed(term)
+      and every earlier in 0..later { @terms[earlier].step.cell != term.step.cell }
+  }
+}
+
+spec fn was_weighed<n>(term: Term<n>) -> Bool {
+  any weigh<n>(step, _) returned weight { step.cell == term.step.cell and weight == term.weight }
+}

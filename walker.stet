@@ -166,7 +166,8 @@ inline fn Walker.leave_cell<n>(edit self, take exit: Whole) {
   proved require every later in @cursor.exits { exit.value() <= later.value() }
   proved require exit.value() == @duration()
     or any later in @cursor.exits { exit.value() == later.value() }
-  proved require not @is_done
+  proved require 2 <= n <= 3
+    and not @is_done
     and @behind == 0
     and @is_lies_on_right()
     and 0 < exit.value() <= @duration()

@@ -5,7 +5,8 @@ part of walker
 pub spec fn Walker.duration<n>(self) -> Int { @cursor.timetable.duration.value() }
 
 pub spec fn Walker.is_valid<n>(self) -> Bool {
-  0 <= @now.value() <= @duration()
+  2 <= n <= 3
+    and 0 <= @now.value() <= @duration()
     and if @is_done {
       @now.value() == @duration()
     } else {
