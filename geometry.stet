@@ -68,3 +68,17 @@ pub spec fn Scene.enters_wall<n>(
     and @holds_on_axis(index, cell, ticks, duration)
     and @holds_on_axis(index, cell + outward, ticks, duration)
 }
+
+// Whether both endpoints are past the low wall of the lowest cell that an Int can name, and short
+// of the high wall of the highest, so that the ray touches no cell beyond them.
+pub spec fn Scene.is_in_range<n>(self, index: Int) -> Bool {
+  require 0 <= index < n
+
+  (from, to, size) = (@from[index], @to[index], @cell_size[index])
+  is_between_outer_walls(scaled(from, to, size), scaled(size, from, to))
+    and is_between_outer_walls(scaled(to, from, size), scaled(size, from, to))
+}
+
+pub spec fn is_between_outer_walls(position: Int, width: Int) -> Bool {
+  Int.min_value() * width < position < (Int.max_value() + 1) * width
+}

@@ -11,7 +11,7 @@ import ./corners as policies
 import ./fraction
 import ./geometry { Scene }
 import ./step as steps
-import ./timetable { Span, Timetable, follows_scene }
+import ./timetable { Span, Timetable, follows_scene, range_ignores_unit }
 import ./walker { Walker, is_declared }
 import ./whole { Whole }
 
@@ -46,17 +46,30 @@ pub fn Ray.new<n>(
   cell_size: [Fraction; n] = [Fraction(1); n],
 ) -> Ray<n> fails RayError {
   require 2 <= n <= 3
-  claim if succeeds { result.timetable.follows(Scene { from, to, cell_size }) }
+
+  spec scene = Scene { from, to, cell_size }
+
+  claim if succeeds { result.timetable.follows(scene) }
+  claim succeeds == every index in 0..n {
+    cell_size[index].top.value() > 0 and scene.is_in_range(index)
+  }
+
+  claim if fails :cell_size_not_positive(index) {
+    0 <= index < n and cell_size[index].top.value() <= 0
+  }
+
+  claim if fails :out_of_range(index) { 0 <= index < n and not scene.is_in_range(index) }
 
   var spans = [Span { from: whole.zero, to: whole.zero, width: whole.one }; n]
   for index in 0..n {
     if not whole.zero.is_less(cell_size[index].top) { fail :cell_size_not_positive(index) }
     spans[index] = Span(from[index], to[index], cell_size[index])
+    proof range_ignores_unit(spans[index], scene, index)
     if not spans[index].is_in_range() { fail :out_of_range(index) }
   }
 
   timetable = Timetable(spans)
-  proof follows_scene(timetable, spans, Scene { from, to, cell_size })
+  proof follows_scene(timetable, spans, scene)
   Ray { timetable }
 }
 

@@ -7,7 +7,7 @@ part proofs/timetable
 
 import ./corners { Corners }
 import ./fraction { Fraction }
-import ./geometry { Scene, is_in_slab, scaled }
+import ./geometry { Scene, is_between_outer_walls, is_in_slab, scaled }
 import ./whole { Whole }
 
 // A ray's endpoints on one axis, in a unit that makes both of them and a cell's width whole.
@@ -46,6 +46,10 @@ fn Span.clock_factor(self) -> Whole {
 
 // Whether each cell that the span touches has an index that fits in an Int.
 pub fn Span.is_in_range(self) -> Bool {
+  claim result
+    == (is_between_outer_walls(@from.value(), @width.value())
+      and is_between_outer_walls(@to.value(), @width.value()))
+
   low = Whole(Int.min_value()).mul(@width)
   high = Whole(i128(Int.max_value()) + 1).mul(@width)
   low.is_less(@from) and low.is_less(@to) and @from.is_less(high) and @to.is_less(high)

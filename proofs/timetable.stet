@@ -108,6 +108,20 @@ pub proof fn unit_is_ignored(
   claim axis.follows(from, to, width, duration)
 }
 
+pub proof fn range_ignores_unit<n>(span: Span, scene: Scene<n>, index: Int) {
+  require 0 <= index < n
+
+  spec from = scaled(scene.from[index], scene.to[index], scene.cell_size[index])
+  spec to = scaled(scene.to[index], scene.from[index], scene.cell_size[index])
+  spec width = scaled(scene.cell_size[index], scene.from[index], scene.to[index])
+
+  require span.is_like(from, to, width)
+
+  claim scene.is_in_range(index)
+    == (is_between_outer_walls(span.from.value(), span.width.value())
+      and is_between_outer_walls(span.to.value(), span.width.value()))
+}
+
 // The crossings say exactly when the point is in each cell, even at times between ticks.
 pub proof fn crossings_are_right(
   axis: Axis,
