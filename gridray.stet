@@ -49,6 +49,7 @@ pub fn Ray.new<n>(
 
   spec scene = Scene { from, to, cell_size }
 
+  claim terminates
   claim if succeeds { result.timetable.follows(scene) }
   claim succeeds == every index in 0..n {
     cell_size[index].top.value() > 0 and scene.is_in_range(index)
@@ -78,6 +79,7 @@ pub fn Ray.new<n>(
 pub fn Ray.walk<n, E>(self, corners: Corners, visit: fn(Step<n>) -> Next fails E) -> Step<n>?
     fails E {
   require 2 <= n <= 3
+  claim terminates
   claim before show(_, _) { is_going_on() }
   claim before show<n>(step, _) {
     comes_next(step, @timetable, corners) and not step.is_skipped
@@ -106,6 +108,7 @@ pub fn Ray.walk_skipping<n, E>(
   visit: fn(Step<n>) -> Next fails E,
 ) -> Step<n>? fails E {
   require 2 <= n <= 3
+  claim terminates
   claim before show(_, _) { is_going_on() }
   claim before show<n>(step, _) { comes_next(step, @timetable, corners) }
   claim every show<n>(step, _) returned _ {
@@ -123,6 +126,7 @@ pub fn Ray.walk_skipping<n, E>(
 
   var walker = Walker(@timetable, corners)
   while walker.next(empty_block) is some(step) {
+    decreases walker.steps_left()
     invariant walker.is_valid()
       and identical(walker.timetable(), @timetable)
       and walker.corners == corners
@@ -153,6 +157,7 @@ inline fn show<n, E>(step: Step<n>, visit: fn(Step<n>) -> Next fails E) -> Next 
 // Returns all the steps of a complete `walk`.
 pub fn Ray.steps<n>(self, corners: Corners) -> List<Step<n>> {
   require 2 <= n <= 3
+  claim terminates
   claim shares_add_up(result, @timetable.duration.value())
   claim is_in_order(result)
     and every step in result { step.is_true_of(@timetable) and not step.is_skipped }
@@ -169,6 +174,7 @@ pub fn Ray.steps_skipping<n, E>(
   empty_block: fn([Int; n]) -> Block<n>? fails E,
 ) -> List<Step<n>> fails E {
   require 2 <= n <= 3
+  claim terminates
   claim if succeeds { shares_add_up(result, @timetable.duration.value()) }
   claim if succeeds {
     every step in result {
@@ -195,6 +201,7 @@ pub fn Ray.steps_skipping<n, E>(
 
   var walker = Walker(@timetable, corners), found = List<Step<n>>()
   while walker.next(empty_block) is some(step) {
+    decreases walker.steps_left()
     invariant walker.is_valid() and identical(walker.timetable(), @timetable)
     invariant found.sum(earlier => earlier.ticks()) == walker.now.value()
     invariant every earlier in found {
@@ -237,6 +244,7 @@ pub fn Ray.steps_skipping<n, E>(
 // than adding the steps' fractions, and just as exact. Every corner policy has the same total.
 pub fn Ray.weighted_sum<n, E>(self, weight: fn([Int; n]) -> Int fails E) -> Fraction fails E {
   require 2 <= n <= 3
+  claim terminates
   claim if succeeds {
     any sum: Sum<n> {
       sum.is_for(@timetable) and result.is_ratio(sum.ticks(), @timetable.duration.value())
@@ -246,6 +254,7 @@ pub fn Ray.weighted_sum<n, E>(self, weight: fn([Int; n]) -> Int fails E) -> Frac
   var walker = Walker(@timetable, :diagonal), total = whole.zero
   spec var sum = Sum<n> { terms: [] }
   while walker.next(_ => none) is some(step) {
+    decreases walker.steps_left()
     invariant walker.is_valid()
       and identical(walker.timetable(), @timetable)
       and walker.corners is :diagonal

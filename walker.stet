@@ -130,6 +130,7 @@ fn Walker.next_grazed<n>(edit self) -> Step<n>? {
       and step.entry_tick.value() == @now.value() == step.exit_tick.value()
       and (old self).is_pending(step.cell)
       and (old self).is_next(step.cell)
+      and @behind < old @behind
   } else {
     @behind == 0
   }
@@ -173,6 +174,7 @@ inline fn Walker.leave_cell<n>(edit self, take exit: Whole) {
     and 0 < exit.value() <= @duration()
   proved require @cursor.is_in_step()
   claim @is_valid() and @now.value() == (old exit).value() and @is_same_walk(old self)
+  claim @is_done or any later in (old @cursor).exits { @now.value() == later.value() }
   claim every cell: [Int; n] {
     @is_pending(cell) == (@timetable().counts(@corners, cell) and (old @cursor).is_before(cell))
   }

@@ -51,6 +51,11 @@ spec fn Walker.will_graze<n>(self, cell: [Int; n]) -> Bool {
     and is_reported(@corners, @contact, lag)
 }
 
+// This falls with each step. Either a grazed cell is counted off, or time moves on.
+pub spec fn Walker.steps_left<n>(self) -> Int {
+  if @is_done { 0 } else { 8 * (@duration() - @now.value()) + @behind + 1 }
+}
+
 // Whether this cell comes before all the others that are pending.
 pub spec fn Walker.is_next<n>(self, next: [Int; n]) -> Bool {
   every cell: [Int; n] {
@@ -87,6 +92,7 @@ pub spec fn Walker.took_step<n, E>(
     and before.is_pending(step.cell)
     and not @is_pending(step.cell)
     and before.is_next(step.cell)
+    and 0 <= @steps_left() < before.steps_left()
     and every cell: [Int; n] {
       if @is_pending(cell) {
         before.is_pending(cell)
