@@ -1,7 +1,7 @@
 // Keeps a place on a ray's timetable, and moves it forward by one boundary or by many.
 import ./block { Block }
 import ./corners { AxisSet, has_axis }
-import ./timetable { Timetable }
+import ./timetable { Timetable, leap_stays_in_range }
 import ./whole { Whole }
 
 // A cell, and the tick at which each axis moves on from it.
@@ -80,6 +80,7 @@ pub inline fn Cursor.cross<n>(edit self, tick: Whole) -> AxisSet {
 // tick are left to `cross`, so a block's own corners follow the policy like any others.
 pub fn Cursor.leap<n>(edit self, tick: Whole) {
   proved require tick.value() <= @timetable.duration.value()
+  claim never panics except ["deep recursion"]
   claim identical(@timetable, old @timetable)
   claim every index, axis in @timetable.axes {
     if (old @exits)[index].value() < tick.value() {
@@ -93,6 +94,7 @@ pub fn Cursor.leap<n>(edit self, tick: Whole) {
     if not @exits[index].is_less(tick) { continue }
     crossings = tick.sub(@exits[index]).ceil_div(axis.period)
     cell = Whole(@cell[index]).add(crossings.mul(Whole(axis.direction)))
+    proof leap_stays_in_range(axis, @cell[index], crossings.value(), @timetable.duration.value())
     @cell[index] = cell.to_int() else panic("the ray's cells are in range")
     @exits[index] = @exits[index].add(crossings.mul(axis.period))
   }
@@ -119,6 +121,8 @@ pub fn Cursor.block_exit<n>(self, block: Block<n>) -> Whole {
 
 // The cell that's one back on these axes. Where the ray lies on a boundary, that's the lower cell.
 pub fn Cursor.cell_behind<n>(self, behind: AxisSet) -> [Int; n] {
+  proved require n <= 3 and @has_room_behind(behind)
+  claim never panics
   claim every index, axis in @timetable.axes {
     result[index]
       == @cell[index]
@@ -133,6 +137,14 @@ pub fn Cursor.cell_behind<n>(self, behind: AxisSet) -> [Int; n] {
   }
 
   cell
+}
+
+// Whether an Int can name the cell that's one back on these axes.
+pub spec fn Cursor.has_room_behind<n>(self, behind: AxisSet) -> Bool {
+  every index, axis in @timetable.axes {
+    not has_axis(behind, index)
+      or @cell[index] != if axis.direction < 0 { Int.max_value() } else { Int.min_value() }
+  }
 }
 
 // Whether the cursor has yet to reach this cell, on some axis.

@@ -222,6 +222,26 @@ spec fn is_same_step<n>(a: Step<n>, b: Step<n>) -> Bool {
     and a.ticks() == b.ticks()
 }
 
+// A walk never panics, unless the caller's own functions do. These two can give any answers.
+fn walks_do_not_panic<n>(
+  ray: Ray<n>,
+  corners: Corners,
+  blocks: Map<[Int; n], Block<n>>,
+  occupied: [[Int; n]],
+) {
+  require 2 <= n <= 3
+  claim never panics except ["deep recursion"]
+
+  _ = ray.walk(corners, step => if occupied.has(step.cell) { :stop } else { :go_on })
+  _ = ray.walk_skipping(
+    corners,
+    cell => blocks.get(cell),
+    step => if occupied.has(step.cell) { :stop } else { :go_on },
+  )
+  _ = ray.steps(corners)
+  _ = ray.steps_skipping(corners, cell => blocks.get(cell))
+}
+
 // A generic function is proved for the sizes that it's called with, and for any function that a
 // public one passes on to it. The laws are plain functions, since a generic lemma that no claim's
 // proof cites is never checked.
@@ -237,12 +257,13 @@ pub data Given<n> {
   scene: Scene<n>,
   corners: Corners,
   occupied: List<[Int; n]>,
+  blocks: Map<[Int; n], Block<n>>,
   cell: [Int; n],
   time: Fraction,
 }
 
 fn laws<n>(given: Given<n>, empty_block: fn([Int; n]) -> Block<n>?) {
-  Given { scene, corners, occupied, cell, time } = given
+  Given { scene, corners, occupied, blocks, cell, time } = given
   _ = times_are_exact(scene, corners, empty_block)
   _ = faces_are_right(scene, corners, empty_block)
   _ = no_touched_cell_is_missed(scene, cell, time)
@@ -250,6 +271,7 @@ fn laws<n>(given: Given<n>, empty_block: fn([Int; n]) -> Block<n>?) {
 
   ray = Ray(scene.from, scene.to, scene.cell_size)
   _ = skipping_keeps_the_hits(ray, corners, empty_block)
+  walks_do_not_panic(ray, corners, blocks, occupied)
   plain = first_hit(ray, corners, occupied)
   skipping = first_hit_skipping(ray, corners, empty_block, occupied)
   only_one_hit_is_first(ray, corners, occupied, plain, skipping)

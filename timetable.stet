@@ -71,7 +71,7 @@ pub data Axis {
 fn Axis.new(span: Span, duration: Whole) -> Axis {
   require span.is_in_range()
   proved require duration.value() > 0
-  claim result.is_valid(duration.value())
+  claim result.is_valid(duration.value()) and result.is_in_range(duration.value())
   claim result.follows(span.from.value(), span.to.value(), span.width.value(), duration.value())
 
   // The ray takes this many ticks to cover one of the span's units.
@@ -105,13 +105,17 @@ fn Axis.new(span: Span, duration: Whole) -> Axis {
   }
 
   prove axis.follows(from.value(), to.value(), width.value(), duration.value())
+  prove axis.is_valid(duration.value())
+  proof axis_is_in_range(axis, span, duration.value())
 
   axis
 }
 
 pub type Timetable<n> { pub readonly axes: [Axis; n], pub readonly duration: Whole }
   claim @duration.value() > 0
-  claim every axis in @axes { axis.is_valid(@duration.value()) }
+  claim every axis in @axes {
+    axis.is_valid(@duration.value()) and axis.is_in_range(@duration.value())
+  }
 
 pub fn Timetable.new<n>(spans: [Span; n]) -> Timetable<n> {
   require 2 <= n <= 3

@@ -146,6 +146,7 @@ fn Walker.next_grazed<n>(edit self) -> Step<n>? {
     @behind -= 1
     if is_reported(@corners, @contact, behind) {
       face = @face(@contact.crossed & ~behind)
+      proof room_behind_contact(before, behind)
       cell = @cursor.cell_behind(behind)
       proof grazed_cell_is_entered(before, cell)
       proof countdown_is_in_order(before, cell)
@@ -240,7 +241,7 @@ inline fn Walker.lane_empty_until<n, E>(
   lane: AxisSet,
   empty_block: fn([Int; n]) -> Block<n>? fails E,
 ) -> Whole? fails E {
-  proved require @is_valid() and not @is_done
+  proved require @is_valid() and not @is_done and (lane & ~@contact.lies_on) == 0
   claim if succeeds and result is some(tick) {
     tick.value() <= @duration() and (lane != 0 or is_declared(@cursor.cell, empty_block))
   }
@@ -253,6 +254,7 @@ inline fn Walker.lane_empty_until<n, E>(
     }
   }
 
+  proof room_behind_contact(self, lane)
   asked = @cursor.cell_behind(lane)
   block = try empty_block(asked)
   if not block.has(asked) { return none }

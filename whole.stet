@@ -40,11 +40,15 @@ pub fn Whole.to_big(self) -> big.Integer {
 
 // Returns none if the number doesn't fit in an Int.
 pub fn Whole.to_int(self) -> Int? {
-  claim if result is some(number) { number == @value() }
+  claim if result is some(number) {
+    number == @value()
+  } else {
+    not (Int.min_value() <= @value() <= Int.max_value())
+  }
 
   match self {
     :small(number) => Int.of(number)
-    :large(_) => none
+    :large(number) => number.value.to_int()
   }
 }
 

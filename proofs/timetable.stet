@@ -17,6 +17,17 @@ pub spec fn Axis.is_valid(self, duration: Int) -> Bool {
   }
 }
 
+// Whether the ray touches no cell below the lowest Int or above the highest.
+pub spec fn Axis.is_in_range(self, duration: Int) -> Bool {
+  if @direction < 0 {
+    not (@starts_on_boundary and @first_cell == Int.max_value())
+      and @exit_from(Int.min_value()) > duration
+  } else {
+    not (@starts_on_boundary and @first_cell == Int.min_value())
+      and (@direction == 0 or @exit_from(Int.max_value()) > duration)
+  }
+}
+
 // Whether `tick` is when the ray moves on from this cell on one axis.
 pub spec fn Timetable.is_exit<n>(self, index: Int, cell: Int, tick: Int) -> Bool {
   require 0 <= index < n
@@ -143,6 +154,57 @@ pub proof fn crossings_are_right(
 
   unfold axis.follows(from, to, width, duration)
   unfold is_in_slab(from, to, width, cell, time, end)
+}
+
+proof fn axis_is_in_range(axis: Axis, span: Span, duration: Int) {
+  spec from = span.from.value()
+  spec to = span.to.value()
+  spec width = span.width.value()
+
+  require axis.follows(from, to, width, duration), axis.is_valid(duration), duration > 0
+  require is_between_outer_walls(from, width), is_between_outer_walls(to, width)
+
+  claim axis.is_in_range(duration)
+
+  unfold axis.follows(from, to, width, duration)
+  if axis.direction > 0 {
+    reached_after_end(
+      to - from,
+      (Int.max_value() + 1) * width - from,
+      axis.exit_from(Int.max_value()),
+      duration,
+    )
+  }
+
+  if axis.direction < 0 {
+    reached_after_end(
+      from - to,
+      from - Int.min_value() * width,
+      axis.exit_from(Int.min_value()),
+      duration,
+    )
+  }
+}
+
+// A cell that the ray enters by its end is one that an Int can name.
+pub proof fn leap_stays_in_range(axis: Axis, cell: Int, crossings: Int, duration: Int) {
+  spec target = cell + crossings * axis.direction
+
+  require axis.is_valid(duration), axis.is_in_range(duration), axis.direction != 0
+  require Int.min_value() <= cell <= Int.max_value(), crossings >= 0
+  require axis.exit_from(cell) + (crossings - 1) * axis.period.value() <= duration
+
+  claim Int.min_value() <= target <= Int.max_value()
+
+  edge = if axis.direction > 0 { Int.max_value() } else { Int.min_value() }
+  unfold axis.exit_from(cell)
+  unfold axis.exit_from(edge)
+}
+
+// A wall that's further off than the ray is long is reached after the ray's end.
+proof fn reached_after_end(length: Int, distance: Int, tick: Int, duration: Int) {
+  require 0 < length < distance, duration > 0, length * tick == distance * duration
+  claim tick > duration
 }
 
 pub proof fn follows_scene<n>(timetable: Timetable<n>, spans: [Span; n], scene: Scene<n>) {

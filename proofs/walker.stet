@@ -433,3 +433,20 @@ proof fn countdown_is_in_order<n>(walker: Walker<n>, next: [Int; n]) {
     }
   }
 }
+
+// The ray touches the cells behind a contact, so they're in range.
+proof fn room_behind_contact<n>(walker: Walker<n>, behind: AxisSet) {
+  require walker.is_valid(), not walker.is_done
+  require (behind & ~(walker.contact.crossed | walker.contact.lies_on)) == 0
+  claim walker.cursor.has_room_behind(behind)
+
+  prove every index in 0..3 {
+    if has_axis(behind, index) {
+      has_axis(walker.contact.crossed, index) or has_axis(walker.contact.lies_on, index)
+    }
+  }
+
+  prove every axis in walker.timetable().axes {
+    axis.exit_from(axis.first_cell) == axis.first_exit.value()
+  }
+}
