@@ -9,6 +9,7 @@ import ./timetable {
   Timetable, held_in_scene, order_is_strict, wall_in_scene, touched_in_timetable,
 }
 import ./walker { is_declared }
+import ./whole
 
 // Each step is entered when the ray first reaches its cell, and the ray is still there at its exit.
 fn times_are_exact<n>(
@@ -242,6 +243,17 @@ fn walks_do_not_panic<n>(
   _ = ray.steps_skipping(corners, cell => blocks.get(cell))
 }
 
+// Nor does making a ray or a fraction, apart from the checks that a divisor is positive and leaves
+// no remainder.
+fn fractions_do_not_panic<n>(scene: Scene<n>, corners: Corners, weights: Map<[Int; n], Int>) {
+  require 2 <= n <= 3
+  claim never panics except [whole.Whole.exact_div, whole.gcd_large, "deep recursion"]
+
+  ray = Ray(scene.from, scene.to, scene.cell_size)
+  _ = ray.weighted_sum(cell => weights.get(cell) else 0)
+  for step in ray.steps(corners) { _ = (step.entry(), step.exit(), step.share()) }
+}
+
 // A generic function is proved for the sizes that it's called with, and for any function that a
 // public one passes on to it. The laws are plain functions, since a generic lemma that no claim's
 // proof cites is never checked.
@@ -257,13 +269,14 @@ pub data Given<n> {
   scene: Scene<n>,
   corners: Corners,
   occupied: List<[Int; n]>,
+  weights: Map<[Int; n], Int>,
   blocks: Map<[Int; n], Block<n>>,
   cell: [Int; n],
   time: Fraction,
 }
 
 fn laws<n>(given: Given<n>, empty_block: fn([Int; n]) -> Block<n>?) {
-  Given { scene, corners, occupied, blocks, cell, time } = given
+  Given { scene, corners, occupied, weights, blocks, cell, time } = given
   _ = times_are_exact(scene, corners, empty_block)
   _ = faces_are_right(scene, corners, empty_block)
   _ = no_touched_cell_is_missed(scene, cell, time)
@@ -272,6 +285,7 @@ fn laws<n>(given: Given<n>, empty_block: fn([Int; n]) -> Block<n>?) {
   ray = Ray(scene.from, scene.to, scene.cell_size)
   _ = skipping_keeps_the_hits(ray, corners, empty_block)
   walks_do_not_panic(ray, corners, blocks, occupied)
+  fractions_do_not_panic(scene, corners, weights)
   plain = first_hit(ray, corners, occupied)
   skipping = first_hit_skipping(ray, corners, empty_block, occupied)
   only_one_hit_is_first(ray, corners, occupied, plain, skipping)

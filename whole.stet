@@ -131,9 +131,17 @@ pub fn Whole.ceil_div(self, divisor: Whole) -> Whole {
 // Returns the greatest common divisor of this number and a positive one.
 pub fn Whole.gcd(self, other: Whole) -> Whole {
   require zero.is_less(other)
+  claim result.value() > 0
 
   if @abs() is :small(a) and other is :small(b) { return :small(gcd_small(a, b)) }
-  Whole.from_big(@to_big().magnitude.gcd(other.to_big().magnitude).to_integer())
+  gcd_large(self, other)
+}
+
+// The package `big` doesn't prove its gcd, so this checks the one fact that the proofs need.
+fn gcd_large(a: Whole, b: Whole) -> Whole {
+  common = Whole.from_big(a.to_big().magnitude.gcd(b.to_big().magnitude).to_integer())
+  if not zero.is_less(common) { panic("a common divisor is positive") }
+  common
 }
 
 fn gcd_small(first: i128, second: i128) -> i128 {
