@@ -4,9 +4,9 @@
 part proofs/proved
 
 import ./geometry { Scene, is_in_slab, scaled }
-import ./gridray { Block, Corners, Fraction, Ray, Step, is_passed, reports }
+import ./gridray { Block, Corners, Fraction, Ray, Step, is_passed, is_sorted, reports }
 import ./timetable {
-  Timetable, held_in_scene, order_is_strict, wall_in_scene, touched_in_timetable,
+  Timetable, held_in_scene, order_is_strict, slab_in_scene, wall_in_scene, touched_in_timetable,
 }
 import ./walker { is_declared }
 import ./whole
@@ -85,6 +85,63 @@ fn no_touched_cell_is_missed<n>(scene: Scene<n>, cell: [Int; n], time: Fraction)
   }
 
   ray.steps(:all_touched)
+}
+
+// Under :diagonal, every step has some of the ray's length.
+fn diagonal_grazes_nothing<n>(ray: Ray<n>) -> List<Step<n>> {
+  require 2 <= n <= 3
+  claim every step in result { step.ticks() > 0 }
+
+  steps = ray.steps(:diagonal)
+  prove every step in steps { step.ticks() > 0 } by { crossed_cell_has_share(ray.timetable, step) }
+  steps
+}
+
+// A staircase can't slip between two walls, since each step comes through its face from the cell
+// before.
+fn staircase_has_no_gap<n>(ray: Ray<n>) -> List<Step<n>> {
+  require 2 <= n <= 3
+  claim every index in 1..result.size { comes_from(result[index], result[index - 1].cell) }
+
+  steps = ray.steps(:staircase)
+  prove every index in 1..steps.size { comes_from(steps[index], steps[index - 1].cell) } by {
+    stairs_are_adjacent(ray.timetable, steps, index)
+  }
+
+  steps
+}
+
+spec fn comes_from<n>(step: Step<n>, cell: [Int; n]) -> Bool {
+  step.face is some(face) and face.axis < n and every index in 0..n {
+    cell[index] == step.cell[index] + if index == face.axis { face.outward } else { 0 }
+  }
+}
+
+// A stretch of ray that's on the boundary between two cells goes to the one with the higher index.
+fn higher_cell_gets_the_share<n>(scene: Scene<n>, corners: Corners) -> List<Step<n>> {
+  claim if succeeds {
+    every step in result { step.ticks() == 0 or not runs_along_high_wall(scene, step) }
+  }
+
+  ray = Ray(scene.from, scene.to, scene.cell_size)
+  steps = ray.steps(corners)
+  prove every step in steps { step.ticks() == 0 or not runs_along_high_wall(scene, step) } by {
+    true_share_is_owned(ray.timetable, scene, step)
+  }
+
+  steps
+}
+
+spec fn runs_along_high_wall<n>(scene: Scene<n>, step: Step<n>) -> Bool {
+  any index in 0..n {
+    scene.holds_on_axis(index, step.cell[index] + 1, step.entry_tick.value(), step.duration.value())
+      and scene.holds_on_axis(
+        index,
+        step.cell[index] + 1,
+        step.exit_tick.value(),
+        step.duration.value(),
+      )
+  }
 }
 
 // Each cell that a ray visits is visited by its reverse. The reverse is a ray too, so they have the
@@ -280,9 +337,12 @@ fn laws<n>(given: Given<n>, empty_block: fn([Int; n]) -> Block<n>?) {
   _ = times_are_exact(scene, corners, empty_block)
   _ = faces_are_right(scene, corners, empty_block)
   _ = no_touched_cell_is_missed(scene, cell, time)
+  _ = higher_cell_gets_the_share(scene, corners)
   _ = reversing_keeps_the_cells(scene)
 
   ray = Ray(scene.from, scene.to, scene.cell_size)
+  _ = diagonal_grazes_nothing(ray)
+  _ = staircase_has_no_gap(ray)
   _ = skipping_keeps_the_hits(ray, corners, empty_block)
   walks_do_not_panic(ray, corners, blocks, occupied)
   fractions_do_not_panic(scene, corners, weights)

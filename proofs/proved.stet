@@ -41,3 +41,85 @@ proof fn one_step_to_a_cell<n>(timetable: Timetable<n>, a: Step<n>, b: Step<n>) 
   unfold a.is_true_of(timetable)
   unfold b.is_true_of(timetable)
 }
+
+proof fn crossed_cell_has_share<n>(timetable: Timetable<n>, step: Step<n>) {
+  require 2 <= n <= 3, step.is_true_of(timetable), not step.is_skipped, timetable.crosses(step.cell)
+  claim step.ticks() > 0
+
+  unfold step.is_true_of(timetable)
+}
+
+proof fn true_share_is_owned<n>(timetable: Timetable<n>, scene: Scene<n>, step: Step<n>) {
+  require 2 <= n <= 3, timetable.follows(scene), step.is_true_of(timetable), not step.is_skipped
+  claim step.ticks() == 0 or not runs_along_high_wall(scene, step)
+
+  unfold step.is_true_of(timetable)
+  (entry, exit, duration) = (step.entry_tick.value(), step.exit_tick.value(), step.duration.value())
+  prove every index in 0..n {
+    step.ticks() == 0
+      or not scene.holds_on_axis(index, step.cell[index] + 1, entry, duration)
+      or not scene.holds_on_axis(index, step.cell[index] + 1, exit, duration)
+  } by {
+    slab_in_scene(timetable, scene, index, step.cell[index] + 1, entry)
+    slab_in_scene(timetable, scene, index, step.cell[index] + 1, exit)
+  }
+}
+
+proof fn stairs_are_adjacent<n>(timetable: Timetable<n>, steps: [Step<n>], index: Int) {
+  require 2 <= n <= 3, 0 < index < steps.size, is_sorted(steps, timetable)
+  require steps[index].is_true_of(timetable)
+  require every cell: [Int; n] { reports(steps, cell) == timetable.is_on_staircase(cell) }
+  claim comes_from(steps[index], steps[index - 1].cell)
+
+  (earlier, step) = (steps[index - 1].cell, steps[index])
+  prove reports(steps, earlier) and reports(steps, step.cell)
+  stair_is_across_face(timetable, earlier, step)
+  across = cell_across_face(step)
+  prove reports(steps, across)
+  prove every at, other in steps {
+    if other.cell == across { at == index - 1 }
+  } by {
+    order_is_strict(timetable, across, step.cell)
+    order_is_strict(timetable, across, earlier)
+  }
+}
+
+// The cell across a stair's face is a stair too, and no other comes between them.
+proof fn stair_is_across_face<n>(timetable: Timetable<n>, earlier: [Int; n], step: Step<n>) {
+  spec across = cell_across_face(step)
+
+  require 2 <= n <= 3, step.is_true_of(timetable), timetable.comes_before(earlier, step.cell)
+  require timetable.is_on_staircase(earlier), timetable.is_on_staircase(step.cell)
+
+  claim comes_from(step, across) and timetable.is_on_staircase(across)
+  claim timetable.comes_before(across, step.cell) and not timetable.comes_before(across, earlier)
+
+  unfold step.is_true_of(timetable)
+  stairs_only_go_forward(timetable, earlier, step.cell)
+  prove step.face is some(face) and face.axis < n and earlier[face.axis] != step.cell[face.axis]
+  prove comes_from(step, across)
+  prove timetable.is_on_staircase(across)
+  order_is_strict(timetable, across, step.cell)
+  stairs_only_go_forward(timetable, step.cell, across)
+  stairs_only_go_forward(timetable, across, earlier)
+}
+
+proof fn stairs_only_go_forward<n>(timetable: Timetable<n>, a: [Int; n], b: [Int; n]) {
+  require 2 <= n <= 3, timetable.is_on_staircase(a), timetable.is_on_staircase(b)
+  claim if timetable.comes_before(a, b) {
+    a != b and every index, axis in timetable.axes {
+      if axis.direction < 0 { a[index] >= b[index] } else { a[index] <= b[index] }
+    }
+  }
+
+  unfold timetable.comes_before(a, b)
+}
+
+spec fn cell_across_face<n>(step: Step<n>) -> [Int; n] {
+  var cell = step.cell
+  if step.face is some(face) and face.axis < n {
+    cell[face.axis] = max(Int.min_value(), min(cell[face.axis] + face.outward, Int.max_value()))
+  }
+
+  cell
+}
