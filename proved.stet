@@ -241,6 +241,7 @@ fn only_one_hit_is_first<n>(
     is_same_hit(first, second)
   }
 
+  // Neither cell comes before the other, so they're the same, and a cell has only one true step.
   proof if first is some(a) and second is some(b) {
     order_is_strict(ray.timetable, a.cell, b.cell)
     one_step_to_a_cell(ray.timetable, a, b)

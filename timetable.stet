@@ -32,7 +32,6 @@ pub fn Span.new(from: Fraction, to: Fraction, cell_size: Fraction) -> Span {
   }
 
   prove scaled(cell_size, from, to) == common.value() * span.width.value()
-  prove scaled(cell_size, from, to) / span.width.value() == common.value()
   span
 }
 
@@ -104,8 +103,6 @@ fn Axis.new(span: Span, duration: Whole) -> Axis {
       and duration.value() == pace.value() * (from.value() - to.value())
   }
 
-  prove axis.follows(from.value(), to.value(), width.value(), duration.value())
-  prove axis.is_valid(duration.value())
   proof axis_is_in_range(axis, span, duration.value())
 
   axis

@@ -109,13 +109,6 @@ inline fn Walker.skip_empty<n, E>(edit self, empty_block: fn([Int; n]) -> Block<
 
   tick = @empty_until(empty_block) else return false
   @cursor.leap(tick)
-  prove every cell: [Int; n] {
-    passed_only_declared(@cursor, old @cursor, @corners, cell, empty_block)
-  } by {
-    if @timetable().counts(@corners, cell) {
-      leap_passes_only(old self, @cursor, tick.value(), cell)
-    }
-  }
 
   true
 }
@@ -220,7 +213,7 @@ inline fn Walker.empty_until<n, E>(self, empty_block: fn([Int; n]) -> Block<n>? 
 
   // A ray that lies on a boundary also touches the cells across it, which may be in other blocks.
   for lane in 1..@contact.lies_on + 1 {
-    invariant until.value() <= @duration()
+    // Each lane so far is empty for as long as `until`.
     invariant every cell: [Int; n] {
       if @meets_before(cell, until.value()) and @lane(cell) < lane {
         is_declared(cell, empty_block)

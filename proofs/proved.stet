@@ -37,16 +37,11 @@ proof fn one_step_to_a_cell<n>(timetable: Timetable<n>, a: Step<n>, b: Step<n>) 
       and not b.is_skipped {
     is_same_step(a, b)
   }
-
-  unfold a.is_true_of(timetable)
-  unfold b.is_true_of(timetable)
 }
 
 proof fn crossed_cell_has_share<n>(timetable: Timetable<n>, step: Step<n>) {
   require 2 <= n <= 3, step.is_true_of(timetable), not step.is_skipped, timetable.crosses(step.cell)
   claim step.ticks() > 0
-
-  unfold step.is_true_of(timetable)
 }
 
 proof fn true_share_is_owned<n>(timetable: Timetable<n>, scene: Scene<n>, step: Step<n>) {
@@ -72,16 +67,7 @@ proof fn stairs_are_adjacent<n>(timetable: Timetable<n>, steps: [Step<n>], index
   claim comes_from(steps[index], steps[index - 1].cell)
 
   (earlier, step) = (steps[index - 1].cell, steps[index])
-  prove reports(steps, earlier) and reports(steps, step.cell)
   stair_is_across_face(timetable, earlier, step)
-  across = cell_across_face(step)
-  prove reports(steps, across)
-  prove every at, other in steps {
-    if other.cell == across { at == index - 1 }
-  } by {
-    order_is_strict(timetable, across, step.cell)
-    order_is_strict(timetable, across, earlier)
-  }
 }
 
 // The cell across a stair's face is a stair too, and no other comes between them.
@@ -97,11 +83,7 @@ proof fn stair_is_across_face<n>(timetable: Timetable<n>, earlier: [Int; n], ste
   unfold step.is_true_of(timetable)
   stairs_only_go_forward(timetable, earlier, step.cell)
   prove step.face is some(face) and face.axis < n and earlier[face.axis] != step.cell[face.axis]
-  prove comes_from(step, across)
-  prove timetable.is_on_staircase(across)
   order_is_strict(timetable, across, step.cell)
-  stairs_only_go_forward(timetable, step.cell, across)
-  stairs_only_go_forward(timetable, across, earlier)
 }
 
 proof fn stairs_only_go_forward<n>(timetable: Timetable<n>, a: [Int; n], b: [Int; n]) {
@@ -111,8 +93,6 @@ proof fn stairs_only_go_forward<n>(timetable: Timetable<n>, a: [Int; n], b: [Int
       if axis.direction < 0 { a[index] >= b[index] } else { a[index] <= b[index] }
     }
   }
-
-  unfold timetable.comes_before(a, b)
 }
 
 spec fn cell_across_face<n>(step: Step<n>) -> [Int; n] {

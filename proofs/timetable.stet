@@ -153,7 +153,6 @@ pub proof fn crossings_are_right(
     }
 
   unfold axis.follows(from, to, width, duration)
-  unfold is_in_slab(from, to, width, cell, time, end)
 }
 
 proof fn axis_is_in_range(axis: Axis, span: Span, duration: Int) {
@@ -166,7 +165,6 @@ proof fn axis_is_in_range(axis: Axis, span: Span, duration: Int) {
 
   claim axis.is_in_range(duration)
 
-  unfold axis.follows(from, to, width, duration)
   if axis.direction > 0 {
     reached_after_end(
       to - from,
@@ -195,10 +193,6 @@ pub proof fn leap_stays_in_range(axis: Axis, cell: Int, crossings: Int, duration
   require axis.exit_from(cell) + (crossings - 1) * axis.period.value() <= duration
 
   claim Int.min_value() <= target <= Int.max_value()
-
-  edge = if axis.direction > 0 { Int.max_value() } else { Int.min_value() }
-  unfold axis.exit_from(cell)
-  unfold axis.exit_from(edge)
 }
 
 // A wall that's further off than the ray is long is reached after the ray's end.

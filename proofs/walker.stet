@@ -248,7 +248,6 @@ proof fn graze_settles_one<n>(walker: Walker<n>, grazed: [Int; n], cell: [Int; n
   grazed_cell_is_entered(walker, grazed)
   prove walker.cursor.lag(grazed) == walker.behind
   grazed_if_counted(walker, grazed)
-  if walker.timetable().holds(cell, walker.now.value()) { cells_at_contact(walker, cell) }
 }
 
 // After a crossing, the cells that are pending are those that the cursor hadn't reached before it.
@@ -273,9 +272,6 @@ proof fn crossing_loses_none<n>(before: Cursor<n>, walker: Walker<n>, cell: [Int
     if walker.timetable().holds(cell, walker.now.value()) {
       grazed_if_new(walker, cell)
       grazed_if_counted(walker, cell)
-      prove before.is_before(cell) == any index in 0..n {
-        has_axis(walker.contact.crossed, index) and cell[index] == walker.cursor.cell[index]
-      }
     } else {
       prove not before.is_before(cell)
     }
@@ -326,25 +322,6 @@ proof fn block_covers_lane<n>(
   }
 }
 
-// The cells that a leap passes are met before its tick.
-proof fn leap_passes_only<n>(walker: Walker<n>, after: Cursor<n>, tick: Int, cell: [Int; n]) {
-  require 2 <= n <= 3, walker.is_valid(), not walker.is_done
-  require identical(after.timetable, walker.timetable())
-  require every index, axis in after.timetable.axes {
-    after.cell[index] == walker.cursor.cell[index]
-      or (walker.cursor.exits[index].value()
-        < tick
-        <= after.exits[index].value()
-        < tick + axis.period.value())
-  }
-
-  require walker.timetable().counts(walker.corners, cell)
-  claim if after.is_before(cell) { walker.cursor.is_before(cell) }
-  claim if walker.cursor.is_before(cell) and not after.is_before(cell) {
-    walker.meets_before(cell, tick)
-  }
-}
-
 proof fn cursor_step_is_true<n>(walker: Walker<n>, step: Step<n>) {
   require 2 <= n <= 3, walker.is_valid(), not walker.is_done
   require step.cell == walker.cursor.cell, step.duration.value() == walker.duration()
@@ -361,7 +338,6 @@ proof fn cursor_step_is_true<n>(walker: Walker<n>, step: Step<n>) {
   claim step.is_true_of(walker.timetable())
     and walker.timetable().holds(step.cell, walker.now.value())
 
-  face_is_entered(walker, step.cell, 0, step.face)
   unfold step.is_true_of(walker.timetable())
 }
 
@@ -404,11 +380,6 @@ proof fn face_is_entered<n>(walker: Walker<n>, cell: [Int; n], behind: AxisSet, 
   require walker.is_behind(cell, behind), walker.is_face_of(entered, face)
 
   claim is_face_entered(face, walker.timetable(), cell, walker.now.value())
-
-  prove every index in 0..3 {
-    has_axis(entered, index)
-      == (has_axis(walker.contact.crossed, index) and not has_axis(behind, index))
-  }
 }
 
 // Counting down through `behind` goes through a contact's cells in order, and ends at the cursor's.
@@ -439,12 +410,6 @@ proof fn room_behind_contact<n>(walker: Walker<n>, behind: AxisSet) {
   require walker.is_valid(), not walker.is_done
   require (behind & ~(walker.contact.crossed | walker.contact.lies_on)) == 0
   claim walker.cursor.has_room_behind(behind)
-
-  prove every index in 0..3 {
-    if has_axis(behind, index) {
-      has_axis(walker.contact.crossed, index) or has_axis(walker.contact.lies_on, index)
-    }
-  }
 
   prove every axis in walker.timetable().axes {
     axis.exit_from(axis.first_cell) == axis.first_exit.value()
