@@ -272,7 +272,7 @@ pub fn Ray.weighted_sum<n, E>(self, weight: fn([Int; n]) -> Int fails E) -> Frac
   fraction.ratio(total, @timetable.duration)
 }
 
-// Likewise, `weight` must only be called through this.
+// As with `show`, the claims only see the calls of `weight` that go through this.
 inline fn weigh<n, E>(step: Step<n>, weight: fn([Int; n]) -> Int fails E) -> Int fails E {
   weight(step.cell)
 }

@@ -3,10 +3,10 @@
 
 part proofs/proved
 
-import ./geometry { Scene, is_in_slab, scaled }
+import ./geometry { Scene }
 import ./gridray { Block, Corners, Fraction, Ray, Step, is_passed, is_sorted, reports }
 import ./timetable {
-  Timetable, held_in_scene, order_is_strict, slab_in_scene, wall_in_scene, touched_in_timetable,
+  Timetable, held_in_scene, order_is_strict, slab_in_scene, touched_in_timetable, wall_in_scene,
 }
 import ./walker { is_declared }
 import ./whole
@@ -201,8 +201,8 @@ spec fn has_each_hit<n>(
   }
 }
 
-// Skipping never changes the first hit: with it or without it, a walk that stops at an occupied
-// cell returns the first hit, and there's only one of those.
+// These three say that skipping never changes the first hit. With it or without it, a walk that
+// stops at an occupied cell returns the first hit, and there's only one of those.
 fn first_hit<n>(ray: Ray<n>, corners: Corners, occupied: [[Int; n]]) -> Step<n>? {
   claim every gridray.show<n>(step, _) returned next { (next is :stop) == occupied.has(step.cell) }
   claim is_first_hit(result, ray.timetable, corners, occupied)
@@ -281,6 +281,15 @@ spec fn is_same_step<n>(a: Step<n>, b: Step<n>) -> Bool {
     and a.ticks() == b.ticks()
 }
 
+// The weights in a weighted sum's claim are the ones that the caller gives for those cells.
+fn weights_are_the_callers<n>(ray: Ray<n>, weights: Map<[Int; n], Int>) -> Fraction {
+  claim every gridray.weigh<n>(step, _) returned weight {
+    weight == (weights.get(step.cell) else 0)
+  }
+
+  ray.weighted_sum(cell => weights.get(cell) else 0)
+}
+
 // A walk never panics, unless the caller's own functions do. These two can give any answers.
 fn walks_do_not_panic<n>(
   ray: Ray<n>,
@@ -301,8 +310,8 @@ fn walks_do_not_panic<n>(
   _ = ray.steps_skipping(corners, cell => blocks.get(cell))
 }
 
-// Nor does making a ray or a fraction, apart from the checks that a divisor is positive and leaves
-// no remainder.
+// Nor does making a ray, adding up weights or reading a step's times, apart from the checks that a
+// divisor is positive and leaves no remainder.
 fn fractions_do_not_panic<n>(scene: Scene<n>, corners: Corners, weights: Map<[Int; n], Int>) {
   require 2 <= n <= 3
   claim never panics except [whole.Whole.exact_div, whole.gcd_large, "deep recursion"]
@@ -345,6 +354,7 @@ fn laws<n>(given: Given<n>, empty_block: fn([Int; n]) -> Block<n>?) {
   _ = diagonal_grazes_nothing(ray)
   _ = staircase_has_no_gap(ray)
   _ = skipping_keeps_the_hits(ray, corners, empty_block)
+  _ = weights_are_the_callers(ray, weights)
   walks_do_not_panic(ray, corners, blocks, occupied)
   fractions_do_not_panic(scene, corners, weights)
   plain = first_hit(ray, corners, occupied)
