@@ -1,4 +1,4 @@
-import gridray { Corners, Fraction, Ray, Step }
+import gridray { Corners, Fraction, Ray, RayError, Step }
 import ./helpers { Near, describe, near_scene, point, ray }
 
 test "each step has its cell, face, entry time and share" {
@@ -89,6 +89,26 @@ test "a walk ends at its function's first failure" {
     :go_on
   }) fails Unloaded { x: 4 }
 }
+
+test "a weighted sum and a list of steps end at their function's first failure" {
+  beam = ray([0, 0], [9, 1])
+  expect beam.weighted_sum(cell => if cell[0] >= 4 {
+    fail Unloaded { x: cell[0] }
+  } else {
+    1
+  }) fails Unloaded { x: 4 }
+
+  expect beam.steps_skipping(:diagonal, cell => if cell[0] >= 4 {
+    fail Unloaded { x: cell[0] }
+  } else {
+    none
+  }) fails Unloaded { x: 4 }
+}
+
+expect "{RayError.cell_size_not_positive(1)}" == "the cell size on axis 1 isn't positive"
+
+expect "{RayError.out_of_range(2)}"
+  == "the ray touches a cell whose index on axis 2 doesn't fit in an Int"
 
 test "a cell size has to be positive" {
   expect Ray(point([0, 0]), point([1, 1]), point([1, each(0, -1)])) fails :cell_size_not_positive(1)
