@@ -68,18 +68,34 @@ A cell that's only grazed has a share of 0. A ray that lies along a boundary giv
 On the random rays in bench/main.stet, a step takes 13 to 23 ns, an empty block 120 to 190 ns, and making a ray and walking a few cells 0.6 to 1 µs. Reading a step's share takes about ten times as long as the step, so use `weighted_sum` for fog. Raw floats have such large denominators that steps take nearly four times as long. If that matters, round them first, say to 65,536ths.
 
 ## What's proved
-These hold for the lists from `steps` and `steps_skipping`, in two and three dimensions, for every ray that `Ray(…)` accepts. They assume that `empty_block` changes nothing, and that the call returns.
-- The shares add up to exactly one, and none is negative. Each step begins when the one before it ends.
-- A step's entry is the first time at which the ray is in or on its cell. Unless the step is skipped, the ray is still there at its exit.
-- Under `:all_touched`, `steps` has every cell that the ray touches, once, and no other. The reversed ray has the same cells.
-- With and without skipping, the ray enters the same cells outside the empty blocks, at the same times. So the first hit is at the same time. That leaves out the steps of share 0 under the other two policies.
+These hold in two and three dimensions, for `walk`, `walk_skipping` and their lists. A walk that you stop keeps them as far as it goes.
+- **Shares.** The first step begins at 0, each of the others when the one before it ends, and a complete walk ends at 1. So the shares add up to exactly one, and none is negative. A stretch along a boundary goes to the cell with the higher index.
+- **Times.** A step's entry is the first time at which the ray is in or on its cell. Unless the step is skipped, the ray is still there at its exit.
+- **Faces.** A step's face has the `axis` and `outward` of the wall that the ray is entering by. If there are several, it's the one on the last axis.
+- **Cells.** Without skipping, each policy reports exactly the cells that the table above gives it, once each. So under `:all_touched` the reversed ray has the same cells, under `:staircase` each step comes through its face from the cell before, and under `:diagonal` no share is 0.
+- **Order.** Cells come in order of entry. Those entered at the same moment go by z, then y, then x, each the way that the ray runs, or upward if it doesn't move on that axis.
+- **Stopping.** Once `visit` says to stop or fails, it isn't called again. The walk returns the step at which it said to stop.
+- **Skipping.** Each cell that isn't declared empty has the same step with and without skipping. If no occupied cell is declared empty, a walk that stops at the first occupied cell returns the same step either way, even in a tie or at a cell that's only grazed.
+- **Sums.** `weighted_sum` is exactly the sum of weight times share, over the cells that have a share.
+- **Refusals.** `Ray(…)` fails exactly when a cell size isn't positive or the ray touches a cell whose index doesn't fit in an Int. Its error names an axis that has that fault.
+- **Ending.** Making a ray, walking it and `weighted_sum` always end, if your own functions do. A walk never panics, unless they do.
+- **Helpers.** A Fraction's `is_less`, `add`, `sub`, `mul` and `div` are exact, and `Block.around` gives the aligned chunk that holds the cell.
 
-proved.stet and the claims in gridray.stet state them, and geometry.stet says what "in a cell" means.
+The claims are in gridray.stet and proved.stet. geometry.stet says what "in a cell" means, and proofs/timetable.stet defines each policy's cells and their order.
+
+### Where the proofs stop
+- The proofs that skipping loses no cell and keeps the first hit assume that `empty_block` changes nothing. `visit` and `weight` may change what they like.
+- The claims see the calls of `visit` and `weight` that go through the helpers `show` and `weigh`. A call that went around those would only be caught by tests.
+- That nothing panics is proved for functions that look their answers up in any table and don't fail. It leaves out running out of memory, or of stack in the package `big`, whose own claims are assumed.
+
+## What's checked at run time
+That a greatest common divisor of large numbers is positive, and that a division by a common factor leaves no remainder, are checked on every call. It's proved that only those checks could panic in `Ray(…)`, `weighted_sum`, or a step's `entry`, `exit` and `share`.
 
 ## What's only tested
-- The faces, the way that `:staircase` goes around a corner, and that `:diagonal` has no step of share 0. They're compared with a slow model, on every small ray between half cells and on generated ones with large fractions.
-- That skipping keeps the first hit when several occupied cells are entered at the same moment, or when a staircase only grazes it.
-- That `walk` and `walk_skipping` give the lists' steps, and stop when they're told to.
-- That walks end without a panic, which rays are refused, `weighted_sum`, `Block.around`, and a Fraction's arithmetic, conversions and lowest terms.
+- That an empty block is skipped at all, and in one step. A walk that ignored it would meet every claim. The steps are compared with a slow model that merges a plain walk's.
+- That `walk_skipping` and `steps_skipping` skip the same runs, and that skipping keeps the hits when `empty_block` changes its answers.
+- That a failure of `empty_block` or `weight` is passed on.
+- That each face's name goes with its `axis` and `outward`, and that the cell sizes are 1 if you leave them out.
+- A Fraction's lowest terms, on which `==` relies, its text, and its conversions to and from floats.
 
-That a division by a common factor leaves no remainder is checked on every call.
+The plain walks are also compared with a slow model of the geometry, on every small ray between half cells and on generated ones with large fractions.
