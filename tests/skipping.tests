@@ -87,6 +87,34 @@ test "a walk ends if the function that finds blocks fails" {
     .walk_skipping(:diagonal, _ => fail Unloaded {}, _ => :go_on) fails Unloaded {}
 }
 
+// The caller may know nothing of the cells that are off the ray or behind the first wall, so a walk
+// that asked about one could fail where a plain walk has a hit.
+fn expect_no_stray_question<n>(scene: Scene<n>, edit rng: random.Rng) {
+  beam = scene.ray()
+  for corners in Corners.all {
+    plain = cells(beam.steps(corners))
+    for index, wall in plain {
+      loaded = plain[..index + 1]
+      hit = beam.walk_skipping(
+        corners,
+        cell => {
+          if not loaded.has(cell) { fail Unloaded {} }
+          empty_block_near(cell, wall, edit rng)
+        },
+        step => if step.cell == wall { :stop } else { :go_on },
+      )
+
+      expect hit?.cell == wall
+    }
+  }
+}
+
+test "a walk only asks for blocks around its own cells, and none past the hit" {
+  var rng = random.new(5)
+  each_small_scene<2>([-4, -3, 0, 1, 4, 6], scene => expect_no_stray_question(scene, edit rng))
+  each_small_scene<3>([-2, 1, 4], scene => expect_no_stray_question(scene, edit rng))
+}
+
 // Tries each touched cell in turn as the only occupied one. The blocks are drawn afresh at each
 // call, so they overlap, aren't aligned, and sometimes miss the cell that was asked about.
 fn expect_same_hits<n>(scene: Scene<n>, edit rng: random.Rng) {

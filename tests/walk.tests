@@ -1,5 +1,5 @@
 import gridray { Corners, Fraction, Ray, RayError, Step }
-import ./helpers { Near, describe, near_scene, point, ray }
+import ./helpers { Near, Scene, cells, describe, each_small_scene, near_scene, point, ray }
 
 test "each step has its cell, face, entry time and share" {
   expect describe(ray([1, 1], [7, 3], 2).steps(:diagonal)) == [
@@ -79,6 +79,22 @@ test "a weighted sum adds up each weight times its share" (
   }
 
   expect beam.weighted_sum(cell => weights[cell.sum().floor_mod(5)]) == total
+}
+
+// A cell that's only grazed may be outside the caller's table, and a weight may be drawn at random.
+fn expect_each_share_weighed_once<n>(scene: Scene<n>) {
+  var weighed = List<[Int; n]>()
+  _ = scene.ray().weighted_sum(cell => {
+    weighed.push(cell)
+    1
+  })
+
+  expect weighed == cells(scene.ray().steps(:diagonal))
+}
+
+test "a weighted sum asks once about each cell that has a share, and about no other" {
+  each_small_scene<2>([-3, -2, 0, 1, 2, 4], expect_each_share_weighed_once)
+  each_small_scene<3>([-2, 1, 4], expect_each_share_weighed_once)
 }
 
 data Unloaded { x: Int }
