@@ -12,7 +12,7 @@ import ./fraction
 import ./geometry { Scene }
 import ./step as steps
 import ./timetable { Span, Timetable, follows_scene, range_ignores_unit }
-import ./walker { Walker, is_declared }
+import ./walker { Walker, is_declared, knows_no_block }
 import ./whole { Whole }
 
 pub type Fraction = fraction.Fraction
@@ -111,15 +111,16 @@ pub fn Ray.walk_skipping<n, E>(
   claim terminates
   claim before show(_, _) { is_going_on() }
   claim before show<n>(step, _) { comes_next(step, @timetable, corners) }
-  claim every show<n>(step, _) returned _ {
-    if step.is_skipped { is_declared(step.cell, empty_block) }
+  claim before show<n>(step, _) {
+    if step.is_skipped { is_declared(step.cell) }
   }
 
+  claim if succeeds { not (has_shown_a_run<n>() and knows_no_block(empty_block)) }
   claim if succeeds { ended_with(result, @timetable, corners) }
   claim if succeeds {
     every cell: [Int; n] {
       if is_passed(cell, result, @timetable, corners) {
-        went_on_from(cell) or is_declared(cell, empty_block)
+        went_on_from(cell) or (has_shown_a_run<n>() and is_declared(cell))
       }
     }
   }
@@ -130,16 +131,19 @@ pub fn Ray.walk_skipping<n, E>(
     invariant walker.is_valid()
       and identical(walker.timetable(), @timetable)
       and walker.corners == corners
+    invariant not (has_shown_a_run<n>() and knows_no_block(empty_block))
     invariant is_going_on() and has_shown_until<n>(walker.now.value())
     invariant every show<n>(earlier, _) returned _ {
-      (if earlier.is_skipped { is_declared(earlier.cell, empty_block) }) and every cell: [Int; n] {
+      every cell: [Int; n] {
         if walker.is_pending(cell) { @timetable.comes_before(earlier.cell, cell) }
       }
     }
 
     invariant every cell: [Int; n] {
       if @timetable.counts(corners, cell) {
-        walker.is_pending(cell) or went_on_from(cell) or is_declared(cell, empty_block)
+        walker.is_pending(cell)
+          or went_on_from(cell)
+          or (has_shown_a_run<n>() and is_declared(cell))
       }
     }
 
@@ -185,24 +189,30 @@ pub fn Ray.steps_skipping<n, E>(
   claim if succeeds { is_in_order(result) }
   claim if succeeds {
     every step in result {
-      if step.is_skipped { is_declared(step.cell, empty_block) }
+      if step.is_skipped { is_declared(step.cell) }
     }
   }
 
   claim if succeeds {
     every cell: [Int; n] {
-      if @timetable.counts(corners, cell) {
-        reports(result, cell) or is_declared(cell, empty_block)
-      }
+      if @timetable.counts(corners, cell) { reports(result, cell) or is_declared(cell) }
     }
   }
 
+  claim if succeeds and not has_a_run(result) {
+    every cell: [Int; n] {
+      if @timetable.counts(corners, cell) { reports(result, cell) }
+    }
+  }
+
+  claim if succeeds { not (has_a_run(result) and knows_no_block(empty_block)) }
   claim if succeeds { has_no_repeats(result) and is_sorted(result, @timetable) }
 
   var walker = Walker(@timetable, corners), found = List<Step<n>>()
   while walker.next(empty_block) is some(step) {
     decreases walker.steps_left()
     invariant walker.is_valid() and identical(walker.timetable(), @timetable)
+    invariant not (has_a_run(found) and knows_no_block(empty_block))
     invariant found.sum(earlier => earlier.ticks()) == walker.now.value()
     invariant every earlier in found {
       earlier.duration.value() == walker.duration()
@@ -216,13 +226,17 @@ pub fn Ray.steps_skipping<n, E>(
       and walker.now.value()
         == if found.is_empty() { 0 } else { found[found.size - 1].exit_tick.value() }
     invariant every earlier in found {
-      if earlier.is_skipped { is_declared(earlier.cell, empty_block) }
+      if earlier.is_skipped { is_declared(earlier.cell) }
     }
 
     invariant every cell: [Int; n] {
       if @timetable.counts(corners, cell) {
-        walker.is_pending(cell) or reports(found, cell) or is_declared(cell, empty_block)
+        walker.is_pending(cell) or reports(found, cell) or is_declared(cell)
       }
+    }
+
+    invariant has_a_run(found) or every cell: [Int; n] {
+      if @timetable.counts(corners, cell) { walker.is_pending(cell) or reports(found, cell) }
     }
 
     invariant has_no_repeats(found)

@@ -47,6 +47,10 @@ spec fn went_on_from<n>(cell: [Int; n]) -> Bool {
   any show<n>(step, _) returned :go_on { step.cell == cell }
 }
 
+spec fn has_shown_a_run<n>() -> Bool {
+  any show<n>(step, _) returned _ { step.is_skipped }
+}
+
 // These are about a list of steps.
 
 // Each share is ticks / duration, so this says that none is negative, and that their sum is 1.
@@ -57,6 +61,10 @@ spec fn shares_add_up<n>(all: [Step<n>], duration: Int) -> Bool {
 
 internal spec fn reports<n>(all: [Step<n>], cell: [Int; n]) -> Bool {
   any step in all { step.cell == cell }
+}
+
+spec fn has_a_run<n>(all: [Step<n>]) -> Bool {
+  any step in all { step.is_skipped }
 }
 
 internal spec fn has_no_repeats<n>(all: [Step<n>]) -> Bool {

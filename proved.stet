@@ -173,8 +173,7 @@ fn skipping_keeps_the_hits<n>(
   corners: Corners,
   empty_block: fn([Int; n]) -> Block<n>?,
 ) -> (List<Step<n>>, List<Step<n>>) {
-  claim has_each_hit(result.0, result.1, empty_block)
-    and has_each_hit(result.1, result.0, empty_block)
+  claim has_each_hit(result.0, result.1) and has_each_hit(result.1, result.0)
 
   plain = ray.steps(corners)
   skipping = ray.steps_skipping(corners, empty_block)
@@ -189,13 +188,9 @@ fn skipping_keeps_the_hits<n>(
   (plain, skipping)
 }
 
-spec fn has_each_hit<n>(
-  steps: [Step<n>],
-  others: [Step<n>],
-  empty_block: fn([Int; n]) -> Block<n>?,
-) -> Bool {
+spec fn has_each_hit<n>(steps: [Step<n>], others: [Step<n>]) -> Bool {
   every step in steps {
-    if not is_declared(step.cell, empty_block) {
+    if not is_declared(step.cell) {
       any other in others { is_same_step(step, other) }
     }
   }
@@ -217,7 +212,7 @@ fn first_hit_skipping<n>(
   occupied: [[Int; n]],
 ) -> Step<n>? {
   claim every gridray.show<n>(step, _) returned next { (next is :stop) == occupied.has(step.cell) }
-  claim if every cell in occupied { not is_declared(cell, empty_block) } {
+  claim if every cell in occupied { not is_declared(cell) } {
     is_first_hit(result, ray.timetable, corners, occupied)
   }
 
@@ -246,6 +241,21 @@ fn only_one_hit_is_first<n>(
     order_is_strict(ray.timetable, a.cell, b.cell)
     one_step_to_a_cell(ray.timetable, a, b)
   }
+}
+
+// The same holds if `empty_block` keeps state, as a cache does. This one gives any answers at all,
+// whatever it has said about a cell before.
+fn first_hit_with_changing_answers<n>(
+  ray: Ray<n>,
+  corners: Corners,
+  take answers: List<Block<n>?>,
+  occupied: [[Int; n]],
+) -> Step<n>? {
+  claim if every cell in occupied { not is_declared(cell) } {
+    is_first_hit(result, ray.timetable, corners, occupied)
+  }
+
+  first_hit_skipping(ray, corners, _ => try answers.pop(), occupied)
 }
 
 // Whether this is the step for the first occupied cell that the policy reports, or none if there's
@@ -288,6 +298,19 @@ fn weights_are_the_callers<n>(ray: Ray<n>, weights: Map<[Int; n], Int>) -> Fract
   }
 
   ray.weighted_sum(cell => weights.get(cell) else 0)
+}
+
+// And the blocks that count as declared are the ones that the caller gives for those cells.
+fn blocks_are_the_callers<n>(
+  ray: Ray<n>,
+  corners: Corners,
+  empty_block: fn([Int; n]) -> Block<n>?,
+  occupied: [[Int; n]],
+) {
+  claim before walker.note_answer<n>(answer) { empty_block(answer.asked) == answer.block }
+
+  _ = first_hit_skipping(ray, corners, empty_block, occupied)
+  _ = ray.steps_skipping(corners, empty_block)
 }
 
 // A walk never panics, unless the caller's own functions do. These two can give any answers.
@@ -338,12 +361,13 @@ pub data Given<n> {
   occupied: List<[Int; n]>,
   weights: Map<[Int; n], Int>,
   blocks: Map<[Int; n], Block<n>>,
+  answers: List<Block<n>?>,
   cell: [Int; n],
   time: Fraction,
 }
 
 fn laws<n>(given: Given<n>, empty_block: fn([Int; n]) -> Block<n>?) {
-  Given { scene, corners, occupied, weights, blocks, cell, time } = given
+  Given { scene, corners, occupied, weights, blocks, answers, cell, time } = given
   _ = times_are_exact(scene, corners, empty_block)
   _ = faces_are_right(scene, corners, empty_block)
   _ = no_touched_cell_is_missed(scene, cell, time)
@@ -355,9 +379,11 @@ fn laws<n>(given: Given<n>, empty_block: fn([Int; n]) -> Block<n>?) {
   _ = staircase_has_no_gap(ray)
   _ = skipping_keeps_the_hits(ray, corners, empty_block)
   _ = weights_are_the_callers(ray, weights)
+  blocks_are_the_callers(ray, corners, empty_block, occupied)
   walks_do_not_panic(ray, corners, blocks, occupied)
   fractions_do_not_panic(scene, corners, weights)
   plain = first_hit(ray, corners, occupied)
   skipping = first_hit_skipping(ray, corners, empty_block, occupied)
   only_one_hit_is_first(ray, corners, occupied, plain, skipping)
+  _ = first_hit_with_changing_answers(ray, corners, answers, occupied)
 }

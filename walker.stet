@@ -57,7 +57,9 @@ pub inline fn Walker.next<n, E>(
 ) -> Step<n>? fails E {
   proved require @is_valid()
   claim if succeeds { @is_valid() and @is_same_walk(old self) }
-  claim if succeeds and result is some(step) { @took_step(old self, step, empty_block) }
+  claim if succeeds and result is some(step) { @took_step(old self, step) }
+  claim if succeeds and result is some(step) { @skipped_only_declared(old self, step) }
+  claim if succeeds and knows_no_block(empty_block) { result?.is_skipped != true }
   claim if succeeds and result is none {
     (old @now).value() == @duration() and every cell: [Int; n] { not (old self).is_pending(cell) }
   }
@@ -74,7 +76,9 @@ inline fn Walker.next_crossed<n, E>(
 ) -> Step<n> fails E {
   proved require @is_valid() and not @is_done and @behind == 0
   claim if succeeds { @is_valid() and @is_same_walk(old self) }
-  claim if succeeds { @took_step(old self, result, empty_block) }
+  claim if succeeds { @took_step(old self, result) }
+  claim if succeeds { @skipped_only_declared(old self, result) }
+  claim if succeeds and knows_no_block(empty_block) { not result.is_skipped }
 
   cell = @cursor.cell
   is_skipped = @skip_empty(empty_block)
@@ -93,8 +97,13 @@ inline fn Walker.skip_empty<n, E>(edit self, empty_block: fn([Int; n]) -> Block<
     fails E {
   proved require @is_valid() and not @is_done
   claim identical(self, Walker { ..old self, cursor: @cursor }) and @is_same_walk(old self)
+  claim if succeeds and not result { identical(self, old self) }
+  claim if succeeds and result { is_declared((old @cursor).cell) }
+  claim if succeeds and knows_no_block(empty_block) { not result }
   claim if succeeds {
-    if result { is_declared((old @cursor).cell, empty_block) } else { identical(self, old self) }
+    every cell: [Int; n] {
+      if @cursor.is_before(cell) { (old @cursor).is_before(cell) }
+    }
   }
 
   claim if succeeds {
@@ -102,9 +111,7 @@ inline fn Walker.skip_empty<n, E>(edit self, empty_block: fn([Int; n]) -> Block<
   }
 
   claim if succeeds {
-    every cell: [Int; n] {
-      passed_only_declared(@cursor, old @cursor, @corners, cell, empty_block)
-    }
+    every cell: [Int; n] { passed_only_declared(@cursor, old @cursor, @corners, cell) }
   }
 
   tick = @empty_until(empty_block) else return false
@@ -198,13 +205,12 @@ fn Walker.touches_more_at_end<n>(self) -> Bool {
 inline fn Walker.empty_until<n, E>(self, empty_block: fn([Int; n]) -> Block<n>? fails E) -> Whole?
     fails E {
   proved require @is_valid() and not @is_done
-  claim if succeeds and result is some(tick) {
-    tick.value() <= @duration() and is_declared(@cursor.cell, empty_block)
-  }
-
+  claim if succeeds and result is some(tick) { tick.value() <= @duration() }
+  claim if succeeds and result is not none { is_declared(@cursor.cell) }
+  claim if succeeds and knows_no_block(empty_block) { result is none }
   claim if succeeds and result is some(tick) {
     every cell: [Int; n] {
-      if @meets_before(cell, tick.value()) { is_declared(cell, empty_block) }
+      if @meets_before(cell, tick.value()) { is_declared(cell) }
     }
   }
 
@@ -215,9 +221,7 @@ inline fn Walker.empty_until<n, E>(self, empty_block: fn([Int; n]) -> Block<n>? 
   for lane in 1..@contact.lies_on + 1 {
     // Each lane so far is empty for as long as `until`.
     invariant every cell: [Int; n] {
-      if @meets_before(cell, until.value()) and @lane(cell) < lane {
-        is_declared(cell, empty_block)
-      }
+      if @meets_before(cell, until.value()) and @lane(cell) < lane { is_declared(cell) }
     }
 
     if (lane & ~@contact.lies_on) != 0 { continue }
@@ -235,21 +239,19 @@ inline fn Walker.lane_empty_until<n, E>(
   empty_block: fn([Int; n]) -> Block<n>? fails E,
 ) -> Whole? fails E {
   proved require @is_valid() and not @is_done and (lane & ~@contact.lies_on) == 0
-  claim if succeeds and result is some(tick) {
-    tick.value() <= @duration() and (lane != 0 or is_declared(@cursor.cell, empty_block))
-  }
-
+  claim if succeeds and result is some(tick) { tick.value() <= @duration() }
+  claim if succeeds and result is not none and lane == 0 { is_declared(@cursor.cell) }
+  claim if succeeds and knows_no_block(empty_block) { result is none }
   claim if succeeds and result is some(tick) {
     every cell: [Int; n] {
-      if @meets_before(cell, tick.value()) and @lane(cell) == lane {
-        is_declared(cell, empty_block)
-      }
+      if @meets_before(cell, tick.value()) and @lane(cell) == lane { is_declared(cell) }
     }
   }
 
   proof room_behind_contact(self, lane)
   asked = @cursor.cell_behind(lane)
   block = try empty_block(asked)
+  note_answer(Answer { asked, block })
   if not block.has(asked) { return none }
   exit = @cursor.block_exit(block)
   prove every cell: [Int; n] {

@@ -63,13 +63,23 @@ pub spec fn Walker.is_next<n>(self, next: [Int; n]) -> Bool {
   }
 }
 
-// Whether the caller gives an empty block that holds this cell, when it's asked about some cell.
-pub spec fn is_declared<n, E>(
-  cell: [Int; n],
-  empty_block: fn([Int; n]) -> Block<n>? fails E,
-) -> Bool {
-  opaque
-  any asked: [Int; n] { empty_block(asked) returns some(block) and block.has(cell) }
+// A block that `empty_block` gave, and the cell that it was asked about.
+pub data Answer<n> { asked: [Int; n], block: Block<n> }
+
+// This does nothing. A claim can't name the calls of a parameter, so it names these instead.
+inline fn note_answer<n>(_answer: Answer<n>) {}
+
+// Whether one of the blocks so far holds both this cell and the one that was asked about.
+pub spec fn is_declared<n>(cell: [Int; n]) -> Bool {
+  any note_answer<n>(answer) returned _ {
+    answer.block.has(answer.asked) and answer.block.has(cell)
+  }
+}
+
+// Whether the function never has a block to give, as in a plain walk. A proof can only call one
+// that changes nothing, so this stays out of the claims that have to hold for any function.
+pub spec fn knows_no_block<n, E>(empty_block: fn([Int; n]) -> Block<n>? fails E) -> Bool {
+  every cell: [Int; n] { empty_block(cell) returns none }
 }
 
 pub spec fn Walker.is_same_walk<n>(self, before: Walker<n>) -> Bool {
@@ -77,17 +87,11 @@ pub spec fn Walker.is_same_walk<n>(self, before: Walker<n>) -> Bool {
 }
 
 // Whether `step` is true, and accounts for all that has changed since `before`. A cell stops being
-// pending only by being reported or declared empty, and never starts again.
-pub spec fn Walker.took_step<n, E>(
-  self,
-  before: Walker<n>,
-  step: Step<n>,
-  empty_block: fn([Int; n]) -> Block<n>? fails E,
-) -> Bool {
+// pending only by being reported or skipped, and never starts again.
+pub spec fn Walker.took_step<n>(self, before: Walker<n>, step: Step<n>) -> Bool {
   step.is_true_of(@timetable())
     and step.duration.value() == @duration()
     and before.now.value() == step.entry_tick.value() <= step.exit_tick.value() == @now.value()
-    and (if step.is_skipped { is_declared(step.cell, empty_block) })
     and @timetable().counts(@corners, step.cell)
     and before.is_pending(step.cell)
     and not @is_pending(step.cell)
@@ -97,25 +101,29 @@ pub spec fn Walker.took_step<n, E>(
       if @is_pending(cell) {
         before.is_pending(cell)
       } else if before.is_pending(cell) {
-        step.cell == cell or is_declared(cell, empty_block)
+        step.cell == cell or step.is_skipped
       }
     }
 }
 
-// Whether the cursor hasn't moved back from a cell since `before`, or past it unless it's empty.
-spec fn passed_only_declared<n, E>(
+// Whether a step that's skipped only passed cells that are declared empty.
+pub spec fn Walker.skipped_only_declared<n>(self, before: Walker<n>, step: Step<n>) -> Bool {
+  if step.is_skipped {
+    every cell: [Int; n] {
+      if before.is_pending(cell) and not @is_pending(cell) { is_declared(cell) }
+    }
+  }
+}
+
+// Whether the cursor hasn't moved past a cell since `before`, unless it's empty.
+spec fn passed_only_declared<n>(
   after: Cursor<n>,
   before: Cursor<n>,
   corners: Corners,
   cell: [Int; n],
-  empty_block: fn([Int; n]) -> Block<n>? fails E,
 ) -> Bool {
-  if before.timetable.counts(corners, cell) {
-    if after.is_before(cell) {
-      before.is_before(cell)
-    } else if before.is_before(cell) {
-      is_declared(cell, empty_block)
-    }
+  if before.timetable.counts(corners, cell) and before.is_before(cell) {
+    after.is_before(cell) or is_declared(cell)
   }
 }
 
