@@ -76,7 +76,7 @@ These hold in two and three dimensions, for `walk`, `walk_skipping` and their li
 - **Order.** Cells come in order of entry. Those entered at the same moment go by z, then y, then x, each the way that the ray runs, or upward if it doesn't move on that axis.
 - **Stopping.** Once `visit` says to stop or fails, it isn't called again. The walk returns the step at which it said to stop.
 - **Skipping.** A cell is declared empty if it's in a block that `empty_block` gave during the walk, and that holds the cell that was asked about. Every other cell has the same step with and without skipping. If no occupied cell is declared empty, a walk that stops at the first occupied cell returns the same step either way, even in a tie or at a cell that's only grazed. `empty_block` may keep state and change its answers.
-- **Sums.** `weighted_sum` is exactly the sum of weight times share, over the cells that have a share.
+- **Sums.** `weighted_sum` is exactly the sum of weight times share, over the cells that have a share. It asks for each of those weights once, and for no other.
 - **Refusals.** `Ray(…)` fails exactly when a cell size isn't positive or the ray touches a cell whose index doesn't fit in an Int. Its error names an axis that has that fault.
 - **Ending.** Making a ray, walking it and `weighted_sum` always end, if your own functions do. A walk never panics, unless they do.
 - **Helpers.** A Fraction's `is_less`, `add`, `sub`, `mul` and `div` are exact, and `Block.around` gives the aligned chunk that holds the cell.
@@ -94,7 +94,7 @@ That a greatest common divisor of large numbers is positive, and that a division
 ## What's only tested
 - That an empty block is skipped at all, and in one step. A walk that ignored it would meet every claim. The steps are compared with a slow model that merges a plain walk's.
 - That `walk_skipping` and `steps_skipping` skip the same runs.
-- That `empty_block` is only asked about cells that the policy reports, and none past the one at which the walk stops. That `weight` is asked once about each cell that has a share, and about no other.
+- That `empty_block` is only asked about cells that the policy reports, and none past the one at which the walk stops.
 - That a failure of `empty_block` or `weight` is passed on.
 - That each face's name goes with its `axis` and `outward`, and that the cell sizes are 1 if you leave them out.
 - A Fraction's lowest terms, on which `==` relies, its text, and its conversions to and from floats.

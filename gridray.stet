@@ -259,6 +259,7 @@ pub fn Ray.steps_skipping<n, E>(
 pub fn Ray.weighted_sum<n, E>(self, weight: fn([Int; n]) -> Int fails E) -> Fraction fails E {
   require 2 <= n <= 3
   claim terminates
+  claim before weigh<n>(step, _) { @timetable.crosses(step.cell) and not has_weighed(step.cell) }
   claim if succeeds {
     any sum: Sum<n> {
       sum.is_for(@timetable) and result.is_ratio(sum.ticks(), @timetable.duration.value())
@@ -273,6 +274,7 @@ pub fn Ray.weighted_sum<n, E>(self, weight: fn([Int; n]) -> Int fails E) -> Frac
       and identical(walker.timetable(), @timetable)
       and walker.corners is :diagonal
     invariant total.value() == sum.ticks() and sum.is_true_of(@timetable)
+    invariant every weigh<n>(earlier, _) returned _ { not walker.is_pending(earlier.cell) }
     invariant every term in sum.terms { not walker.is_pending(term.step.cell) }
     invariant every cell: [Int; n] {
       if @timetable.crosses(cell) { walker.is_pending(cell) or sum.has(cell) }

@@ -120,3 +120,7 @@ spec fn Sum.is_true_of<n>(self, timetable: Timetable<n>) -> Bool {
 spec fn was_weighed<n>(term: Term<n>) -> Bool {
   any weigh<n>(step, _) returned weight { step.cell == term.step.cell and weight == term.weight }
 }
+
+spec fn has_weighed<n>(cell: [Int; n]) -> Bool {
+  any weigh<n>(step, _) returned _ { step.cell == cell }
+}
