@@ -40,6 +40,22 @@ test "a finite float comes back unchanged" (number: F64) {
   expect Fraction.from_float(number)?.to_float() == if number.is_finite() { number } else { none }
 }
 
+type FiniteExponent = Int where 0 <= it <= 2046
+type Mantissa = Int where 0 <= it < 1 << 52
+
+// A fraction that's merely near a float would come back unchanged too, but could miss a corner.
+test "a float's fraction has exactly the value of its bits" (
+  is_negative: Bool,
+  exponent: FiniteExponent,
+  mantissa: Mantissa,
+) {
+  bits = (u64(Int(is_negative)) << 63) | u64((exponent << 52) | mantissa)
+  digits = if exponent == 0 { mantissa } else { (1 << 52) + mantissa }
+  top = big.Integer.from_int(if is_negative { -digits } else { digits }).shl(max(exponent, 1))
+  expect Fraction.from_float(F64.from_bits(bits))
+    == Fraction.from_big(top, big.Integer.from_int(1).shl(1075))
+}
+
 test "the smallest and the largest floats come back unchanged" {
   number = each(F64.from_bits(1), F64.max_value(), -F64.max_value())
   expect Fraction.from_float(number)?.to_float() == number
