@@ -1,7 +1,7 @@
 # gridray
 Walks a ray through the cells of a flat or three-dimensional grid, in order. Each step has the cell, the face entered, and an exact entry time and share of the ray. Use it to pick a block, test a line of sight or add up fog along a beam.
 
-Add it to your project with `stet add DIR games/gridray`, where DIR is this folder.
+Add it to your project with `stet add DIR games/gridray`, where DIR is this folder. Your first `stet prove` then takes 5 to 20 s longer, since it proves the walker's preconditions for your functions.
 
 ```stet
 import games/gridray { Block, Fraction, Ray }
@@ -44,13 +44,13 @@ demo/main.stet is a longer program that uses the package.
 |-|-|
 | `Ray(from, to, cell_size)` | Makes a ray from arrays of two or three fractions. The cell sizes are 1 if you leave them out. It fails if a size isn't positive, or if the ray touches a cell whose index doesn't fit in an Int. |
 | `ray.walk(corners, visit)` | Gives `visit` each step until it returns `:stop` or fails. Returns the step that it stopped at, or none. |
-| `ray.walk_skipping(corners, empty_block, visit)` | The same, but asks `empty_block` for an empty `Block` around a cell, and crosses that in one step. |
+| `ray.walk_skipping(corners, empty_block, visit)` | The same, but asks `empty_block` for an empty `Block` around a cell, and crosses that in one step. It only asks about cells that `walk` would have given `visit`. |
 | `ray.steps(corners)`, `ray.steps_skipping(corners, empty_block)` | Return a complete walk as a list. |
 | `ray.weighted_sum(weight)` | Adds up each cell's whole-number weight times its share. |
 | `step.cell`, `step.face` | The cell, and the face that the ray entered by, which is none if it started inside. |
 | `step.entry()`, `step.exit()`, `step.share()` | Fractions of the ray, which runs from 0 to 1. |
 | `step.is_skipped` | Whether the step stands for a run through an empty block. It then has the run's first cell and its whole share. |
-| `Block { low, high }`, `Block.around(cell, size)` | The cells from `low` to `high`, including both, or the aligned chunk that holds a cell. |
+| `Block { low, high }`, `Block.around(cell, size)` | The cells from `low` to `high`, including both, or the aligned chunk that holds a cell. `around` panics if a size isn't positive. |
 | `Fraction(7, 2)`, `Fraction.from_float(x)`, `Fraction.from_big(a, b)` | Make a fraction, which can be of any size. It has `==`, `is_less`, `add`, `sub`, `mul`, `div`, `numerator`, `denominator` and `to_float`. `Fraction(a, 0)` panics. |
 
 The grid has no edges. On each axis, cell `i` runs from `i` times the cell size to `i + 1` times it.
@@ -85,7 +85,8 @@ The claims are in gridray.stet and proved.stet. geometry.stet says what "in a ce
 
 ### Where the proofs stop
 - The claims see `empty_block`'s answers as the walker notes them. That it notes them faithfully is proved for a function that changes nothing. The same code runs for any other.
-- The claims see the calls of `visit` and `weight` that go through the helpers `show` and `weigh`. A call that went around those would only be caught by tests.
+- The claims see the calls of `visit` and `weight` that go through the helpers `show` and `weigh`. A call that went around those, or a second one inside them, would only be caught by tests.
+- The proofs about a walk's steps and about sums assume that your functions don't start another walk or sum. Doing that is fine, as for a shadow ray, and a walk inside `visit` is tested. But `stet check` refuses it in this project's own demo and benchmark.
 - That nothing panics is proved for functions that look their answers up in any table and don't fail. It leaves out running out of memory, or of stack in the package `big`, whose own claims are assumed.
 
 ## What's checked at run time
