@@ -128,10 +128,11 @@ pub fn Ray.walk_skipping<n, E>(
   var walker = Walker(@timetable, corners)
   while walker.next(empty_block) is some(step) {
     decreases walker.steps_left()
+
+    // This is what `next` requires, which each importer proves again.
     invariant walker.is_valid()
       and identical(walker.timetable(), @timetable)
       and walker.corners == corners
-    invariant not (has_shown_a_run<n>() and knows_no_block(empty_block))
     invariant is_going_on() and has_shown_until<n>(walker.now.value())
     invariant every show<n>(earlier, _) returned _ {
       every cell: [Int; n] {
@@ -270,12 +271,13 @@ pub fn Ray.weighted_sum<n, E>(self, weight: fn([Int; n]) -> Int fails E) -> Frac
   spec var sum = Sum<n> { terms: [] }
   while walker.next(_ => none) is some(step) {
     decreases walker.steps_left()
+
+    // This is what `next` requires, which each importer proves again.
     invariant walker.is_valid()
       and identical(walker.timetable(), @timetable)
       and walker.corners is :diagonal
     invariant total.value() == sum.ticks() and sum.is_true_of(@timetable)
     invariant every weigh<n>(earlier, _) returned _ { not walker.is_pending(earlier.cell) }
-    invariant every term in sum.terms { not walker.is_pending(term.step.cell) }
     invariant every cell: [Int; n] {
       if @timetable.crosses(cell) { walker.is_pending(cell) or sum.has(cell) }
     }

@@ -103,6 +103,7 @@ fn Axis.new(span: Span, duration: Whole) -> Axis {
       and duration.value() == pace.value() * (from.value() - to.value())
   }
 
+  // The outermost walls are further off than the ray is long, so it ends before it reaches them.
   proof axis_is_in_range(axis, span, duration.value())
 
   axis
