@@ -8,6 +8,8 @@ pub type Fraction { internal readonly top: Whole, internal readonly bottom: Whol
 
 Fraction is Equal
 
+internal const zero = Fraction { top: whole.zero, bottom: whole.one }
+
 // A fraction prints as "-7/2", or as "3" if it's whole.
 pub Fraction is Shown {
   fn text(self) -> Text {

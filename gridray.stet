@@ -1,6 +1,6 @@
 // Walks a ray through the cells of a flat or three-dimensional grid, in order and exactly.
 //
-// The grid has no edges. On each axis, cell i runs from i times the cell size to i + 1 times it.
+// On each axis, cell i runs from the origin plus i cell sizes to the origin plus i + 1 cell sizes.
 
 pub module
 
@@ -44,10 +44,11 @@ pub fn Ray.new<n>(
   from: [Fraction; n],
   to: [Fraction; n],
   cell_size: [Fraction; n] = [Fraction(1); n],
+  origin: [Fraction; n] = [fraction.zero; n],
 ) -> Ray<n> fails RayError {
   require 2 <= n <= 3
 
-  spec scene = Scene { from, to, cell_size }
+  spec scene = Scene { from, to, cell_size, origin }
 
   claim terminates
   claim if succeeds { result.timetable.follows(scene) }
@@ -64,7 +65,7 @@ pub fn Ray.new<n>(
   var spans = [Span { from: whole.zero, to: whole.zero, width: whole.one }; n]
   for index in 0..n {
     if not whole.zero.is_less(cell_size[index].top) { fail :cell_size_not_positive(index) }
-    spans[index] = Span(from[index], to[index], cell_size[index])
+    spans[index] = Span(from[index], to[index], cell_size[index], origin[index])
     proof range_ignores_unit(spans[index], scene, index)
     if not spans[index].is_in_range() { fail :out_of_range(index) }
   }

@@ -21,7 +21,7 @@ fn times_are_exact<n>(
     every step in result { is_exact(scene, step) }
   }
 
-  ray = Ray(scene.from, scene.to, scene.cell_size)
+  ray = Ray(scene.from, scene.to, scene.cell_size, scene.origin)
   steps = ray.steps_skipping(corners, empty_block)
   prove every step in steps { is_exact(scene, step) } by {
     true_step_is_exact(ray.timetable, scene, step)
@@ -52,7 +52,7 @@ fn faces_are_right<n>(
     every step in result { has_right_face(scene, step) }
   }
 
-  ray = Ray(scene.from, scene.to, scene.cell_size)
+  ray = Ray(scene.from, scene.to, scene.cell_size, scene.origin)
   steps = ray.steps_skipping(corners, empty_block)
   prove every step in steps { has_right_face(scene, step) } by {
     true_step_has_right_face(ray.timetable, scene, step)
@@ -79,7 +79,7 @@ fn no_touched_cell_is_missed<n>(scene: Scene<n>, cell: [Int; n], time: Fraction)
     reports(result, cell)
   }
 
-  ray = Ray(scene.from, scene.to, scene.cell_size)
+  ray = Ray(scene.from, scene.to, scene.cell_size, scene.origin)
   proof if scene.holds(cell, time.top.value(), time.bottom.value()) {
     touched_in_timetable(ray.timetable, scene, cell, time.top.value(), time.bottom.value())
   }
@@ -123,7 +123,7 @@ fn higher_cell_gets_the_share<n>(scene: Scene<n>, corners: Corners) -> List<Step
     every step in result { step.ticks() == 0 or not runs_along_high_wall(scene, step) }
   }
 
-  ray = Ray(scene.from, scene.to, scene.cell_size)
+  ray = Ray(scene.from, scene.to, scene.cell_size, scene.origin)
   steps = ray.steps(corners)
   prove every step in steps { step.ticks() == 0 or not runs_along_high_wall(scene, step) } by {
     true_share_is_owned(ray.timetable, scene, step)
@@ -151,8 +151,8 @@ fn reversing_keeps_the_cells<n>(scene: Scene<n>) -> (List<Step<n>>, List<Step<n>
     every step in result.0 { reports(result.1, step.cell) }
   }
 
-  forward = Ray(scene.from, scene.to, scene.cell_size)
-  backward = Ray(scene.to, scene.from, scene.cell_size)
+  forward = Ray(scene.from, scene.to, scene.cell_size, scene.origin)
+  backward = Ray(scene.to, scene.from, scene.cell_size, scene.origin)
   steps = forward.steps(:all_touched)
   prove every step in steps { backward.timetable.touches(step.cell) } by {
     reversed = Scene { ..scene, from: scene.to, to: scene.from }
@@ -339,7 +339,7 @@ fn fractions_do_not_panic<n>(scene: Scene<n>, corners: Corners, weights: Map<[In
   require 2 <= n <= 3
   claim never panics except [whole.Whole.exact_div, whole.gcd_large, "deep recursion"]
 
-  ray = Ray(scene.from, scene.to, scene.cell_size)
+  ray = Ray(scene.from, scene.to, scene.cell_size, scene.origin)
   _ = ray.weighted_sum(cell => weights.get(cell) else 0)
   for step in ray.steps(corners) { _ = (step.entry(), step.exit(), step.share()) }
 }
@@ -374,7 +374,7 @@ fn laws<n>(given: Given<n>, empty_block: fn([Int; n]) -> Block<n>?) {
   _ = higher_cell_gets_the_share(scene, corners)
   _ = reversing_keeps_the_cells(scene)
 
-  ray = Ray(scene.from, scene.to, scene.cell_size)
+  ray = Ray(scene.from, scene.to, scene.cell_size, scene.origin)
   _ = diagonal_grazes_nothing(ray)
   _ = staircase_has_no_gap(ray)
   _ = skipping_keeps_the_hits(ray, corners, empty_block)

@@ -7,18 +7,19 @@ part proofs/timetable
 
 import ./corners { Corners }
 import ./fraction { Fraction }
-import ./geometry { Scene, is_between_outer_walls, is_in_slab, scaled }
+import ./geometry { Scene, is_between_outer_walls, is_in_slab, scaled, scaled_offset }
 import ./whole { Whole }
 
-// A ray's endpoints on one axis, in a unit that makes both of them and a cell's width whole.
+// A ray's endpoints on one axis, measured from the grid's origin, in a unit that makes both of them
+// and a cell's width whole.
 pub data Span { from: Whole, to: Whole, width: Whole } where whole.zero.is_less(width)
 
-pub fn Span.new(from: Fraction, to: Fraction, cell_size: Fraction) -> Span {
+pub fn Span.new(from: Fraction, to: Fraction, cell_size: Fraction, origin: Fraction) -> Span {
   require whole.zero.is_less(cell_size.top)
   claim result.is_like(
-    scaled(from, to, cell_size),
-    scaled(to, from, cell_size),
-    scaled(cell_size, from, to),
+    scaled_offset(from, to, cell_size, origin),
+    scaled_offset(to, from, cell_size, origin),
+    scaled(cell_size, from, to, origin),
   )
 
   // The least common denominator keeps the numbers small, and so the walk fast.
@@ -31,8 +32,21 @@ pub fn Span.new(from: Fraction, to: Fraction, cell_size: Fraction) -> Span {
     width: from.bottom.mul(from_scale).mul(cell_size.top),
   }
 
-  prove scaled(cell_size, from, to) == common.value() * span.width.value()
-  span
+  if origin.top.equals(whole.zero) { return span }
+  span.measured_from(origin, from.bottom.mul(from_scale).mul(cell_size.bottom))
+}
+
+// Moves a span's zero to the origin. The span's unit is 1 / denominator, and only gets as much
+// finer as the origin needs.
+fn Span.measured_from(self, origin: Fraction, denominator: Whole) -> Span {
+  common = denominator.gcd(origin.bottom)
+  scale = origin.bottom.exact_div(common)
+  offset = origin.top.mul(denominator.exact_div(common))
+  Span {
+    from: @from.mul(scale).sub(offset),
+    to: @to.mul(scale).sub(offset),
+    width: @width.mul(scale),
+  }
 }
 
 // What this axis multiplies the ray's duration by: the distance that it covers, or 1 if it has

@@ -96,13 +96,8 @@ pub spec fn Axis.follows(self, from: Int, to: Int, width: Int, duration: Int) ->
 
 pub spec fn Timetable.follows<n>(self, scene: Scene<n>) -> Bool {
   every index, axis in @axes {
-    (from, to, size) = (scene.from[index], scene.to[index], scene.cell_size[index])
-    axis.follows(
-      scaled(from, to, size),
-      scaled(to, from, size),
-      scaled(size, from, to),
-      @duration.value(),
-    )
+    (from, to, width) = scene.on_axis(index)
+    axis.follows(from, to, width, @duration.value())
   }
 }
 
@@ -122,9 +117,9 @@ pub proof fn unit_is_ignored(
 pub proof fn range_ignores_unit<n>(span: Span, scene: Scene<n>, index: Int) {
   require 0 <= index < n
 
-  spec from = scaled(scene.from[index], scene.to[index], scene.cell_size[index])
-  spec to = scaled(scene.to[index], scene.from[index], scene.cell_size[index])
-  spec width = scaled(scene.cell_size[index], scene.from[index], scene.to[index])
+  spec from = scene.on_axis(index).0
+  spec to = scene.on_axis(index).1
+  spec width = scene.on_axis(index).2
 
   require span.is_like(from, to, width)
 
@@ -203,8 +198,8 @@ proof fn reached_after_end(length: Int, distance: Int, tick: Int, duration: Int)
 
 pub proof fn follows_scene<n>(timetable: Timetable<n>, spans: [Span; n], scene: Scene<n>) {
   require every index, span in spans {
-    (from, to, size) = (scene.from[index], scene.to[index], scene.cell_size[index])
-    span.is_like(scaled(from, to, size), scaled(to, from, size), scaled(size, from, to))
+    (from, to, width) = scene.on_axis(index)
+    span.is_like(from, to, width)
       and timetable.axes[index].follows(
         span.from.value(),
         span.to.value(),
@@ -216,23 +211,11 @@ pub proof fn follows_scene<n>(timetable: Timetable<n>, spans: [Span; n], scene: 
   claim timetable.follows(scene)
 
   prove every index, axis in timetable.axes {
-    (from, to, size) = (scene.from[index], scene.to[index], scene.cell_size[index])
-    axis.follows(
-      scaled(from, to, size),
-      scaled(to, from, size),
-      scaled(size, from, to),
-      timetable.duration.value(),
-    )
+    (from, to, width) = scene.on_axis(index)
+    axis.follows(from, to, width, timetable.duration.value())
   } by {
-    (from, to, size) = (scene.from[index], scene.to[index], scene.cell_size[index])
-    unit_is_ignored(
-      axis,
-      spans[index],
-      scaled(from, to, size),
-      scaled(to, from, size),
-      scaled(size, from, to),
-      timetable.duration.value(),
-    )
+    (from, to, width) = scene.on_axis(index)
+    unit_is_ignored(axis, spans[index], from, to, width, timetable.duration.value())
   }
 }
 
@@ -256,17 +239,8 @@ pub proof fn slab_in_scene<n>(
       axis.entry_to(cell) <= tick <= axis.exit_from(cell)
     }
 
-  (from, to, size) = (scene.from[index], scene.to[index], scene.cell_size[index])
-  crossings_are_right(
-    axis,
-    scaled(from, to, size),
-    scaled(to, from, size),
-    scaled(size, from, to),
-    duration,
-    cell,
-    tick,
-    duration,
-  )
+  (from, to, width) = scene.on_axis(index)
+  crossings_are_right(axis, from, to, width, duration, cell, tick, duration)
 }
 
 pub proof fn wall_in_scene<n>(
@@ -289,13 +263,8 @@ pub proof fn wall_in_scene<n>(
   slab_in_scene(timetable, scene, index, cell - 1, tick)
   slab_in_scene(timetable, scene, index, cell, tick)
   slab_in_scene(timetable, scene, index, cell + 1, tick)
-  (from, to, size) = (scene.from[index], scene.to[index], scene.cell_size[index])
-  unfold axis.follows(
-    scaled(from, to, size),
-    scaled(to, from, size),
-    scaled(size, from, to),
-    duration,
-  )
+  (from, to, width) = scene.on_axis(index)
+  unfold axis.follows(from, to, width, duration)
 }
 
 // A cell that the timetable has the ray in at a tick holds the ray's point at that time.
@@ -393,17 +362,8 @@ pub proof fn touched_in_timetable<n>(
       axis.entry_to(cell[index]) * end <= time * duration <= axis.exit_from(cell[index]) * end
     }
   } by {
-    (from, to, size) = (scene.from[index], scene.to[index], scene.cell_size[index])
-    crossings_are_right(
-      axis,
-      scaled(from, to, size),
-      scaled(to, from, size),
-      scaled(size, from, to),
-      duration,
-      cell[index],
-      time,
-      end,
-    )
+    (from, to, width) = scene.on_axis(index)
+    crossings_are_right(axis, from, to, width, duration, cell[index], time, end)
   }
 }
 

@@ -22,6 +22,7 @@ fn expect_model<n>(scene: Scene<n>) {
     from: rational(scene.from[axis]),
     to: rational(scene.to[axis]),
     size: rational(scene.cell_size[axis]),
+    origin: rational(scene.origin[axis]),
   })
 
   ray = scene.ray()

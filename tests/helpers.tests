@@ -22,9 +22,14 @@ pub fn describe<n>(steps: [Step<n>]) -> List<Text> {
   steps.map(step => "{step.cell} {step.face?.name else "inside"} {step.entry()} +{step.share()}")
 }
 
-pub data Scene<n> { from: [Fraction; n], to: [Fraction; n], cell_size: [Fraction; n] }
+pub data Scene<n> {
+  from: [Fraction; n],
+  to: [Fraction; n],
+  cell_size: [Fraction; n],
+  origin: [Fraction; n] = [Fraction(0); n],
+}
 
-pub fn Scene.ray<n>(self) -> Ray<n> { Ray(@from, @to, @cell_size) }
+pub fn Scene.ray<n>(self) -> Ray<n> { Ray(@from, @to, @cell_size, @origin) }
 
 // Tries every ray whose coordinates are among these numbers of half cells. Many of those start on,
 // end on or run along a boundary, or meet a corner.
@@ -48,7 +53,13 @@ pub data Offset { cells: FewCells, part: Int, parts: Positive }
 
 // One axis of a generated ray. It can be far out and have any denominators, but it's only a few
 // cells long, since the model is slow.
-pub data Near { cell: i32, from: Offset, to: Offset, cell_size: (Positive, Positive) }
+pub data Near {
+  cell: i32,
+  from: Offset,
+  to: Offset,
+  cell_size: (Positive, Positive),
+  origin: (Int, Positive)?,
+}
 
 fn Near.coordinate(self, offset: Offset, size: Fraction) -> Fraction {
   Fraction(Int(@cell) + offset.cells)
@@ -61,8 +72,9 @@ pub fn near_scene<n>(axes: [Near; n]) -> Scene<n> {
   for index, axis in axes {
     size = Fraction(axis.cell_size.0, axis.cell_size.1)
     scene.cell_size[index] = size
-    scene.from[index] = axis.coordinate(axis.from, size)
-    scene.to[index] = axis.coordinate(axis.to, size)
+    if axis.origin is some((top, bottom)) { scene.origin[index] = Fraction(top, bottom) }
+    scene.from[index] = axis.coordinate(axis.from, size).add(scene.origin[index])
+    scene.to[index] = axis.coordinate(axis.to, size).add(scene.origin[index])
   }
 
   scene

@@ -40,8 +40,8 @@ fn floor(a: Rational) -> Int {
   floor_of(a.top, a.bottom).to_int() else panic("it's out of range")
 }
 
-// A ray's endpoints and the cell size, on one axis.
-pub data Extent { from: Rational, to: Rational, size: Rational }
+// A ray's endpoints, and the grid's cell size and origin, on one axis.
+pub data Extent { from: Rational, to: Rational, size: Rational, origin: Rational }
 
 pub data Visit { cell: List<Int>, face: Text?, entry: Rational, share: Rational }
 
@@ -50,7 +50,8 @@ pub data Visit { cell: List<Int>, face: Text?, entry: Rational, share: Rational 
 data Stay { cell: List<Int>, face: Text?, from: Rational, to: Rational, is_owner: Bool }
 
 fn stays_on_axis(extent: Extent, name: Str) -> List<Stay> {
-  (a, b) = (over(extent.from, extent.size), over(extent.to, extent.size))
+  a = over(minus(extent.from, extent.origin), extent.size)
+  b = over(minus(extent.to, extent.origin), extent.size)
   var stays = List<Stay>()
   for cell in floor(least(a, b)) - 1..=floor(most(a, b)) {
     if a != b {

@@ -194,7 +194,7 @@ fn end_of_run<n>(
 ) -> Fraction? {
   var offsets: List<[Int; n]> = [[0; n]]
   for axis in 0..n {
-    position = scene.from[axis].div(scene.cell_size[axis])
+    position = scene.from[axis].sub(scene.origin[axis]).div(scene.cell_size[axis])
     if corners is :all_touched
         and scene.from[axis] == scene.to[axis]
         and position == Fraction(first.cell[axis]) {
