@@ -1,4 +1,4 @@
-// Boxes of cells, which a caller can declare to be empty.
+// Boxes of cells, such as a grid's own or those that a caller declares to be empty.
 
 // The cells from `low` to `high` on each axis, including both.
 pub data Block<n> { low: [Int; n], high: [Int; n] }

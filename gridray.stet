@@ -37,6 +37,13 @@ RayError is Shown {
   }
 }
 
+// Why edges were refused: the lowest cell is above the highest on this axis.
+pub data EdgesError { axis: Int }
+
+EdgesError is Shown {
+  fn text(self) -> Text { "the lowest cell is above the highest on axis {@axis}" }
+}
+
 // A straight line between two points of a grid with n axes, where n is 2 or 3.
 pub type Ray<n> { internal readonly timetable: Timetable<n> }
 
@@ -73,6 +80,19 @@ pub fn Ray.new<n>(
   timetable = Timetable(spans)
   proof follows_scene(timetable, spans, scene)
   Ray { timetable }
+}
+
+// Returns the same ray in a grid that has only the cells from `low` to `high`, including both. Its
+// walks and sums leave out the other cells, and take no time to pass them. Times and shares still
+// refer to the whole ray. These edges replace any that it had.
+pub fn Ray.with_edges<n>(self, low: [Int; n], high: [Int; n]) -> Ray<n> fails EdgesError {
+  require 2 <= n <= 3
+
+  for axis in 0..n {
+    if low[axis] > high[axis] { fail EdgesError { axis } }
+  }
+
+  Ray { timetable: @timetable.with_edges(Block { low, high }) }
 }
 
 // Calls `visit` with each step in order. Returns the step at which it said to stop, or none if the

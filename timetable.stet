@@ -5,6 +5,7 @@
 
 part proofs/timetable
 
+import ./block { Block }
 import ./corners { Corners }
 import ./fraction { Fraction }
 import ./geometry { Scene, is_between_outer_walls, is_in_slab, scaled, scaled_offset }
@@ -123,7 +124,23 @@ fn Axis.new(span: Span, duration: Whole) -> Axis {
   axis
 }
 
-pub type Timetable<n> { pub readonly axes: [Axis; n], pub readonly duration: Whole }
+// The tick at which the line leaves a cell, which may be before the ray starts or after it ends.
+fn Axis.exit_tick(self, cell: Int) -> Whole {
+  claim result.value() == @exit_from(cell)
+
+  @first_exit.add(Whole((i128(cell) - @first_cell) * @direction).mul(@period))
+}
+
+pub type Timetable<n> {
+  pub readonly axes: [Axis; n],
+  pub readonly duration: Whole,
+  // The grid's cells. If it has no edges, they're all those that an Int can name.
+  pub readonly edges: Block<n>,
+  // The first and last ticks at which the ray is between the edges on each axis along which it
+  // moves. If it never is, the arrival is after the departure.
+  pub readonly arrival: Whole,
+  pub readonly departure: Whole,
+}
   claim @duration.value() > 0
   claim every axis in @axes {
     axis.is_valid(@duration.value()) and axis.is_in_range(@duration.value())
@@ -143,5 +160,34 @@ pub fn Timetable.new<n>(spans: [Span; n]) -> Timetable<n> {
   var duration = whole.one, axes = [Axis {}; n]
   for span in spans { duration = duration.mul(span.clock_factor()) }
   for index, span in spans { axes[index] = Axis(span, duration) }
-  Timetable { axes, duration }
+  edges = Block { low: [Int.min_value(); n], high: [Int.max_value(); n] }
+  Timetable { axes, duration, edges, arrival: whole.zero, departure: duration }
+}
+
+// The same ray, in a grid that has just these cells.
+pub fn Timetable.with_edges<n>(self, edges: Block<n>) -> Timetable<n> {
+  var arrival = whole.zero, departure = @duration
+  for index, axis in @axes {
+    if axis.direction == 0 { continue }
+    (low, high) = (edges.low[index], edges.high[index])
+    (near, far) = if axis.direction > 0 { (low, high) } else { (high, low) }
+    entry = axis.exit_tick(near).sub(axis.period)
+    exit = axis.exit_tick(far)
+    if arrival.is_less(entry) { arrival = entry }
+    if exit.is_less(departure) { departure = exit }
+  }
+
+  Timetable { ..self, edges, arrival, departure }
+}
+
+// Whether the ray is between the edges on each axis along which it doesn't move. One that lies on a
+// high side is outside, but it still touches the cells below it.
+pub fn Timetable.is_in_line<n>(self, corners: Corners) -> Bool {
+  for index, axis in @axes {
+    if axis.direction != 0 { continue }
+    lowest_cell = axis.first_cell - Int(corners is :all_touched and axis.starts_on_boundary)
+    if axis.first_cell < @edges.low[index] or lowest_cell > @edges.high[index] { return false }
+  }
+
+  true
 }

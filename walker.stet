@@ -1,4 +1,5 @@
-// Turns a cursor's moves into steps, following a corner policy and skipping empty blocks.
+// Turns a cursor's moves into steps, following a corner policy, keeping within the grid's edges and
+// skipping empty blocks.
 
 part proofs/walker
 
@@ -34,7 +35,7 @@ pub fn Walker.new<n>(timetable: Timetable<n>, corners: Corners) -> Walker<n> {
     }
   }
 
-  walker = Walker {
+  var walker = Walker {
     corners,
     now: whole.zero,
     cursor: Cursor(timetable),
@@ -47,7 +48,21 @@ pub fn Walker.new<n>(timetable: Timetable<n>, corners: Corners) -> Walker<n> {
     all_pending_at_start(walker, cell)
   }
 
+  if timetable.departure.is_less(timetable.arrival) or not timetable.is_in_line(corners) {
+    walker.is_done = true
+  } else if whole.zero.is_less(timetable.arrival) {
+    walker.leap_to_grid()
+  }
+
   walker
+}
+
+// Moves from the ray's start, which is outside the grid, to the moment at which it arrives.
+fn Walker.leap_to_grid<n>(edit self) {
+  arrival = @cursor.timetable.arrival
+  @behind = 0
+  @cursor.leap(arrival)
+  @leave_cell(arrival)
 }
 
 // Returns the next step, or none if the walk is complete.
@@ -66,7 +81,21 @@ pub inline fn Walker.next<n, E>(
 
   if @is_done { return none }
   if @behind != 0 and @next_grazed() is some(step) { return step }
+  if not @cursor.timetable.edges.has(@cursor.cell) { return @next_from_outside() }
   @next_crossed(empty_block)
+}
+
+// The cursor is outside the grid if the ray has left it, or lies on one of its high sides. There it
+// grazes another of the grid's cells at each boundary.
+fn Walker.next_from_outside<n>(edit self) -> Step<n>? {
+  while @now.is_less(@cursor.timetable.departure) {
+    @leave_cell(@cursor.next_exit())
+    if @is_done { return none }
+    if @next_grazed() is some(step) { return step }
+  }
+
+  @is_done = true
+  none
 }
 
 // Returns the step for the cursor's cell, or for the empty run that begins there, and moves on.
@@ -148,6 +177,7 @@ fn Walker.next_grazed<n>(edit self) -> Step<n>? {
       face = @face(@contact.crossed & ~behind)
       proof room_behind_contact(before, behind)
       cell = @cursor.cell_behind(behind)
+      if not @cursor.timetable.edges.has(cell) { continue }
       proof grazed_cell_is_entered(before, cell)
       proof countdown_is_in_order(before, cell)
       proof face_is_entered(before, cell, behind, face)

@@ -1,6 +1,7 @@
-import gridray { Corners, Fraction, Ray, Step }
+import gridray { Block, Corners, Fraction, Ray, Step }
 import ./helpers {
-  Near, Scene, cells, each_small_scene, expect_shares_fill_the_ray, near_scene, point,
+  Near, NearEdges, near_scene_with_edges, Scene, cells, each_small_scene,
+  expect_shares_fill_the_ray, near_scene, point,
 }
 import ./model { Extent, Rational, Visit }
 
@@ -17,21 +18,28 @@ fn visits<n>(steps: [Step<n>]) -> List<Visit> {
   })
 }
 
-fn expect_model<n>(scene: Scene<n>) {
-  extents = List.filled_by(n, axis => Extent {
+fn extents_of<n>(scene: Scene<n>) -> List<Extent> {
+  List.filled_by(n, axis => Extent {
     from: rational(scene.from[axis]),
     to: rational(scene.to[axis]),
     size: rational(scene.cell_size[axis]),
     origin: rational(scene.origin[axis]),
   })
+}
 
+fn expect_model<n>(scene: Scene<n>) {
+  extents = extents_of(scene)
   ray = scene.ray()
   expect visits(ray.steps(:diagonal)) == model.crossed(extents)
   expect visits(ray.steps(:staircase)) == model.staircase(extents)
   expect visits(ray.steps(:all_touched)) == model.touched(extents)
 
   for corners in Corners.all { expect_shares_fill_the_ray(ray.steps(corners)) }
+  expect_reversible(scene)
+}
 
+fn expect_reversible<n>(scene: Scene<n>) {
+  ray = scene.ray()
   back = Scene { ..scene, from: scene.to, to: scene.from }.ray()
   expect shares_by_cell(back.steps(:all_touched)) == shares_by_cell(ray.steps(:all_touched))
   expect cells(back.steps(:diagonal)) == cells(ray.steps(:diagonal)).reversed()
@@ -63,4 +71,49 @@ test "a ray that misses a corner by 2^-1074 is seen to miss it" {
   to = [Fraction(3, 2), Fraction(3, 2).add(tiny)]
   expect cells(Ray(from, to).steps(:diagonal)) == [[0, 0], [0, 1], [1, 1]]
   expect_model(Scene { from, to, cell_size: point([1, 1]) })
+}
+
+fn expect_model_with_edges<n>(endless: Scene<n>, grids: [Block<n>]) {
+  extents = extents_of(endless)
+  walks = [
+    (Corners.diagonal, model.crossed(extents)),
+    (Corners.staircase, model.staircase(extents)),
+    (Corners.all_touched, model.touched(extents)),
+  ]
+
+  for edges in grids {
+    scene = Scene { ..endless, edges }
+    for (corners, all) in walks {
+      expect visits(scene.ray().steps(corners)) == model.within(all, edges.low, edges.high)
+    }
+
+    expect_reversible(scene)
+  }
+}
+
+test "every flat ray between half cells matches the model, within edges" {
+  grids = [
+    Block { low: [0, 0], high: [0, 0] },
+    Block { low: [-1, 0], high: [0, 1] },
+    Block { low: [1, -9], high: [9, -1] },
+  ]
+
+  each_small_scene<2>([-4, -2, 0, 1, 2, 5], scene => expect_model_with_edges(scene, grids))
+}
+
+test "every short solid ray between half cells matches the model, within edges" {
+  grids = [Block { low: [0; 3], high: [0; 3] }, Block { low: [-1, 0, -1], high: [0, 1, -1] }]
+  each_small_scene<3>([-2, 0, 1, 4], scene => expect_model_with_edges(scene, grids))
+}
+
+test "a ray with any fractions matches the model, within edges" (
+  flat: [NearEdges; 2],
+  solid: [NearEdges; 3],
+) {
+  expect_model_within_its_edges(near_scene_with_edges(flat))
+  expect_model_within_its_edges(near_scene_with_edges(solid))
+}
+
+fn expect_model_within_its_edges<n>(scene: Scene<n>) {
+  expect_model_with_edges(scene, [scene.edges else panic("it has edges")])
 }

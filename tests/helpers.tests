@@ -1,4 +1,5 @@
-import gridray { Fraction, Ray, Step }
+import arrays
+import gridray { Block, Fraction, Ray, Step }
 
 // A point whose coordinates are these numbers divided by `denominator`.
 pub fn point<n>(numerators: [Int; n], denominator: Int = 1) -> [Fraction; n] {
@@ -27,9 +28,13 @@ pub data Scene<n> {
   to: [Fraction; n],
   cell_size: [Fraction; n],
   origin: [Fraction; n] = [Fraction(0); n],
+  edges: Block<n>? = none,
 }
 
-pub fn Scene.ray<n>(self) -> Ray<n> { Ray(@from, @to, @cell_size, @origin) }
+pub fn Scene.ray<n>(self) -> Ray<n> {
+  endless = Ray(@from, @to, @cell_size, @origin)
+  if @edges is some(edges) { endless.with_edges(edges.low, edges.high) } else { endless }
+}
 
 // Tries every ray whose coordinates are among these numbers of half cells. Many of those start on,
 // end on or run along a boundary, or meet a corner.
@@ -78,6 +83,18 @@ pub fn near_scene<n>(axes: [Near; n]) -> Scene<n> {
   }
 
   scene
+}
+
+pub type FewMore = Int where 0 <= it <= 6
+
+// One axis of a generated ray, and of edges that are near it.
+pub data NearEdges { ray: Near, low: FewCells, more_cells: FewMore }
+
+pub fn near_scene_with_edges<n>(axes: [NearEdges; n]) -> Scene<n> {
+  low = arrays.map(axes, axis => Int(axis.ray.cell) + axis.low - axis.more_cells / 2)
+  var high = low
+  for index, axis in axes { high[index] += axis.more_cells }
+  Scene { ..near_scene(arrays.map(axes, axis => axis.ray)), edges: Block { low, high } }
 }
 
 pub fn expect_shares_fill_the_ray<n>(steps: [Step<n>]) {

@@ -142,3 +142,16 @@ pub fn staircase(extents: [Extent]) -> List<Visit> {
 
   visits
 }
+
+// What's left of a walk in a grid that has edges.
+pub fn within(visits: [Visit], low: [Int], high: [Int]) -> List<Visit> {
+  visits.filter(visit => is_within(visit.cell, low, high))
+}
+
+fn is_within(cell: [Int], low: [Int], high: [Int]) -> Bool {
+  for axis, index in cell {
+    if index < low[axis] or index > high[axis] { return false }
+  }
+
+  true
+}
