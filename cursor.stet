@@ -100,12 +100,12 @@ pub fn Cursor.leap<n>(edit self, tick: Whole) {
   }
 }
 
-// The tick at which the ray passes one of a block's far sides, or ends.
+// The tick at which the ray passes one of a block's far sides, leaves the grid or ends.
 pub fn Cursor.block_exit<n>(self, block: Block<n>) -> Whole {
-  claim result.value() <= @timetable.duration.value()
+  claim result.value() <= @timetable.departure.value()
   claim @is_short_of_far_sides(block, result.value())
 
-  var first = @timetable.duration
+  var first = @timetable.departure
   for index, axis in @timetable.axes {
     if axis.direction == 0 { continue }
     edge = if axis.direction > 0 { block.high[index] } else { block.low[index] }

@@ -118,10 +118,11 @@ pub fn Ray.walk<n, E>(self, corners: Corners, visit: fn(Step<n>) -> Next fails E
 
 // Like `walk`, but crosses each empty block in one step, however large it is.
 //
-// `empty_block` is given a cell that the ray is in or beside. It returns an empty block that holds
-// that cell, or none if it knows of none. A block that doesn't hold the cell is ignored. `visit`
-// gets the same steps as in `walk`, except that each run through a block becomes one step that
-// `is_skipped`. It may still get some empty cells, such as those that the ray grazes.
+// `empty_block` is given a cell of the grid that the ray is in or beside. It returns an empty block
+// that holds that cell, or none if it knows of none. A block that doesn't hold the cell is ignored,
+// and one that reaches past the grid's edges is cut off at them. `visit` gets the same steps as in
+// `walk`, except that each run through a block becomes one step that `is_skipped`. It may still get
+// some empty cells, such as those that the ray grazes.
 pub fn Ray.walk_skipping<n, E>(
   self,
   corners: Corners,

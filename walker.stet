@@ -280,6 +280,9 @@ inline fn Walker.lane_empty_until<n, E>(
 
   proof room_behind_contact(self, lane)
   asked = @cursor.cell_behind(lane)
+
+  // A lane that's across one of the grid's low sides is outside it all the way, and so is empty.
+  if not @cursor.timetable.edges.has(asked) { return @cursor.timetable.departure }
   block = try empty_block(asked)
   note_answer(Answer { asked, block })
   if not block.has(asked) { return none }

@@ -50,6 +50,17 @@ pub fn each_small_scene<n, E>(halves: [Int], check: fn(Scene<n>) fails E) fails 
   }
 }
 
+// Tries each of those rays in grids that it may start in, miss, graze or run along a side of.
+pub fn each_small_scene_with_edges<n, E>(halves: [Int], check: fn(Scene<n>) fails E) fails E {
+  for (low, high) in [(0, 1), (-2, -1), (-1, 3)] {
+    each_small_scene<n>(halves, scene => {
+      check(Scene { ..scene, edges: Block { low: [low; n], high: [high; n] } })
+    })
+  }
+}
+
+pub fn Scene.has<n>(self, cell: [Int; n]) -> Bool { @edges?.has(cell) else true }
+
 pub type Positive = Int where it > 0
 pub type FewCells = Int where -4 <= it <= 4
 

@@ -1,7 +1,8 @@
 import gridray { Block, Corners, Face, Fraction, Ray, Step }
 import random
 import ./helpers {
-  Near, Scene, cells, describe, each_small_scene, expect_shares_fill_the_ray, near_scene, ray,
+  Near, NearEdges, each_small_scene_with_edges, near_scene_with_edges, Scene, cells, describe,
+  each_small_scene, expect_shares_fill_the_ray, near_scene, ray,
 }
 
 fn skipping_steps<n>(
@@ -129,9 +130,16 @@ fn expect_same_hits<n>(scene: Scene<n>, edit rng: random.Rng) {
       // Skipping adds no step, and leaves no gap in the shares.
       all_plain = describe(plain)
       expect describe(skipping.filter(step => not step.is_skipped)).all(step => all_plain.has(step))
-      expect_shares_fill_the_ray(skipping)
+      expect total_share(skipping) == total_share(plain)
+      if scene.edges is none { expect_shares_fill_the_ray(skipping) }
     }
   }
+}
+
+fn total_share<n>(steps: [Step<n>]) -> Fraction {
+  var total = Fraction(0)
+  for step in steps { total = total.add(step.share()) }
+  total
 }
 
 fn empty_block_near<n>(cell: [Int; n], occupied: [Int; n], edit rng: random.Rng) -> Block<n>? {
@@ -171,10 +179,11 @@ fn merged_steps<n>(
   corners: Corners,
   empty_block: fn([Int; n]) -> Block<n>?,
 ) -> List<([Int; n], Face?, Fraction, Bool)> {
-  plain = scene.ray().steps(corners)
+  // Whether a cell is only grazed doesn't depend on the edges.
+  plain = Scene { ..scene, edges: none }.ray().steps(corners)
   var merged = List<([Int; n], Face?, Fraction, Bool)>(), resumes_at = Fraction(0)
   for index, step in plain {
-    if step.entry().is_less(resumes_at) { continue }
+    if step.entry().is_less(resumes_at) or not scene.has(step.cell) { continue }
     is_grazed = plain.get(index + 1)?.entry() == step.entry()
     run_end = if is_grazed { none } else { end_of_run(scene, corners, step, empty_block) }
     merged.push((step.cell, step.face, step.entry(), run_end is not none))
@@ -184,8 +193,9 @@ fn merged_steps<n>(
   merged
 }
 
-// A run lasts until the ray leaves its first cell's block. Under :all_touched, a ray that lies on a
-// boundary also has to stay beside the block that's across it.
+// A run lasts until the ray leaves its first cell's block, or the grid. Under :all_touched, a ray
+// that lies on a boundary also has to stay beside the block that's across it, unless that's
+// outside.
 fn end_of_run<n>(
   scene: Scene<n>,
   corners: Corners,
@@ -204,9 +214,11 @@ fn end_of_run<n>(
     }
   }
 
-  ahead = scene.ray().steps(:diagonal).filter(step => first.entry().is_less(step.entry()))
-  var end = Fraction(1)
+  endless = Scene { ..scene, edges: none }.ray()
+  ahead = endless.steps(:diagonal).filter(step => first.entry().is_less(step.entry()))
+  var end = ahead.first_where(step => not scene.has(step.cell))?.entry() else Fraction(1)
   for offset in offsets {
+    if not scene.has(moved(first.cell, offset)) { continue }
     block = try empty_block(moved(first.cell, offset))
     if not block.has(moved(first.cell, offset)) { return none }
     if ahead.first_where(step => not block.has(moved(step.cell, offset))) is some(outside)
@@ -296,4 +308,59 @@ test "an octree's empty blocks don't change the first hit" {
   var rng = random.new(3)
   each_small_scene<2>([-8, -3, 0, 1, 4, 8], scene => expect_same_first_hit(scene, edit rng))
   each_small_scene<3>([-4, 0, 1, 4], scene => expect_same_first_hit(scene, edit rng))
+}
+
+test "a block that reaches past the edges is cut off at them, even along a low side" {
+  (corners, y) = (each(Corners.all), each(1, 0))
+  grid = Block { low: [0, 0], high: [9, 9] }
+  blocks = [Block { low: [-100, -100], high: [3, 100] }, Block { low: [6, -100], high: [100, 100] }]
+  beam = ray([-20, y], [60, y], 2).with_edges(grid.low, grid.high)
+  steps = skipping_steps(beam, corners, cell => {
+    expect grid.has(cell)
+    blocks.first_where(block => block.has(cell))
+  })
+
+  expect describe(steps) == [
+    "[0, 0] low_x 1/4 +1/10",
+    "[4, 0] low_x 7/20 +1/40",
+    "[5, 0] low_x 3/8 +1/40",
+    "[6, 0] low_x 2/5 +1/10",
+  ]
+
+  expect steps.map(step => step.is_skipped) == [true, false, false, true]
+}
+
+test "a ray along the edge between two low sides crosses a long grid in one step" {
+  grid = Block { low: [0; 3], high: [(1 << 60) - 1, 9, 9] }
+  beam = ray([-1 << 60, 0, 0], [3 << 60, 0, 0]).with_edges(grid.low, grid.high)
+  expect describe(beam.steps_skipping(each(Corners.all), _ => grid)) == ["[0, 0, 0] low_x 1/4 +1/4"]
+}
+
+fn expect_skipping_within_edges<n>(scene: Scene<n>, edit rng: random.Rng) {
+  expect_no_stray_question(scene, edit rng)
+  expect_same_hits(scene, edit rng)
+  expect_same_first_hit(scene, edit rng)
+  expect_whole_runs_skipped(scene, u64(rng.below(1000)))
+}
+
+test "skipping keeps all its rules within edges, on flat rays between half cells" {
+  var rng = random.new(6)
+  each_small_scene_with_edges<2>([-6, -2, 0, 1, 4, 7], scene => {
+    expect_skipping_within_edges(scene, edit rng)
+  })
+}
+
+test "skipping keeps all its rules within edges, on solid rays between half cells" {
+  var rng = random.new(7)
+  each_small_scene_with_edges<3>([-2, 0, 4], scene => expect_skipping_within_edges(scene, edit rng))
+}
+
+test "skipping keeps all its rules within edges, on rays with any fractions" (
+  flat: [NearEdges; 2],
+  solid: [NearEdges; 3],
+  seed: u64,
+) {
+  var rng = random.new(seed)
+  expect_skipping_within_edges(near_scene_with_edges(flat), edit rng)
+  expect_skipping_within_edges(near_scene_with_edges(solid), edit rng)
 }
