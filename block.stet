@@ -26,6 +26,11 @@ pub fn Block.around<n>(cell: [Int; n], size: [Int; n]) -> Block<n> {
   block
 }
 
+// Every cell that an Int can name.
+internal fn Block.everything<n>() -> Block<n> {
+  Block { low: [Int.min_value(); n], high: [Int.max_value(); n] }
+}
+
 pub fn Block.has<n>(self, cell: [Int; n]) -> Bool {
   claim result == every axis in 0..n { @low[axis] <= cell[axis] <= @high[axis] }
 

@@ -120,7 +120,7 @@ pub fn Cursor.block_exit<n>(self, block: Block<n>) -> Whole {
 }
 
 // The cell that's one back on these axes. Where the ray lies on a boundary, that's the lower cell.
-pub fn Cursor.cell_behind<n>(self, behind: AxisSet) -> [Int; n] {
+pub inline fn Cursor.cell_behind<n>(self, behind: AxisSet) -> [Int; n] {
   proved require n <= 3 and @has_room_behind(behind)
   claim never panics
   claim every index, axis in @timetable.axes {

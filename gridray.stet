@@ -97,7 +97,9 @@ pub fn Ray.with_edges<n>(self, low: [Int; n], high: [Int; n]) -> Ray<n> fails Ed
 
 // Calls `visit` with each step in order. Returns the step at which it said to stop, or none if the
 // walk is complete. If `visit` fails, so does the walk.
-pub fn Ray.walk<n, E>(self, corners: Corners, visit: fn(Step<n>) -> Next fails E) -> Step<n>?
+//
+// The walks are inline so that the parts of a step which the caller never reads aren't built.
+pub inline fn Ray.walk<n, E>(self, corners: Corners, visit: fn(Step<n>) -> Next fails E) -> Step<n>?
     fails E {
   require 2 <= n <= 3
   claim terminates
@@ -123,7 +125,7 @@ pub fn Ray.walk<n, E>(self, corners: Corners, visit: fn(Step<n>) -> Next fails E
 // and one that reaches past the grid's edges is cut off at them. `visit` gets the same steps as in
 // `walk`, except that each run through a block becomes one step that `is_skipped`. It may still get
 // some empty cells, such as those that the ray grazes.
-pub fn Ray.walk_skipping<n, E>(
+pub inline fn Ray.walk_skipping<n, E>(
   self,
   corners: Corners,
   empty_block: fn([Int; n]) -> Block<n>? fails E,

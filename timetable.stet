@@ -160,8 +160,7 @@ pub fn Timetable.new<n>(spans: [Span; n]) -> Timetable<n> {
   var duration = whole.one, axes = [Axis {}; n]
   for span in spans { duration = duration.mul(span.clock_factor()) }
   for index, span in spans { axes[index] = Axis(span, duration) }
-  edges = Block { low: [Int.min_value(); n], high: [Int.max_value(); n] }
-  Timetable { axes, duration, edges, arrival: whole.zero, departure: duration }
+  Timetable { axes, duration, edges: Block.everything(), arrival: whole.zero, departure: duration }
 }
 
 // The same ray, in a grid that has just these cells.

@@ -19,6 +19,8 @@ pub type Walker<n> {
   contact: Contact,
   // The cells that are grazed at `now` come before the cursor's. This counts down through them.
   behind: AxisSet,
+  // This spares a grid that has no edges from testing each cell.
+  has_edges: Bool,
   is_done: Bool,
 }
 
@@ -41,6 +43,7 @@ pub fn Walker.new<n>(timetable: Timetable<n>, corners: Corners) -> Walker<n> {
     cursor: Cursor(timetable),
     contact: Contact { crossed, lies_on, is_start: true },
     behind: crossed | lies_on,
+    has_edges: timetable.edges != Block<n>.everything(),
     is_done: false,
   }
 
@@ -79,23 +82,26 @@ pub inline fn Walker.next<n, E>(
     (old @now).value() == @duration() and every cell: [Int; n] { not (old self).is_pending(cell) }
   }
 
-  if @is_done { return none }
-  if @behind != 0 and @next_grazed() is some(step) { return step }
-  if not @cursor.timetable.edges.has(@cursor.cell) { return @next_from_outside() }
-  @next_crossed(empty_block)
+  while not @is_done {
+    if @behind != 0 and @next_grazed() is some(step) { return step }
+    if not @has_edges or @cursor.timetable.edges.has(@cursor.cell) {
+      return @next_crossed(empty_block)
+    }
+
+    @pass_outside()
+  }
+
+  none
 }
 
 // The cursor is outside the grid if the ray has left it, or lies on one of its high sides. There it
 // grazes another of the grid's cells at each boundary.
-fn Walker.next_from_outside<n>(edit self) -> Step<n>? {
-  while @now.is_less(@cursor.timetable.departure) {
+inline fn Walker.pass_outside<n>(edit self) {
+  if @now.is_less(@cursor.timetable.departure) {
     @leave_cell(@cursor.next_exit())
-    if @is_done { return none }
-    if @next_grazed() is some(step) { return step }
+  } else {
+    @is_done = true
   }
-
-  @is_done = true
-  none
 }
 
 // Returns the step for the cursor's cell, or for the empty run that begins there, and moves on.
@@ -255,6 +261,9 @@ inline fn Walker.empty_until<n, E>(self, empty_block: fn([Int; n]) -> Block<n>? 
     }
 
     if (lane & ~@contact.lies_on) != 0 { continue }
+
+    // A lane that's across one of the grid's low sides is outside it all the way, and so is empty.
+    if not @cursor.timetable.edges.has(@cursor.cell_behind(lane)) { continue }
     exit = try @lane_empty_until(lane, empty_block)
     if exit.is_less(until) { until = exit }
   }
@@ -280,9 +289,6 @@ inline fn Walker.lane_empty_until<n, E>(
 
   proof room_behind_contact(self, lane)
   asked = @cursor.cell_behind(lane)
-
-  // A lane that's across one of the grid's low sides is outside it all the way, and so is empty.
-  if not @cursor.timetable.edges.has(asked) { return @cursor.timetable.departure }
   block = try empty_block(asked)
   note_answer(Answer { asked, block })
   if not block.has(asked) { return none }

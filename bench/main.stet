@@ -23,6 +23,12 @@ fn point(edit rng: random.Rng, reach: Int, as_floats: Bool) -> Point {
   coordinates
 }
 
+// Returns rays that go through a cube of 128 cells a side, from a million cells away.
+fn scans(count: Size) -> List<(Point, Point)> {
+  source = [Fraction(-1_000_000), Fraction(64), Fraction(64)]
+  endpoints(count, 128).map(((target, _)) => (source, [Fraction(1000), target[1], target[2]]))
+}
+
 // `work` returns how many units it did on one ray.
 fn time(name: Str, unit: Str, pairs: [(Point, Point)], work: fn(Ray<3>) -> Int) {
   start = Clock.monotonic()
@@ -78,6 +84,10 @@ fn count_weights(ray: Ray<3>) -> Int {
   steps
 }
 
+fn count_weights_in_cube(ray: Ray<3>) -> Int {
+  count_weights(ray.with_edges([0; 3], [127; 3]) catch _ { panic("the edges are in order") })
+}
+
 fn main() {
   long = endpoints(10_000, 1000)
   for corners in Corners.all {
@@ -94,4 +104,5 @@ fn main() {
   time("weighted_sum", "step", long, count_weights)
   time("reading each share", "step", long[..1000], count_shares)
   time("a few cells long", "ray", endpoints(200_000, 8), ray => min(count_steps(ray, :diagonal), 1))
+  time("a cube of 128, from far", "step", scans(10_000), count_weights_in_cube)
 }
