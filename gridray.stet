@@ -24,6 +24,9 @@ pub type Step<n> = steps.Step<n>
 // What a walk should do after a step.
 pub type Next = go_on | stop
 
+// The parts of a ray that are before its grid, inside it and after it. They add up to one.
+pub data Shares { before: Fraction, inside: Fraction, after: Fraction }
+
 // Why a ray was refused. Each case holds the axis, which is 0 for x, 1 for y and 2 for z.
 pub type RayError = cell_size_not_positive(Int) | out_of_range(Int)
 
@@ -93,6 +96,23 @@ pub fn Ray.with_edges<n>(self, low: [Int; n], high: [Int; n]) -> Ray<n> fails Ed
   }
 
   Ray { timetable: @timetable.with_edges(Block { low, high }) }
+}
+
+// Divides the ray at the grid's edges, without walking it. `inside` is the total share of the
+// grid's cells, under any policy. If that's 0, the whole ray counts as `before`.
+pub fn Ray.shares<n>(self) -> Shares {
+  require 2 <= n <= 3
+
+  if not @timetable.enters_grid() {
+    return Shares { before: Fraction(1), inside: Fraction(0), after: Fraction(0) }
+  }
+
+  (arrival, departure, duration) = (@timetable.arrival, @timetable.departure, @timetable.duration)
+  Shares {
+    before: fraction.ratio(arrival, duration),
+    inside: fraction.ratio(departure.sub(arrival), duration),
+    after: fraction.ratio(duration.sub(departure), duration),
+  }
 }
 
 // Calls `visit` with each step in order. Returns the step at which it said to stop, or none if the

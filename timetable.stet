@@ -190,3 +190,9 @@ pub fn Timetable.is_in_line<n>(self, corners: Corners) -> Bool {
 
   true
 }
+
+// Whether the grid's cells have any share of the ray. If so, it's from the arrival to the
+// departure.
+pub fn Timetable.enters_grid<n>(self) -> Bool {
+  @arrival.is_less(@departure) and @is_in_line(:diagonal)
+}

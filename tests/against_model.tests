@@ -1,7 +1,7 @@
 import gridray { Block, Corners, Fraction, Ray, Step }
 import ./helpers {
   Near, NearEdges, near_scene_with_edges, Scene, cells, each_small_scene,
-  expect_shares_fill_the_ray, near_scene, point,
+  expect_shares_fill_the_grid, near_scene, point,
 }
 import ./model { Extent, Rational, Visit }
 
@@ -34,7 +34,7 @@ fn expect_model<n>(scene: Scene<n>) {
   expect visits(ray.steps(:staircase)) == model.staircase(extents)
   expect visits(ray.steps(:all_touched)) == model.touched(extents)
 
-  for corners in Corners.all { expect_shares_fill_the_ray(ray.steps(corners)) }
+  for corners in Corners.all { expect_shares_fill_the_grid(scene, ray.steps(corners)) }
   expect_reversible(scene)
 }
 
@@ -84,7 +84,9 @@ fn expect_model_with_edges<n>(endless: Scene<n>, grids: [Block<n>]) {
   for edges in grids {
     scene = Scene { ..endless, edges }
     for (corners, all) in walks {
-      expect visits(scene.ray().steps(corners)) == model.within(all, edges.low, edges.high)
+      steps = scene.ray().steps(corners)
+      expect visits(steps) == model.within(all, edges.low, edges.high)
+      expect_shares_fill_the_grid(scene, steps)
     }
 
     expect_reversible(scene)

@@ -1,4 +1,4 @@
-import gridray { Block, Corners, EdgesError, Fraction, Ray }
+import gridray { Block, Corners, EdgesError, Fraction, Ray, Shares }
 import ./helpers {
   NearEdges, Scene, cells, describe, each_small_scene, near_scene_with_edges, point, ray,
 }
@@ -8,11 +8,18 @@ fn in_square(from: [Int; 2], to: [Int; 2], denominator: Int = 1) -> Ray<2> {
   ray(from, to, denominator).with_edges([0, 0], [1, 1])
 }
 
+// Gives the shares before, inside and after.
+fn shares<n>(beam: Ray<n>) -> Text {
+  Shares { before, inside, after } = beam.shares()
+  "{before}, {inside}, {after}"
+}
+
 data Asked {}
 
 test "a grid can have an origin, cell sizes and edges" {
   beam = Ray(point([16, -1], 2), point([36, 1], 2), point([4, 1], 2), point([20, -1], 2))
     .with_edges([0, 0], [2, 1])
+  expect shares(beam) == "1/5, 3/5, 1/5"
   expect describe(beam.steps(each(Corners.all))) == [
     "[0, 0] low_x 1/5 +1/5",
     "[1, 0] low_x 2/5 +1/10",
@@ -23,6 +30,7 @@ test "a grid can have an origin, cell sizes and edges" {
 
 test "a ray can come and go by the grid's corners" {
   beam = in_square([-1, -1], [3, 3])
+  expect shares(beam) == "1/4, 1/2, 1/4"
   (first, last) = ("[0, 0] low_y 1/4 +1/4", "[1, 1] low_y 1/2 +1/4")
   expect describe(beam.steps(:all_touched))
     == [first, "[1, 0] low_x 1/2 +0", "[0, 1] low_y 1/2 +0", last]
@@ -32,6 +40,7 @@ test "a ray can come and go by the grid's corners" {
 
 test "a ray that grazes the grid's corner has the step that its policy gives that cell" {
   beam = in_square([-1, 1], [1, -1])
+  expect shares(beam) == "1, 0, 0"
   expect beam.steps(:diagonal).is_empty()
   expect describe(beam.steps(each(:staircase, :all_touched))) == ["[0, 0] low_x 1/2 +0"]
 
@@ -41,12 +50,15 @@ test "a ray that grazes the grid's corner has the step that its policy gives tha
 }
 
 test "a ray along a low side is inside the grid" {
-  expect describe(in_square([-1, 0], [3, 0]).steps(each(Corners.all)))
+  beam = in_square([-1, 0], [3, 0])
+  expect shares(beam) == "1/4, 1/2, 1/4"
+  expect describe(beam.steps(each(Corners.all)))
     == ["[0, 0] low_x 1/4 +1/4", "[1, 0] low_x 1/2 +1/4"]
 }
 
 test "a ray along a high side only grazes the grid" {
   beam = in_square([-1, 2], [3, 2])
+  expect shares(beam) == "1, 0, 0"
   expect describe(beam.steps(:all_touched)) == ["[0, 1] low_x 1/4 +0", "[1, 1] low_x 1/2 +0"]
   expect beam.steps(:diagonal).is_empty() and beam.steps(:staircase).is_empty()
   expect beam.weighted_sum(_ => fail Asked {}) == Fraction(0)
@@ -54,8 +66,11 @@ test "a ray along a high side only grazes the grid" {
 
 test "a ray can start inside the grid, or have no length" {
   corners = each(Corners.all)
+  expect shares(in_square([1, 1], [9, 1], 2)) == "0, 3/8, 5/8"
   expect describe(in_square([1, 1], [9, 1], 2).steps(corners))
     == ["[0, 0] inside 0 +1/8", "[1, 0] low_x 1/8 +1/4"]
+
+  expect shares(in_square([0, 0], [0, 0])) == "0, 1, 0"
   expect describe(in_square([0, 0], [0, 0]).steps(corners)) == ["[0, 0] inside 0 +1"]
 }
 
@@ -64,6 +79,8 @@ test "a walk within edges stops where it's told to, and one that misses finds no
   expect in_square([-5, 1], [9, 1], 2).walk(corners, _ => :stop)?.entry() == Fraction(5, 14)
   expect in_square([-5, 9], [9, 5], 2).walk(corners, _ => fail Asked {}) is none
 }
+
+expect shares(ray([-9, 4], [5, 1])) == "0, 1, 0"
 
 const far = 1_000_000_000_000_000
 
@@ -102,6 +119,11 @@ test "a long ray takes no time to miss a long grid, or to run along its side" {
   }
 
   expect cells(on_top.with_edges([0; 3], [1; 3]).steps(:all_touched)) == [[0, 1, 1], [1, 1, 1]]
+}
+
+test "the shares of a long grid take no time" {
+  expect shares(ray([-4 * far, 1], [4 * far, 2]).with_edges([0, 0], [far - 1, 9]))
+    == "1/2, 1/8, 3/8"
 }
 
 test "edges can be at the ends of Int" {

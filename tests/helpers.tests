@@ -1,5 +1,5 @@
 import arrays
-import gridray { Block, Fraction, Ray, Step }
+import gridray { Block, Fraction, Ray, Shares, Step }
 
 // A point whose coordinates are these numbers divided by `denominator`.
 pub fn point<n>(numerators: [Int; n], denominator: Int = 1) -> [Fraction; n] {
@@ -108,13 +108,25 @@ pub fn near_scene_with_edges<n>(axes: [NearEdges; n]) -> Scene<n> {
   Scene { ..near_scene(arrays.map(axes, axis => axis.ray)), edges: Block { low, high } }
 }
 
-pub fn expect_shares_fill_the_ray<n>(steps: [Step<n>]) {
-  var total = Fraction(0)
+// A complete walk's shares fill the part of the ray that's inside the grid, with no gap.
+pub fn expect_shares_fill_the_grid<n>(scene: Scene<n>, steps: [Step<n>]) {
+  Shares { before, inside, after } = scene.ray().shares()
+  if scene.edges is none {
+    expect (before, inside, after) == (Fraction(0), Fraction(1), Fraction(0))
+  }
+
+  if inside == Fraction(0) {
+    expect before == Fraction(1) and after == Fraction(0)
+    expect steps.all(step => step.share() == Fraction(0))
+    return
+  }
+
+  var total = before
   for step in steps {
     expect step.entry() == total
     total = total.add(step.share())
     expect step.exit() == total
   }
 
-  expect total == Fraction(1)
+  expect total == before.add(inside) and total.add(after) == Fraction(1)
 }

@@ -2,7 +2,7 @@ import gridray { Block, Corners, Face, Fraction, Ray, Step }
 import random
 import ./helpers {
   Near, NearEdges, each_small_scene_with_edges, near_scene_with_edges, Scene, cells, describe,
-  each_small_scene, expect_shares_fill_the_ray, near_scene, ray,
+  each_small_scene, expect_shares_fill_the_grid, near_scene, ray,
 }
 
 fn skipping_steps<n>(
@@ -130,16 +130,9 @@ fn expect_same_hits<n>(scene: Scene<n>, edit rng: random.Rng) {
       // Skipping adds no step, and leaves no gap in the shares.
       all_plain = describe(plain)
       expect describe(skipping.filter(step => not step.is_skipped)).all(step => all_plain.has(step))
-      expect total_share(skipping) == total_share(plain)
-      if scene.edges is none { expect_shares_fill_the_ray(skipping) }
+      expect_shares_fill_the_grid(scene, skipping)
     }
   }
-}
-
-fn total_share<n>(steps: [Step<n>]) -> Fraction {
-  var total = Fraction(0)
-  for step in steps { total = total.add(step.share()) }
-  total
 }
 
 fn empty_block_near<n>(cell: [Int; n], occupied: [Int; n], edit rng: random.Rng) -> Block<n>? {
