@@ -27,27 +27,48 @@ pub fn Span.new(from: Fraction, to: Fraction, cell_size: Fraction, origin: Fract
   common = from.bottom.gcd(to.bottom)
   from_scale = to.bottom.exact_div(common)
   to_scale = from.bottom.exact_div(common)
+  denominator = from.bottom.mul(from_scale)
   span = Span {
     from: from.top.mul(from_scale).mul(cell_size.bottom),
     to: to.top.mul(to_scale).mul(cell_size.bottom),
-    width: from.bottom.mul(from_scale).mul(cell_size.top),
+    width: denominator.mul(cell_size.top),
   }
 
-  if origin.top.equals(whole.zero) { return span }
-  span.measured_from(origin, from.bottom.mul(from_scale).mul(cell_size.bottom))
+  moved = span.measured_from(origin, denominator.mul(cell_size.bottom))
+  proof origin_is_subtracted(
+    moved,
+    span,
+    from,
+    to,
+    cell_size,
+    origin,
+    common.value(),
+    denominator.value() * cell_size.bottom.value(),
+  )
+  moved
 }
 
 // Moves a span's zero to the origin. The span's unit is 1 / denominator, and only gets as much
 // finer as the origin needs.
 fn Span.measured_from(self, origin: Fraction, denominator: Whole) -> Span {
+  claim result.is_moved(self, origin, denominator.value())
+
+  if origin.top.equals(whole.zero) {
+    proof like_by(self, origin.bottom.value())
+    return self
+  }
+
   common = denominator.gcd(origin.bottom)
   scale = origin.bottom.exact_div(common)
   offset = origin.top.mul(denominator.exact_div(common))
-  Span {
+  moved = Span {
     from: @from.mul(scale).sub(offset),
     to: @to.mul(scale).sub(offset),
     width: @width.mul(scale),
   }
+
+  proof like_by(moved, common.value())
+  moved
 }
 
 // What this axis multiplies the ray's duration by: the distance that it covers, or 1 if it has

@@ -78,6 +78,67 @@ pub spec fn Span.is_like(self, from: Int, to: Int, width: Int) -> Bool {
     and width == times * @width.value()
 }
 
+proof fn like_by(span: Span, times: Int) {
+  require times > 0
+  claim span.is_like(times * span.from.value(), times * span.to.value(), times * span.width.value())
+}
+
+// Whether this is the other span less the origin, where that span's unit is 1 / denominator.
+spec fn Span.is_moved(self, other: Span, origin: Fraction, denominator: Int) -> Bool {
+  (offset, scale) = (origin.top.value() * denominator, origin.bottom.value())
+  @is_like(
+    other.from.value() * scale - offset,
+    other.to.value() * scale - offset,
+    other.width.value() * scale,
+  )
+}
+
+// `span` has the caller's fractions in a unit of 1 / denominator, which is `times` as large as the
+// one that multiplies all their denominators.
+proof fn origin_is_subtracted(
+  moved: Span,
+  span: Span,
+  from: Fraction,
+  to: Fraction,
+  size: Fraction,
+  origin: Fraction,
+  times: Int,
+  denominator: Int,
+) {
+  spec scale = origin.bottom.value()
+  spec offset = origin.top.value() * denominator
+
+  require moved.is_moved(span, origin, denominator), times > 0
+  require times * denominator == from.bottom.value() * to.bottom.value() * size.bottom.value()
+  require times * span.from.value() == from.top.value() * to.bottom.value() * size.bottom.value()
+  require times * span.to.value() == to.top.value() * from.bottom.value() * size.bottom.value()
+  require times * span.width.value() == size.top.value() * from.bottom.value() * to.bottom.value()
+
+  claim moved.is_like(
+    scaled_offset(from, to, size, origin),
+    scaled_offset(to, from, size, origin),
+    scaled(size, from, to, origin),
+  )
+
+  prove scaled_offset(from, to, size, origin) == times * (span.from.value() * scale - offset)
+  prove scaled_offset(to, from, size, origin) == times * (span.to.value() * scale - offset)
+  prove scaled(size, from, to, origin) == times * (span.width.value() * scale)
+  like_in_finer_unit(
+    moved,
+    span.from.value() * scale - offset,
+    span.to.value() * scale - offset,
+    span.width.value() * scale,
+    times,
+  )
+}
+
+proof fn like_in_finer_unit(span: Span, from: Int, to: Int, width: Int, times: Int) {
+  require span.is_like(from, to, width), times > 0
+  claim span.is_like(times * from, times * to, times * width)
+
+  like_by(span, times * (width / span.width.value()))
+}
+
 // Whether these are the crossings of a point that takes `duration` ticks to go from `from` to `to`.
 pub spec fn Axis.follows(self, from: Int, to: Int, width: Int, duration: Int) -> Bool {
   opaque
