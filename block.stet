@@ -28,7 +28,15 @@ pub fn Block.around<n>(cell: [Int; n], size: [Int; n]) -> Block<n> {
 
 // Every cell that an Int can name.
 internal fn Block.everything<n>() -> Block<n> {
+  claim result.is_everything()
+
   Block { low: [Int.min_value(); n], high: [Int.max_value(); n] }
+}
+
+internal spec fn Block.is_everything<n>(self) -> Bool {
+  every axis in 0..n {
+    @low[axis] == Int.min_value() and @high[axis] == Int.max_value()
+  }
 }
 
 pub fn Block.has<n>(self, cell: [Int; n]) -> Bool {

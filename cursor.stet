@@ -23,6 +23,9 @@ pub spec fn Cursor.is_at<n>(self, tick: Int) -> Bool {
 
 pub fn Cursor.new<n>(timetable: Timetable<n>) -> Cursor<n> {
   claim identical(result.timetable, timetable) and result.is_at(0)
+  claim every index, axis in timetable.axes {
+    result.exits[index].value() == axis.first_exit.value()
+  }
 
   var cell = [0; n], exits = [whole.zero; n]
   for index, axis in timetable.axes {

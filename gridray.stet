@@ -61,7 +61,10 @@ pub fn Ray.new<n>(
   spec scene = Scene { from, to, cell_size, origin }
 
   claim terminates
-  claim if succeeds { result.timetable.follows(scene) }
+  claim if succeeds {
+    result.timetable.follows(scene) and result.timetable.has_no_edges()
+  }
+
   claim succeeds == every index in 0..n {
     cell_size[index].top.value() > 0 and scene.is_in_range(index)
   }
@@ -90,6 +93,12 @@ pub fn Ray.new<n>(
 // refer to the whole ray. These edges replace any that it had.
 pub fn Ray.with_edges<n>(self, low: [Int; n], high: [Int; n]) -> Ray<n> fails EdgesError {
   require 2 <= n <= 3
+  claim terminates
+  claim succeeds == every axis in 0..n { low[axis] <= high[axis] }
+  claim if fails EdgesError { axis } { 0 <= axis < n and low[axis] > high[axis] }
+  claim if succeeds {
+    result.timetable.is_same_ray(@timetable) and result.timetable.edges == Block { low, high }
+  }
 
   for axis in 0..n {
     if low[axis] > high[axis] { fail EdgesError { axis } }
@@ -102,6 +111,13 @@ pub fn Ray.with_edges<n>(self, low: [Int; n], high: [Int; n]) -> Ray<n> fails Ed
 // grid's cells, under any policy. If that's 0, the whole ray counts as `before`.
 pub fn Ray.shares<n>(self) -> Shares {
   require 2 <= n <= 3
+
+  spec ticks = @timetable.duration.value()
+
+  claim terminates
+  claim result.before.is_ratio(@timetable.ticks_before(), ticks)
+  claim result.inside.is_ratio(@timetable.ticks_inside(), ticks)
+  claim result.after.is_ratio(ticks - @timetable.ticks_before() - @timetable.ticks_inside(), ticks)
 
   if not @timetable.enters_grid() {
     return Shares { before: Fraction(1), inside: Fraction(0), after: Fraction(0) }
@@ -155,6 +171,7 @@ pub inline fn Ray.walk_skipping<n, E>(
   claim terminates
   claim before show(_, _) { is_going_on() }
   claim before show<n>(step, _) { comes_next(step, @timetable, corners) }
+  claim before walker.ask<n>(question, _) { @timetable.edges.has(question.cell) }
   claim before show<n>(step, _) {
     if step.is_skipped { is_declared(step.cell) }
   }
@@ -177,7 +194,7 @@ pub inline fn Ray.walk_skipping<n, E>(
     invariant walker.is_valid()
       and identical(walker.timetable(), @timetable)
       and walker.corners == corners
-    invariant is_going_on() and has_shown_until<n>(walker.now.value())
+    invariant is_going_on() and has_shown_until(walker.now.value(), @timetable)
     invariant every show<n>(earlier, _) returned _ {
       every cell: [Int; n] {
         if walker.is_pending(cell) { @timetable.comes_before(earlier.cell, cell) }
@@ -207,8 +224,8 @@ inline fn show<n, E>(step: Step<n>, visit: fn(Step<n>) -> Next fails E) -> Next 
 pub fn Ray.steps<n>(self, corners: Corners) -> List<Step<n>> {
   require 2 <= n <= 3
   claim terminates
-  claim shares_add_up(result, @timetable.duration.value())
-  claim is_in_order(result)
+  claim shares_add_up(result, @timetable)
+  claim is_in_order(result, @timetable)
     and every step in result { step.is_true_of(@timetable) and not step.is_skipped }
   claim every cell: [Int; n] { reports(result, cell) == @timetable.counts(corners, cell) }
   claim has_no_repeats(result) and is_sorted(result, @timetable)
@@ -224,14 +241,15 @@ pub fn Ray.steps_skipping<n, E>(
 ) -> List<Step<n>> fails E {
   require 2 <= n <= 3
   claim terminates
-  claim if succeeds { shares_add_up(result, @timetable.duration.value()) }
+  claim before walker.ask<n>(question, _) { @timetable.edges.has(question.cell) }
+  claim if succeeds { shares_add_up(result, @timetable) }
   claim if succeeds {
     every step in result {
       step.is_true_of(@timetable) and @timetable.counts(corners, step.cell)
     }
   }
 
-  claim if succeeds { is_in_order(result) }
+  claim if succeeds { is_in_order(result, @timetable) }
   claim if succeeds {
     every step in result {
       if step.is_skipped { is_declared(step.cell) }
@@ -258,7 +276,8 @@ pub fn Ray.steps_skipping<n, E>(
     decreases walker.steps_left()
     invariant walker.is_valid() and identical(walker.timetable(), @timetable)
     invariant not (has_a_run(found) and knows_no_block(empty_block))
-    invariant found.sum(earlier => earlier.ticks()) == walker.now.value()
+    invariant found.sum(earlier => earlier.ticks())
+      == if @timetable.has_share() { walker.now.value() - @timetable.ticks_before() } else { 0 }
     invariant every earlier in found {
       earlier.duration.value() == walker.duration()
         and earlier.ticks() >= 0
@@ -267,9 +286,16 @@ pub fn Ray.steps_skipping<n, E>(
     }
 
     invariant walker.corners == corners
-    invariant is_in_order(found)
-      and walker.now.value()
-        == if found.is_empty() { 0 } else { found[found.size - 1].exit_tick.value() }
+    invariant is_in_order(found, @timetable)
+    invariant if @timetable.has_share() {
+      walker.now.value()
+        == if found.is_empty() {
+          @timetable.ticks_before()
+        } else {
+          found[found.size - 1].exit_tick.value()
+        }
+    }
+
     invariant every earlier in found {
       if earlier.is_skipped { is_declared(earlier.cell) }
     }
@@ -304,7 +330,10 @@ pub fn Ray.steps_skipping<n, E>(
 pub fn Ray.weighted_sum<n, E>(self, weight: fn([Int; n]) -> Int fails E) -> Fraction fails E {
   require 2 <= n <= 3
   claim terminates
-  claim before weigh<n>(step, _) { @timetable.crosses(step.cell) and not has_weighed(step.cell) }
+  claim before weigh<n>(step, _) {
+    @timetable.counts(:diagonal, step.cell) and not has_weighed(step.cell)
+  }
+
   claim if succeeds {
     any sum: Sum<n> {
       sum.is_for(@timetable) and result.is_ratio(sum.ticks(), @timetable.duration.value())
@@ -323,7 +352,7 @@ pub fn Ray.weighted_sum<n, E>(self, weight: fn([Int; n]) -> Int fails E) -> Frac
     invariant total.value() == sum.ticks() and sum.is_true_of(@timetable)
     invariant every weigh<n>(earlier, _) returned _ { not walker.is_pending(earlier.cell) }
     invariant every cell: [Int; n] {
-      if @timetable.crosses(cell) { walker.is_pending(cell) or sum.has(cell) }
+      if @timetable.counts(:diagonal, cell) { walker.is_pending(cell) or sum.has(cell) }
     }
 
     factor = weigh(step, weight)

@@ -7,28 +7,38 @@ part of gridray
 // Whether `visit` has neither said to stop nor failed.
 spec fn is_going_on() -> Bool { show never returned :stop and show never failed }
 
-// Whether the shares so far reach exactly to this tick.
-spec fn has_shown_until<n>(tick: Int) -> Bool {
-  (show never called and tick == 0)
+// Whether the shares so far reach from the ray's arrival at the grid exactly to this tick, if the
+// grid has any share.
+spec fn has_shown_until<n>(tick: Int, timetable: Timetable<n>) -> Bool {
+  not timetable.has_share()
+    or (show never called and tick == timetable.ticks_before())
     or (last show<n>(latest, _) returned _ and latest.exit_tick.value() == tick)
 }
 
-// Whether the step is true, is one that the policy reports, and follows on from those so far.
+// Whether the step is true, is one that the policy reports, follows on from those so far, and has
+// no share outside the grid.
 spec fn comes_next<n>(step: Step<n>, timetable: Timetable<n>, corners: Corners) -> Bool {
   step.is_true_of(timetable)
     and timetable.counts(corners, step.cell)
-    and has_shown_until<n>(step.entry_tick.value())
+    and has_shown_until(step.entry_tick.value(), timetable)
+    and (if timetable.has_share() {
+      step.exit_tick.value() <= timetable.departure.value()
+    } else {
+      step.ticks() == 0
+    })
     and every show<n>(earlier, _) returned _ { timetable.comes_before(earlier.cell, step.cell) }
 }
 
-// Whether `visit` said to stop at `hit`, or if that's none, whether it went on to the ray's end.
+// Whether `visit` said to stop at `hit`, or if that's none, whether it went on through all of the
+// grid's share.
 spec fn ended_with<n>(hit: Step<n>?, timetable: Timetable<n>, corners: Corners) -> Bool {
   if hit is some(final) {
     final.is_true_of(timetable)
       and timetable.counts(corners, final.cell)
       and any show<n>(step, _) returned :stop { identical(step, final) }
   } else {
-    is_going_on() and has_shown_until<n>(timetable.duration.value())
+    is_going_on()
+      and has_shown_until(timetable.ticks_before() + timetable.ticks_inside(), timetable)
   }
 }
 
@@ -53,10 +63,12 @@ spec fn has_shown_a_run<n>() -> Bool {
 
 // These are about a list of steps.
 
-// Each share is ticks / duration, so this says that none is negative, and that their sum is 1.
-spec fn shares_add_up<n>(all: [Step<n>], duration: Int) -> Bool {
-  all.sum(step => step.ticks()) == duration
-    and every step in all { step.duration.value() == duration and step.ticks() >= 0 }
+// Each share is ticks / duration, so this says that none is negative, and that their sum is the
+// share inside the grid.
+spec fn shares_add_up<n>(all: [Step<n>], timetable: Timetable<n>) -> Bool {
+  all.sum(step => step.ticks()) == timetable.ticks_inside() and every step in all {
+    step.duration.value() == timetable.duration.value() and step.ticks() >= 0
+  }
 }
 
 internal spec fn reports<n>(all: [Step<n>], cell: [Int; n]) -> Bool {
@@ -79,10 +91,13 @@ internal spec fn is_sorted<n>(all: [Step<n>], timetable: Timetable<n>) -> Bool {
   }
 }
 
-// Whether the first step begins at 0, and each of the others when the one before it ends.
-internal spec fn is_in_order<n>(all: [Step<n>]) -> Bool {
-  every index, step in all {
-    step.entry_tick.value() == if index == 0 { 0 } else { all[index - 1].exit_tick.value() }
+// Whether the first step begins when the share before the grid ends, and each of the others when
+// the one before it ends. A ray that has no share in the grid may leave gaps between the cells it
+// grazes.
+internal spec fn is_in_order<n>(all: [Step<n>], timetable: Timetable<n>) -> Bool {
+  not timetable.has_share() or every index, step in all {
+    step.entry_tick.value()
+      == if index == 0 { timetable.ticks_before() } else { all[index - 1].exit_tick.value() }
   }
 }
 
@@ -99,10 +114,10 @@ spec fn Sum.has<n>(self, cell: [Int; n]) -> Bool {
   any term in @terms { term.step.cell == cell }
 }
 
-// Whether there's one term for each cell that has a share of the ray.
+// Whether there's one term for each cell of the grid that has a share of the ray.
 spec fn Sum.is_for<n>(self, timetable: Timetable<n>) -> Bool {
   @is_true_of(timetable) and every cell: [Int; n] {
-    if timetable.crosses(cell) { @has(cell) }
+    if timetable.counts(:diagonal, cell) { @has(cell) }
   }
 }
 
@@ -111,7 +126,7 @@ spec fn Sum.is_true_of<n>(self, timetable: Timetable<n>) -> Bool {
   every later, term in @terms {
     term.step.is_true_of(timetable)
       and not term.step.is_skipped
-      and timetable.crosses(term.step.cell)
+      and timetable.counts(:diagonal, term.step.cell)
       and was_weighed(term)
       and every earlier in 0..later { @terms[earlier].step.cell != term.step.cell }
   }

@@ -11,9 +11,25 @@ import ./timetable {
 import ./walker { is_declared }
 import ./whole
 
+// A ray in a grid that may have edges.
+fn ray_in<n>(scene: Scene<n>, edges: Block<n>?) -> Ray<n> {
+  claim if succeeds { 2 <= n <= 3 and result.timetable.follows(scene) }
+  claim if succeeds {
+    if edges is some(given) {
+      result.timetable.edges == given
+    } else {
+      result.timetable.has_no_edges()
+    }
+  }
+
+  ray = Ray(scene.from, scene.to, scene.cell_size, scene.origin)
+  if edges is some(given) { ray.with_edges(given.low, given.high) } else { ray }
+}
+
 // Each step is entered when the ray first reaches its cell, and the ray is still there at its exit.
 fn times_are_exact<n>(
   scene: Scene<n>,
+  edges: Block<n>?,
   corners: Corners,
   empty_block: fn([Int; n]) -> Block<n>?,
 ) -> List<Step<n>> {
@@ -21,7 +37,7 @@ fn times_are_exact<n>(
     every step in result { is_exact(scene, step) }
   }
 
-  ray = Ray(scene.from, scene.to, scene.cell_size, scene.origin)
+  ray = ray_in(scene, edges)
   steps = ray.steps_skipping(corners, empty_block)
   prove every step in steps { is_exact(scene, step) } by {
     true_step_is_exact(ray.timetable, scene, step)
@@ -45,6 +61,7 @@ spec fn is_exact<n>(scene: Scene<n>, step: Step<n>) -> Bool {
 // the last axis.
 fn faces_are_right<n>(
   scene: Scene<n>,
+  edges: Block<n>?,
   corners: Corners,
   empty_block: fn([Int; n]) -> Block<n>?,
 ) -> List<Step<n>> {
@@ -52,7 +69,7 @@ fn faces_are_right<n>(
     every step in result { has_right_face(scene, step) }
   }
 
-  ray = Ray(scene.from, scene.to, scene.cell_size, scene.origin)
+  ray = ray_in(scene, edges)
   steps = ray.steps_skipping(corners, empty_block)
   prove every step in steps { has_right_face(scene, step) } by {
     true_step_has_right_face(ray.timetable, scene, step)
@@ -73,13 +90,18 @@ spec fn has_right_face<n>(scene: Scene<n>, step: Step<n>) -> Bool {
   }
 }
 
-// Whatever time one picks, each cell that the ray is in or on at that time is reported.
-fn no_touched_cell_is_missed<n>(scene: Scene<n>, cell: [Int; n], time: Fraction) -> List<Step<n>> {
+// Whatever time one picks, each cell of the grid that the ray is in or on at that time is reported.
+fn no_touched_cell_is_missed<n>(
+  scene: Scene<n>,
+  edges: Block<n>?,
+  cell: [Int; n],
+  time: Fraction,
+) -> List<Step<n>> {
   claim if succeeds and scene.holds(cell, time.top.value(), time.bottom.value()) {
-    reports(result, cell)
+    reports(result, cell) == (edges is not some(given) or given.has(cell))
   }
 
-  ray = Ray(scene.from, scene.to, scene.cell_size, scene.origin)
+  ray = ray_in(scene, edges)
   proof if scene.holds(cell, time.top.value(), time.bottom.value()) {
     touched_in_timetable(ray.timetable, scene, cell, time.top.value(), time.bottom.value())
   }
@@ -118,12 +140,16 @@ spec fn comes_from<n>(step: Step<n>, cell: [Int; n]) -> Bool {
 }
 
 // A stretch of ray that's on the boundary between two cells goes to the one with the higher index.
-fn higher_cell_gets_the_share<n>(scene: Scene<n>, corners: Corners) -> List<Step<n>> {
+fn higher_cell_gets_the_share<n>(
+  scene: Scene<n>,
+  edges: Block<n>?,
+  corners: Corners,
+) -> List<Step<n>> {
   claim if succeeds {
     every step in result { step.ticks() == 0 or not runs_along_high_wall(scene, step) }
   }
 
-  ray = Ray(scene.from, scene.to, scene.cell_size, scene.origin)
+  ray = ray_in(scene, edges)
   steps = ray.steps(corners)
   prove every step in steps { step.ticks() == 0 or not runs_along_high_wall(scene, step) } by {
     true_share_is_owned(ray.timetable, scene, step)
@@ -146,13 +172,16 @@ spec fn runs_along_high_wall<n>(scene: Scene<n>, step: Step<n>) -> Bool {
 
 // Each cell that a ray visits is visited by its reverse. The reverse is a ray too, so they have the
 // same cells.
-fn reversing_keeps_the_cells<n>(scene: Scene<n>) -> (List<Step<n>>, List<Step<n>>) {
+fn reversing_keeps_the_cells<n>(
+  scene: Scene<n>,
+  edges: Block<n>?,
+) -> (List<Step<n>>, List<Step<n>>) {
   claim if succeeds {
     every step in result.0 { reports(result.1, step.cell) }
   }
 
-  forward = Ray(scene.from, scene.to, scene.cell_size, scene.origin)
-  backward = Ray(scene.to, scene.from, scene.cell_size, scene.origin)
+  forward = ray_in(scene, edges)
+  backward = ray_in(Scene { ..scene, from: scene.to, to: scene.from }, edges)
   steps = forward.steps(:all_touched)
   prove every step in steps { backward.timetable.touches(step.cell) } by {
     reversed = Scene { ..scene, from: scene.to, to: scene.from }
@@ -165,6 +194,53 @@ fn reversing_keeps_the_cells<n>(scene: Scene<n>) -> (List<Step<n>>, List<Step<n>
 
   (steps, backward.steps(:all_touched))
 }
+
+// With edges, a walk has exactly the steps that it has without them, less those of cells outside,
+// and both are sorted in the same order.
+fn edges_change_nothing_inside<n>(
+  scene: Scene<n>,
+  edges: Block<n>,
+  corners: Corners,
+) -> Clipped<n> {
+  claim if succeeds {
+    every step in result.kept {
+      edges.has(step.cell) and any other in result.all { is_same_step(step, other) }
+    }
+  }
+
+  claim if succeeds {
+    every step in result.all {
+      if edges.has(step.cell) {
+        any other in result.kept { is_same_step(step, other) }
+      }
+    }
+  }
+
+  claim if succeeds {
+    is_sorted(result.all, result.order) and is_sorted(result.kept, result.order)
+  }
+
+  endless = ray_in(scene, none)
+  bounded = endless.with_edges(edges.low, edges.high)
+  (all, kept) = (endless.steps(corners), bounded.steps(corners))
+  prove every cell: [Int; n] {
+    reports(kept, cell) == (edges.has(cell) and reports(all, cell))
+  }
+
+  prove every step in kept {
+    every other in all {
+      if other.cell == step.cell { is_same_step(step, other) }
+    }
+  } by {
+    true_whatever_the_edges(bounded.timetable, endless.timetable, step)
+    one_step_to_a_cell(endless.timetable, step, other)
+  }
+
+  proof sorted_whatever_the_edges(bounded.timetable, endless.timetable, kept)
+  Clipped { all, kept, order: endless.timetable }
+}
+
+data Clipped<n> { all: List<Step<n>>, kept: List<Step<n>>, order: Timetable<n> }
 
 // With and without skipping, each occupied cell has the same step. Any cell that isn't declared
 // empty may be occupied.
@@ -333,13 +409,19 @@ fn walks_do_not_panic<n>(
   _ = ray.steps_skipping(corners, cell => blocks.get(cell))
 }
 
-// Nor does making a ray, adding up weights or reading a step's times, apart from the checks that a
-// divisor is positive and leaves no remainder.
-fn fractions_do_not_panic<n>(scene: Scene<n>, corners: Corners, weights: Map<[Int; n], Int>) {
+// Nor does making a ray, adding up weights or reading its shares or a step's times, apart from the
+// checks that a divisor is positive and leaves no remainder.
+fn fractions_do_not_panic<n>(
+  scene: Scene<n>,
+  edges: Block<n>?,
+  corners: Corners,
+  weights: Map<[Int; n], Int>,
+) {
   require 2 <= n <= 3
   claim never panics except [whole.Whole.exact_div, whole.gcd_large, "deep recursion"]
 
-  ray = Ray(scene.from, scene.to, scene.cell_size, scene.origin)
+  ray = ray_in(scene, edges)
+  _ = ray.shares()
   _ = ray.weighted_sum(cell => weights.get(cell) else 0)
   for step in ray.steps(corners) { _ = (step.entry(), step.exit(), step.share()) }
 }
@@ -357,6 +439,7 @@ pub fn solid_laws(given: Given<3>, empty_block: fn([Int; 3]) -> Block<3>?) {
 
 pub data Given<n> {
   scene: Scene<n>,
+  edges: Block<n>?,
   corners: Corners,
   occupied: List<[Int; n]>,
   weights: Map<[Int; n], Int>,
@@ -367,21 +450,22 @@ pub data Given<n> {
 }
 
 fn laws<n>(given: Given<n>, empty_block: fn([Int; n]) -> Block<n>?) {
-  Given { scene, corners, occupied, weights, blocks, answers, cell, time } = given
-  _ = times_are_exact(scene, corners, empty_block)
-  _ = faces_are_right(scene, corners, empty_block)
-  _ = no_touched_cell_is_missed(scene, cell, time)
-  _ = higher_cell_gets_the_share(scene, corners)
-  _ = reversing_keeps_the_cells(scene)
+  Given { scene, edges, corners, occupied, weights, blocks, answers, cell, time } = given
+  _ = times_are_exact(scene, edges, corners, empty_block)
+  _ = faces_are_right(scene, edges, corners, empty_block)
+  _ = no_touched_cell_is_missed(scene, edges, cell, time)
+  _ = higher_cell_gets_the_share(scene, edges, corners)
+  _ = reversing_keeps_the_cells(scene, edges)
+  if edges is some(given_edges) { _ = edges_change_nothing_inside(scene, given_edges, corners) }
 
-  ray = Ray(scene.from, scene.to, scene.cell_size, scene.origin)
+  ray = ray_in(scene, edges)
   _ = diagonal_grazes_nothing(ray)
   _ = staircase_has_no_gap(ray)
   _ = skipping_keeps_the_hits(ray, corners, empty_block)
   _ = weights_are_the_callers(ray, weights)
   blocks_are_the_callers(ray, corners, empty_block, occupied)
   walks_do_not_panic(ray, corners, blocks, occupied)
-  fractions_do_not_panic(scene, corners, weights)
+  fractions_do_not_panic(scene, edges, corners, weights)
   plain = first_hit(ray, corners, occupied)
   skipping = first_hit_skipping(ray, corners, empty_block, occupied)
   only_one_hit_is_first(ray, corners, occupied, plain, skipping)

@@ -167,6 +167,10 @@ pub type Timetable<n> {
     axis.is_valid(@duration.value()) and axis.is_in_range(@duration.value())
   }
 
+  claim every index in 0..n { @edges.low[index] <= @edges.high[index] }
+  claim 0 <= @arrival.value() and @departure.value() <= @duration.value()
+  claim is_stay_in_grid(@arrival.value(), @departure.value(), @axes, @duration.value(), @edges)
+
 pub fn Timetable.new<n>(spans: [Span; n]) -> Timetable<n> {
   require 2 <= n <= 3
   claim every index, span in spans {
@@ -178,6 +182,8 @@ pub fn Timetable.new<n>(spans: [Span; n]) -> Timetable<n> {
     )
   }
 
+  claim result.has_no_edges()
+
   var duration = whole.one, axes = [Axis {}; n]
   for span in spans { duration = duration.mul(span.clock_factor()) }
   for index, span in spans { axes[index] = Axis(span, duration) }
@@ -186,6 +192,10 @@ pub fn Timetable.new<n>(spans: [Span; n]) -> Timetable<n> {
 
 // The same ray, in a grid that has just these cells.
 pub fn Timetable.with_edges<n>(self, edges: Block<n>) -> Timetable<n> {
+  require 2 <= n <= 3
+  proved require every index in 0..n { edges.low[index] <= edges.high[index] }
+  claim result.is_same_ray(self) and result.edges == edges
+
   var arrival = whole.zero, departure = @duration
   for index, axis in @axes {
     if axis.direction == 0 { continue }
@@ -203,6 +213,8 @@ pub fn Timetable.with_edges<n>(self, edges: Block<n>) -> Timetable<n> {
 // Whether the ray is between the edges on each axis along which it doesn't move. One that lies on a
 // high side is outside, but it still touches the cells below it.
 pub fn Timetable.is_in_line<n>(self, corners: Corners) -> Bool {
+  claim result == @is_level_with_grid(corners)
+
   for index, axis in @axes {
     if axis.direction != 0 { continue }
     lowest_cell = axis.first_cell - Int(corners is :all_touched and axis.starts_on_boundary)
@@ -215,5 +227,7 @@ pub fn Timetable.is_in_line<n>(self, corners: Corners) -> Bool {
 // Whether the grid's cells have any share of the ray. If so, it's from the arrival to the
 // departure.
 pub fn Timetable.enters_grid<n>(self) -> Bool {
+  claim result == @has_share()
+
   @arrival.is_less(@departure) and @is_in_line(:diagonal)
 }

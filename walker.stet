@@ -7,7 +7,9 @@ import ./block { Block }
 import ./corners { AxisSet, Contact, Corners, has_axis, is_reported }
 import ./cursor { Cursor }
 import ./step { Face, Step, is_face_entered, new_step }
-import ./timetable { Timetable }
+import ./timetable {
+  Timetable, arrives_at_boundary, inside_during_stay, left_by_departure, met_during_stay,
+}
 import ./whole { Whole }
 
 pub type Walker<n> {
@@ -26,9 +28,46 @@ pub type Walker<n> {
 
 pub fn Walker.new<n>(timetable: Timetable<n>, corners: Corners) -> Walker<n> {
   require 2 <= n <= 3
-  claim result.is_valid() and result.now.value() == 0 and identical(result.timetable(), timetable)
+  claim result.is_valid() and identical(result.timetable(), timetable)
+  claim if timetable.has_share() { result.now.value() == timetable.arrival.value() }
   claim result.corners == corners
     and every cell: [Int; n] { result.is_pending(cell) == timetable.counts(corners, cell) }
+
+  contact = first_contact(timetable)
+  var walker = Walker {
+    corners,
+    now: whole.zero,
+    cursor: Cursor(timetable),
+    contact,
+    behind: contact.crossed | contact.lies_on,
+    has_edges: timetable.edges != Block<n>.everything(),
+    is_done: false,
+  }
+
+  prove walker.is_contact_right()
+  if timetable.departure.is_less(timetable.arrival) or not timetable.is_in_line(corners) {
+    walker.is_done = true
+    prove every cell: [Int; n] { not timetable.counts(corners, cell) } by {
+      if timetable.counts(corners, cell) { met_during_stay(timetable, corners, cell) }
+    }
+  } else if whole.zero.is_less(timetable.arrival) {
+    walker.leap_to_grid()
+  } else {
+    prove every cell: [Int; n] { walker.is_pending(cell) == timetable.counts(corners, cell) } by {
+      all_pending_at_start(walker, cell)
+    }
+  }
+
+  walker
+}
+
+fn first_contact<n>(timetable: Timetable<n>) -> Contact {
+  require 2 <= n <= 3
+  claim result.is_start and result.crossed < 1 << n and result.lies_on < 1 << n
+  claim every index, axis in timetable.axes {
+    has_axis(result.crossed, index) == (axis.direction != 0 and axis.starts_on_boundary)
+      and has_axis(result.lies_on, index) == (axis.direction == 0 and axis.starts_on_boundary)
+  }
 
   var crossed = 0, lies_on = 0
   for index, axis in timetable.axes {
@@ -37,34 +76,26 @@ pub fn Walker.new<n>(timetable: Timetable<n>, corners: Corners) -> Walker<n> {
     }
   }
 
-  var walker = Walker {
-    corners,
-    now: whole.zero,
-    cursor: Cursor(timetable),
-    contact: Contact { crossed, lies_on, is_start: true },
-    behind: crossed | lies_on,
-    has_edges: timetable.edges != Block<n>.everything(),
-    is_done: false,
-  }
-
-  prove every cell: [Int; n] { walker.is_pending(cell) == timetable.counts(corners, cell) } by {
-    all_pending_at_start(walker, cell)
-  }
-
-  if timetable.departure.is_less(timetable.arrival) or not timetable.is_in_line(corners) {
-    walker.is_done = true
-  } else if whole.zero.is_less(timetable.arrival) {
-    walker.leap_to_grid()
-  }
-
-  walker
+  Contact { crossed, lies_on, is_start: true }
 }
 
 // Moves from the ray's start, which is outside the grid, to the moment at which it arrives.
 fn Walker.leap_to_grid<n>(edit self) {
+  proved require @is_on_ray() and not @is_done and @now.value() == 0
+  proved require 0 < @timetable().arrival.value() <= @timetable().departure.value()
+  claim @is_valid() and @is_same_walk(old self) and @now.value() == @timetable().arrival.value()
+  claim every cell: [Int; n] { @is_pending(cell) == @timetable().counts(@corners, cell) }
+
   arrival = @cursor.timetable.arrival
   @behind = 0
   @cursor.leap(arrival)
+  proof arrives_at_boundary(@timetable(), @cursor.cell)
+  prove every cell: [Int; n] {
+    if @timetable().counts(@corners, cell) { @cursor.is_before(cell) }
+  } by {
+    met_during_stay(@timetable(), @corners, cell)
+  }
+
   @leave_cell(arrival)
 }
 
@@ -79,10 +110,14 @@ pub inline fn Walker.next<n, E>(
   claim if succeeds and result is some(step) { @skipped_only_declared(old self, step) }
   claim if succeeds and knows_no_block(empty_block) { result?.is_skipped != true }
   claim if succeeds and result is none {
-    (old @now).value() == @duration() and every cell: [Int; n] { not (old self).is_pending(cell) }
+    (not @timetable().has_share() or (old @now).value() == @timetable().departure.value())
+      and every cell: [Int; n] { not (old self).is_pending(cell) }
   }
 
   while not @is_done {
+    decreases @steps_left()
+    invariant @is_valid() and @has_only_waited(old self)
+
     if @behind != 0 and @next_grazed() is some(step) { return step }
     if not @has_edges or @cursor.timetable.edges.has(@cursor.cell) {
       return @next_crossed(empty_block)
@@ -97,9 +132,20 @@ pub inline fn Walker.next<n, E>(
 // The cursor is outside the grid if the ray has left it, or lies on one of its high sides. There it
 // grazes another of the grid's cells at each boundary.
 inline fn Walker.pass_outside<n>(edit self) {
+  proved require @is_valid() and not @is_done and @behind == 0 and not @is_inside()
+  claim @is_valid() and @has_only_waited(old self) and 0 <= @steps_left() < (old self).steps_left()
+
+  proof cursor_is_inside(self)
   if @now.is_less(@cursor.timetable.departure) {
+    proof left_by_departure(@timetable(), @cursor.cell)
     @leave_cell(@cursor.next_exit())
   } else {
+    prove every cell: [Int; n] {
+      if @timetable().counts(@corners, cell) { not @cursor.is_before(cell) }
+    } by {
+      met_during_stay(@timetable(), @corners, cell)
+    }
+
     @is_done = true
   }
 }
@@ -109,12 +155,13 @@ inline fn Walker.next_crossed<n, E>(
   edit self,
   empty_block: fn([Int; n]) -> Block<n>? fails E,
 ) -> Step<n> fails E {
-  proved require @is_valid() and not @is_done and @behind == 0
+  proved require @is_valid() and not @is_done and @behind == 0 and @is_inside()
   claim if succeeds { @is_valid() and @is_same_walk(old self) }
   claim if succeeds { @took_step(old self, result) }
   claim if succeeds { @skipped_only_declared(old self, result) }
   claim if succeeds and knows_no_block(empty_block) { not result.is_skipped }
 
+  proof cursor_is_inside(self)
   cell = @cursor.cell
   is_skipped = @skip_empty(empty_block)
   exit = @cursor.next_exit()
@@ -130,7 +177,7 @@ inline fn Walker.next_crossed<n, E>(
 // none.
 inline fn Walker.skip_empty<n, E>(edit self, empty_block: fn([Int; n]) -> Block<n>? fails E) -> Bool
     fails E {
-  proved require @is_valid() and not @is_done
+  proved require @is_valid() and not @is_done and @is_inside()
   claim identical(self, Walker { ..old self, cursor: @cursor }) and @is_same_walk(old self)
   claim if succeeds and not result { identical(self, old self) }
   claim if succeeds and result { is_declared((old @cursor).cell) }
@@ -149,8 +196,19 @@ inline fn Walker.skip_empty<n, E>(edit self, empty_block: fn([Int; n]) -> Block<
     every cell: [Int; n] { passed_only_declared(@cursor, old @cursor, @corners, cell) }
   }
 
+  claim if succeeds {
+    @timetable().departure.value() == @duration()
+      or any exit in @cursor.exits { exit.value() <= @timetable().departure.value() }
+  }
+
+  proof left_by_departure(@timetable(), @cursor.cell)
   tick = @empty_until(empty_block) else return false
   @cursor.leap(tick)
+  prove every cell: [Int; n] { passed_only_declared(@cursor, old @cursor, @corners, cell) } by {
+    leap_passes_only_met(old self, @cursor, tick.value(), cell)
+  }
+
+  proof left_by_departure(@timetable(), @cursor.cell)
 
   true
 }
@@ -183,7 +241,6 @@ fn Walker.next_grazed<n>(edit self) -> Step<n>? {
       face = @face(@contact.crossed & ~behind)
       proof room_behind_contact(before, behind)
       cell = @cursor.cell_behind(behind)
-      if not @cursor.timetable.edges.has(cell) { continue }
       proof grazed_cell_is_entered(before, cell)
       proof countdown_is_in_order(before, cell)
       proof face_is_entered(before, cell, behind, face)
@@ -193,6 +250,7 @@ fn Walker.next_grazed<n>(edit self) -> Step<n>? {
         graze_settles_one(before, cell, other)
       }
 
+      if not @cursor.timetable.edges.has(cell) { continue }
       return new_step(cell, face, false, @now, @now, @cursor.timetable.duration)
     }
   }
@@ -208,7 +266,9 @@ inline fn Walker.leave_cell<n>(edit self, take exit: Whole) {
     and not @is_done
     and @behind == 0
     and @is_lies_on_right()
-    and 0 < exit.value() <= @duration()
+    and (@has_edges or @timetable().edges.is_everything())
+    and 0 < exit.value()
+    and @timetable().arrival.value() <= exit.value() <= @timetable().departure.value()
   proved require @cursor.is_in_step()
   claim @is_valid() and @now.value() == (old exit).value() and @is_same_walk(old self)
   claim @is_done or any later in (old @cursor).exits { @now.value() == later.value() }
@@ -240,8 +300,8 @@ fn Walker.touches_more_at_end<n>(self) -> Bool {
 // one of them isn't even now.
 inline fn Walker.empty_until<n, E>(self, empty_block: fn([Int; n]) -> Block<n>? fails E) -> Whole?
     fails E {
-  proved require @is_valid() and not @is_done
-  claim if succeeds and result is some(tick) { tick.value() <= @duration() }
+  proved require @is_valid() and not @is_done and @is_inside()
+  claim if succeeds and result is some(tick) { tick.value() <= @timetable().departure.value() }
   claim if succeeds and result is not none { is_declared(@cursor.cell) }
   claim if succeeds and knows_no_block(empty_block) { result is none }
   claim if succeeds and result is some(tick) {
@@ -263,7 +323,17 @@ inline fn Walker.empty_until<n, E>(self, empty_block: fn([Int; n]) -> Block<n>? 
     if (lane & ~@contact.lies_on) != 0 { continue }
 
     // A lane that's across one of the grid's low sides is outside it all the way, and so is empty.
-    if not @cursor.timetable.edges.has(@cursor.cell_behind(lane)) { continue }
+    proof room_behind_contact(self, lane)
+    beside = @cursor.cell_behind(lane)
+    prove every cell: [Int; n] {
+      if @meets_before(cell, until.value()) and @lane(cell) == lane {
+        @timetable().edges.has(beside)
+      }
+    } by {
+      lane_is_inside(self, beside, until.value(), cell)
+    }
+
+    if not @cursor.timetable.edges.has(beside) { continue }
     exit = try @lane_empty_until(lane, empty_block)
     if exit.is_less(until) { until = exit }
   }
@@ -278,7 +348,7 @@ inline fn Walker.lane_empty_until<n, E>(
   empty_block: fn([Int; n]) -> Block<n>? fails E,
 ) -> Whole? fails E {
   proved require @is_valid() and not @is_done and (lane & ~@contact.lies_on) == 0
-  claim if succeeds and result is some(tick) { tick.value() <= @duration() }
+  claim if succeeds and result is some(tick) { tick.value() <= @timetable().departure.value() }
   claim if succeeds and result is not none and lane == 0 { is_declared(@cursor.cell) }
   claim if succeeds and knows_no_block(empty_block) { result is none }
   claim if succeeds and result is some(tick) {
@@ -289,7 +359,7 @@ inline fn Walker.lane_empty_until<n, E>(
 
   proof room_behind_contact(self, lane)
   asked = @cursor.cell_behind(lane)
-  block = try empty_block(asked)
+  block = try ask(Question { cell: asked }, empty_block)
   note_answer(Answer { asked, block })
   if not block.has(asked) { return none }
   exit = @cursor.block_exit(block)
@@ -300,6 +370,14 @@ inline fn Walker.lane_empty_until<n, E>(
   }
 
   exit
+}
+
+// A claim can't name the calls of a parameter, so `empty_block` must only be called through this.
+inline fn ask<n, E>(
+  question: Question<n>,
+  empty_block: fn([Int; n]) -> Block<n>? fails E,
+) -> Block<n>? fails E {
+  empty_block(question.cell)
 }
 
 // The face that the ray enters by when it crosses these axes.

@@ -39,6 +39,26 @@ proof fn one_step_to_a_cell<n>(timetable: Timetable<n>, a: Step<n>, b: Step<n>) 
   }
 }
 
+proof fn true_whatever_the_edges<n>(first: Timetable<n>, second: Timetable<n>, step: Step<n>) {
+  require first.is_same_ray(second), step.is_true_of(first)
+  claim step.is_true_of(second)
+
+  unfold step.is_true_of(first)
+  unfold step.is_true_of(second)
+}
+
+proof fn sorted_whatever_the_edges<n>(first: Timetable<n>, second: Timetable<n>, steps: [Step<n>]) {
+  require first.is_same_ray(second), is_sorted(steps, first)
+  claim is_sorted(steps, second)
+
+  prove every a: [Int; n] {
+    every b: [Int; n] { first.comes_before(a, b) == second.comes_before(a, b) }
+  } by {
+    unfold first.comes_before(a, b)
+    unfold second.comes_before(a, b)
+  }
+}
+
 proof fn crossed_cell_has_share<n>(timetable: Timetable<n>, step: Step<n>) {
   require 2 <= n <= 3, step.is_true_of(timetable), not step.is_skipped, timetable.crosses(step.cell)
   claim step.ticks() > 0
@@ -63,7 +83,7 @@ proof fn true_share_is_owned<n>(timetable: Timetable<n>, scene: Scene<n>, step: 
 proof fn stairs_are_adjacent<n>(timetable: Timetable<n>, steps: [Step<n>], index: Int) {
   require 2 <= n <= 3, 0 < index < steps.size, is_sorted(steps, timetable)
   require steps[index].is_true_of(timetable)
-  require every cell: [Int; n] { reports(steps, cell) == timetable.is_on_staircase(cell) }
+  require every cell: [Int; n] { reports(steps, cell) == timetable.counts(:staircase, cell) }
   claim comes_from(steps[index], steps[index - 1].cell)
 
   (earlier, step) = (steps[index - 1].cell, steps[index])
@@ -75,9 +95,9 @@ proof fn stair_is_across_face<n>(timetable: Timetable<n>, earlier: [Int; n], ste
   spec across = cell_across_face(step)
 
   require 2 <= n <= 3, step.is_true_of(timetable), timetable.comes_before(earlier, step.cell)
-  require timetable.is_on_staircase(earlier), timetable.is_on_staircase(step.cell)
+  require timetable.counts(:staircase, earlier), timetable.counts(:staircase, step.cell)
 
-  claim comes_from(step, across) and timetable.is_on_staircase(across)
+  claim comes_from(step, across) and timetable.counts(:staircase, across)
   claim timetable.comes_before(across, step.cell) and not timetable.comes_before(across, earlier)
 
   unfold step.is_true_of(timetable)

@@ -392,6 +392,11 @@ pub spec fn Timetable.is_on_staircase<n>(self, cell: [Int; n]) -> Bool {
 
 // Whether a walk with this policy reports the cell.
 pub spec fn Timetable.counts<n>(self, corners: Corners, cell: [Int; n]) -> Bool {
+  @edges.has(cell) and @passes(corners, cell)
+}
+
+// Whether it would if the grid had no edges.
+pub spec fn Timetable.passes<n>(self, corners: Corners, cell: [Int; n]) -> Bool {
   match corners {
     :diagonal => @crosses(cell)
     :staircase => @is_on_staircase(cell)
@@ -481,4 +486,173 @@ pub proof fn order_is_strict<n>(timetable: Timetable<n>, a: [Int; n], b: [Int; n
   require 2 <= n <= 3
   claim not (timetable.comes_before(a, b) and timetable.comes_before(b, a))
   claim a == b or timetable.comes_before(a, b) or timetable.comes_before(b, a)
+}
+
+// The rest is about the grid's edges.
+
+// The ticks at which the line comes between two edges and leaves them, on an axis along which it
+// moves.
+spec fn Axis.arrival(self, low: Int, high: Int) -> Int {
+  @entry_to(if @direction > 0 { low } else { high })
+}
+
+spec fn Axis.departure(self, low: Int, high: Int) -> Int {
+  @exit_from(if @direction > 0 { high } else { low })
+}
+
+// Whether these are the latest of the ray's start and its arrivals on each axis, and the earliest
+// of its end and its departures.
+spec fn is_stay_in_grid<n>(
+  arrival: Int,
+  departure: Int,
+  axes: [Axis; n],
+  duration: Int,
+  edges: Block<n>,
+) -> Bool {
+  opaque
+  (every index, axis in axes {
+    axis.direction == 0
+      or (axis.arrival(edges.low[index], edges.high[index]) <= arrival
+        and departure <= axis.departure(edges.low[index], edges.high[index]))
+  })
+    and (arrival == 0 or any index, axis in axes {
+      axis.direction != 0 and axis.arrival(edges.low[index], edges.high[index]) == arrival
+    })
+    and (departure == duration or any index, axis in axes {
+      axis.direction != 0 and axis.departure(edges.low[index], edges.high[index]) == departure
+    })
+}
+
+// Whether the policy reports a cell that's between the edges, on each axis along which the ray
+// doesn't move.
+pub spec fn Timetable.is_level_with_grid<n>(self, corners: Corners) -> Bool {
+  every index, axis in @axes {
+    (low, high) = (@edges.low[index], @edges.high[index])
+    axis.direction != 0
+      or low <= axis.first_cell <= high
+      or (corners is :all_touched and axis.starts_on_boundary and axis.first_cell == high + 1)
+  }
+}
+
+pub spec fn Timetable.has_share<n>(self) -> Bool {
+  opaque
+  @arrival.value() < @departure.value() and @is_level_with_grid(:diagonal)
+}
+
+pub spec fn Timetable.ticks_before<n>(self) -> Int {
+  if @has_share() { @arrival.value() } else { @duration.value() }
+}
+
+pub spec fn Timetable.ticks_inside<n>(self) -> Int {
+  if @has_share() { @departure.value() - @arrival.value() } else { 0 }
+}
+
+pub spec fn Timetable.has_no_edges<n>(self) -> Bool {
+  @edges.is_everything() and @ticks_before() == 0 and @ticks_inside() == @duration.value()
+}
+
+// Whether the two differ only in their edges.
+pub spec fn Timetable.is_same_ray<n>(self, other: Timetable<n>) -> Bool {
+  identical(@axes, other.axes) and @duration.value() == other.duration.value()
+}
+
+// The ray only meets the grid's cells between its arrival and its departure.
+pub proof fn met_during_stay<n>(timetable: Timetable<n>, corners: Corners, cell: [Int; n]) {
+  spec arrival = timetable.arrival.value()
+  spec departure = timetable.departure.value()
+
+  require 2 <= n <= 3, timetable.counts(corners, cell)
+
+  claim timetable.is_level_with_grid(corners) and arrival <= departure
+  claim arrival == 0 or any index, axis in timetable.axes {
+    axis.direction != 0 and axis.entry_to(cell[index]) >= arrival
+  }
+
+  claim every index, axis in timetable.axes {
+    axis.direction == 0 or axis.entry_to(cell[index]) <= departure
+  }
+
+  unfold is_stay_in_grid(
+    arrival,
+    departure,
+    timetable.axes,
+    timetable.duration.value(),
+    timetable.edges,
+  )
+  prove timetable.touches(cell)
+  prove every index, axis in timetable.axes {
+    (low, high) = (timetable.edges.low[index], timetable.edges.high[index])
+    axis.direction == 0
+      or (axis.arrival(low, high) <= axis.entry_to(cell[index])
+        and axis.exit_from(cell[index]) <= axis.departure(low, high))
+  }
+}
+
+// Unless the ray ends in the grid, it leaves at a boundary. So a cell that's between the edges on
+// each axis, or is entered before the departure, is left by then.
+pub proof fn left_by_departure<n>(timetable: Timetable<n>, cell: [Int; n]) {
+  spec departure = timetable.departure.value()
+
+  require 2 <= n <= 3
+  require every index, axis in timetable.axes {
+    axis.direction == 0
+      or timetable.edges.low[index] <= cell[index] <= timetable.edges.high[index]
+      or axis.entry_to(cell[index]) < departure
+  }
+
+  claim departure == timetable.duration.value() or any index, axis in timetable.axes {
+    axis.direction != 0 and axis.exit_from(cell[index]) <= departure
+  }
+
+  unfold is_stay_in_grid(
+    timetable.arrival.value(),
+    departure,
+    timetable.axes,
+    timetable.duration.value(),
+    timetable.edges,
+  )
+}
+
+// Unless the ray starts in the grid, it arrives at a boundary, and from a cell that's outside.
+pub proof fn arrives_at_boundary<n>(timetable: Timetable<n>, cell: [Int; n]) {
+  spec arrival = timetable.arrival.value()
+
+  require 2 <= n <= 3, arrival > 0
+  require every index, axis in timetable.axes {
+    axis.direction == 0 or axis.entry_to(cell[index]) < arrival <= axis.exit_from(cell[index])
+  }
+
+  claim any index, axis in timetable.axes {
+    axis.direction != 0 and axis.exit_from(cell[index]) == arrival
+  }
+
+  unfold is_stay_in_grid(
+    arrival,
+    timetable.departure.value(),
+    timetable.axes,
+    timetable.duration.value(),
+    timetable.edges,
+  )
+}
+
+// During its stay, the ray moves through the grid's cells, unless it has no share there.
+pub proof fn inside_during_stay<n>(timetable: Timetable<n>, cell: [Int; n], tick: Int) {
+  spec arrival = timetable.arrival.value()
+  spec departure = timetable.departure.value()
+
+  require 2 <= n <= 3, arrival <= tick < departure, timetable.is_in_main_lane(cell)
+  require every index, axis in timetable.axes {
+    axis.direction == 0 or axis.entry_to(cell[index]) <= tick < axis.exit_from(cell[index])
+  }
+
+  claim timetable.edges.has(cell) == timetable.has_share()
+
+  unfold is_stay_in_grid(
+    arrival,
+    departure,
+    timetable.axes,
+    timetable.duration.value(),
+    timetable.edges,
+  )
+  unfold timetable.has_share()
 }

@@ -5,14 +5,21 @@ part of walker
 pub spec fn Walker.duration<n>(self) -> Int { @cursor.timetable.duration.value() }
 
 pub spec fn Walker.is_valid<n>(self) -> Bool {
+  @is_on_ray() and (@is_done or @timetable().arrival.value() <= @now.value())
+}
+
+// Whether the walker is valid, except that it may not yet have arrived at the grid.
+spec fn Walker.is_on_ray<n>(self) -> Bool {
   2 <= n <= 3
     and 0 <= @now.value() <= @duration()
+    and (@has_edges or @timetable().edges.is_everything())
     and if @is_done {
-      @now.value() == @duration()
+      not @timetable().has_share() or @now.value() == @timetable().departure.value()
     } else {
       @cursor.is_at(@now.value())
         and @is_contact_right()
         and (@now.value() < @duration() or @corners is :all_touched)
+        and @now.value() <= @timetable().departure.value()
     }
 }
 
@@ -63,6 +70,9 @@ pub spec fn Walker.is_next<n>(self, next: [Int; n]) -> Bool {
   }
 }
 
+// A cell that `empty_block` is asked about. A claim can read this argument, but not a bare array.
+pub data Question<n> { cell: [Int; n] }
+
 // A block that `empty_block` gave, and the cell that it was asked about.
 pub data Answer<n> { asked: [Int; n], block: Block<n> }
 
@@ -86,12 +96,25 @@ pub spec fn Walker.is_same_walk<n>(self, before: Walker<n>) -> Bool {
   identical(@timetable(), before.timetable()) and @corners == before.corners
 }
 
+// Whether no cell has been settled since `before`, and none of the grid's share has gone by.
+spec fn Walker.has_only_waited<n>(self, before: Walker<n>) -> Bool {
+  @is_same_walk(before)
+    and @steps_left() <= before.steps_left()
+    and (not @timetable().has_share() or @now.value() == before.now.value())
+    and every cell: [Int; n] { @is_pending(cell) == before.is_pending(cell) }
+}
+
 // Whether `step` is true, and accounts for all that has changed since `before`. A cell stops being
 // pending only by being reported or skipped, and never starts again.
 pub spec fn Walker.took_step<n>(self, before: Walker<n>, step: Step<n>) -> Bool {
   step.is_true_of(@timetable())
     and step.duration.value() == @duration()
-    and before.now.value() == step.entry_tick.value() <= step.exit_tick.value() == @now.value()
+    and step.entry_tick.value() <= step.exit_tick.value() == @now.value()
+    and (if @timetable().has_share() {
+      step.entry_tick.value() == before.now.value()
+    } else {
+      step.ticks() == 0
+    })
     and @timetable().counts(@corners, step.cell)
     and before.is_pending(step.cell)
     and not @is_pending(step.cell)
@@ -185,7 +208,7 @@ proof fn grazed_if_counted<n>(walker: Walker<n>, cell: [Int; n]) {
 
   claim lag > 0
   claim is_reported(walker.corners, contact, lag)
-    == (walker.timetable().counts(walker.corners, cell) and is_reported(:all_touched, contact, lag))
+    == (walker.timetable().passes(walker.corners, cell) and is_reported(:all_touched, contact, lag))
 
   cells_at_contact(walker, cell)
   grazed_if_new(walker, cell)
@@ -243,7 +266,7 @@ proof fn all_pending_at_start<n>(walker: Walker<n>, cell: [Int; n]) {
   }
 }
 
-// Reporting a grazed cell settles that cell and no other.
+// Counting off a grazed cell settles that cell and no other.
 proof fn graze_settles_one<n>(walker: Walker<n>, grazed: [Int; n], cell: [Int; n]) {
   require 2 <= n <= 3, walker.is_valid(), not walker.is_done, walker.behind > 0
   require is_reported(walker.corners, walker.contact, walker.behind),
@@ -251,7 +274,7 @@ proof fn graze_settles_one<n>(walker: Walker<n>, grazed: [Int; n], cell: [Int; n
 
   spec after = Walker { ..walker, behind: walker.behind - 1 }
   claim after.is_pending(cell) == (walker.is_pending(cell) and cell != grazed)
-  claim walker.is_pending(grazed)
+  claim walker.is_pending(grazed) == walker.timetable().edges.has(grazed)
 
   grazed_cell_is_entered(walker, grazed)
   prove walker.cursor.lag(grazed) == walker.behind
@@ -286,9 +309,10 @@ proof fn crossing_loses_none<n>(before: Cursor<n>, walker: Walker<n>, cell: [Int
   }
 }
 
-// Whether the ray has yet to leave this cell, and enters it before `tick`, on each axis.
+// Whether the cell is in the grid, and on each axis the ray has yet to leave it and enters it
+// before `tick`.
 spec fn Walker.meets_before<n>(self, cell: [Int; n], tick: Int) -> Bool {
-  every index, axis in @cursor.timetable.axes {
+  @timetable().edges.has(cell) and every index, axis in @cursor.timetable.axes {
     if axis.direction == 0 {
       cell[index] == axis.first_cell or (@corners is :all_touched and axis.lies_in(cell[index]))
     } else {
@@ -297,6 +321,35 @@ spec fn Walker.meets_before<n>(self, cell: [Int; n], tick: Int) -> Bool {
       } else {
         cell[index] <= @cursor.cell[index]
       }) and axis.entry_to(cell[index]) < tick
+    }
+  }
+}
+
+// A leap only passes cells that the ray enters before the tick that it leaps to.
+proof fn leap_passes_only_met<n>(walker: Walker<n>, after: Cursor<n>, tick: Int, cell: [Int; n]) {
+  spec timetable = walker.timetable()
+
+  require 2 <= n <= 3, walker.is_valid(), not walker.is_done, identical(after.timetable, timetable)
+  require every index, axis in timetable.axes {
+    after.cell[index] == walker.cursor.cell[index]
+      or (walker.now.value() < tick and after.exits[index].value() < tick + axis.period.value())
+  }
+
+  claim if timetable.counts(walker.corners, cell) and walker.cursor.is_before(cell) {
+    after.is_before(cell) or walker.meets_before(cell, tick)
+  }
+
+  if timetable.counts(walker.corners, cell)
+      and walker.cursor.is_before(cell)
+      and not after.is_before(cell) {
+    prove timetable.touches(cell) and walker.now.value() < tick
+    prove any index, axis in timetable.axes {
+      axis.direction != 0 and axis.entry_to(cell[index]) > walker.now.value()
+    }
+
+    prove every index, axis in timetable.axes {
+      axis.direction == 0
+        or (axis.exit_from(cell[index]) > walker.now.value() and axis.entry_to(cell[index]) < tick)
     }
   }
 }
@@ -323,11 +376,7 @@ proof fn block_covers_lane<n>(
   require walker.cursor.is_short_of_far_sides(block, tick)
   claim block.has(cell)
 
-  prove every index in 0..n {
-    has_axis(walker.lane(cell), index)
-      == (walker.timetable().axes[index].direction == 0
-        and cell[index] != walker.cursor.cell[index])
-  }
+  lane_axes(walker, cell)
 }
 
 proof fn cursor_step_is_true<n>(walker: Walker<n>, step: Step<n>) {
@@ -422,4 +471,39 @@ proof fn room_behind_contact<n>(walker: Walker<n>, behind: AxisSet) {
   prove every axis in walker.timetable().axes {
     axis.exit_from(axis.first_cell) == axis.first_exit.value()
   }
+}
+
+spec fn Walker.is_inside<n>(self) -> Bool { @timetable().edges.has(@cursor.cell) }
+
+// Until the departure, the cursor is inside the grid if the ray has any share there.
+proof fn cursor_is_inside<n>(walker: Walker<n>) {
+  require 2 <= n <= 3, walker.is_valid(), not walker.is_done
+  claim if walker.now.value() < walker.timetable().departure.value() {
+    walker.is_inside() == walker.timetable().has_share()
+  }
+
+  if walker.now.value() < walker.timetable().departure.value() {
+    inside_during_stay(walker.timetable(), walker.cursor.cell, walker.now.value())
+  }
+}
+
+// If a lane has a cell in the grid, then so is the one that's beside the cursor.
+proof fn lane_is_inside<n>(walker: Walker<n>, beside: [Int; n], tick: Int, cell: [Int; n]) {
+  require 2 <= n <= 3, walker.is_valid(), not walker.is_done, walker.is_inside()
+  require walker.meets_before(cell, tick), walker.is_behind(beside, walker.lane(cell))
+  claim walker.timetable().edges.has(beside)
+
+  lane_axes(walker, cell)
+}
+
+proof fn lane_axes<n>(walker: Walker<n>, cell: [Int; n]) {
+  require 2 <= n <= 3, walker.is_lies_on_right()
+  claim every index, axis in walker.timetable().axes {
+    has_axis(walker.lane(cell), index)
+      == (axis.direction == 0
+        and axis.starts_on_boundary
+        and cell[index] != walker.cursor.cell[index])
+  }
+
+  cases walker.contact.lies_on
 }
