@@ -27,6 +27,20 @@ fn main() {
   )
 
   if edge is some(step) { Console.print("{step.cell} at {step.entry()}") }
+
+  // Scan an array of 3 by 2 cells whose low corner is at (10, -1/2). Only its own cells are given
+  // to your functions, so they needn't check their indexes.
+  density = [[5, 0, 7], [1, 2, 3]]
+  scan = Ray(
+    [Fraction(8), Fraction(-1, 2)],
+    [Fraction(18), Fraction(1, 2)],
+    cell_size: [Fraction(2), Fraction(1, 2)],
+    origin: [Fraction(10), Fraction(-1, 2)],
+  ).with_edges([0, 0], [2, 1])
+
+  shares = scan.shares()
+  Console.print("{shares.before} before, {shares.inside} inside, {shares.after} after")
+  Console.print("the sum is {scan.weighted_sum(cell => density[cell[1]][cell[0]])}")
 }
 ```
 ```text
@@ -36,13 +50,17 @@ fn main() {
 [3, 1] at 5/6, for 1/6
 low_x at 1/2
 [1000000000, 4] at 1/2
+1/5 before, 3/5 inside, 1/5 after
+the sum is 9/5
 ```
 demo/main.stet is a longer program that uses the package.
 
 ## The calls
 | Call | What it does |
 |-|-|
-| `Ray(from, to, cell_size)` | Makes a ray from arrays of two or three fractions. The cell sizes are 1 if you leave them out. It fails if a size isn't positive, or if the ray touches a cell whose index doesn't fit in an Int. |
+| `Ray(from, to, cell_size, origin)` | Makes a ray from arrays of two or three fractions. The cell sizes are 1 and the origin is zero if you leave them out. It fails if a size isn't positive, or if the ray touches a cell whose index doesn't fit in an Int. |
+| `ray.with_edges(low, high)` | Returns the same ray in a grid that has only the cells from `low` to `high`, including both, in place of any edges that it had. It fails with an `EdgesError`, which names the `axis`, if `low` is above `high` on one. |
+| `ray.shares()` | Returns the ray's shares `before` the grid, `inside` it and `after` it, without walking. |
 | `ray.walk(corners, visit)` | Gives `visit` each step until it returns `:stop` or fails. Returns the step that it stopped at, or none. |
 | `ray.walk_skipping(corners, empty_block, visit)` | The same, but asks `empty_block` for an empty `Block` around a cell, and crosses that in one step. It only asks about cells that `walk` would have given `visit`. |
 | `ray.steps(corners)`, `ray.steps_skipping(corners, empty_block)` | Return a complete walk as a list. |
@@ -53,7 +71,14 @@ demo/main.stet is a longer program that uses the package.
 | `Block { low, high }`, `Block.around(cell, size)` | The cells from `low` to `high`, including both, or the aligned chunk that holds a cell. `around` panics if a size isn't positive. |
 | `Fraction(7, 2)`, `Fraction.from_float(x)`, `Fraction.from_big(a, b)` | Make a fraction, which can be of any size. It has `==`, `is_less`, `add`, `sub`, `mul`, `div`, `numerator`, `denominator` and `to_float`. `Fraction(a, 0)` panics. |
 
-The grid has no edges. On each axis, cell `i` runs from `i` times the cell size to `i + 1` times it.
+## Origin and edges
+On each axis, cell `i` runs from the origin plus `i` cell sizes to the origin plus `i + 1` cell sizes. The grid has no edges unless you give it some, and their indexes may be negative. With edges:
+- A walk has the steps that it would have without them, less those of cells outside. Times and shares still refer to your whole ray. A ray that misses has no steps, and a sum of 0.
+- A weighted sum counts only the cells inside, so the sums of a grid's two halves add up to the whole's.
+- A ray along one of the grid's low sides is inside. One along a high side is outside, and only grazes the grid's cells.
+- `inside` is the total share of the grid's cells, under any policy. When it's 0, `before` is 1 and `after` is 0.
+- An empty block is cut off at the edges. Cells outside count as empty, so a ray along a low side can skip under every policy.
+- The part of the ray that's outside takes no time to cross, however many cells long it is.
 
 ## Corners
 | Policy | Reports | From (½, ½) to (1½, 1½) |
@@ -64,40 +89,46 @@ The grid has no edges. On each axis, cell `i` runs from `i` times the cell size 
 
 A cell that's only grazed has a share of 0. A ray that lies along a boundary gives its share to the cell with the higher index.
 
+**Sight under `:staircase` isn't mutual: A may see B while B doesn't see A.** From (½, ½) to (1½, 1½) it goes through `[1, 0]`, but on the way back through `[0, 1]`, so a wall in one of those blocks only one way. If both have to agree, use `:all_touched` or `:diagonal`.
+
 ## Speed
 On the random rays in bench/main.stet, a step takes 13 to 23 ns, an empty block 120 to 190 ns, and making a ray and walking a few cells 0.6 to 1 µs. Reading a step's share takes about ten times as long as the step, so use `weighted_sum` for fog. Raw floats have such large denominators that steps take nearly four times as long. If that matters, round them first, say to 65,536ths.
 
 ## What's proved
-These hold in two and three dimensions, for `walk`, `walk_skipping` and their lists. A walk that you stop keeps them as far as it goes.
-- **Shares.** The first step begins at 0, each of the others when the one before it ends, and a complete walk ends at 1. So the shares add up to exactly one, and none is negative. A stretch along a boundary goes to the cell with the higher index.
+These hold in two and three dimensions, with any origin, with or without edges, for `walk`, `walk_skipping` and their lists. A walk that you stop keeps them as far as it goes.
+- **Shares.** A complete walk's shares add up to exactly `inside`, and none is negative. With `before` and `after`, that makes exactly one. Without edges, `inside` is 1. If it's 0, `before` is 1. Otherwise the first step begins at `before`, each of the others begins when the one before it ends, and none ends after the ray leaves the grid, even if it's skipped. A stretch along a boundary goes to the cell with the higher index, even one that's outside.
+- **Edges.** No step has a cell outside the edges, and none is given to `visit`, `empty_block` or `weight`. Without skipping, the steps are exactly those that the ray has without edges, less those of cells outside, with the same order, faces, times and shares.
 - **Times.** A step's entry is the first time at which the ray is in or on its cell. Unless the step is skipped, the ray is still there at its exit.
 - **Faces.** A step's face has the `axis` and `outward` of the wall that the ray is entering by. If there are several, it's the one on the last axis.
-- **Cells.** Without skipping, each policy reports exactly the cells that the table above gives it, once each. So under `:all_touched` the reversed ray has the same cells, under `:staircase` each step comes through its face from the cell before, and under `:diagonal` no share is 0.
+- **Cells.** Without skipping, each policy reports exactly the grid's cells that the table above gives it, once each. So under `:all_touched` the reversed ray has the same cells, under `:staircase` each step comes through its face from the cell before, and under `:diagonal` no share is 0.
 - **Order.** Cells come in order of entry. Those entered at the same moment go by z, then y, then x, each the way that the ray runs, or upward if it doesn't move on that axis.
 - **Stopping.** Once `visit` says to stop or fails, it isn't called again. The walk returns the step at which it said to stop.
 - **Skipping.** A cell is declared empty if it's in a block that `empty_block` gave during the walk, and that holds the cell that was asked about. Every other cell has the same step with and without skipping. If no occupied cell is declared empty, a walk that stops at the first occupied cell returns the same step either way, even in a tie or at a cell that's only grazed. `empty_block` may keep state and change its answers.
-- **Sums.** `weighted_sum` is exactly the sum of weight times share, over the cells that have a share. It asks for each of those weights once, and for no other.
-- **Refusals.** `Ray(…)` fails exactly when a cell size isn't positive or the ray touches a cell whose index doesn't fit in an Int. Its error names an axis that has that fault.
-- **Ending.** Making a ray, walking it and `weighted_sum` always end, if your own functions do. A walk never panics, unless they do.
+- **Sums.** `weighted_sum` is exactly the sum of weight times share, over the grid's cells that have a share. It asks for each of those weights once, and for no other.
+- **Refusals.** `Ray(…)` fails exactly when a cell size isn't positive or the ray touches a cell whose index doesn't fit in an Int. `with_edges` fails exactly when the lowest cell is above the highest on some axis. Each error names an axis that has the fault.
+- **Ending.** Making a ray, giving it edges, walking it, `shares` and `weighted_sum` always end, if your own functions do. A walk never panics, unless they do.
 - **Helpers.** A Fraction's `is_less`, `add`, `sub`, `mul` and `div` are exact, and `Block.around` gives the aligned chunk that holds the cell.
 
 The claims are in gridray.stet and proved.stet. geometry.stet says what "in a cell" means, and proofs/timetable.stet defines each policy's cells and their order.
 
 ### Where the proofs stop
 - The claims see `empty_block`'s answers as the walker notes them. That it notes them faithfully is proved for a function that changes nothing. The same code runs for any other.
-- The claims see the calls of `visit` and `weight` that go through the helpers `show` and `weigh`. A call that went around those, or a second one inside them, would only be caught by tests.
+- The claims see the calls of `visit`, `empty_block` and `weight` that go through the helpers `show`, `ask` and `weigh`. A call that went around those, or a second one inside them, would only be caught by tests.
 - The proofs about a walk's steps and about sums assume that your functions don't start another walk or sum. Doing that is fine, as for a shadow ray, and a walk inside `visit` is tested. But `stet check` refuses it in this project's own demo and benchmark.
 - That nothing panics is proved for functions that look their answers up in any table and don't fail. It leaves out running out of memory, or of stack in the package `big`, whose own claims are assumed.
 
 ## What's checked at run time
-That a greatest common divisor of large numbers is positive, and that a division by a common factor leaves no remainder, are checked on every call. It's proved that only those checks could panic in `Ray(…)`, `weighted_sum`, or a step's `entry`, `exit` and `share`.
+That a greatest common divisor of large numbers is positive, and that a division by a common factor leaves no remainder, are checked on every call. It's proved that only those checks could panic in `Ray(…)`, `with_edges`, `shares`, `weighted_sum`, or a step's `entry`, `exit` and `share`.
 
 ## What's only tested
 - That an empty block is skipped at all, and in one step. A walk that ignored it would meet every claim. The steps are compared with a slow model that merges a plain walk's.
+- That cells outside the edges count as empty, so that a ray along a low side skips.
+- That the part of a ray outside the grid takes no time. Rays of 10^15 cells that cross, miss or run along a grid have to answer within a test's time limit.
+- That the sums of a grid's halves add up to the whole's. Each of those sums is proved to be exact, but no claim compares them.
 - That `walk_skipping` and `steps_skipping` skip the same runs.
 - That `empty_block` is only asked about cells that the policy reports, and none past the one at which the walk stops.
 - That a failure of `empty_block` or `weight` is passed on.
-- That each face's name goes with its `axis` and `outward`, and that the cell sizes are 1 if you leave them out.
+- That each face's name goes with its `axis` and `outward`, and that the cell sizes are 1 and the origin is zero if you leave them out.
 - A Fraction's lowest terms, on which `==` relies, its text, and its conversions to and from floats.
 
-The plain walks are also compared with a slow model of the geometry, on every small ray between half cells and on generated ones with large fractions.
+The plain walks are also compared with a slow model of the geometry, on every small ray between half cells and on generated ones with large fractions and origins, with and without edges.

@@ -4,7 +4,7 @@
 // differ only in the steps that have a share of zero.
 // - diagonal goes straight through, and reports only the cells that hold some of the ray's length.
 // - staircase goes around a corner along x, then y, then z, so each cell shares a face with the
-//   last.
+//   last. The way back goes around the other side, so A may see B while B doesn't see A.
 // - all_touched reports every cell that has a point in common with the ray, even an endpoint.
 pub type Corners = diagonal | staircase | all_touched
 

@@ -1,6 +1,7 @@
 // Walks a ray through the cells of a flat or three-dimensional grid, in order and exactly.
 //
 // On each axis, cell i runs from the origin plus i cell sizes to the origin plus i + 1 cell sizes.
+// The grid has no edges unless `Ray.with_edges` gives it some.
 
 pub module
 

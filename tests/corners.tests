@@ -13,6 +13,11 @@ test "each policy has its own way through a corner" {
   ]
 }
 
+test "a staircase goes back around the other side of a corner, so sight isn't mutual" {
+  expect cells(ray([1, 1], [3, 3], 2).steps(:staircase)) == [[0, 0], [1, 0], [1, 1]]
+  expect cells(ray([3, 3], [1, 1], 2).steps(:staircase)) == [[1, 1], [0, 1], [0, 0]]
+}
+
 test "eight cells meet at a solid grid's corner" {
   beam = ray([1, 1, 1], [3, -1, 3], 2)
   expect cells(beam.steps(:staircase)) == [[0, 0, 0], [1, 0, 0], [1, -1, 0], [1, -1, 1]]
