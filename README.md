@@ -1,7 +1,7 @@
 # gridray
 Walks a ray through the cells of a flat or three-dimensional grid, in order. Each step has the cell, the face entered, and an exact entry time and share of the ray. Use it to pick a block, test a line of sight or add up fog along a beam.
 
-Add it to your project with `stet add DIR games/gridray`, where DIR is this folder. Your first `stet prove` then takes 5 to 20 s longer, since it proves the walker's preconditions for your functions.
+Add it to your project with `stet add DIR games/gridray`, where DIR is this folder. Your first `stet prove` then takes 5 to 45 s longer, since it proves the walker's preconditions for your functions. It may also count a few of the walk's guards and loops as unproved, which doesn't fail it. This package's own proofs cover those.
 
 ```stet
 import games/gridray { Block, Fraction, Ray }
@@ -92,7 +92,7 @@ A cell that's only grazed has a share of 0. A ray that lies along a boundary giv
 **Sight under `:staircase` isn't mutual: A may see B while B doesn't see A.** From (½, ½) to (1½, 1½) it goes through `[1, 0]`, but on the way back through `[0, 1]`, so a wall in one of those blocks only one way. If both have to agree, use `:all_touched` or `:diagonal`.
 
 ## Speed
-On the random rays in bench/main.stet, a step takes 13 to 23 ns, an empty block 120 to 190 ns, and making a ray and walking a few cells 0.6 to 1 µs. Reading a step's share takes about ten times as long as the step, so use `weighted_sum` for fog. Raw floats have such large denominators that steps take nearly four times as long. If that matters, round them first, say to 65,536ths.
+On the random rays in bench/main.stet, a step takes 13 to 23 ns, an empty block 120 to 190 ns, and making a ray and walking a few cells 0.6 to 1 µs. Reading a step's share takes about ten times as long as the step, so use `weighted_sum` for fog. Raw floats have such large denominators that steps take nearly four times as long. If that matters, round them first, say to 65,536ths. With edges, you pay only for the cells inside, and about as much for each as without.
 
 ## What's proved
 These hold in two and three dimensions, with any origin, with or without edges, for `walk`, `walk_skipping` and their lists. A walk that you stop keeps them as far as it goes.

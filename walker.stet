@@ -130,8 +130,9 @@ pub inline fn Walker.next<n, E>(
 }
 
 // The cursor is outside the grid if the ray has left it, or lies on one of its high sides. There it
-// grazes another of the grid's cells at each boundary.
-inline fn Walker.pass_outside<n>(edit self) {
+// grazes another of the grid's cells at each boundary. This isn't inline, to keep a walk's loop
+// small.
+fn Walker.pass_outside<n>(edit self) {
   proved require @is_valid() and not @is_done and @behind == 0 and not @is_inside()
   claim @is_valid() and @has_only_waited(old self) and 0 <= @steps_left() < (old self).steps_left()
 
