@@ -53,10 +53,7 @@ pub fn Span.new(from: Fraction, to: Fraction, cell_size: Fraction, origin: Fract
 fn Span.measured_from(self, origin: Fraction, denominator: Whole) -> Span {
   claim result.is_moved(self, origin, denominator.value())
 
-  if origin.top.equals(whole.zero) {
-    proof like_by(self, origin.bottom.value())
-    return self
-  }
+  if origin.top.equals(whole.zero) { return self }
 
   common = denominator.gcd(origin.bottom)
   scale = origin.bottom.exact_div(common)

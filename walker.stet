@@ -44,7 +44,6 @@ pub fn Walker.new<n>(timetable: Timetable<n>, corners: Corners) -> Walker<n> {
     is_done: false,
   }
 
-  prove walker.is_contact_right()
   if timetable.departure.is_less(timetable.arrival) or not timetable.is_in_line(corners) {
     walker.is_done = true
     prove every cell: [Int; n] { not timetable.counts(corners, cell) } by {

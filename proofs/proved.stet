@@ -22,7 +22,6 @@ proof fn true_step_has_right_face<n>(timetable: Timetable<n>, scene: Scene<n>, s
   require 2 <= n <= 3, timetable.follows(scene), step.is_true_of(timetable)
   claim has_right_face(scene, step)
 
-  unfold step.is_true_of(timetable)
   (cell, entry) = (step.cell, step.entry_tick.value())
   wall_in_scene(timetable, scene, 0, cell[0], entry)
   wall_in_scene(timetable, scene, 1, cell[1], entry)
@@ -44,7 +43,6 @@ proof fn true_whatever_the_edges<n>(first: Timetable<n>, second: Timetable<n>, s
   claim step.is_true_of(second)
 
   unfold step.is_true_of(first)
-  unfold step.is_true_of(second)
 }
 
 proof fn sorted_whatever_the_edges<n>(first: Timetable<n>, second: Timetable<n>, steps: [Step<n>]) {
@@ -53,9 +51,6 @@ proof fn sorted_whatever_the_edges<n>(first: Timetable<n>, second: Timetable<n>,
 
   prove every a: [Int; n] {
     every b: [Int; n] { first.comes_before(a, b) == second.comes_before(a, b) }
-  } by {
-    unfold first.comes_before(a, b)
-    unfold second.comes_before(a, b)
   }
 }
 

@@ -121,8 +121,6 @@ proof fn origin_is_subtracted(
   )
 
   prove scaled_offset(from, to, size, origin) == times * (span.from.value() * scale - offset)
-  prove scaled_offset(to, from, size, origin) == times * (span.to.value() * scale - offset)
-  prove scaled(size, from, to, origin) == times * (span.width.value() * scale)
   like_in_finer_unit(
     moved,
     span.from.value() * scale - offset,
@@ -275,6 +273,7 @@ pub proof fn follows_scene<n>(timetable: Timetable<n>, spans: [Span; n], scene: 
     (from, to, width) = scene.on_axis(index)
     axis.follows(from, to, width, timetable.duration.value())
   } by {
+    // The scene has the span's measurements in a finer unit.
     (from, to, width) = scene.on_axis(index)
     unit_is_ignored(axis, spans[index], from, to, width, timetable.duration.value())
   }
@@ -580,6 +579,8 @@ pub proof fn met_during_stay<n>(timetable: Timetable<n>, corners: Corners, cell:
     timetable.edges,
   )
   prove timetable.touches(cell)
+
+  // On each axis, the ray is only between the cell's walls while it's between the edges.
   prove every index, axis in timetable.axes {
     (low, high) = (timetable.edges.low[index], timetable.edges.high[index])
     axis.direction == 0
@@ -603,14 +604,6 @@ pub proof fn left_by_departure<n>(timetable: Timetable<n>, cell: [Int; n]) {
   claim departure == timetable.duration.value() or any index, axis in timetable.axes {
     axis.direction != 0 and axis.exit_from(cell[index]) <= departure
   }
-
-  unfold is_stay_in_grid(
-    timetable.arrival.value(),
-    departure,
-    timetable.axes,
-    timetable.duration.value(),
-    timetable.edges,
-  )
 }
 
 // Unless the ray starts in the grid, it arrives at a boundary, and from a cell that's outside.
@@ -625,14 +618,6 @@ pub proof fn arrives_at_boundary<n>(timetable: Timetable<n>, cell: [Int; n]) {
   claim any index, axis in timetable.axes {
     axis.direction != 0 and axis.exit_from(cell[index]) == arrival
   }
-
-  unfold is_stay_in_grid(
-    arrival,
-    timetable.departure.value(),
-    timetable.axes,
-    timetable.duration.value(),
-    timetable.edges,
-  )
 }
 
 // During its stay, the ray moves through the grid's cells, unless it has no share there.

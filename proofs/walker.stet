@@ -342,14 +342,8 @@ proof fn leap_passes_only_met<n>(walker: Walker<n>, after: Cursor<n>, tick: Int,
   if timetable.counts(walker.corners, cell)
       and walker.cursor.is_before(cell)
       and not after.is_before(cell) {
-    prove timetable.touches(cell) and walker.now.value() < tick
     prove any index, axis in timetable.axes {
       axis.direction != 0 and axis.entry_to(cell[index]) > walker.now.value()
-    }
-
-    prove every index, axis in timetable.axes {
-      axis.direction == 0
-        or (axis.exit_from(cell[index]) > walker.now.value() and axis.entry_to(cell[index]) < tick)
     }
   }
 }
@@ -504,6 +498,4 @@ proof fn lane_axes<n>(walker: Walker<n>, cell: [Int; n]) {
         and axis.starts_on_boundary
         and cell[index] != walker.cursor.cell[index])
   }
-
-  cases walker.contact.lies_on
 }
