@@ -1,4 +1,3 @@
-import arrays
 import gridray { Block, Fraction, Ray, Shares, Step }
 
 // A point whose coordinates are these numbers divided by `denominator`.
@@ -102,10 +101,14 @@ pub type FewMore = Int where 0 <= it <= 6
 pub data NearEdges { ray: Near, low: FewCells, more_cells: FewMore }
 
 pub fn near_scene_with_edges<n>(axes: [NearEdges; n]) -> Scene<n> {
-  low = arrays.map(axes, axis => Int(axis.ray.cell) + axis.low - axis.more_cells / 2)
-  var high = low
-  for index, axis in axes { high[index] += axis.more_cells }
-  Scene { ..near_scene(arrays.map(axes, axis => axis.ray)), edges: Block { low, high } }
+  var rays = [axes[0].ray; n], edges = Block { low: [0; n], high: [0; n] }
+  for index, axis in axes {
+    rays[index] = axis.ray
+    edges.low[index] = Int(axis.ray.cell) + axis.low - axis.more_cells / 2
+    edges.high[index] = edges.low[index] + axis.more_cells
+  }
+
+  Scene { ..near_scene(rays), edges }
 }
 
 // A complete walk's shares fill the part of the ray that's inside the grid, with no gap.
