@@ -1,7 +1,7 @@
 # gridray
 Walks a ray through the cells of a flat or three-dimensional grid, in order. Each step has the cell, the face entered, and an exact entry time and share of the ray. Use it to pick a block, test a line of sight or add up fog along a beam.
 
-Add it to your project with `stet add DIR games/gridray`, where DIR is this folder. Your first `stet prove` then takes 5 to 45 s longer, since it proves the walker's preconditions for your functions. It may also count a few of the walk's guards and loops as unproved, which doesn't fail it. This package's own proofs cover those.
+Add it to your project with `stet add DIR games/gridray`, where DIR is this folder. Your first `stet prove` then takes up to about a minute longer, since it proves the walker's preconditions for your functions. It may also count a few of the walk's guards and loops as unproved, which doesn't fail it. This package's own proofs cover those.
 
 ```stet
 import games/gridray { Block, Fraction, Ray }
