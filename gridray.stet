@@ -162,11 +162,16 @@ pub inline fn Ray.walk<n, E>(self, corners: Corners, visit: fn(Step<n>) -> Next 
 // and one that reaches past the grid's edges is cut off at them. `visit` gets the same steps as in
 // `walk`, except that each run through a block becomes one step that `is_skipped`. It may still get
 // some empty cells, such as those that the ray grazes.
+//
+// With `join_runs`, a run goes on for as long as the ray passes from one empty block straight into
+// another. To find its end, `empty_block` is asked about cells up to and including that moment,
+// before `visit` gets the run.
 pub inline fn Ray.walk_skipping<n, E>(
   self,
   corners: Corners,
   empty_block: fn([Int; n]) -> Block<n>? fails E,
   visit: fn(Step<n>) -> Next fails E,
+  join_runs: Bool = false,
 ) -> Step<n>? fails E {
   require 2 <= n <= 3
   claim terminates
@@ -188,7 +193,7 @@ pub inline fn Ray.walk_skipping<n, E>(
   }
 
   var walker = Walker(@timetable, corners)
-  while walker.next(empty_block) is some(step) {
+  while walker.advance(join_runs, empty_block) is some(step) {
     decreases walker.steps_left()
 
     // This is what `next` requires, which each importer proves again.
@@ -239,6 +244,7 @@ pub fn Ray.steps_skipping<n, E>(
   self,
   corners: Corners,
   empty_block: fn([Int; n]) -> Block<n>? fails E,
+  join_runs: Bool = false,
 ) -> List<Step<n>> fails E {
   require 2 <= n <= 3
   claim terminates
@@ -273,7 +279,7 @@ pub fn Ray.steps_skipping<n, E>(
   claim if succeeds { has_no_repeats(result) and is_sorted(result, @timetable) }
 
   var walker = Walker(@timetable, corners), found = List<Step<n>>()
-  while walker.next(empty_block) is some(step) {
+  while walker.advance(join_runs, empty_block) is some(step) {
     decreases walker.steps_left()
     invariant walker.is_valid() and identical(walker.timetable(), @timetable)
     invariant not (has_a_run(found) and knows_no_block(empty_block))

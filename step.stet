@@ -20,8 +20,9 @@ pub type Step<n> {
   // The face that the ray entered by, or none if it started in the cell. At an edge or a corner,
   // it's the face of the last axis that was crossed, in the order x, y, z.
   pub readonly face: Face?,
-  // Whether this step stands for the ray's whole run through an empty block. Then the cell and the
-  // face are those of the run's first cell, and the share and the exit are those of the run.
+  // Whether this step stands for the ray's whole run through an empty block, or through several if
+  // the walk joins its runs. Then the cell and the face are those of the run's first cell, and the
+  // share and the exit are those of the run.
   pub readonly is_skipped: Bool,
   // The times are kept as ticks, since reducing a fraction costs more than the whole step.
   internal readonly entry_tick: Whole,

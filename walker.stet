@@ -1,5 +1,5 @@
 // Turns a cursor's moves into steps, following a corner policy, keeping within the grid's edges and
-// skipping empty blocks.
+// skipping empty blocks, whose runs it may join.
 
 part proofs/walker
 
@@ -23,6 +23,8 @@ pub type Walker<n> {
   behind: AxisSet,
   // This spares a grid that has no edges from testing each cell.
   has_edges: Bool,
+  // Whether the last step was a joined run.
+  pub readonly is_after_run: Bool,
   is_done: Bool,
 }
 
@@ -41,6 +43,7 @@ pub fn Walker.new<n>(timetable: Timetable<n>, corners: Corners) -> Walker<n> {
     contact,
     behind: contact.crossed | contact.lies_on,
     has_edges: timetable.edges != Block<n>.everything(),
+    is_after_run: false,
     is_done: false,
   }
 
@@ -96,6 +99,49 @@ fn Walker.leap_to_grid<n>(edit self) {
   }
 
   @leave_cell(arrival)
+}
+
+// Returns the next step, with or without joining. This is inline so that a walk which never joins
+// has none of the code for it.
+pub inline fn Walker.advance<n, E>(
+  edit self,
+  join_runs: Bool,
+  empty_block: fn([Int; n]) -> Block<n>? fails E,
+) -> Step<n>? fails E {
+  if join_runs { @next_joined(empty_block) } else { @next(empty_block) }
+}
+
+// Like `next`, but a run goes on through each empty block that the ray passes straight into.
+fn Walker.next_joined<n, E>(edit self, empty_block: fn([Int; n]) -> Block<n>? fails E) -> Step<n>?
+    fails E {
+  // The run ended because this step couldn't be skipped, so there's no need to ask again.
+  if @is_after_run {
+    @is_after_run = false
+    return @next(_ => none)
+  }
+
+  first = try @next(empty_block)
+  if not first.is_skipped { return first }
+  while @pass_empty(empty_block) {}
+  @is_after_run = true
+  new_step(first.cell, first.face, true, first.entry_tick, @now, first.duration)
+}
+
+// Moves past the next step if that's declared empty, or else returns false.
+fn Walker.pass_empty<n, E>(edit self, empty_block: fn([Int; n]) -> Block<n>? fails E) -> Bool
+    fails E {
+  if @is_done { return false }
+
+  behind = @behind
+  if @next_grazed() is not none {
+    @behind = behind
+    return false
+  }
+
+  if not @cursor.timetable.edges.has(@cursor.cell) or not @skip_empty(empty_block) { return false }
+  @leave_cell(@cursor.next_exit())
+
+  true
 }
 
 // Returns the next step, or none if the walk is complete.
