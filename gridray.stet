@@ -164,8 +164,9 @@ pub inline fn Ray.walk<n, E>(self, corners: Corners, visit: fn(Step<n>) -> Next 
 // some empty cells, such as those that the ray grazes.
 //
 // With `join_runs`, a run goes on for as long as the ray passes from one empty block straight into
-// another. To find its end, `empty_block` is asked about cells up to and including that moment,
-// before `visit` gets the run.
+// another, and `empty_block` has a block for each cell that the policy reports between them. To
+// find its end, `empty_block` is asked about cells up to and including that moment, before `visit`
+// gets the run.
 pub inline fn Ray.walk_skipping<n, E>(
   self,
   corners: Corners,

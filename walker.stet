@@ -132,8 +132,10 @@ fn Walker.pass_empty<n, E>(edit self, empty_block: fn([Int; n]) -> Block<n>? fai
     fails E {
   if @is_done { return false }
 
+  // A cell that's grazed between two blocks may be the first hit, so it has to be empty too.
   behind = @behind
-  if @next_grazed() is not none {
+  if @next_grazed() is some(grazed) {
+    if declared_block(grazed.cell, empty_block) is not none { return true }
     @behind = behind
     return false
   }
@@ -405,9 +407,7 @@ inline fn Walker.lane_empty_until<n, E>(
 
   proof room_behind_contact(self, lane)
   asked = @cursor.cell_behind(lane)
-  block = try ask(Question { cell: asked }, empty_block)
-  note_answer(Answer { asked, block })
-  if not block.has(asked) { return none }
+  block = try declared_block(asked, empty_block)
   exit = @cursor.block_exit(block)
   prove every cell: [Int; n] {
     if @meets_before(cell, exit.value()) and @lane(cell) == lane { block.has(cell) }
@@ -416,6 +416,16 @@ inline fn Walker.lane_empty_until<n, E>(
   }
 
   exit
+}
+
+// Asks for an empty block, and ignores one that doesn't hold the cell.
+inline fn declared_block<n, E>(
+  asked: [Int; n],
+  empty_block: fn([Int; n]) -> Block<n>? fails E,
+) -> Block<n>? fails E {
+  block = try ask(Question { cell: asked }, empty_block)
+  note_answer(Answer { asked, block })
+  if block.has(asked) { block } else { none }
 }
 
 // A claim can't name the calls of a parameter, so `empty_block` must only be called through this.

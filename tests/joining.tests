@@ -65,6 +65,45 @@ test "a chunk that isn't empty parts two runs, and I can stop in it" {
   expect hit.map(step => describe_runs([step])[0]) == all[2]
 }
 
+test "a run goes through the corners between chunks" {
+  expect joined(ray([1, 1], [21, 21], 2), each(Corners.all), cell => chunk(cell))
+    == ["run [0, 0] inside 0 +1"]
+}
+
+test "a run goes along the boundary between chunks" {
+  (beam, corners) = (ray([1, 8], [21, 8], 2), each(Corners.all))
+  grazed: List<Text> = if corners is :all_touched { ["[0, 3] inside 0 +0"] } else { [] }
+  expect joined(beam, corners, cell => chunk(cell)) == grazed + ["run [0, 4] inside 0 +1"]
+}
+
+test "a grazed cell that may be occupied ends a run, if the policy reports it" {
+  beam = ray([1, 1], [21, 21], 2)
+  (whole, first, second) =
+    ("run [0, 0] inside 0 +1", "run [0, 0] inside 0 +7/20", "run [4, 4] low_y 7/20 +13/20")
+  (across_x, across_y) = ("[4, 3] low_x 7/20 +0", "[3, 4] low_y 7/20 +0")
+
+  expect joined(beam, :diagonal, cell => chunk_without([[4, 3]], cell)) == [whole]
+  expect joined(beam, :staircase, cell => chunk_without([[4, 3]], cell))
+    == [first, across_x, second]
+  expect joined(beam, :all_touched, cell => chunk_without([[4, 3]], cell))
+    == [first, across_x, across_y, second]
+
+  expect joined(beam, :staircase, cell => chunk_without([[3, 4]], cell)) == [whole]
+  expect joined(beam, :all_touched, cell => chunk_without([[3, 4]], cell))
+    == [first, across_y, second]
+}
+
+test "cells come one at a time along a boundary whose other side isn't empty" {
+  expect joined(ray([1, 8], [19, 8], 2), :all_touched, cell => chunk_without([[8, 3]], cell)) == [
+    "[0, 3] inside 0 +0",
+    "run [0, 4] inside 0 +5/6",
+    "[8, 3] low_x 5/6 +0",
+    "[8, 4] low_x 5/6 +1/9",
+    "[9, 3] low_x 17/18 +0",
+    "[9, 4] low_x 17/18 +1/18",
+  ]
+}
+
 test "a run goes backward through blocks that overlap and aren't aligned" {
   blocks = [
     Block { low: [0, 0], high: [5, 0] },
@@ -88,6 +127,16 @@ test "a joined run takes no time for each cell" {
     == ["run [0, 0, 0] inside 0 +1"]
 }
 
+test "nor does one that meets a corner at each cell, or lies on an edge between blocks" {
+  (far, size, corners) = (2_000_000_000_000_001, [1_000_000_000_000; 3], each(Corners.all))
+  expect joined(ray([1; 3], [far; 3], 2), corners, cell => Block.around(cell, size))
+    == ["run [0, 0, 0] inside 0 +1"]
+
+  steps = joined(ray([1, 0, 0], [far, 0, 0], 2), corners, cell => Block.around(cell, size))
+  expect steps.last() == "run [0, 0, 0] inside 0 +1"
+  expect steps.size == if corners is :all_touched { 4 } else { 1 }
+}
+
 data Unloaded {}
 
 fn loaded_chunk(cell: [Int; 2]) -> Block<2>? {
@@ -99,6 +148,13 @@ test "a walk and a list fail if my function for blocks does in the middle of a r
   (beam, corners) = (ray([1, 1], [33, 1], 2), each(Corners.all))
   expect beam.walk_skipping(corners, loaded_chunk, _ => :go_on, join_runs: true) fails Unloaded {}
   expect beam.steps_skipping(corners, loaded_chunk, join_runs: true) fails Unloaded {}
+}
+
+test "a failure at a grazed cell is passed on, unless the policy leaves that cell out" {
+  beam = ray([1, 1], [16, 16], 2).with_edges([0, 0], [8, 7])
+  expect joined(beam, :staircase, cell => loaded_chunk(cell) catch _ { panic("it's not reported") })
+    == ["run [0, 0] inside 0 +1"]
+  expect beam.steps_skipping(:all_touched, loaded_chunk, join_runs: true) fails Unloaded {}
 }
 
 test "the cell that ends a run isn't asked about again" {
