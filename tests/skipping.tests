@@ -9,14 +9,20 @@ fn skipping_steps<n>(
   beam: Ray<n>,
   corners: Corners,
   empty_block: fn([Int; n]) -> Block<n>?,
+  join_runs: Bool = false,
 ) -> List<Step<n>> {
   var steps = List<Step<n>>()
   _ = beam.walk_skipping(corners, empty_block, step => {
     steps.push(step)
     :go_on
-  })
+  }, join_runs)
 
   steps
+}
+
+// Each policy, without joining and with it.
+fn ways_to_skip() -> List<(Corners, Bool)> {
+  Corners.all.map(corners => (corners, false)) + Corners.all.map(corners => (corners, true))
 }
 
 test "the lists of steps are those that the walks give" (axes: [Near; 3], corners: Corners) {
@@ -92,7 +98,7 @@ test "a walk ends if the function that finds blocks fails" {
 // that asked about one could fail where a plain walk has a hit.
 fn expect_no_stray_question<n>(scene: Scene<n>, edit rng: random.Rng) {
   beam = scene.ray()
-  for corners in Corners.all {
+  for (corners, join_runs) in ways_to_skip() {
     plain = cells(beam.steps(corners))
     for index, wall in plain {
       loaded = plain[..index + 1]
@@ -103,6 +109,7 @@ fn expect_no_stray_question<n>(scene: Scene<n>, edit rng: random.Rng) {
           empty_block_near(cell, wall, edit rng)
         },
         step => if step.cell == wall { :stop } else { :go_on },
+        join_runs,
       )
 
       expect hit?.cell == wall
@@ -121,9 +128,10 @@ test "a walk only asks for blocks around its own cells, and none past the hit" {
 fn expect_same_hits<n>(scene: Scene<n>, edit rng: random.Rng) {
   beam = scene.ray()
   for occupied in cells(beam.steps(:all_touched)) {
-    for corners in Corners.all {
+    for (corners, join_runs) in ways_to_skip() {
       plain = beam.steps(corners)
-      skipping = skipping_steps(beam, corners, cell => empty_block_near(cell, occupied, edit rng))
+      skipping =
+        skipping_steps(beam, corners, cell => empty_block_near(cell, occupied, edit rng), join_runs)
       expect describe(skipping.filter(step => step.cell == occupied))
         == describe(plain.filter(step => step.cell == occupied))
 
@@ -131,6 +139,11 @@ fn expect_same_hits<n>(scene: Scene<n>, edit rng: random.Rng) {
       all_plain = describe(plain)
       expect describe(skipping.filter(step => not step.is_skipped)).all(step => all_plain.has(step))
       expect_shares_fill_the_grid(scene, skipping)
+
+      // Even when the answers change, a joined run is never followed by another.
+      for index in 1..skipping.size {
+        expect not (join_runs and skipping[index - 1].is_skipped and skipping[index].is_skipped)
+      }
     }
   }
 }
@@ -270,7 +283,7 @@ test "each run through a block is one step, on rays with any fractions" (
 fn expect_same_first_hit<n>(scene: Scene<n>, edit rng: random.Rng) {
   beam = scene.ray()
   occupied = cells(beam.steps(:all_touched)).filter(_ => rng.below(4) == 0)
-  for corners in Corners.all {
+  for (corners, join_runs) in ways_to_skip() {
     plain = beam.walk(corners, step => if occupied.has(step.cell) { :stop } else { :go_on })
     var has_stopped = false
     skipping = beam.walk_skipping(
@@ -281,6 +294,7 @@ fn expect_same_first_hit<n>(scene: Scene<n>, edit rng: random.Rng) {
         has_stopped = occupied.has(step.cell)
         if has_stopped { :stop } else { :go_on }
       },
+      join_runs,
     )
 
     expect skipping.map(hit => describe([hit])) == plain.map(hit => describe([hit]))
