@@ -240,8 +240,9 @@ pub fn Ray.steps<n>(self, corners: Corners) -> List<Step<n>> {
   @steps_skipping(corners, _ => none)
 }
 
-// Returns all the steps of a complete `walk_skipping`.
-pub fn Ray.steps_skipping<n, E>(
+// Returns all the steps of a complete `walk_skipping`. This is inline so that a list which doesn't
+// join its runs needn't test for that at each step.
+pub inline fn Ray.steps_skipping<n, E>(
   self,
   corners: Corners,
   empty_block: fn([Int; n]) -> Block<n>? fails E,

@@ -62,6 +62,25 @@ fn count_chunks(ray: Ray<3>) -> Int {
   chunks
 }
 
+fn count_listed_chunks(ray: Ray<3>) -> Int {
+  ray.steps_skipping(:diagonal, cell => Block.around(cell, [16; 3])).size
+}
+
+fn count_joined_chunks(ray: Ray<3>) -> Int {
+  var chunks = 0
+  _ = ray.walk_skipping(
+    :diagonal,
+    cell => {
+      chunks += 1
+      Block.around(cell, [16; 3])
+    },
+    _ => :go_on,
+    join_runs: true,
+  )
+
+  chunks
+}
+
 fn count_shares(ray: Ray<3>) -> Int {
   var steps = 0, total = 0.0
   _ = ray.walk(:diagonal, step => {
@@ -101,6 +120,9 @@ fn main() {
     ray => count_steps(ray, :diagonal),
   )
   time("empty chunks", "chunk", long, count_chunks)
+  time("empty chunks, joined", "chunk", long, count_joined_chunks)
+  time("a list of steps", "step", long[..2000], ray => ray.steps(:diagonal).size)
+  time("a list of empty chunks", "chunk", long, count_listed_chunks)
   time("weighted_sum", "step", long, count_weights)
   time("reading each share", "step", long[..1000], count_shares)
   time("a few cells long", "ray", endpoints(200_000, 8), ray => min(count_steps(ray, :diagonal), 1))
