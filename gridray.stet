@@ -183,6 +183,10 @@ pub inline fn Ray.walk_skipping<n, E>(
     if step.is_skipped { is_declared(step.cell) }
   }
 
+  claim before show<n>(step, _) {
+    not (join_runs and step.is_skipped and has_just_shown_a_run<n>())
+  }
+
   claim if succeeds { not (has_shown_a_run<n>() and knows_no_block(empty_block)) }
   claim if succeeds { ended_with(result, @timetable, corners) }
   claim if succeeds {
@@ -201,6 +205,7 @@ pub inline fn Ray.walk_skipping<n, E>(
     invariant walker.is_valid()
       and identical(walker.timetable(), @timetable)
       and walker.corners == corners
+    invariant if join_runs { walker.is_after_run == has_just_shown_a_run<n>() }
     invariant is_going_on() and has_shown_until(walker.now.value(), @timetable)
     invariant every show<n>(earlier, _) returned _ {
       every cell: [Int; n] {
@@ -279,6 +284,7 @@ pub inline fn Ray.steps_skipping<n, E>(
 
   claim if succeeds { not (has_a_run(result) and knows_no_block(empty_block)) }
   claim if succeeds { has_no_repeats(result) and is_sorted(result, @timetable) }
+  claim if succeeds and join_runs { has_no_two_runs_in_a_row(result) }
 
   var walker = Walker(@timetable, corners), found = List<Step<n>>()
   while walker.advance(join_runs, empty_block) is some(step) {
@@ -326,6 +332,11 @@ pub inline fn Ray.steps_skipping<n, E>(
       every cell: [Int; n] {
         if walker.is_pending(cell) { @timetable.comes_before(earlier.cell, cell) }
       }
+    }
+
+    invariant if join_runs {
+      has_no_two_runs_in_a_row(found)
+        and walker.is_after_run == (not found.is_empty() and found[found.size - 1].is_skipped)
     }
 
     found.push(step)

@@ -61,6 +61,10 @@ spec fn has_shown_a_run<n>() -> Bool {
   any show<n>(step, _) returned _ { step.is_skipped }
 }
 
+spec fn has_just_shown_a_run<n>() -> Bool {
+  last show<n>(latest, _) returned _ and latest.is_skipped
+}
+
 // These are about a list of steps.
 
 // Each share is ticks / duration, so this says that none is negative, and that their sum is the
@@ -77,6 +81,10 @@ internal spec fn reports<n>(all: [Step<n>], cell: [Int; n]) -> Bool {
 
 spec fn has_a_run<n>(all: [Step<n>]) -> Bool {
   any step in all { step.is_skipped }
+}
+
+spec fn has_no_two_runs_in_a_row<n>(all: [Step<n>]) -> Bool {
+  every index in 1..all.size { not (all[index - 1].is_skipped and all[index].is_skipped) }
 }
 
 internal spec fn has_no_repeats<n>(all: [Step<n>]) -> Bool {

@@ -32,13 +32,14 @@ fn times_are_exact<n>(
   edges: Block<n>?,
   corners: Corners,
   empty_block: fn([Int; n]) -> Block<n>?,
+  join_runs: Bool,
 ) -> List<Step<n>> {
   claim if succeeds {
     every step in result { is_exact(scene, step) }
   }
 
   ray = ray_in(scene, edges)
-  steps = ray.steps_skipping(corners, empty_block)
+  steps = ray.steps_skipping(corners, empty_block, join_runs)
   prove every step in steps { is_exact(scene, step) } by {
     true_step_is_exact(ray.timetable, scene, step)
   }
@@ -64,13 +65,14 @@ fn faces_are_right<n>(
   edges: Block<n>?,
   corners: Corners,
   empty_block: fn([Int; n]) -> Block<n>?,
+  join_runs: Bool,
 ) -> List<Step<n>> {
   claim if succeeds {
     every step in result { has_right_face(scene, step) }
   }
 
   ray = ray_in(scene, edges)
-  steps = ray.steps_skipping(corners, empty_block)
+  steps = ray.steps_skipping(corners, empty_block, join_runs)
   prove every step in steps { has_right_face(scene, step) } by {
     true_step_has_right_face(ray.timetable, scene, step)
   }
@@ -248,11 +250,12 @@ fn skipping_keeps_the_hits<n>(
   ray: Ray<n>,
   corners: Corners,
   empty_block: fn([Int; n]) -> Block<n>?,
+  join_runs: Bool,
 ) -> (List<Step<n>>, List<Step<n>>) {
   claim has_each_hit(result.0, result.1) and has_each_hit(result.1, result.0)
 
   plain = ray.steps(corners)
-  skipping = ray.steps_skipping(corners, empty_block)
+  skipping = ray.steps_skipping(corners, empty_block, join_runs)
   prove every step in plain {
     every other in skipping {
       if other.cell == step.cell and not other.is_skipped { is_same_step(step, other) }
@@ -285,6 +288,7 @@ fn first_hit_skipping<n>(
   ray: Ray<n>,
   corners: Corners,
   empty_block: fn([Int; n]) -> Block<n>?,
+  join_runs: Bool,
   occupied: [[Int; n]],
 ) -> Step<n>? {
   claim every gridray.show<n>(step, _) returned next { (next is :stop) == occupied.has(step.cell) }
@@ -292,11 +296,12 @@ fn first_hit_skipping<n>(
     is_first_hit(result, ray.timetable, corners, occupied)
   }
 
-  ray.walk_skipping(corners, empty_block, step => if occupied.has(step.cell) {
-    :stop
-  } else {
-    :go_on
-  })
+  ray.walk_skipping(
+    corners,
+    empty_block,
+    step => if occupied.has(step.cell) { :stop } else { :go_on },
+    join_runs,
+  )
 }
 
 fn only_one_hit_is_first<n>(
@@ -325,13 +330,14 @@ fn first_hit_with_changing_answers<n>(
   ray: Ray<n>,
   corners: Corners,
   take answers: List<Block<n>?>,
+  join_runs: Bool,
   occupied: [[Int; n]],
 ) -> Step<n>? {
   claim if every cell in occupied { not is_declared(cell) } {
     is_first_hit(result, ray.timetable, corners, occupied)
   }
 
-  first_hit_skipping(ray, corners, _ => try answers.pop(), occupied)
+  first_hit_skipping(ray, corners, _ => try answers.pop(), join_runs, occupied)
 }
 
 // Whether this is the step for the first occupied cell that the policy reports, or none if there's
@@ -381,12 +387,13 @@ fn blocks_are_the_callers<n>(
   ray: Ray<n>,
   corners: Corners,
   empty_block: fn([Int; n]) -> Block<n>?,
+  join_runs: Bool,
   occupied: [[Int; n]],
 ) {
   claim before walker.note_answer<n>(answer) { empty_block(answer.asked) == answer.block }
 
-  _ = first_hit_skipping(ray, corners, empty_block, occupied)
-  _ = ray.steps_skipping(corners, empty_block)
+  _ = first_hit_skipping(ray, corners, empty_block, join_runs, occupied)
+  _ = ray.steps_skipping(corners, empty_block, join_runs)
 }
 
 // A walk never panics, unless the caller's own functions do. These two can give any answers.
@@ -394,6 +401,7 @@ fn walks_do_not_panic<n>(
   ray: Ray<n>,
   corners: Corners,
   blocks: Map<[Int; n], Block<n>>,
+  join_runs: Bool,
   occupied: [[Int; n]],
 ) {
   require 2 <= n <= 3
@@ -404,9 +412,10 @@ fn walks_do_not_panic<n>(
     corners,
     cell => blocks.get(cell),
     step => if occupied.has(step.cell) { :stop } else { :go_on },
+    join_runs,
   )
   _ = ray.steps(corners)
-  _ = ray.steps_skipping(corners, cell => blocks.get(cell))
+  _ = ray.steps_skipping(corners, cell => blocks.get(cell), join_runs)
 }
 
 // Nor does making a ray, adding up weights or reading its shares or a step's times, apart from the
@@ -441,6 +450,7 @@ pub data Given<n> {
   scene: Scene<n>,
   edges: Block<n>?,
   corners: Corners,
+  join_runs: Bool,
   occupied: List<[Int; n]>,
   weights: Map<[Int; n], Int>,
   blocks: Map<[Int; n], Block<n>>,
@@ -450,9 +460,9 @@ pub data Given<n> {
 }
 
 fn laws<n>(given: Given<n>, empty_block: fn([Int; n]) -> Block<n>?) {
-  Given { scene, edges, corners, occupied, weights, blocks, answers, cell, time } = given
-  _ = times_are_exact(scene, edges, corners, empty_block)
-  _ = faces_are_right(scene, edges, corners, empty_block)
+  Given { scene, edges, corners, join_runs, occupied, weights, blocks, answers, cell, time } = given
+  _ = times_are_exact(scene, edges, corners, empty_block, join_runs)
+  _ = faces_are_right(scene, edges, corners, empty_block, join_runs)
   _ = no_touched_cell_is_missed(scene, edges, cell, time)
   _ = higher_cell_gets_the_share(scene, edges, corners)
   _ = reversing_keeps_the_cells(scene, edges)
@@ -461,13 +471,13 @@ fn laws<n>(given: Given<n>, empty_block: fn([Int; n]) -> Block<n>?) {
   ray = ray_in(scene, edges)
   _ = diagonal_grazes_nothing(ray)
   _ = staircase_has_no_gap(ray)
-  _ = skipping_keeps_the_hits(ray, corners, empty_block)
+  _ = skipping_keeps_the_hits(ray, corners, empty_block, join_runs)
   _ = weights_are_the_callers(ray, weights)
-  blocks_are_the_callers(ray, corners, empty_block, occupied)
-  walks_do_not_panic(ray, corners, blocks, occupied)
+  blocks_are_the_callers(ray, corners, empty_block, join_runs, occupied)
+  walks_do_not_panic(ray, corners, blocks, join_runs, occupied)
   fractions_do_not_panic(scene, edges, corners, weights)
   plain = first_hit(ray, corners, occupied)
-  skipping = first_hit_skipping(ray, corners, empty_block, occupied)
+  skipping = first_hit_skipping(ray, corners, empty_block, join_runs, occupied)
   only_one_hit_is_first(ray, corners, occupied, plain, skipping)
-  _ = first_hit_with_changing_answers(ray, corners, answers, occupied)
+  _ = first_hit_with_changing_answers(ray, corners, answers, join_runs, occupied)
 }

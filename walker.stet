@@ -32,6 +32,7 @@ pub fn Walker.new<n>(timetable: Timetable<n>, corners: Corners) -> Walker<n> {
   require 2 <= n <= 3
   claim result.is_valid() and identical(result.timetable(), timetable)
   claim if timetable.has_share() { result.now.value() == timetable.arrival.value() }
+  claim not result.is_after_run
   claim result.corners == corners
     and every cell: [Int; n] { result.is_pending(cell) == timetable.counts(corners, cell) }
 
@@ -108,28 +109,66 @@ pub inline fn Walker.advance<n, E>(
   join_runs: Bool,
   empty_block: fn([Int; n]) -> Block<n>? fails E,
 ) -> Step<n>? fails E {
+  proved require @is_valid()
+  claim if succeeds { @is_valid() and @is_same_walk(old self) }
+  claim if succeeds and result is some(step) { @took_step(old self, step) }
+  claim if succeeds and result is some(step) { @skipped_only_declared(old self, step) }
+  claim if succeeds and knows_no_block(empty_block) { result?.is_skipped != true }
+  claim if succeeds and result is none { (old self).is_complete() }
+  claim if succeeds and join_runs and result is some(step) { @kept_runs_apart(old self, step) }
+
   if join_runs { @next_joined(empty_block) } else { @next(empty_block) }
 }
 
 // Like `next`, but a run goes on through each empty block that the ray passes straight into.
 fn Walker.next_joined<n, E>(edit self, empty_block: fn([Int; n]) -> Block<n>? fails E) -> Step<n>?
     fails E {
+  proved require @is_valid()
+  claim if succeeds { @is_valid() and @is_same_walk(old self) }
+  claim if succeeds and result is some(step) { @took_step(old self, step) }
+  claim if succeeds and result is some(step) { @skipped_only_declared(old self, step) }
+  claim if succeeds and knows_no_block(empty_block) { result?.is_skipped != true }
+  claim if succeeds and result is none { (old self).is_complete() }
+  claim if succeeds and result is some(step) { @kept_runs_apart(old self, step) }
+  claim before ask<n>(question, _) { (old self).timetable().edges.has(question.cell) }
+
   // The run ended because this step couldn't be skipped, so there's no need to ask again.
   if @is_after_run {
     @is_after_run = false
+    proof same_cells_are_pending(old self, self)
     return @next(_ => none)
   }
 
   first = try @next(empty_block)
   if not first.is_skipped { return first }
-  while @pass_empty(empty_block) {}
+  spec after_first = self
+  while @pass_empty(empty_block) {
+    decreases @steps_left()
+
+    // This is what `pass_empty` requires, which each importer proves again.
+    invariant @is_valid() and @is_same_walk(after_first)
+    invariant @has_moved_on(after_first)
+    invariant @settled_only_declared(after_first)
+  }
+
+  spec after_last = self
   @is_after_run = true
-  new_step(first.cell, first.face, true, first.entry_tick, @now, first.duration)
+  proof same_cells_are_pending(after_last, self)
+  run = new_step(first.cell, first.face, true, first.entry_tick, @now, first.duration)
+  proof longer_run_is_a_step(old self, after_first, self, first, run)
+
+  run
 }
 
 // Moves past the next step if that's declared empty, or else returns false.
 fn Walker.pass_empty<n, E>(edit self, empty_block: fn([Int; n]) -> Block<n>? fails E) -> Bool
     fails E {
+  proved require @is_valid()
+  claim if succeeds { @is_valid() and @has_moved_on(old self) }
+  claim if succeeds { @settled_only_declared(old self) }
+  claim if succeeds and result { @steps_left() < (old self).steps_left() }
+  claim before ask<n>(question, _) { (old self).timetable().edges.has(question.cell) }
+
   if @is_done { return false }
 
   // A cell that's grazed between two blocks may be the first hit, so it has to be empty too.
@@ -156,10 +195,8 @@ pub inline fn Walker.next<n, E>(
   claim if succeeds and result is some(step) { @took_step(old self, step) }
   claim if succeeds and result is some(step) { @skipped_only_declared(old self, step) }
   claim if succeeds and knows_no_block(empty_block) { result?.is_skipped != true }
-  claim if succeeds and result is none {
-    (not @timetable().has_share() or (old @now).value() == @timetable().departure.value())
-      and every cell: [Int; n] { not (old self).is_pending(cell) }
-  }
+  claim if succeeds and result is none { (old self).is_complete() }
+  claim if succeeds { @is_after_run == old @is_after_run }
 
   while not @is_done {
     decreases @steps_left()

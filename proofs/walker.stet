@@ -115,6 +115,7 @@ pub spec fn Walker.took_step<n>(self, before: Walker<n>, step: Step<n>) -> Bool 
     } else {
       step.ticks() == 0
     })
+    and (not step.is_skipped or @timetable().is_in_main_lane(step.cell))
     and @timetable().counts(@corners, step.cell)
     and before.is_pending(step.cell)
     and not @is_pending(step.cell)
@@ -131,11 +132,61 @@ pub spec fn Walker.took_step<n>(self, before: Walker<n>, step: Step<n>) -> Bool 
 
 // Whether a step that's skipped only passed cells that are declared empty.
 pub spec fn Walker.skipped_only_declared<n>(self, before: Walker<n>, step: Step<n>) -> Bool {
-  if step.is_skipped {
-    every cell: [Int; n] {
-      if before.is_pending(cell) and not @is_pending(cell) { is_declared(cell) }
-    }
+  if step.is_skipped { @settled_only_declared(before) }
+}
+
+spec fn Walker.settled_only_declared<n>(self, before: Walker<n>) -> Bool {
+  every cell: [Int; n] {
+    if before.is_pending(cell) and not @is_pending(cell) { is_declared(cell) }
   }
+}
+
+// Whether no cell is pending, and none of the grid's share is left.
+pub spec fn Walker.is_complete<n>(self) -> Bool {
+  (not @timetable().has_share() or @now.value() == @timetable().departure.value())
+    and every cell: [Int; n] { not @is_pending(cell) }
+}
+
+// Whether time has only gone forward since `before`, through the grid's share, and no cell has
+// become pending again.
+spec fn Walker.has_moved_on<n>(self, before: Walker<n>) -> Bool {
+  @is_same_walk(before)
+    and 0 <= @steps_left() <= before.steps_left()
+    and before.now.value() <= @now.value()
+    and (@timetable().has_share() or @now.value() == before.now.value())
+    and every cell: [Int; n] {
+      if @is_pending(cell) { before.is_pending(cell) }
+    }
+}
+
+// Whether `step` isn't a second run in a row, and the walker remembers if it's a run.
+pub spec fn Walker.kept_runs_apart<n>(self, before: Walker<n>, step: Step<n>) -> Bool {
+  @is_after_run == step.is_skipped and not (before.is_after_run and step.is_skipped)
+}
+
+// A run is still one true step if it ends wherever the walker has since moved on to.
+proof fn longer_run_is_a_step<n>(
+  before: Walker<n>,
+  after_first: Walker<n>,
+  after: Walker<n>,
+  first: Step<n>,
+  run: Step<n>,
+) {
+  require after_first.took_step(before, first), first.is_skipped
+  require after.has_moved_on(after_first), after.now.value() <= after.duration()
+  require identical(
+    run,
+    new_step(first.cell, first.face, true, first.entry_tick, after.now, first.duration),
+  )
+  claim after.took_step(before, run)
+
+  unfold first.is_true_of(after.timetable())
+  unfold run.is_true_of(after.timetable())
+}
+
+proof fn same_cells_are_pending<n>(before: Walker<n>, after: Walker<n>) {
+  require identical(after, Walker { ..before, is_after_run: after.is_after_run })
+  claim every cell: [Int; n] { after.is_pending(cell) == before.is_pending(cell) }
 }
 
 // Whether the cursor hasn't moved past a cell since `before`, unless it's empty.
