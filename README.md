@@ -28,6 +28,18 @@ fn main() {
 
   if edge is some(step) { Console.print("{step.cell} at {step.entry()}") }
 
+  // Find the clear stretches of a beam, in a world whose chunks of 16 are air but for one.
+  beam = Ray([Fraction(0), Fraction(1, 2)], [Fraction(4096), Fraction(9)])
+  stretches = beam.steps_skipping(
+    :diagonal,
+    cell => if 1024 <= cell[0] < 1040 { none } else { Block.around(cell, [16, 16]) },
+    join_runs: true,
+  )
+
+  for step in stretches {
+    if step.is_skipped { Console.print("clear from {step.entry()} to {step.exit()}") }
+  }
+
   // Scan an array of 3 by 2 cells whose low corner is at (10, -1/2). Only its own cells are given
   // to your functions, so they needn't check their indexes.
   density = [[5, 0, 7], [1, 2, 3]]
@@ -50,6 +62,8 @@ fn main() {
 [3, 1] at 5/6, for 1/6
 low_x at 1/2
 [1000000000, 4] at 1/2
+clear from 0 to 1/4
+clear from 65/256 to 1
 1/5 before, 3/5 inside, 1/5 after
 the sum is 9/5
 ```
@@ -62,14 +76,22 @@ demo/main.stet is a longer program that uses the package.
 | `ray.with_edges(low, high)` | Returns the same ray in a grid that has only the cells from `low` to `high`, including both, in place of any edges that it had. It fails with an `EdgesError`, which names the `axis`, if `low` is above `high` on one. |
 | `ray.shares()` | Returns the ray's shares `before` the grid, `inside` it and `after` it, without walking. |
 | `ray.walk(corners, visit)` | Gives `visit` each step until it returns `:stop` or fails. Returns the step that it stopped at, or none. |
-| `ray.walk_skipping(corners, empty_block, visit)` | The same, but asks `empty_block` for an empty `Block` around a cell, and crosses that in one step. It only asks about cells that `walk` would have given `visit`. |
-| `ray.steps(corners)`, `ray.steps_skipping(corners, empty_block)` | Return a complete walk as a list. |
+| `ray.walk_skipping(corners, empty_block, visit, join_runs)` | The same, but asks `empty_block` for an empty `Block` around a cell, and crosses that in one step. It only asks about cells that `walk` would give `visit` if it went on. With `join_runs: true`, one step goes on through neighboring blocks. |
+| `ray.steps(corners)`, `ray.steps_skipping(corners, empty_block, join_runs)` | Return a complete walk as a list. |
 | `ray.weighted_sum(weight)` | Adds up each cell's whole-number weight times its share. |
 | `step.cell`, `step.face` | The cell, and the face that the ray entered by, which is none if it started inside. |
 | `step.entry()`, `step.exit()`, `step.share()` | Fractions of the ray, which runs from 0 to 1. |
-| `step.is_skipped` | Whether the step stands for a run through an empty block. It then has the run's first cell and its whole share. |
+| `step.is_skipped` | Whether the step stands for a run through an empty block, or through several that are joined. It then has the run's first cell and its whole share. |
 | `Block { low, high }`, `Block.around(cell, size)` | The cells from `low` to `high`, including both, or the aligned chunk that holds a cell. `around` panics if a size isn't positive. |
 | `Fraction(7, 2)`, `Fraction.from_float(x)`, `Fraction.from_big(a, b)` | Make a fraction, which can be of any size. It has `==`, `is_less`, `add`, `sub`, `mul`, `div`, `numerator`, `denominator` and `to_float`. `Fraction(a, 0)` panics. |
+
+## Joining runs
+A skipping walk has a step for each empty block, unless you pass `join_runs: true` to it or to its list. Then a run goes on for as long as the ray passes from one empty block straight into another. You get it as one skipped step, with the cell, face and entry of its first cell, the exit from its last block and the share of the whole run. That works under every policy, and the blocks may have any size, overlap or be unaligned. They're still cut off at the grid's edges.
+- Where the ray goes between blocks at a corner, or along a boundary, `empty_block` is also asked about each grazed cell that the policy reports. If it has no block for one, the run ends there and you get that cell, since it may be a hit. A new run may begin at the same moment.
+- Cells that are only grazed as a run begins or ends may still come one at a time. Under `:all_touched`, so do those along a boundary whose other side isn't declared empty, and those along one of the grid's high sides.
+- To find where a run ends, the walk asks for blocks up to and including that moment, before it gives you the step. So `visit` can't stop it partway through a run. It still asks only about cells that the policy reports, though along a boundary it may ask about one twice.
+- If `empty_block` fails, so does the walk, without giving you the unfinished run.
+- A run takes time for each block that it crosses, but not for each cell.
 
 ## Origin and edges
 On each axis, cell `i` runs from the origin plus `i` cell sizes to the origin plus `i + 1` cell sizes. The grid has no edges unless you give it some, and their indexes may be negative. With edges:
@@ -92,10 +114,10 @@ A cell that's only grazed has a share of 0. A ray that lies along a boundary giv
 **Sight under `:staircase` isn't mutual: A may see B while B doesn't see A.** From (½, ½) to (1½, 1½) it goes through `[1, 0]`, but on the way back through `[0, 1]`, so a wall in one of those blocks only one way. If both have to agree, use `:all_touched` or `:diagonal`.
 
 ## Speed
-On the random rays in bench/main.stet, a step takes 13 to 23 ns, an empty block 120 to 190 ns, and making a ray and walking a few cells 0.6 to 1 µs. Reading a step's share takes about ten times as long as the step, so use `weighted_sum` for fog. Raw floats have such large denominators that steps take nearly four times as long. If that matters, round them first, say to 65,536ths. With edges, you pay only for the cells inside, and about as much for each as without.
+On the random rays in bench/main.stet, a step takes 13 to 23 ns, an empty block 120 to 190 ns, and making a ray and walking a few cells 0.6 to 1 µs. Reading a step's share takes about ten times as long as the step, so use `weighted_sum` for fog. Raw floats have such large denominators that steps take nearly four times as long. If that matters, round them first, say to 65,536ths. A block takes about as long in a joined run as on its own, and a walk that doesn't join pays nothing for joining. With edges, you pay only for the cells inside, and about as much for each as without.
 
 ## What's proved
-These hold in two and three dimensions, with any origin, with or without edges, for `walk`, `walk_skipping` and their lists. A walk that you stop keeps them as far as it goes.
+These hold in two and three dimensions, with any origin, with or without edges, for `walk`, `walk_skipping` and their lists, whether or not they join their runs. A walk that you stop keeps them as far as it goes.
 - **Shares.** A complete walk's shares add up to exactly `inside`, and none is negative. With `before` and `after`, that makes exactly one. Without edges, `inside` is 1. If it's 0, `before` is 1. Otherwise the first step begins at `before`, each of the others begins when the one before it ends, and none ends after the ray leaves the grid, even if it's skipped. A stretch along a boundary goes to the cell with the higher index, even one that's outside.
 - **Edges.** No step has a cell outside the edges, and none is given to `visit`, `empty_block` or `weight`. Without skipping, the steps are exactly those that the ray has without edges, less those of cells outside, with the same order, faces, times and shares.
 - **Times.** A step's entry is the first time at which the ray is in or on its cell. Unless the step is skipped, the ray is still there at its exit.
@@ -104,6 +126,7 @@ These hold in two and three dimensions, with any origin, with or without edges, 
 - **Order.** Cells come in order of entry. Those entered at the same moment go by z, then y, then x, each the way that the ray runs, or upward if it doesn't move on that axis.
 - **Stopping.** Once `visit` says to stop or fails, it isn't called again. The walk returns the step at which it said to stop.
 - **Skipping.** A cell is declared empty if it's in a block that `empty_block` gave during the walk, and that holds the cell that was asked about. Every other cell has the same step with and without skipping. If no occupied cell is declared empty, a walk that stops at the first occupied cell returns the same step either way, even in a tie or at a cell that's only grazed. `empty_block` may keep state and change its answers.
+- **Joining.** In a walk that joins its runs, a skipped step never comes right after another, even if `empty_block` changes its answers. All the rules above hold too, so the shares add up to exactly `inside`, and a joined run hides no cell that isn't declared empty.
 - **Sums.** `weighted_sum` is exactly the sum of weight times share, over the grid's cells that have a share. It asks for each of those weights once, and for no other.
 - **Refusals.** `Ray(…)` fails exactly when a cell size isn't positive or the ray touches a cell whose index doesn't fit in an Int. `with_edges` fails exactly when the lowest cell is above the highest on some axis. Each error names an axis that has the fault.
 - **Ending.** Making a ray, giving it edges, walking it, `shares` and `weighted_sum` always end, if your own functions do. A walk never panics, unless they do.
@@ -122,11 +145,14 @@ That a greatest common divisor of large numbers is positive, and that a division
 
 ## What's only tested
 - That an empty block is skipped at all, and in one step. A walk that ignored it would meet every claim. The steps are compared with a slow model that merges a plain walk's.
+- That a joined run goes on as far as it should. A walk that ended one early, and gave the next empty cell a step of its own, would meet every claim. The steps are compared with a second slow model, which knows only which cells are empty.
+- That a joined run takes no time for each cell. Rays of 10^15 cells, through 1,000 blocks, have to answer within a test's time limit.
+- That a walk which doesn't join has a separate step for each block.
 - That cells outside the edges count as empty, so that a ray along a low side skips.
 - That the part of a ray outside the grid takes no time. Rays of 10^15 cells that cross, miss or run along a grid have to answer within a test's time limit.
 - That the sums of a grid's halves add up to the whole's. Each of those sums is proved to be exact, but no claim compares them.
 - That `walk_skipping` and `steps_skipping` skip the same runs.
-- That `empty_block` is only asked about cells that the policy reports, and none past the one at which the walk stops.
+- That `empty_block` is only asked about cells that the policy reports, and none past the one at which the walk stops. If it stops at a joined run, that's none past the moment when the run ends.
 - That a failure of `empty_block` or `weight` is passed on.
 - That each face's name goes with its `axis` and `outward`, and that the cell sizes are 1 and the origin is zero if you leave them out.
 - A Fraction's lowest terms, on which `==` relies, its text, and its conversions to and from floats.
