@@ -147,8 +147,9 @@ fn Walker.next_joined<n, E>(edit self, empty_block: fn([Int; n]) -> Block<n>? fa
 
     // This is what `pass_empty` requires, which each importer proves again.
     invariant @is_valid() and @is_same_walk(after_first)
-    invariant @has_moved_on(after_first)
-    invariant @settled_only_declared(after_first)
+
+    // The run only grows, and only by cells that are declared empty.
+    invariant @has_moved_on(after_first) and @settled_only_declared(after_first)
   }
 
   spec after_last = self

@@ -179,9 +179,6 @@ proof fn longer_run_is_a_step<n>(
     new_step(first.cell, first.face, true, first.entry_tick, after.now, first.duration),
   )
   claim after.took_step(before, run)
-
-  unfold first.is_true_of(after.timetable())
-  unfold run.is_true_of(after.timetable())
 }
 
 proof fn same_cells_are_pending<n>(before: Walker<n>, after: Walker<n>) {
