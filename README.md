@@ -118,15 +118,16 @@ On the random rays in bench/main.stet, a step takes 13 to 23 ns, an empty block 
 
 ## What's proved
 These hold in two and three dimensions, with any origin, with or without edges, for `walk`, `walk_skipping` and their lists, whether or not they join their runs. A walk that you stop keeps them as far as it goes.
-- **Shares.** A complete walk's shares add up to exactly `inside`, and none is negative. With `before` and `after`, that makes exactly one. Without edges, `inside` is 1. If it's 0, `before` is 1. Otherwise the first step begins at `before`, each of the others begins when the one before it ends, and none ends after the ray leaves the grid, even if it's skipped. A stretch along a boundary goes to the cell with the higher index, even one that's outside.
+- **Shares.** A complete walk's shares add up to exactly `inside`, which is 1 if the grid has no edges. No share is negative. `before`, `inside` and `after` add up to exactly 1, and if `inside` is 0, `before` is 1. A stretch along a boundary goes to the cell with the higher index, even one that's outside.
+- **No gaps.** Unless `inside` is 0, the first step begins at `before`, and each of the others begins when the one before it ends. None of them ends after the ray leaves the grid, even if it's skipped.
 - **Edges.** No step has a cell outside the edges, and none is given to `visit`, `empty_block` or `weight`. Without skipping, the steps are exactly those that the ray has without edges, less those of cells outside, with the same order, faces, times and shares.
 - **Times.** A step's entry is the first time at which the ray is in or on its cell. Unless the step is skipped, the ray is still there at its exit.
 - **Faces.** A step's face has the `axis` and `outward` of the wall that the ray is entering by. If there are several, it's the one on the last axis.
 - **Cells.** Without skipping, each policy reports exactly the grid's cells that the table above gives it, once each. So under `:all_touched` the reversed ray has the same cells, under `:staircase` each step comes through its face from the cell before, and under `:diagonal` no share is 0.
 - **Order.** Cells come in order of entry. Those entered at the same moment go by z, then y, then x, each the way that the ray runs, or upward if it doesn't move on that axis.
-- **Stopping.** Once `visit` says to stop or fails, it isn't called again. The walk returns the step at which it said to stop.
-- **Skipping.** A cell is declared empty if it's in a block that `empty_block` gave during the walk, and that holds the cell that was asked about. Every other cell has the same step with and without skipping. If no occupied cell is declared empty, a walk that stops at the first occupied cell returns the same step either way, even in a tie or at a cell that's only grazed. `empty_block` may keep state and change its answers.
-- **Joining.** In a walk that joins its runs, a skipped step never comes right after another, even if `empty_block` changes its answers. All the rules above hold too, so the shares add up to exactly `inside`, and a joined run hides no cell that isn't declared empty.
+- **Stopping.** Once `visit` says to stop, it isn't called again, and the walk returns that step. A failure of `visit` ends the walk too, but that's only tested.
+- **Skipping.** A cell that isn't declared empty has the same step with and without skipping. So if no occupied cell is declared empty, skipping never changes the first hit, even in a tie or at a cell that's only grazed. A cell is declared empty if it's in any block that `empty_block` gave during the walk, leaving out blocks that don't hold the cell that was asked about. `empty_block` may keep state and change its answers.
+- **Joining.** A joined run hides only cells that are declared empty, and never comes right after another run, even if `empty_block` changes its answers. That a run goes on as far as it should is only tested.
 - **Sums.** `weighted_sum` is exactly the sum of weight times share, over the grid's cells that have a share. It asks for each of those weights once, and for no other.
 - **Refusals.** `Ray(…)` fails exactly when a cell size isn't positive or the ray touches a cell whose index doesn't fit in an Int. `with_edges` fails exactly when the lowest cell is above the highest on some axis. Each error names an axis that has the fault.
 - **Ending.** Making a ray, giving it edges, walking it, `shares` and `weighted_sum` always end, if your own functions do. A walk never panics, unless they do.
@@ -135,10 +136,10 @@ These hold in two and three dimensions, with any origin, with or without edges, 
 The claims are in gridray.stet and proved.stet. geometry.stet says what "in a cell" means, and proofs/timetable.stet defines each policy's cells and their order.
 
 ### Where the proofs stop
-- The claims see `empty_block`'s answers as the walker notes them. That it notes them faithfully is proved for a function that changes nothing. The same code runs for any other.
-- The claims see the calls of `visit`, `empty_block` and `weight` that go through the helpers `show`, `ask` and `weigh`. A call that went around those, or a second one inside them, would only be caught by tests.
-- The proofs about a walk's steps and about sums assume that your functions don't start another walk or sum. Doing that is fine, as for a shadow ray, and a walk inside `visit` is tested. But `stet check` refuses it in this project's own demo and benchmark.
-- That nothing panics is proved for functions that look their answers up in any table and don't fail. It leaves out running out of memory, or of stack in the package `big`, whose own claims are assumed.
+- That each block which counts as declared really came from `empty_block` is proved only if that function changes nothing. The same code runs for one that keeps state, such as a cache.
+- Your functions are called through three one-line helpers, `show`, `ask` and `weigh`, and the proofs count the calls of those. Only tests would catch code that went around a helper, or a helper that called your function twice or hid its failure.
+- The proofs about steps and sums assume that your functions don't start another walk or sum. Your program may still do that, as for a shadow ray, and a walk inside `visit` is tested. `stet check` refuses it only in this project's own demo and benchmark.
+- That nothing panics is proved for functions that just look their answers up in a table, whatever it holds, and don't fail. It doesn't cover running out of memory, or out of stack in the package `big`. That package's own claims are assumed.
 
 ## What's checked at run time
 That a greatest common divisor of large numbers is positive, and that a division by a common factor leaves no remainder, are checked on every call. It's proved that only those checks could panic in `Ray(…)`, `with_edges`, `shares`, `weighted_sum`, or a step's `entry`, `exit` and `share`.
@@ -149,11 +150,11 @@ That a greatest common divisor of large numbers is positive, and that a division
 - That a joined run takes no time for each cell. Rays of 10^15 cells, through 1,000 blocks, have to answer within a test's time limit.
 - That a walk which doesn't join has a separate step for each block.
 - That cells outside the edges count as empty, so that a ray along a low side skips.
-- That the part of a ray outside the grid takes no time. Rays of 10^15 cells that cross, miss or run along a grid have to answer within a test's time limit.
+- That the part of a ray outside the grid takes no time. Rays of 10^15 cells that cross, miss or run along a grid have to answer within a test's time limit. But under `:all_touched`, a ray along a high side takes a step for each of the grid's cells that it grazes, even if they're declared empty.
 - That the sums of a grid's halves add up to the whole's. Each of those sums is proved to be exact, but no claim compares them.
 - That `walk_skipping` and `steps_skipping` skip the same runs.
 - That `empty_block` is only asked about cells that the policy reports, and none past the one at which the walk stops. If it stops at a joined run, that's none past the moment when the run ends.
-- That a failure of `empty_block` or `weight` is passed on.
+- That a failure of `visit`, `empty_block` or `weight` ends the walk or the sum, and is passed on.
 - That each face's name goes with its `axis` and `outward`, and that the cell sizes are 1 and the origin is zero if you leave them out.
 - A Fraction's lowest terms, on which `==` relies, its text, and its conversions to and from floats.
 
