@@ -22,3 +22,23 @@ None of these breaks a stated rule, but each could hurt a user.
 - The README said that long rays along a grid are tested to take no time. That test leaves out the first case above.
 
 I've corrected both in README.md.
+
+## 2027-01-06, a second look, at how programs use it
+**No bug found.**
+
+### What I tried
+The first review covered the geometry and the fractions, so I looked elsewhere, again through programs that aren't committed.
+- **Before and after joining.** 30,000 skipping walks that don't join gave the same steps, and asked for the same blocks, as at e1e0951. `walk`, `walk_skipping` and their lists each run within 1% of the instructions that they did then.
+- **A ray cut in two.** On 100,000 solid rays, most of them cut on a boundary, the parts' sums matched the whole's. So did their cells, except under `:staircase` (case 1 below).
+- **Huge fractions.** Rays built to go through a corner at 1/3, from ratios of Fibonacci numbers, entered all seven new cells at that time, and their shares added up to 1. That took 0.05 s with numbers of 10,000 bits, and 4 s with 100,000.
+- **JavaScript.** 6,000 skipping walks and sums gave the same output as a native build, with raw floats, indexes near 2^53 and the ends of Int, and the smallest Int as a weight.
+- **Tasks, threads and memory.** Rays that tasks or threads shared gave the same answers as in a plain loop. A million rays, whose walks often stopped or failed partway, took no more memory than 10,000 did.
+- **Importers.** The README's example passes `stet release`. `stet prove` passes for functions that recurse, loop, index a table, fail, keep a cache, print or start a joined walk of their own, and under `must only panic explicitly`.
+- **Misuse.** The compiler refuses `<` or `sorted` on fractions, `==` on steps, and changing a ray during its own walk. A ray of one or four axes panics at its `require`. None gave a wrong answer.
+
+### For the owner to decide
+None of these breaks a stated rule, but each could hurt a user. The first review's three are still open.
+1. **Under `:staircase`, a path that's cut at a corner slips between two walls.** The ray from (1/2, 1/2) to (3/2, 3/2) passes [1, 0]. Its halves, which meet at (1, 1), give only [0, 0] and [1, 1]. So a bullet that moves by one ray each frame can get between walls at [1, 0] and [0, 1]. That follows from the rule on endpoints in NOTES.md, but the README says only that `:diagonal` slips through. `:all_touched` doesn't slip. Should the README warn of it?
+2. **`empty_block` and `visit` can't share a cache in a variable.** If the first calls `loaded.add(cell)` and the second `loaded.has(cell)`, the compiler refuses the walk with `edit-overlap`. A world that loads its chunks on demand needs just that, and the README says that `empty_block` may keep a cache. It works if the cache is behind a port. Should the README show that, or the walk pass state to both?
+3. **A limit on distance in `visit` doesn't bound a joined walk.** Declare every chunk of 16 empty, and stop at the first step whose x is over 1,000. The ray from (1/2, 1/2) to (10^9, 1/2) stops at [1008, 0] in 0.01 ms. With joining, it takes 4 s and returns none. The README does say that `visit` can't stop a run partway. Should it advise a shorter ray, or edges?
+4. **A program that says `must not panic` can't be released with the package.** For one that only makes a ray, calls `walk` and prints the hit, `stet prove` says that "`walk` may panic", among other things, and that a release would reject it. Someone who read "A walk never panics" in the README might expect otherwise. Should it say so?
