@@ -1,4 +1,4 @@
-import gridray { Block, Fraction, Ray, Shares, Step }
+import gridray { Block, Corners, Fraction, Ray, Shares, Step }
 
 // A point whose coordinates are these numbers divided by `denominator`.
 pub fn point<n>(numerators: [Int; n], denominator: Int = 1) -> [Fraction; n] {
@@ -20,6 +20,36 @@ pub fn cells<n>(steps: [Step<n>]) -> List<[Int; n]> { steps.map(step => step.cel
 // Gives each step as its cell, its face, its entry time and its share.
 pub fn describe<n>(steps: [Step<n>]) -> List<Text> {
   steps.map(step => "{step.cell} {step.face?.name else "inside"} {step.entry()} +{step.share()}")
+}
+
+// Describes the steps, and marks those that are skipped.
+pub fn describe_runs<n>(steps: [Step<n>]) -> List<Text> {
+  steps.map(step => (if step.is_skipped { "run " } else { "" }) + describe([step])[0])
+}
+
+// Describes a complete walk that skips, whose list has to be the same.
+pub fn describe_walk<n>(
+  beam: Ray<n>,
+  corners: Corners,
+  empty_block: fn([Int; n]) -> Block<n>?,
+  join_runs: Bool,
+) -> List<Text> {
+  var steps = List<Step<n>>()
+  _ = beam.walk_skipping(corners, empty_block, step => {
+    steps.push(step)
+    :go_on
+  }, join_runs)
+
+  described = describe_runs(steps)
+  expect describe_runs(beam.steps_skipping(corners, empty_block, join_runs)) == described
+  described
+}
+
+pub fn chunk(cell: [Int; 2]) -> Block<2> { Block.around(cell, [4, 4]) }
+
+// Declares each chunk empty, unless it holds one of these cells.
+pub fn chunk_without(occupied: [[Int; 2]], cell: [Int; 2]) -> Block<2>? {
+  if occupied.any(other => chunk(cell).has(other)) { none } else { chunk(cell) }
 }
 
 pub data Scene<n> {

@@ -1,33 +1,12 @@
 import gridray { Block, Corners, Fraction, Ray, Step }
 import random
 import ./helpers {
-  Near, NearEdges, Scene, describe, each_small_scene, each_small_scene_with_edges, near_scene,
-  near_scene_with_edges, ray,
+  Near, NearEdges, Scene, chunk, chunk_without, describe_runs, describe_walk, each_small_scene,
+  each_small_scene_with_edges, near_scene, near_scene_with_edges, ray,
 }
 
-// Describes the steps, and marks those that are skipped.
-fn describe_runs<n>(steps: [Step<n>]) -> List<Text> {
-  steps.map(step => (if step.is_skipped { "run " } else { "" }) + describe([step])[0])
-}
-
-// Describes a complete walk that joins its runs, whose list has to be the same.
 fn joined<n>(beam: Ray<n>, corners: Corners, empty_block: fn([Int; n]) -> Block<n>?) -> List<Text> {
-  var steps = List<Step<n>>()
-  _ = beam.walk_skipping(corners, empty_block, step => {
-    steps.push(step)
-    :go_on
-  }, join_runs: true)
-
-  described = describe_runs(steps)
-  expect describe_runs(beam.steps_skipping(corners, empty_block, join_runs: true)) == described
-  described
-}
-
-fn chunk(cell: [Int; 2]) -> Block<2> { Block.around(cell, [4, 4]) }
-
-// Declares each chunk empty, unless it holds one of these cells.
-fn chunk_without(occupied: [[Int; 2]], cell: [Int; 2]) -> Block<2>? {
-  if occupied.any(other => chunk(cell).has(other)) { none } else { chunk(cell) }
+  describe_walk(beam, corners, empty_block, join_runs: true)
 }
 
 test "the runs through neighboring chunks are joined, but only if I ask" {
