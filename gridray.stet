@@ -183,6 +183,7 @@ pub inline fn Ray.walk_skipping<n, E>(
     if step.is_skipped { is_declared(step.cell) }
   }
 
+  claim before show<n>(step, _) { step.has_length_if_skipped(@timetable) }
   claim before show<n>(step, _) {
     not (join_runs and step.is_skipped and has_just_shown_a_run<n>())
   }
@@ -271,6 +272,10 @@ pub inline fn Ray.steps_skipping<n, E>(
   }
 
   claim if succeeds {
+    every step in result { step.has_length_if_skipped(@timetable) }
+  }
+
+  claim if succeeds {
     every cell: [Int; n] {
       if @timetable.counts(corners, cell) { reports(result, cell) or is_declared(cell) }
     }
@@ -297,6 +302,7 @@ pub inline fn Ray.steps_skipping<n, E>(
       earlier.duration.value() == walker.duration()
         and earlier.ticks() >= 0
         and earlier.is_true_of(@timetable)
+        and earlier.has_length_if_skipped(@timetable)
         and @timetable.counts(corners, earlier.cell)
     }
 

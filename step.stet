@@ -77,6 +77,11 @@ internal spec fn Step.is_true_of<n>(self, timetable: Timetable<n>) -> Bool {
     and is_face_entered(@face, timetable, @cell, @entry_tick.value())
 }
 
+// Whether a run stands for some of the ray's length. It has a share, unless it's along a high side.
+internal spec fn Step.has_length_if_skipped<n>(self, timetable: Timetable<n>) -> Bool {
+  not @is_skipped or @ticks() > 0 or timetable.runs_along_high_side(@cell, @entry_tick.value())
+}
+
 // Whether, of the cell's walls that the ray reaches at this tick, the face is the one on the last
 // axis.
 internal spec fn is_face_entered<n>(

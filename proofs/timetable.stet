@@ -533,6 +533,22 @@ pub spec fn Timetable.is_level_with_grid<n>(self, corners: Corners) -> Bool {
   }
 }
 
+// Whether the ray lies on the grid's high side on this axis.
+pub spec fn Timetable.is_on_high_side<n>(self, index: Int) -> Bool {
+  require 0 <= index < n
+
+  axis = @axes[index]
+  axis.direction == 0 and axis.starts_on_boundary and axis.first_cell == @edges.high[index] + 1
+}
+
+// Whether the ray lies on a high side, and is still on this cell after it has moved on from `tick`.
+pub spec fn Timetable.runs_along_high_side<n>(self, cell: [Int; n], tick: Int) -> Bool {
+  (any index in 0..n { @is_on_high_side(index) })
+    and (any axis in @axes { axis.direction != 0 })
+    and tick < @duration.value()
+    and @holds(cell, tick + 1)
+}
+
 pub spec fn Timetable.has_share<n>(self) -> Bool {
   opaque
   @arrival.value() < @departure.value() and @is_level_with_grid(:diagonal)

@@ -108,6 +108,7 @@ spec fn Walker.has_only_waited<n>(self, before: Walker<n>) -> Bool {
 // pending only by being reported or skipped, and never starts again.
 pub spec fn Walker.took_step<n>(self, before: Walker<n>, step: Step<n>) -> Bool {
   step.is_true_of(@timetable())
+    and step.has_length_if_skipped(@timetable())
     and step.duration.value() == @duration()
     and step.entry_tick.value() <= step.exit_tick.value() == @now.value()
     and (if @timetable().has_share() {

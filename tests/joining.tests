@@ -160,9 +160,9 @@ fn joined_by_model<n>(
   // Whether a cell is only grazed doesn't depend on the edges.
   plain = Scene { ..scene, edges: none }.ray().steps(corners)
   var merged = List<Merged<n>>()
-  for index, step in plain {
+  for step in plain {
     if not scene.has(step.cell) { continue }
-    is_grazed = plain.get(index + 1)?.entry() == step.entry()
+    is_grazed = step.share() == Fraction(0)
     is_clear = is_empty(step.cell)
       and (is_grazed or cells_across(scene, corners, step.cell).all(cell => is_empty(cell)))
 

@@ -188,9 +188,9 @@ fn merged_steps<n>(
   // Whether a cell is only grazed doesn't depend on the edges.
   plain = Scene { ..scene, edges: none }.ray().steps(corners)
   var merged = List<([Int; n], Face?, Fraction, Bool)>(), resumes_at = Fraction(0)
-  for index, step in plain {
+  for step in plain {
     if step.entry().is_less(resumes_at) or not scene.has(step.cell) { continue }
-    is_grazed = plain.get(index + 1)?.entry() == step.entry()
+    is_grazed = step.share() == Fraction(0)
     run_end = if is_grazed { none } else { end_of_run(scene, corners, step, empty_block) }
     merged.push((step.cell, step.face, step.entry(), run_end is not none))
     resumes_at = run_end else resumes_at
