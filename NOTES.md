@@ -12,11 +12,13 @@ None.
 6. None of my functions is ever given a cell outside the edges, and no step has one.
 7. Edges change nothing inside them. A walk has exactly the steps that it would have without edges, less those of cells outside.
 8. A walk joins its runs only if I ask it to. One that doesn't join has a step for each block, and isn't slowed by joining.
+9. Except along a high side, every skipped step has a share above 0.
 
 ## Other rules
 - A stretch of ray that lies on the boundary between cells gives all of its share to the cell with the higher index, whichever way the ray runs, and even if that cell is outside the edges.
 - A ray of no length has a share of 1, in the cell that holds the point.
 - A walk that skips blocks is complete. A skipped run is one step with the share of the whole run.
+- A cell that has no share, and that the ray touches at only one point, never begins a run.
 - Where the ray enters a cell through an edge or a corner, the face is that of the last axis crossed, in the order x, y, z.
 - A ray that starts on a boundary begins in the cell that it moves into, and enters it by that face at time 0. Only `:all_touched` reports the cell behind it, or the cell past an end that's on a boundary.
 - Cells that are only grazed come before the cell that the ray moves into at that moment. They go in order of z, then y, then x, each the way that the ray runs, or upward if it doesn't move on that axis. So around a corner, the one across x comes first, then the one across y.

@@ -249,7 +249,10 @@ inline fn Walker.next_crossed<n, E>(
 
   proof cursor_is_inside(self)
   cell = @cursor.cell
-  is_skipped = @skip_empty(empty_block)
+
+  // A cell that's entered at the ray's end is only grazed, so it can't begin a run. That's tested
+  // second so that a cell with no block doesn't pay for it.
+  is_skipped = @skip_empty(empty_block) and @now.is_less(@cursor.timetable.duration)
   exit = @cursor.next_exit()
   step = new_step(cell, @face(@contact.crossed), is_skipped, @now, exit, @cursor.timetable.duration)
   proof cursor_step_is_true(old self, step)
