@@ -90,6 +90,39 @@ pub fn each_small_scene_with_edges<n, E>(halves: [Int], check: fn(Scene<n>) fail
 
 pub fn Scene.has<n>(self, cell: [Int; n]) -> Bool { @edges?.has(cell) else true }
 
+// Whether the whole ray is on the low wall of the cells that have this index on this axis.
+pub fn Scene.lies_on<n>(self, axis: Int, index: Int) -> Bool {
+  @from[axis] == @to[axis] and @from[axis] == @wall(axis, index)
+}
+
+fn Scene.wall<n>(self, axis: Int, index: Int) -> Fraction {
+  Fraction(index).mul(@cell_size[axis]).add(@origin[axis])
+}
+
+// The same ray, flattened onto the grid's high side on this axis.
+pub fn Scene.onto_high_side<n>(self, axis: Int) -> Scene<n> {
+  edges = @edges else panic("it has edges")
+  var scene = self
+  scene.from[axis] = @wall(axis, edges.high[axis] + 1)
+  scene.to[axis] = scene.from[axis]
+  scene
+}
+
+// The cells that the ray crosses, each with its entry time. If it runs along a high side, those are
+// outside, so this gives the ones that are just across that side.
+pub fn Scene.course<n>(self, corners: Corners) -> List<([Int; n], Fraction)> {
+  Scene { ..self, edges: none }.ray().steps(:diagonal).map(step => {
+    var cell = step.cell
+    if corners is :all_touched and @from != @to and @edges is some(edges) {
+      for axis in 0..n {
+        if @lies_on(axis, edges.high[axis] + 1) { cell[axis] -= 1 }
+      }
+    }
+
+    (cell, step.entry())
+  })
+}
+
 pub type Positive = Int where it > 0
 pub type FewCells = Int where -4 <= it <= 4
 

@@ -157,29 +157,28 @@ fn joined_by_model<n>(
   corners: Corners,
   is_empty: fn([Int; n]) -> Bool,
 ) -> List<Text> {
-  // Whether a cell is only grazed doesn't depend on the edges.
-  plain = Scene { ..scene, edges: none }.ray().steps(corners)
+  course = scene.course(corners)
   var merged = List<Merged<n>>()
-  for step in plain {
-    if not scene.has(step.cell) { continue }
-    is_grazed = step.share() == Fraction(0)
+  for step in scene.ray().steps(corners) {
+    is_grazed = not course.has((step.cell, step.entry()))
     is_clear = is_empty(step.cell)
       and (is_grazed or cells_across(scene, corners, step.cell).all(cell => is_empty(cell)))
 
     if is_clear and merged.last()?.is_run == true {
-      merged[merged.size - 1].exit = step.exit()
+      edit run = merged[merged.size - 1]
+      run.share = run.share.add(step.share())
     } else {
-      merged.push(Merged { first: step, exit: step.exit(), is_run: is_clear and not is_grazed })
+      merged.push(Merged { first: step, share: step.share(), is_run: is_clear and not is_grazed })
     }
   }
 
-  merged.map(Merged { first, exit, is_run } => {
+  merged.map(Merged { first, share, is_run } => {
     start = "{first.cell} {first.face?.name else "inside"} {first.entry()}"
-    "{if is_run { "run " } else { "" }}{start} +{exit.sub(first.entry())}"
+    "{if is_run { "run " } else { "" }}{start} +{share}"
   })
 }
 
-data Merged<n> { first: Step<n>, exit: Fraction, is_run: Bool }
+data Merged<n> { first: Step<n>, share: Fraction, is_run: Bool }
 
 // The grid's cells that the policy reports along with this one, since the ray lies on their walls.
 fn cells_across<n>(scene: Scene<n>, corners: Corners, cell: [Int; n]) -> List<[Int; n]> {
@@ -187,8 +186,7 @@ fn cells_across<n>(scene: Scene<n>, corners: Corners, cell: [Int; n]) -> List<[I
 
   var found: List<[Int; n]> = [cell]
   for axis in 0..n {
-    position = scene.from[axis].sub(scene.origin[axis]).div(scene.cell_size[axis])
-    if scene.from[axis] != scene.to[axis] or position != Fraction(cell[axis]) { continue }
+    if not scene.lies_on(axis, cell[axis]) { continue }
     for other in copy found {
       var below = other
       below[axis] -= 1
@@ -227,7 +225,8 @@ fn expect_runs_joined<n>(scene: Scene<n>, edit rng: random.Rng) {
 }
 
 // Stops at each step in turn. By then the walk has only asked about cells that the policy reports,
-// and that are entered by the end of that step.
+// and that are entered by the end of that step. A run ends when the next step begins, which is
+// after its exit if it's along a high side.
 fn expect_no_question_past_a_run<n>(beam: Ray<n>, corners: Corners, blocks: [Block<n>]) {
   plain = beam.steps(corners)
   steps = beam.steps_skipping(
@@ -236,8 +235,13 @@ fn expect_no_question_past_a_run<n>(beam: Ray<n>, corners: Corners, blocks: [Blo
     join_runs: true,
   )
 
-  for last in steps {
-    end = if last.is_skipped { last.exit() } else { last.entry() }
+  for index, last in steps {
+    end = if last.is_skipped {
+      steps.get(index + 1)?.entry() else Fraction(1)
+    } else {
+      last.entry()
+    }
+
     hit = beam.walk_skipping(
       corners,
       cell => {
@@ -278,4 +282,16 @@ test "joined runs match the model on rays with any fractions" (
   expect_runs_joined(near_scene_with_edges(flat), edit rng)
   expect_runs_joined(near_scene_with_edges(solid), edit rng)
   expect_runs_joined(near_scene(endless), edit rng)
+}
+
+test "joined runs match the model along a high side, on rays with any fractions" (
+  flat: [NearEdges; 2],
+  solid: [NearEdges; 3],
+  seed: u64,
+) {
+  var rng = random.new(seed)
+  expect_runs_joined(near_scene_with_edges(flat).onto_high_side(rng.below(2)), edit rng)
+  on_side = near_scene_with_edges(solid).onto_high_side(rng.below(3))
+  expect_runs_joined(on_side, edit rng)
+  expect_runs_joined(on_side.onto_high_side(rng.below(3)), edit rng)
 }

@@ -185,12 +185,11 @@ fn merged_steps<n>(
   corners: Corners,
   empty_block: fn([Int; n]) -> Block<n>?,
 ) -> List<([Int; n], Face?, Fraction, Bool)> {
-  // Whether a cell is only grazed doesn't depend on the edges.
-  plain = Scene { ..scene, edges: none }.ray().steps(corners)
+  course = scene.course(corners)
   var merged = List<([Int; n], Face?, Fraction, Bool)>(), resumes_at = Fraction(0)
-  for step in plain {
-    if step.entry().is_less(resumes_at) or not scene.has(step.cell) { continue }
-    is_grazed = step.share() == Fraction(0)
+  for step in scene.ray().steps(corners) {
+    if step.entry().is_less(resumes_at) { continue }
+    is_grazed = not course.has((step.cell, step.entry()))
     run_end = if is_grazed { none } else { end_of_run(scene, corners, step, empty_block) }
     merged.push((step.cell, step.face, step.entry(), run_end is not none))
     resumes_at = run_end else resumes_at
@@ -210,26 +209,22 @@ fn end_of_run<n>(
 ) -> Fraction? {
   var offsets: List<[Int; n]> = [[0; n]]
   for axis in 0..n {
-    position = scene.from[axis].sub(scene.origin[axis]).div(scene.cell_size[axis])
-    if corners is :all_touched
-        and scene.from[axis] == scene.to[axis]
-        and position == Fraction(first.cell[axis]) {
+    if corners is :all_touched and scene.lies_on(axis, first.cell[axis]) {
       var down = [0; n]
       down[axis] = -1
       offsets += offsets.map(offset => moved(offset, down))
     }
   }
 
-  endless = Scene { ..scene, edges: none }.ray()
-  ahead = endless.steps(:diagonal).filter(step => first.entry().is_less(step.entry()))
-  var end = ahead.first_where(step => not scene.has(step.cell))?.entry() else Fraction(1)
+  ahead = scene.course(corners).filter(((_, entry)) => first.entry().is_less(entry))
+  var end = ahead.first_where(((cell, _)) => not scene.has(cell))?.1 else Fraction(1)
   for offset in offsets {
     if not scene.has(moved(first.cell, offset)) { continue }
     block = try empty_block(moved(first.cell, offset))
     if not block.has(moved(first.cell, offset)) { return none }
-    if ahead.first_where(step => not block.has(moved(step.cell, offset))) is some(outside)
-        and outside.entry().is_less(end) {
-      end = outside.entry()
+    if ahead.first_where(((cell, _)) => not block.has(moved(cell, offset))) is some((_, entry))
+        and entry.is_less(end) {
+      end = entry
     }
   }
 
@@ -370,4 +365,47 @@ test "skipping keeps all its rules within edges, on rays with any fractions" (
   var rng = random.new(seed)
   expect_skipping_within_edges(near_scene_with_edges(flat), edit rng)
   expect_skipping_within_edges(near_scene_with_edges(solid), edit rng)
+}
+
+test "skipping keeps all its rules along a high side, on rays with any fractions" (
+  flat: [NearEdges; 2],
+  solid: [NearEdges; 3],
+  seed: u64,
+) {
+  var rng = random.new(seed)
+  expect_skipping_within_edges(near_scene_with_edges(flat).onto_high_side(rng.below(2)), edit rng)
+  on_side = near_scene_with_edges(solid).onto_high_side(rng.below(3))
+  expect_skipping_within_edges(on_side, edit rng)
+  expect_skipping_within_edges(on_side.onto_high_side(rng.below(3)), edit rng)
+}
+
+// However long the ray is, it can only graze the cells around the two ends of its run.
+fn expect_one_run_at_most<n>(scene: Scene<n>, grid: Block<n>) {
+  beam = Scene { ..scene, edges: grid }.ray()
+  for (corners, join_runs) in ways_to_skip() {
+    var runs = 0, steps = 0
+    _ = beam.walk_skipping(
+      corners,
+      _ => grid,
+      step => {
+        runs += Int(step.is_skipped)
+        steps += 1
+        expect runs <= 1 and steps <= 2 << n
+        :go_on
+      },
+      join_runs,
+    )
+  }
+}
+
+test "every ray crosses a huge empty grid in a few steps, even along its sides and edges" {
+  far = 1_000_000_000_000_000
+  halves = [-far, 0, 1, far, 2 * far, 3 * far]
+  each_small_scene<2>(halves, scene => {
+    expect_one_run_at_most(scene, Block { low: [0; 2], high: [far - 1; 2] })
+  })
+
+  each_small_scene<3>(halves, scene => {
+    expect_one_run_at_most(scene, Block { low: [0; 3], high: [far - 1; 3] })
+  })
 }
