@@ -14,7 +14,13 @@ pub type AxisSet = Int where 0 <= it < 8
 pub fn has_axis(axes: AxisSet, index: Int) -> Bool { (axes & (1 << index)) != 0 }
 
 // The boundaries that the ray is on at one moment.
-pub data Contact { crossed: AxisSet, lies_on: AxisSet, is_start: Bool }
+pub data Contact {
+  crossed: AxisSet,
+  lies_on: AxisSet,
+  // Those of `lies_on` where the ray runs along one of the grid's high sides.
+  high_sides: AxisSet,
+  is_start: Bool,
+}
 
 // Whether the ray is on one face at most, in mid-flight, so that no cell is grazed.
 pub inline fn Contact.is_plain(self) -> Bool {

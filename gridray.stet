@@ -161,7 +161,8 @@ pub inline fn Ray.walk<n, E>(self, corners: Corners, visit: fn(Step<n>) -> Next 
 // that holds that cell, or none if it knows of none. A block that doesn't hold the cell is ignored,
 // and one that reaches past the grid's edges is cut off at them. `visit` gets the same steps as in
 // `walk`, except that each run through a block becomes one step that `is_skipped`. It may still get
-// some empty cells, such as those that the ray grazes.
+// some empty cells, such as those that the ray grazes at a point. A run has a share above 0, unless
+// it's along one of the grid's high sides, where the ray is outside.
 //
 // With `join_runs`, a run goes on for as long as the ray passes from one empty block straight into
 // another, and `empty_block` has a block for each cell that the policy reports between them. To

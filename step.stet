@@ -48,7 +48,9 @@ pub fn Step.entry<n>(self) -> Fraction {
   ratio(@entry_tick, @duration)
 }
 
-// The time at which the ray leaves the cell or ends, which is the next step's entry.
+// The entry plus the share. That's the next step's entry, unless the ray runs along one of the
+// grid's high sides. There no step has a share, so even a run exits as it enters, and the next step
+// may come later.
 pub fn Step.exit<n>(self) -> Fraction {
   claim result.is_ratio(@exit_tick.value(), @duration.value())
 
@@ -79,7 +81,7 @@ internal spec fn Step.is_true_of<n>(self, timetable: Timetable<n>) -> Bool {
 
 // Whether a run stands for some of the ray's length. It has a share, unless it's along a high side.
 internal spec fn Step.has_length_if_skipped<n>(self, timetable: Timetable<n>) -> Bool {
-  not @is_skipped or @ticks() > 0 or timetable.runs_along_high_side(@cell, @entry_tick.value())
+  not @is_skipped or @ticks() > 0 or timetable.slides_along(@cell, @entry_tick.value())
 }
 
 // Whether, of the cell's walls that the ray reaches at this tick, the face is the one on the last

@@ -221,6 +221,18 @@ pub fn Timetable.is_in_line<n>(self, corners: Corners) -> Bool {
   true
 }
 
+// Whether the ray has some length, and all of it is on the grid's high side on this axis.
+pub fn Timetable.runs_along_high_side<n>(self, index: Int) -> Bool {
+  require 0 <= index < n
+  claim result == (@is_on_high_side(index) and @has_length())
+
+  axis = @axes[index]
+  axis.direction == 0
+    and axis.starts_on_boundary
+    and axis.first_cell - 1 == @edges.high[index]
+    and @axes.any(other => other.direction != 0)
+}
+
 // Whether the grid's cells have any share of the ray. If so, it's from the arrival to the
 // departure.
 pub fn Timetable.enters_grid<n>(self) -> Bool {

@@ -67,19 +67,22 @@ pub fn Walker.new<n>(timetable: Timetable<n>, corners: Corners) -> Walker<n> {
 fn first_contact<n>(timetable: Timetable<n>) -> Contact {
   require 2 <= n <= 3
   claim result.is_start and result.crossed < 1 << n and result.lies_on < 1 << n
+  claim result.high_sides < 1 << n
   claim every index, axis in timetable.axes {
     has_axis(result.crossed, index) == (axis.direction != 0 and axis.starts_on_boundary)
       and has_axis(result.lies_on, index) == (axis.direction == 0 and axis.starts_on_boundary)
+      and has_axis(result.high_sides, index) == timetable.runs_along_high_side(index)
   }
 
-  var crossed = 0, lies_on = 0
+  var crossed = 0, lies_on = 0, high_sides = 0
   for index, axis in timetable.axes {
     if axis.starts_on_boundary {
       if axis.direction == 0 { lies_on |= 1 << index } else { crossed |= 1 << index }
+      if timetable.runs_along_high_side(index) { high_sides |= 1 << index }
     }
   }
 
-  Contact { crossed, lies_on, is_start: true }
+  Contact { crossed, lies_on, high_sides, is_start: true }
 }
 
 // Moves from the ray's start, which is outside the grid, to the moment at which it arrives.
@@ -155,7 +158,7 @@ fn Walker.next_joined<n, E>(edit self, empty_block: fn([Int; n]) -> Block<n>? fa
   spec after_last = self
   @is_after_run = true
   proof same_cells_are_pending(after_last, self)
-  run = new_step(first.cell, first.face, true, first.entry_tick, @now, first.duration)
+  run = @run_from(first)
   proof longer_run_is_a_step(old self, after_first, self, first, run)
 
   run
@@ -175,12 +178,20 @@ fn Walker.pass_empty<n, E>(edit self, empty_block: fn([Int; n]) -> Block<n>? fai
   // A cell that's grazed between two blocks may be the first hit, so it has to be empty too.
   behind = @behind
   if @next_grazed() is some(grazed) {
-    if declared_block(grazed.cell, empty_block) is not none { return true }
-    @behind = behind
+    is_empty = if @is_along_side() {
+      @skip_along_side(grazed.cell, empty_block)
+    } else {
+      declared_block(grazed.cell, empty_block) is not none
+    }
+
+    if not is_empty { @behind = behind }
+    return is_empty
+  }
+
+  if not @cursor.timetable.edges.has(@cursor.cell) or not @skip_empty(@cursor.cell, empty_block) {
     return false
   }
 
-  if not @cursor.timetable.edges.has(@cursor.cell) or not @skip_empty(empty_block) { return false }
   @leave_cell(@cursor.next_exit())
 
   true
@@ -203,7 +214,11 @@ pub inline fn Walker.next<n, E>(
     decreases @steps_left()
     invariant @is_valid() and @has_only_waited(old self)
 
-    if @behind != 0 and @next_grazed() is some(step) { return step }
+    if @behind != 0 and @next_grazed() is some(step) {
+      if not @is_along_side() or not @skip_along_side(step.cell, empty_block) { return step }
+      return @run_from(step)
+    }
+
     if not @has_edges or @cursor.timetable.edges.has(@cursor.cell) {
       return @next_crossed(empty_block)
     }
@@ -212,6 +227,31 @@ pub inline fn Walker.next<n, E>(
   }
 
   none
+}
+
+// Whether the ray goes on along the cell that was just grazed, on a high side. That cell is the one
+// across the side from the cursor's, and is the last of the grid's to be reported at `now`.
+inline fn Walker.is_along_side<n>(self) -> Bool {
+  @behind + 1 == @contact.high_sides and @now.is_less(@cursor.timetable.duration)
+}
+
+// Moves past the empty run that begins at that cell, or returns false if there's none.
+inline fn Walker.skip_along_side<n, E>(
+  edit self,
+  first: [Int; n],
+  empty_block: fn([Int; n]) -> Block<n>? fails E,
+) -> Bool fails E {
+  if not @skip_empty(first, empty_block) { return false }
+  @behind = 0
+  @leave_cell(@cursor.next_exit())
+
+  true
+}
+
+// The run from this step until `now`. One along a high side has no share, so it exits as it enters.
+inline fn Walker.run_from<n>(self, first: Step<n>) -> Step<n> {
+  exit = if @cursor.timetable.enters_grid() { @now } else { first.entry_tick }
+  new_step(first.cell, first.face, true, first.entry_tick, exit, first.duration)
 }
 
 // The cursor is outside the grid if the ray has left it, or lies on one of its high sides. There it
@@ -252,7 +292,7 @@ inline fn Walker.next_crossed<n, E>(
 
   // A cell that's entered at the ray's end is only grazed, so it can't begin a run. That's tested
   // second so that a cell with no block doesn't pay for it.
-  is_skipped = @skip_empty(empty_block) and @now.is_less(@cursor.timetable.duration)
+  is_skipped = @skip_empty(cell, empty_block) and @now.is_less(@cursor.timetable.duration)
   exit = @cursor.next_exit()
   step = new_step(cell, @face(@contact.crossed), is_skipped, @now, exit, @cursor.timetable.duration)
   proof cursor_step_is_true(old self, step)
@@ -262,10 +302,13 @@ inline fn Walker.next_crossed<n, E>(
   step
 }
 
-// Moves the cursor to the last cell of the empty run that it's in, or returns false if there's
-// none.
-inline fn Walker.skip_empty<n, E>(edit self, empty_block: fn([Int; n]) -> Block<n>? fails E) -> Bool
-    fails E {
+// Moves the cursor to the end of the empty run that begins at `first`, or returns false if there's
+// none. That cell is the cursor's own, or the one across a high side from it.
+inline fn Walker.skip_empty<n, E>(
+  edit self,
+  first: [Int; n],
+  empty_block: fn([Int; n]) -> Block<n>? fails E,
+) -> Bool fails E {
   proved require @is_valid() and not @is_done and @is_inside()
   claim identical(self, Walker { ..old self, cursor: @cursor }) and @is_same_walk(old self)
   claim if succeeds and not result { identical(self, old self) }
@@ -291,7 +334,7 @@ inline fn Walker.skip_empty<n, E>(edit self, empty_block: fn([Int; n]) -> Block<
   }
 
   proof left_by_departure(@timetable(), @cursor.cell)
-  tick = @empty_until(empty_block) else return false
+  tick = @empty_until(first, empty_block) else return false
   @cursor.leap(tick)
   prove every cell: [Int; n] { passed_only_declared(@cursor, old @cursor, @corners, cell) } by {
     leap_passes_only_met(old self, @cursor, tick.value(), cell)
@@ -387,8 +430,11 @@ fn Walker.touches_more_at_end<n>(self) -> Bool {
 
 // The tick until which all the cells that the policy would report are declared empty, or none if
 // one of them isn't even now.
-inline fn Walker.empty_until<n, E>(self, empty_block: fn([Int; n]) -> Block<n>? fails E) -> Whole?
-    fails E {
+inline fn Walker.empty_until<n, E>(
+  self,
+  first: [Int; n],
+  empty_block: fn([Int; n]) -> Block<n>? fails E,
+) -> Whole? fails E {
   proved require @is_valid() and not @is_done and @is_inside()
   claim if succeeds and result is some(tick) { tick.value() <= @timetable().departure.value() }
   claim if succeeds and result is not none { is_declared(@cursor.cell) }
@@ -399,11 +445,11 @@ inline fn Walker.empty_until<n, E>(self, empty_block: fn([Int; n]) -> Block<n>? 
     }
   }
 
-  var until = try @lane_empty_until(0, empty_block)
+  var until = try @lane_empty_until(first, empty_block)
   if @corners is not :all_touched { return until }
 
   // A ray that lies on a boundary also touches the cells across it, which may be in other blocks.
-  for lane in 1..@contact.lies_on + 1 {
+  for lane in @contact.high_sides + 1..@contact.lies_on + 1 {
     // Each lane so far is empty for as long as `until`.
     invariant every cell: [Int; n] {
       if @meets_before(cell, until.value()) and @lane(cell) < lane { is_declared(cell) }
@@ -411,7 +457,7 @@ inline fn Walker.empty_until<n, E>(self, empty_block: fn([Int; n]) -> Block<n>? 
 
     if (lane & ~@contact.lies_on) != 0 { continue }
 
-    // A lane that's across one of the grid's low sides is outside it all the way, and so is empty.
+    // A lane that's beyond one of the grid's sides is outside it all the way, and so is empty.
     proof room_behind_contact(self, lane)
     beside = @cursor.cell_behind(lane)
     prove every cell: [Int; n] {
@@ -423,20 +469,21 @@ inline fn Walker.empty_until<n, E>(self, empty_block: fn([Int; n]) -> Block<n>? 
     }
 
     if not @cursor.timetable.edges.has(beside) { continue }
-    exit = try @lane_empty_until(lane, empty_block)
+    exit = try @lane_empty_until(beside, empty_block)
     if exit.is_less(until) { until = exit }
   }
 
   until
 }
 
-// The same for one lane of cells, which is behind the cursor on the axes in `lane`.
+// The same for one lane of cells, whose first is `asked`.
 inline fn Walker.lane_empty_until<n, E>(
   self,
-  lane: AxisSet,
+  asked: [Int; n],
   empty_block: fn([Int; n]) -> Block<n>? fails E,
 ) -> Whole? fails E {
-  proved require @is_valid() and not @is_done and (lane & ~@contact.lies_on) == 0
+  proved require @is_valid() and not @is_done
+  spec lane = @lane(asked)
   claim if succeeds and result is some(tick) { tick.value() <= @timetable().departure.value() }
   claim if succeeds and result is not none and lane == 0 { is_declared(@cursor.cell) }
   claim if succeeds and knows_no_block(empty_block) { result is none }
@@ -446,8 +493,6 @@ inline fn Walker.lane_empty_until<n, E>(
     }
   }
 
-  proof room_behind_contact(self, lane)
-  asked = @cursor.cell_behind(lane)
   block = try declared_block(asked, empty_block)
   exit = @cursor.block_exit(block)
   prove every cell: [Int; n] {

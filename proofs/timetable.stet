@@ -541,10 +541,14 @@ pub spec fn Timetable.is_on_high_side<n>(self, index: Int) -> Bool {
   axis.direction == 0 and axis.starts_on_boundary and axis.first_cell == @edges.high[index] + 1
 }
 
+pub spec fn Timetable.has_length<n>(self) -> Bool {
+  any axis in @axes { axis.direction != 0 }
+}
+
 // Whether the ray lies on a high side, and is still on this cell after it has moved on from `tick`.
-pub spec fn Timetable.runs_along_high_side<n>(self, cell: [Int; n], tick: Int) -> Bool {
+pub spec fn Timetable.slides_along<n>(self, cell: [Int; n], tick: Int) -> Bool {
   (any index in 0..n { @is_on_high_side(index) })
-    and (any axis in @axes { axis.direction != 0 })
+    and @has_length()
     and tick < @duration.value()
     and @holds(cell, tick + 1)
 }
