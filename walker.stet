@@ -67,7 +67,7 @@ pub fn Walker.new<n>(timetable: Timetable<n>, corners: Corners) -> Walker<n> {
 fn first_contact<n>(timetable: Timetable<n>) -> Contact {
   require 2 <= n <= 3
   claim result.is_start and result.crossed < 1 << n and result.lies_on < 1 << n
-  claim result.high_sides < 1 << n
+  claim result.high_sides < 1 << n and (result.high_sides & ~result.lies_on) == 0
   claim every index, axis in timetable.axes {
     has_axis(result.crossed, index) == (axis.direction != 0 and axis.starts_on_boundary)
       and has_axis(result.lies_on, index) == (axis.direction == 0 and axis.starts_on_boundary)
@@ -188,10 +188,9 @@ fn Walker.pass_empty<n, E>(edit self, empty_block: fn([Int; n]) -> Block<n>? fai
     return is_empty
   }
 
-  if not @cursor.timetable.edges.has(@cursor.cell) or not @skip_empty(@cursor.cell, empty_block) {
-    return false
-  }
-
+  if not @cursor.timetable.edges.has(@cursor.cell) { return false }
+  proof grid_is_across_high_sides(self, @cursor.cell)
+  if not @skip_empty(@cursor.cell, empty_block) { return false }
   @leave_cell(@cursor.next_exit())
 
   true
@@ -215,8 +214,11 @@ pub inline fn Walker.next<n, E>(
     invariant @is_valid() and @has_only_waited(old self)
 
     if @behind != 0 and @next_grazed() is some(step) {
+      spec after_first = self
       if not @is_along_side() or not @skip_along_side(step.cell, empty_block) { return step }
-      return @run_from(step)
+      run = @run_from(step)
+      proof longer_run_is_a_step(old self, after_first, self, step, run)
+      return run
     }
 
     if not @has_edges or @cursor.timetable.edges.has(@cursor.cell) {
@@ -241,6 +243,21 @@ inline fn Walker.skip_along_side<n, E>(
   first: [Int; n],
   empty_block: fn([Int; n]) -> Block<n>? fails E,
 ) -> Bool fails E {
+  proved require @is_valid() and not @is_done and @is_along_side() and @leads_with(first)
+  claim if succeeds and not result { identical(self, old self) }
+  claim if succeeds and result { @is_valid() and @has_moved_on(old self) }
+  claim if succeeds and result { is_declared(first) and @settled_only_declared(old self) }
+  claim if succeeds and result { @is_sliding_from(first, (old @now).value()) }
+  claim if succeeds and knows_no_block(empty_block) { not result }
+  claim if succeeds { @is_after_run == old @is_after_run }
+
+  proof lead_is_slid_along(self, first)
+  prove every cell: [Int; n] {
+    @is_pending(cell) == (@timetable().counts(@corners, cell) and @cursor.is_before(cell))
+  } by {
+    side_leaves_only_cells_ahead(self, cell)
+  }
+
   if not @skip_empty(first, empty_block) { return false }
   @behind = 0
   @leave_cell(@cursor.next_exit())
@@ -288,6 +305,15 @@ inline fn Walker.next_crossed<n, E>(
   claim if succeeds and knows_no_block(empty_block) { not result.is_skipped }
 
   proof cursor_is_inside(self)
+  proof grid_is_across_high_sides(self, @cursor.cell)
+  prove every later: [Int; n] {
+    if @now.value() == @duration() and @timetable().counts(@corners, later) {
+      not @cursor.is_before(later)
+    }
+  } by {
+    nothing_after_end(self, later)
+  }
+
   cell = @cursor.cell
 
   // A cell that's entered at the ray's end is only grazed, so it can't begin a run. That's tested
@@ -309,10 +335,10 @@ inline fn Walker.skip_empty<n, E>(
   first: [Int; n],
   empty_block: fn([Int; n]) -> Block<n>? fails E,
 ) -> Bool fails E {
-  proved require @is_valid() and not @is_done and @is_inside()
+  proved require @is_valid() and not @is_done and @leads_with(first)
   claim identical(self, Walker { ..old self, cursor: @cursor }) and @is_same_walk(old self)
   claim if succeeds and not result { identical(self, old self) }
-  claim if succeeds and result { is_declared((old @cursor).cell) }
+  claim if succeeds and result { is_declared(first) }
   claim if succeeds and knows_no_block(empty_block) { not result }
   claim if succeeds {
     every cell: [Int; n] {
@@ -333,6 +359,7 @@ inline fn Walker.skip_empty<n, E>(
       or any exit in @cursor.exits { exit.value() <= @timetable().departure.value() }
   }
 
+  proof lead_is_alongside(self, first)
   proof left_by_departure(@timetable(), @cursor.cell)
   tick = @empty_until(first, empty_block) else return false
   @cursor.leap(tick)
@@ -356,6 +383,7 @@ fn Walker.next_grazed<n>(edit self) -> Step<n>? {
       and (old self).is_pending(step.cell)
       and (old self).is_next(step.cell)
       and @behind < old @behind
+      and @is_behind(step.cell, @behind + 1)
   } else {
     @behind == 0
   }
@@ -435,14 +463,21 @@ inline fn Walker.empty_until<n, E>(
   first: [Int; n],
   empty_block: fn([Int; n]) -> Block<n>? fails E,
 ) -> Whole? fails E {
-  proved require @is_valid() and not @is_done and @is_inside()
+  proved require @is_valid() and not @is_done and @leads_with(first)
   claim if succeeds and result is some(tick) { tick.value() <= @timetable().departure.value() }
-  claim if succeeds and result is not none { is_declared(@cursor.cell) }
+  claim if succeeds and result is not none { is_declared(first) }
   claim if succeeds and knows_no_block(empty_block) { result is none }
   claim if succeeds and result is some(tick) {
     every cell: [Int; n] {
       if @meets_before(cell, tick.value()) { is_declared(cell) }
     }
+  }
+
+  proof lead_is_alongside(self, first)
+  prove every cell: [Int; n] {
+    if @timetable().edges.has(cell) { @lane(cell) >= @contact.high_sides }
+  } by {
+    grid_is_across_high_sides(self, cell)
   }
 
   var until = try @lane_empty_until(first, empty_block)
@@ -483,20 +518,19 @@ inline fn Walker.lane_empty_until<n, E>(
   empty_block: fn([Int; n]) -> Block<n>? fails E,
 ) -> Whole? fails E {
   proved require @is_valid() and not @is_done
-  spec lane = @lane(asked)
   claim if succeeds and result is some(tick) { tick.value() <= @timetable().departure.value() }
-  claim if succeeds and result is not none and lane == 0 { is_declared(@cursor.cell) }
+  claim if succeeds and result is not none { is_declared(asked) }
   claim if succeeds and knows_no_block(empty_block) { result is none }
   claim if succeeds and result is some(tick) {
     every cell: [Int; n] {
-      if @meets_before(cell, tick.value()) and @lane(cell) == lane { is_declared(cell) }
+      if @meets_before(cell, tick.value()) and @is_behind(asked, @lane(cell)) { is_declared(cell) }
     }
   }
 
   block = try declared_block(asked, empty_block)
   exit = @cursor.block_exit(block)
   prove every cell: [Int; n] {
-    if @meets_before(cell, exit.value()) and @lane(cell) == lane { block.has(cell) }
+    if @meets_before(cell, exit.value()) and @is_behind(asked, @lane(cell)) { block.has(cell) }
   } by {
     block_covers_lane(self, block, asked, exit.value(), cell)
   }

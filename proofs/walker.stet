@@ -36,9 +36,14 @@ spec fn Walker.is_contact_right<n>(self) -> Bool {
 }
 
 spec fn Walker.is_lies_on_right<n>(self) -> Bool {
-  @contact.lies_on < 1 << n and every index, axis in @cursor.timetable.axes {
-    has_axis(@contact.lies_on, index) == (axis.direction == 0 and axis.starts_on_boundary)
-  }
+  @contact.lies_on < 1 << n
+    and @contact.high_sides < 1 << n
+    and (@contact.high_sides & ~@contact.lies_on) == 0
+    and every index, axis in @cursor.timetable.axes {
+      has_axis(@contact.lies_on, index) == (axis.direction == 0 and axis.starts_on_boundary)
+        and (not has_axis(@contact.high_sides, index)
+          or (@timetable().is_on_high_side(index) and @timetable().has_length()))
+    }
 }
 
 pub spec fn Walker.timetable<n>(self) -> Timetable<n> { @cursor.timetable }
@@ -110,13 +115,14 @@ pub spec fn Walker.took_step<n>(self, before: Walker<n>, step: Step<n>) -> Bool 
   step.is_true_of(@timetable())
     and step.has_length_if_skipped(@timetable())
     and step.duration.value() == @duration()
-    and step.entry_tick.value() <= step.exit_tick.value() == @now.value()
+    and step.entry_tick.value() <= step.exit_tick.value() <= @now.value()
     and (if @timetable().has_share() {
       step.entry_tick.value() == before.now.value()
+        and step.exit_tick.value() == @now.value()
+        and (not step.is_skipped or @timetable().is_in_main_lane(step.cell))
     } else {
       step.ticks() == 0
     })
-    and (not step.is_skipped or @timetable().is_in_main_lane(step.cell))
     and @timetable().counts(@corners, step.cell)
     and before.is_pending(step.cell)
     and not @is_pending(step.cell)
@@ -148,13 +154,11 @@ pub spec fn Walker.is_complete<n>(self) -> Bool {
     and every cell: [Int; n] { not @is_pending(cell) }
 }
 
-// Whether time has only gone forward since `before`, through the grid's share, and no cell has
-// become pending again.
+// Whether time has only gone forward since `before`, and no cell has become pending again.
 spec fn Walker.has_moved_on<n>(self, before: Walker<n>) -> Bool {
   @is_same_walk(before)
     and 0 <= @steps_left() <= before.steps_left()
     and before.now.value() <= @now.value()
-    and (@timetable().has_share() or @now.value() == before.now.value())
     and every cell: [Int; n] {
       if @is_pending(cell) { before.is_pending(cell) }
     }
@@ -165,7 +169,11 @@ pub spec fn Walker.kept_runs_apart<n>(self, before: Walker<n>, step: Step<n>) ->
   @is_after_run == step.is_skipped and not (before.is_after_run and step.is_skipped)
 }
 
-// A run is still one true step if it ends wherever the walker has since moved on to.
+spec fn Walker.is_sliding_from<n>(self, cell: [Int; n], tick: Int) -> Bool {
+  @timetable().slides_along(cell, tick) and not @timetable().has_share()
+}
+
+// A step that can begin a run is still true as one that ends wherever the walker has since moved.
 proof fn longer_run_is_a_step<n>(
   before: Walker<n>,
   after_first: Walker<n>,
@@ -173,12 +181,10 @@ proof fn longer_run_is_a_step<n>(
   first: Step<n>,
   run: Step<n>,
 ) {
-  require after_first.took_step(before, first), first.is_skipped
+  require after_first.took_step(before, first)
+  require first.is_skipped or after.is_sliding_from(first.cell, first.entry_tick.value())
   require after.has_moved_on(after_first), after.now.value() <= after.duration()
-  require identical(
-    run,
-    new_step(first.cell, first.face, true, first.entry_tick, after.now, first.duration),
-  )
+  require identical(run, after.run_from(first))
   claim after.took_step(before, run)
 }
 
@@ -530,9 +536,68 @@ proof fn cursor_is_inside<n>(walker: Walker<n>) {
   }
 }
 
+// Whether this is the cell at which a run would begin. It's in the grid, and is the cursor's or the
+// one across the high sides from it.
+spec fn Walker.leads_with<n>(self, first: [Int; n]) -> Bool {
+  @is_behind(first, @contact.high_sides) and @timetable().edges.has(first)
+}
+
+// Whether the cursor is between the edges on each axis along which the ray moves.
+spec fn Walker.is_alongside_grid<n>(self) -> Bool {
+  every index, axis in @cursor.timetable.axes {
+    axis.direction == 0
+      or @timetable().edges.low[index] <= @cursor.cell[index] <= @timetable().edges.high[index]
+  }
+}
+
+proof fn lead_is_alongside<n>(walker: Walker<n>, first: [Int; n]) {
+  require 2 <= n <= 3, walker.is_lies_on_right(), walker.leads_with(first)
+  claim walker.is_alongside_grid()
+  claim every cell: [Int; n] {
+    if walker.lane(cell) == walker.contact.high_sides { walker.is_behind(first, walker.lane(cell)) }
+  }
+}
+
+// Each of the grid's cells is behind the cursor on all the high sides.
+proof fn grid_is_across_high_sides<n>(walker: Walker<n>, cell: [Int; n]) {
+  require 2 <= n <= 3, walker.is_lies_on_right(), walker.timetable().edges.has(cell)
+  claim walker.contact.high_sides <= walker.lane(cell) <= walker.cursor.lag(cell)
+
+  lane_axes(walker, cell)
+}
+
+// Once the cell across the high sides has been grazed, only cells that are ahead are pending.
+proof fn side_leaves_only_cells_ahead<n>(walker: Walker<n>, cell: [Int; n]) {
+  require 2 <= n <= 3, walker.is_valid(), not walker.is_done
+  require walker.behind < walker.contact.high_sides
+  claim walker.is_pending(cell)
+    == (walker.timetable().counts(walker.corners, cell) and walker.cursor.is_before(cell))
+
+  unfold walker.is_pending(cell)
+  if walker.timetable().edges.has(cell) { grid_is_across_high_sides(walker, cell) }
+}
+
+proof fn lead_is_slid_along<n>(walker: Walker<n>, first: [Int; n]) {
+  require 2 <= n <= 3, walker.is_valid(), not walker.is_done, walker.leads_with(first)
+  require walker.contact.high_sides != 0, walker.now.value() < walker.duration()
+  claim walker.is_sliding_from(first, walker.now.value())
+
+  unfold walker.timetable().has_share()
+  prove any index in 0..n { has_axis(walker.contact.high_sides, index) }
+}
+
+// No cell is entered after the ray's end.
+proof fn nothing_after_end<n>(walker: Walker<n>, cell: [Int; n]) {
+  require 2 <= n <= 3, walker.is_valid(), not walker.is_done
+  claim if walker.now.value() == walker.duration()
+      and walker.timetable().counts(walker.corners, cell) {
+    not walker.cursor.is_before(cell)
+  }
+}
+
 // If a lane has a cell in the grid, then so is the one that's beside the cursor.
 proof fn lane_is_inside<n>(walker: Walker<n>, beside: [Int; n], tick: Int, cell: [Int; n]) {
-  require 2 <= n <= 3, walker.is_valid(), not walker.is_done, walker.is_inside()
+  require 2 <= n <= 3, walker.is_valid(), not walker.is_done, walker.is_alongside_grid()
   require walker.meets_before(cell, tick), walker.is_behind(beside, walker.lane(cell))
   claim walker.timetable().edges.has(beside)
 
