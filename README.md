@@ -80,15 +80,15 @@ demo/main.stet is a longer program that uses the package.
 | `ray.steps(corners)`, `ray.steps_skipping(corners, empty_block, join_runs)` | Return a complete walk as a list. |
 | `ray.weighted_sum(weight)` | Adds up each cell's whole-number weight times its share. |
 | `step.cell`, `step.face` | The cell, and the face that the ray entered by, which is none if it started inside. |
-| `step.entry()`, `step.exit()`, `step.share()` | Fractions of the ray, which runs from 0 to 1. |
-| `step.is_skipped` | Whether the step stands for a run through an empty block, or through several that are joined. It then has the run's first cell and its whole share. |
+| `step.entry()`, `step.exit()`, `step.share()` | Fractions of the ray, which runs from 0 to 1. The exit is the entry plus the share. That's the next step's entry, unless the ray runs along one of the grid's high sides. |
+| `step.is_skipped` | Whether the step stands for a run through an empty block, or through several that are joined. It then has the run's first cell and its whole share, which is above 0 except along a high side. A cell that has no share, and that the ray touches at only one point, never begins a run. |
 | `Block { low, high }`, `Block.around(cell, size)` | The cells from `low` to `high`, including both, or the aligned chunk that holds a cell. `around` panics if a size isn't positive. |
 | `Fraction(7, 2)`, `Fraction.from_float(x)`, `Fraction.from_big(a, b)` | Make a fraction, which can be of any size. It has `==`, `is_less`, `add`, `sub`, `mul`, `div`, `numerator`, `denominator` and `to_float`. `Fraction(a, 0)` panics. |
 
 ## Joining runs
-A skipping walk has a step for each empty block, unless you pass `join_runs: true` to it or to its list. Then a run goes on for as long as the ray passes from one empty block straight into another. You get it as one skipped step, with the cell, face and entry of its first cell, the exit from its last block and the share of the whole run. That works under every policy, and the blocks may have any size, overlap or be unaligned. They're still cut off at the grid's edges.
+A skipping walk has a step for each empty block, unless you pass `join_runs: true` to it or to its list. Then a run goes on for as long as the ray passes from one empty block straight into another. You get it as one skipped step, with the cell, face and entry of its first cell, and the share of the whole run. That works under every policy, and the blocks may have any size, overlap or be unaligned. They're still cut off at the grid's edges.
 - Where the ray goes between blocks at a corner, or along a boundary, `empty_block` is also asked about each grazed cell that the policy reports. If it has no block for one, the run ends there and you get that cell, since it may be a hit. A new run may begin at the same moment.
-- Cells that are only grazed as a run begins or ends may still come one at a time. Under `:all_touched`, so do those along a boundary whose other side isn't declared empty, and those along one of the grid's high sides.
+- Cells that are only grazed as a run begins or ends may still come one at a time. Under `:all_touched`, so do those along a boundary whose other side isn't declared empty.
 - To find where a run ends, the walk asks for blocks up to and including that moment, before it gives you the step. So `visit` can't stop it partway through a run. It still asks only about cells that the policy reports, though along a boundary it may ask about one twice.
 - If `empty_block` fails, so does the walk, without giving you the unfinished run.
 - A run takes time for each block that it crosses, but not for each cell.
@@ -100,6 +100,7 @@ On each axis, cell `i` runs from the origin plus `i` cell sizes to the origin pl
 - A ray along one of the grid's low sides is inside. One along a high side is outside, and only grazes the grid's cells.
 - `inside` is the total share of the grid's cells, under any policy. When it's 0, `before` is 1 and `after` is 0.
 - An empty block is cut off at the edges. Cells outside count as empty, so a ray along a low side can skip under every policy.
+- Under `:all_touched`, a ray along a high side skips and joins in the same way. Each run has the cell, face and entry of its first cell. But the ray is outside, so the run's share is 0 and its exit is its entry, and the next step may begin later. Under the other policies, such a ray has no steps.
 - The part of the ray that's outside takes no time to cross, however many cells long it is.
 
 ## Corners
@@ -126,7 +127,8 @@ These hold in two and three dimensions, with any origin, with or without edges, 
 - **Cells.** Without skipping, each policy reports exactly the grid's cells that the table above gives it, once each. So under `:all_touched` the reversed ray has the same cells, under `:staircase` each step comes through its face from the cell before, and under `:diagonal` no share is 0.
 - **Order.** Cells come in order of entry. Those entered at the same moment go by z, then y, then x, each the way that the ray runs, or upward if it doesn't move on that axis.
 - **Stopping.** Once `visit` says to stop, it isn't called again, and the walk returns that step. A failure of `visit` ends the walk too, but that's only tested.
-- **Skipping.** A cell that isn't declared empty has the same step with and without skipping. So if no occupied cell is declared empty, skipping never changes the first hit, even in a tie or at a cell that's only grazed. A cell is declared empty if it's in any block that `empty_block` gave during the walk, leaving out blocks that don't hold the cell that was asked about. `empty_block` may keep state and change its answers.
+- **Skipping.** A cell that isn't declared empty has the same step with and without skipping. So if no occupied cell is declared empty, skipping never changes the first hit, even in a tie, at a cell that's only grazed or along a high side. A cell is declared empty if it's in any block that `empty_block` gave during the walk, leaving out blocks that don't hold the cell that was asked about. `empty_block` may keep state and change its answers.
+- **Runs.** A skipped step has a share above 0, unless the ray lies on a high side. There its share is 0, but the ray touches its first cell at more than one point.
 - **Joining.** A joined run hides only cells that are declared empty, and never comes right after another run, even if `empty_block` changes its answers. That a run goes on as far as it should is only tested.
 - **Sums.** `weighted_sum` is exactly the sum of weight times share, over the grid's cells that have a share. It asks for each of those weights once, and for no other.
 - **Refusals.** `Ray(…)` fails exactly when a cell size isn't positive or the ray touches a cell whose index doesn't fit in an Int. `with_edges` fails exactly when the lowest cell is above the highest on some axis. Each error names an axis that has the fault.
@@ -149,8 +151,9 @@ That a greatest common divisor of large numbers is positive, and that a division
 - That a joined run goes on as far as it should. A walk that ended one early, and gave the next empty cell a step of its own, would meet every claim. The steps are compared with a second slow model, which knows only which cells are empty.
 - That a joined run takes no time for each cell. Rays of 10^15 cells, through 1,000 blocks, have to answer within a test's time limit.
 - That a walk which doesn't join has a separate step for each block.
-- That cells outside the edges count as empty, so that a ray along a low side skips.
-- That the part of a ray outside the grid takes no time. Rays of 10^15 cells that cross, miss or run along a grid have to answer within a test's time limit. But under `:all_touched`, a ray along a high side takes a step for each of the grid's cells that it grazes, even if they're declared empty.
+- That cells outside the edges count as empty, so that a ray along a low side or a high one skips.
+- That the part of a ray outside the grid takes no time. Rays of 10^15 cells that cross, miss or run along a grid have to answer within a test's time limit. Under `:all_touched`, one along a high side still has a step for each of the grid's cells that it grazes and doesn't skip.
+- That a ray crosses an empty grid in a few steps, even along its sides and edges. That's tested on grids of 10^15 cells a side.
 - That the sums of a grid's halves add up to the whole's. Each of those sums is proved to be exact, but no claim compares them.
 - That `walk_skipping` and `steps_skipping` skip the same runs.
 - That `empty_block` is only asked about cells that the policy reports, and none past the one at which the walk stops. If it stops at a joined run, that's none past the moment when the run ends.
