@@ -107,10 +107,12 @@ On each axis, cell `i` runs from the origin plus `i` cell sizes to the origin pl
 | Policy | Reports | From (½, ½) to (1½, 1½) |
 |-|-|-|
 | `:diagonal` | Only the cells that hold some of the ray's length. It slips between walls that meet at a corner. | `[0, 0]`, `[1, 1]` |
-| `:staircase` | Those, and a way around each corner along x, then y, then z, so that each cell shares a face with the last. | `[0, 0]`, `[1, 0]`, `[1, 1]` |
+| `:staircase` | Those, and a way around each corner along x, then y, then z, so that each cell shares a face with the last. It can still slip between walls at a corner where one ray ends and the next begins. | `[0, 0]`, `[1, 0]`, `[1, 1]` |
 | `:all_touched` | Every cell that has a point in common with the ray, even an endpoint. | `[0, 0]`, `[1, 0]`, `[0, 1]`, `[1, 1]` |
 
 A cell that's only grazed has a share of 0. A ray that lies along a boundary gives its share to the cell with the higher index.
+
+**A path that's made of several rays should use `:all_touched`,** as for a bullet that moves by one ray each frame. A ray can't know that another continues it, so `:staircase` doesn't go around a corner at its start or its end. With walls at `[1, 0]` and `[0, 1]`, the ray from (½, ½) to (1½, 1½) hits `[1, 0]`, but its halves, which meet at (1, 1), hit nothing. Under `:all_touched`, the first half hits `[1, 0]`.
 
 **Sight under `:staircase` isn't mutual: A may see B while B doesn't see A.** From (½, ½) to (1½, 1½) it goes through `[1, 0]`, but on the way back through `[0, 1]`, so a wall in one of those blocks only one way. If both have to agree, use `:all_touched` or `:diagonal`.
 

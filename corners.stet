@@ -4,8 +4,11 @@
 // differ only in the steps that have a share of zero.
 // - diagonal goes straight through, and reports only the cells that hold some of the ray's length.
 // - staircase goes around a corner along x, then y, then z, so each cell shares a face with the
-//   last. The way back goes around the other side, so A may see B while B doesn't see A.
-// - all_touched reports every cell that has a point in common with the ray, even an endpoint.
+//   last. The way back goes around the other side, so A may see B while B doesn't see A. It
+//   doesn't go around a corner at the ray's start or end, so a path can slip between two walls at
+//   a corner where its rays meet.
+// - all_touched reports every cell that has a point in common with the ray, even an endpoint. Use
+//   it for a path that's made of several rays.
 pub type Corners = diagonal | staircase | all_touched
 
 // A set of axes, with bit 0 for x, bit 1 for y and bit 2 for z.

@@ -121,8 +121,8 @@ fn diagonal_grazes_nothing<n>(ray: Ray<n>) -> List<Step<n>> {
   steps
 }
 
-// A staircase can't slip between two walls, since each step comes through its face from the cell
-// before.
+// Within one ray, a staircase can't slip between two walls, since each step comes through its face
+// from the cell before.
 fn staircase_has_no_gap<n>(ray: Ray<n>) -> List<Step<n>> {
   require 2 <= n <= 3
   claim every index in 1..result.size { comes_from(result[index], result[index - 1].cell) }

@@ -1,4 +1,4 @@
-import gridray { Fraction, Ray }
+import gridray { Corners, Fraction, Ray }
 import ./helpers { cells, describe, ray }
 
 test "each policy has its own way through a corner" {
@@ -16,6 +16,15 @@ test "each policy has its own way through a corner" {
 test "a staircase goes back around the other side of a corner, so sight isn't mutual" {
   expect cells(ray([1, 1], [3, 3], 2).steps(:staircase)) == [[0, 0], [1, 0], [1, 1]]
   expect cells(ray([3, 3], [1, 1], 2).steps(:staircase)) == [[1, 1], [0, 1], [0, 0]]
+}
+
+test "a path that's cut at a corner passes both walls there, unless every touched cell counts" {
+  (first, second) = (ray([1, 1], [2, 2], 2), ray([2, 2], [3, 3], 2))
+  corners = each(Corners.diagonal, Corners.staircase)
+  expect describe(first.steps(corners)) == ["[0, 0] inside 0 +1"]
+  expect describe(second.steps(corners)) == ["[1, 1] low_y 0 +1"]
+  expect describe(first.steps(:all_touched))
+    == ["[0, 0] inside 0 +1", "[1, 0] low_x 1 +0", "[0, 1] low_y 1 +0", "[1, 1] low_y 1 +0"]
 }
 
 test "eight cells meet at a solid grid's corner" {
