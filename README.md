@@ -93,6 +93,66 @@ A skipping walk has a step for each empty block, unless you pass `join_runs: tru
 - If `empty_block` fails, so does the walk, without giving you the unfinished run.
 - A run takes time for each block that it crosses, but not for each cell.
 
+## Loading chunks on demand
+`empty_block` may keep a cache in a variable, but then `visit` can't use that variable: the compiler refuses two closures in one call if either changes what they share (`edit-overlap`). For both to read and fill one cache, put it behind a port.
+
+```stet
+import games/gridray { Block, Fraction, Ray }
+
+type Cell = [Int; 2]
+
+port World {
+  is_wall(cell: Cell) -> Bool
+  empty_block(cell: Cell) -> Block<2>?
+}
+
+// The walls of each chunk that's been loaded, by the chunk's lowest cell.
+type Cache { walls: Map<Cell, List<Cell>> = Map() }
+
+Cache is World {
+  fn is_wall(edit self, cell: Cell) -> Bool { @walls_near(cell).has(cell) }
+
+  fn empty_block(edit self, cell: Cell) -> Block<2>? {
+    if @walls_near(cell).is_empty() { chunk_of(cell) } else { none }
+  }
+}
+
+fn Cache.walls_near(edit self, cell: Cell) -> edit List<Cell> {
+  chunk = chunk_of(cell)
+  @walls.get_or_insert_by(chunk.low, () => load(chunk))
+}
+
+fn chunk_of(cell: Cell) -> Block<2> { Block.around(cell, [16, 16]) }
+
+fn load(chunk: Block<2>) -> List<Cell> {
+  Console.print("loading {chunk.low}")
+  if chunk.has([40, 0]) { [[40, 0]] } else { [] }
+}
+
+fn main() {
+  var cache = Cache {}
+  ray = Ray([Fraction(1, 2), Fraction(1, 2)], [Fraction(100), Fraction(1, 2)])
+  hit = with World = edit cache {
+    ray.walk_skipping(
+      :all_touched,
+      cell => World.empty_block(cell),
+      step => if World.is_wall(step.cell) { :stop } else { :go_on },
+    )
+  }
+
+  if hit is some(step) { Console.print("{step.cell} at {step.entry()}") }
+  Console.print("{cache.walls.size} chunks are kept for the next ray")
+}
+```
+```text
+loading [0, 0]
+loading [16, 0]
+loading [32, 0]
+[40, 0] at 79/199
+3 chunks are kept for the next ray
+```
+Let both functions load, as here, since `visit` may get a grazed cell that `empty_block` wasn't asked about.
+
 ## Origin and edges
 On each axis, cell `i` runs from the origin plus `i` cell sizes to the origin plus `i + 1` cell sizes. The grid has no edges unless you give it some, and their indexes may be negative. With edges:
 - A walk has the steps that it would have without them, less those of cells outside. Times and shares still refer to your whole ray. A ray that misses has no steps, and a sum of 0.

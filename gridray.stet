@@ -164,6 +164,9 @@ pub inline fn Ray.walk<n, E>(self, corners: Corners, visit: fn(Step<n>) -> Next 
 // some empty cells, such as those that the ray grazes at a point. A run has a share above 0, unless
 // it's along one of the grid's high sides, where the ray is outside.
 //
+// The two functions can't share a variable that either changes. For both to fill one cache, put it
+// behind a port, as README.md shows.
+//
 // With `join_runs`, a run goes on for as long as the ray passes from one empty block straight into
 // another, and `empty_block` has a block for each cell that the policy reports between them. To
 // find its end, `empty_block` is asked about cells up to and including that moment, before `visit`
