@@ -195,6 +195,7 @@ These hold in two and three dimensions, with any origin, with or without edges, 
 - **Sums.** `weighted_sum` is exactly the sum of weight times share, over the grid's cells that have a share. It asks for each of those weights once, and for no other.
 - **Refusals.** `Ray(…)` fails exactly when a cell size isn't positive or the ray touches a cell whose index doesn't fit in an Int. `with_edges` fails exactly when the lowest cell is above the highest on some axis. Each error names an axis that has the fault.
 - **Ending.** Making a ray, giving it edges, walking it, `shares` and `weighted_sum` always end, if your own functions do. A walk never panics, unless they do.
+  - **Even so, a program that says `must not panic` can't be released with this package.** Its release is refused because `walk` "may panic". That line covers all the code that you call, and the package has guards and calls of `panic` for cases that can't arise. The proof that a walk never reaches them is in proved.stet, which your release doesn't use. `Ray(…)` is refused too, for the checks under "What's checked at run time". Say `must only panic explicitly` instead, which covers only your own code, and the program can be released.
 - **Helpers.** A Fraction's `is_less`, `add`, `sub`, `mul` and `div` are exact, and `Block.around` gives the aligned chunk that holds the cell.
 
 The claims are in gridray.stet and proved.stet. geometry.stet says what "in a cell" means, and proofs/timetable.stet defines each policy's cells and their order.

@@ -397,6 +397,8 @@ fn blocks_are_the_callers<n>(
 }
 
 // A walk never panics, unless the caller's own functions do. These two can give any answers.
+// An importer's proofs can't use this claim, so it can say `must only panic explicitly`, but not
+// `must not panic`.
 fn walks_do_not_panic<n>(
   ray: Ray<n>,
   corners: Corners,
