@@ -1,4 +1,5 @@
 # Reviews
+The owner has settled the cases that the first two reviews left to decide. A ray along a high side now skips, and no other run has a share of 0. README.md covers a path that's cut at a corner, a shared cache and `must not panic`. Sight under `:staircase` still isn't mutual, and a joined run still can't be stopped partway, as it says.
 
 ## 2027-01-06, after joining runs
 **No bug found.**
