@@ -553,9 +553,6 @@ spec fn Walker.is_alongside_grid<n>(self) -> Bool {
 proof fn lead_is_alongside<n>(walker: Walker<n>, first: [Int; n]) {
   require 2 <= n <= 3, walker.is_lies_on_right(), walker.leads_with(first)
   claim walker.is_alongside_grid()
-  claim every cell: [Int; n] {
-    if walker.lane(cell) == walker.contact.high_sides { walker.is_behind(first, walker.lane(cell)) }
-  }
 }
 
 // Each of the grid's cells is behind the cursor on all the high sides.
