@@ -570,7 +570,6 @@ proof fn side_leaves_only_cells_ahead<n>(walker: Walker<n>, cell: [Int; n]) {
   claim walker.is_pending(cell)
     == (walker.timetable().counts(walker.corners, cell) and walker.cursor.is_before(cell))
 
-  unfold walker.is_pending(cell)
   if walker.timetable().edges.has(cell) { grid_is_across_high_sides(walker, cell) }
 }
 
@@ -597,8 +596,6 @@ proof fn lane_is_inside<n>(walker: Walker<n>, beside: [Int; n], tick: Int, cell:
   require 2 <= n <= 3, walker.is_valid(), not walker.is_done, walker.is_alongside_grid()
   require walker.meets_before(cell, tick), walker.is_behind(beside, walker.lane(cell))
   claim walker.timetable().edges.has(beside)
-
-  lane_axes(walker, cell)
 }
 
 proof fn lane_axes<n>(walker: Walker<n>, cell: [Int; n]) {
