@@ -38,6 +38,16 @@ test "a ray can come and go by the grid's corners" {
   expect describe(beam.steps(:diagonal)) == [first, last]
 }
 
+test "a staircase that goes backward through a solid grid has only the stairs inside" {
+  beam = ray([3; 3], [-1; 3]).with_edges([0; 3], [1; 3])
+  expect describe(beam.steps(:staircase)) == [
+    "[1, 1, 1] high_z 1/4 +1/4",
+    "[0, 1, 1] high_x 1/2 +0",
+    "[0, 0, 1] high_y 1/2 +0",
+    "[0, 0, 0] high_z 1/2 +1/4",
+  ]
+}
+
 test "a ray that grazes the grid's corner has the step that its policy gives that cell" {
   beam = in_square([-1, 1], [1, -1])
   expect shares(beam) == "1, 0, 0"
@@ -72,6 +82,13 @@ test "a ray can start inside the grid, or have no length" {
 
   expect shares(in_square([0, 0], [0, 0])) == "0, 1, 0"
   expect describe(in_square([0, 0], [0, 0]).steps(corners)) == ["[0, 0] inside 0 +1"]
+}
+
+test "a ray of no length at the grid's high corner only grazes it" {
+  beam = ray([1; 3], [1; 3]).with_edges([0; 3], [0; 3])
+  expect describe(beam.steps(:all_touched)) == ["[0, 0, 0] inside 0 +0"]
+  expect beam.steps(each(:diagonal, :staircase)).is_empty()
+  expect shares(beam) == "1, 0, 0"
 }
 
 test "a walk within edges stops where it's told to, and one that misses finds nothing" {

@@ -1,6 +1,6 @@
 // A ray along one of the grid's high sides is outside it, but skips as one along a low side does.
-import gridray { Block, Corners, Fraction, Ray }
-import ./helpers { chunk, chunk_without, describe, describe_walk, ray }
+import gridray { Block, Corners, Fraction, Ray, Shares }
+import ./helpers { chunk, chunk_without, describe, describe_walk, point, ray }
 
 // A ray in a grid of three chunks in a row, whose high side is at y = 4.
 fn in_row(from: [Int; 2], to: [Int; 2]) -> Ray<2> { ray(from, to).with_edges([0, 0], [11, 3]) }
@@ -67,6 +67,22 @@ test "a ray between two rows of a high side skips only if both are empty" {
 
   steps = describe_walk(beam, :all_touched, _ => Block { ..grid, low: [0, 0, 4] }, join_runs)
   expect steps == describe(beam.steps(:all_touched)) and steps.has("[5, 3, 3] low_x 9/16 +0")
+}
+
+test "a ray along a high side skips in a grid that has an origin and cell sizes" {
+  beam = Ray(point([40, -1], 2), point([0, -1], 2), point([4, 1], 2), point([20, -1], 2))
+    .with_edges([-4, -2], [3, -1])
+  runs: List<Text> = ["run [3, -1] high_x 1/10 +0", "run [-1, -1] high_x 1/2 +0"]
+  expect describe_walk(beam, :all_touched, cell => chunk(cell), join_runs: false) == runs
+  expect describe_walk(beam, :all_touched, cell => chunk(cell), join_runs: true) == runs[..1]
+}
+
+test "a ray where a high side meets a low one has one run, and no share" {
+  grid = Block { low: [0; 3], high: [7, 3, 3] }
+  beam = ray([-1, 4, 0], [9, 4, 0]).with_edges(grid.low, grid.high)
+  expect describe_walk(beam, :all_touched, _ => grid, each(false, true))
+    == ["run [0, 3, 0] low_x 1/10 +0"]
+  expect beam.shares() == Shares { before: Fraction(1), inside: Fraction(0), after: Fraction(0) }
 }
 
 test "a cell of a high side that's touched at only one point doesn't begin a run" {

@@ -104,6 +104,17 @@ test "a joined run is cut off at the edges" {
   expect joined(beam, each(Corners.all), cell => chunk(cell)) == ["run [0, 0] low_x 1/4 +1/4"]
 }
 
+test "a joined run asks for no block past the edges" {
+  beam = ray([1, 1], [2_000_000_000_000_001, 1], 2).with_edges([0, 0], [999, 15])
+  var asked = 0
+  steps = beam.steps_skipping(:all_touched, cell => {
+    asked += 1
+    Block.around(cell, [16, 16])
+  }, join_runs: true)
+
+  expect describe_runs(steps) == ["run [0, 0] inside 0 +1999/2000000000000000"] and asked == 63
+}
+
 test "a joined run takes no time for each cell" {
   beam = ray([1, 1, 1], [2_000_000_000_000_000, 7, 1], 2)
   expect joined(beam, each(Corners.all), cell => Block.around(cell, [1_000_000_000_000; 3]))
@@ -148,6 +159,27 @@ test "the cell that ends a run isn't asked about again" {
   }, join_runs: true)
 
   expect asked == [[0, 0], [4, 0], [8, 0], [9, 0]]
+}
+
+test "a walk that stops at its first run has asked past that block only if it joins" {
+  join_runs = each(false, true)
+  var asked = List<[Int; 2]>()
+  hit = ray([1, 1], [19, 1], 2).walk_skipping(
+    :all_touched,
+    cell => {
+      asked.push(cell)
+      chunk_without([[8, 0]], cell)
+    },
+    _ => :stop,
+    join_runs,
+  )
+
+  run = describe_runs([hit else panic("it stops")])[0]
+  if join_runs {
+    expect run == "run [0, 0] inside 0 +5/6" and asked == [[0, 0], [4, 0], [8, 0]]
+  } else {
+    expect run == "run [0, 0] inside 0 +7/18" and asked == [[0, 0]]
+  }
 }
 
 // A slow model of joining, which merges a plain walk's steps. It knows only which cells are empty,
