@@ -120,7 +120,7 @@ pub fn Ray.shares<n>(self) -> Shares {
   claim result.inside.is_ratio(@timetable.ticks_inside(), ticks)
   claim result.after.is_ratio(ticks - @timetable.ticks_before() - @timetable.ticks_inside(), ticks)
 
-  if not @timetable.enters_grid() {
+  if not @timetable.compute_has_share() {
     return Shares { before: Fraction(1), inside: Fraction(0), after: Fraction(0) }
   }
 

@@ -2,6 +2,9 @@
 //
 // Time is counted in ticks. The ray's duration is chosen so that every crossing, on every axis,
 // falls on a whole tick. A walk then only has to add and compare whole numbers.
+//
+// A function named `compute_x` is the code for the spec function `x`, and is proved to equal it.
+// Keep the two apart, so that one slip can't change both.
 
 part proofs/timetable
 
@@ -143,7 +146,7 @@ fn Axis.new(span: Span, duration: Whole) -> Axis {
 }
 
 // The tick at which the line leaves a cell, which may be before the ray starts or after it ends.
-fn Axis.exit_tick(self, cell: Int) -> Whole {
+fn Axis.compute_exit_from(self, cell: Int) -> Whole {
   claim result.value() == @exit_from(cell)
 
   @first_exit.add(Whole((i128(cell) - @first_cell) * @direction).mul(@period))
@@ -198,8 +201,8 @@ pub fn Timetable.with_edges<n>(self, edges: Block<n>) -> Timetable<n> {
     if axis.direction == 0 { continue }
     (low, high) = (edges.low[index], edges.high[index])
     (near, far) = if axis.direction > 0 { (low, high) } else { (high, low) }
-    entry = axis.exit_tick(near).sub(axis.period)
-    exit = axis.exit_tick(far)
+    entry = axis.compute_exit_from(near).sub(axis.period)
+    exit = axis.compute_exit_from(far)
     if arrival.is_less(entry) { arrival = entry }
     if exit.is_less(departure) { departure = exit }
   }
@@ -209,7 +212,7 @@ pub fn Timetable.with_edges<n>(self, edges: Block<n>) -> Timetable<n> {
 
 // Whether the ray is between the edges on each axis along which it doesn't move. One that lies on a
 // high side is outside, but it still touches the cells below it.
-pub fn Timetable.is_in_line<n>(self, corners: Corners) -> Bool {
+pub fn Timetable.compute_is_level_with_grid<n>(self, corners: Corners) -> Bool {
   claim result == @is_level_with_grid(corners)
 
   for index, axis in @axes {
@@ -235,8 +238,8 @@ pub fn Timetable.runs_along_high_side<n>(self, index: Int) -> Bool {
 
 // Whether the grid's cells have any share of the ray. If so, it's from the arrival to the
 // departure.
-pub fn Timetable.enters_grid<n>(self) -> Bool {
+pub fn Timetable.compute_has_share<n>(self) -> Bool {
   claim result == @has_share()
 
-  @arrival.is_less(@departure) and @is_in_line(:diagonal)
+  @arrival.is_less(@departure) and @compute_is_level_with_grid(:diagonal)
 }

@@ -48,7 +48,8 @@ pub fn Walker.new<n>(timetable: Timetable<n>, corners: Corners) -> Walker<n> {
     is_done: false,
   }
 
-  if timetable.departure.is_less(timetable.arrival) or not timetable.is_in_line(corners) {
+  if timetable.departure.is_less(timetable.arrival)
+      or not timetable.compute_is_level_with_grid(corners) {
     walker.is_done = true
     prove every cell: [Int; n] { not timetable.counts(corners, cell) } by {
       if timetable.counts(corners, cell) { met_during_stay(timetable, corners, cell) }
@@ -267,7 +268,7 @@ inline fn Walker.skip_along_side<n, E>(
 
 // The run from this step until `now`. One along a high side has no share, so it exits as it enters.
 inline fn Walker.run_from<n>(self, first: Step<n>) -> Step<n> {
-  exit = if @cursor.timetable.enters_grid() { @now } else { first.entry_tick }
+  exit = if @cursor.timetable.compute_has_share() { @now } else { first.entry_tick }
   new_step(first.cell, first.face, true, first.entry_tick, exit, first.duration)
 }
 
