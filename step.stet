@@ -81,7 +81,7 @@ internal spec fn Step.is_true_of<n>(self, timetable: Timetable<n>) -> Bool {
 
 // Whether a run stands for some of the ray's length. It has a share, unless it's along a high side.
 internal spec fn Step.has_length_if_skipped<n>(self, timetable: Timetable<n>) -> Bool {
-  not @is_skipped or @ticks() > 0 or timetable.slides_along(@cell, @entry_tick.value())
+  not @is_skipped or @ticks() > 0 or timetable.is_along_high_side_from(@cell, @entry_tick.value())
 }
 
 // Whether, of the cell's walls that the ray reaches at this tick, the face is the one on the last

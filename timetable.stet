@@ -225,9 +225,9 @@ pub fn Timetable.compute_is_level_with_grid<n>(self, corners: Corners) -> Bool {
 }
 
 // Whether the ray has some length, and all of it is on the grid's high side on this axis.
-pub fn Timetable.runs_along_high_side<n>(self, index: Int) -> Bool {
+pub fn Timetable.compute_is_along_high_side<n>(self, index: Int) -> Bool {
   require 0 <= index < n
-  claim result == (@is_on_high_side(index) and @has_length())
+  claim result == @is_along_high_side(index)
 
   axis = @axes[index]
   axis.direction == 0

@@ -19,8 +19,10 @@ pub type Walker<n> {
   cursor: Cursor<n>,
   // The boundaries that the ray is on at `now`.
   contact: Contact,
-  // The cells that are grazed at `now` come before the cursor's. This counts down through them.
-  behind: AxisSet,
+  // Each cell that the ray is on at `now` is one behind the cursor's on some set of axes. Read as
+  // numbers, those sets fall in the order of a walk, to 0 for the cursor's own cell. This is the
+  // next one to try.
+  countdown: AxisSet,
   // This spares a grid that has no edges from testing each cell.
   has_edges: Bool,
   // Whether the last step was a joined run.
@@ -42,7 +44,7 @@ pub fn Walker.new<n>(timetable: Timetable<n>, corners: Corners) -> Walker<n> {
     now: whole.zero,
     cursor: Cursor(timetable),
     contact,
-    behind: contact.crossed | contact.lies_on,
+    countdown: contact.crossed | contact.lies_on,
     has_edges: timetable.edges != Block<n>.everything(),
     is_after_run: false,
     is_done: false,
@@ -72,14 +74,14 @@ fn first_contact<n>(timetable: Timetable<n>) -> Contact {
   claim every index, axis in timetable.axes {
     has_axis(result.crossed, index) == (axis.direction != 0 and axis.starts_on_boundary)
       and has_axis(result.lies_on, index) == (axis.direction == 0 and axis.starts_on_boundary)
-      and has_axis(result.high_sides, index) == timetable.runs_along_high_side(index)
+      and has_axis(result.high_sides, index) == timetable.is_along_high_side(index)
   }
 
   var crossed = 0, lies_on = 0, high_sides = 0
   for index, axis in timetable.axes {
     if axis.starts_on_boundary {
       if axis.direction == 0 { lies_on |= 1 << index } else { crossed |= 1 << index }
-      if timetable.runs_along_high_side(index) { high_sides |= 1 << index }
+      if timetable.compute_is_along_high_side(index) { high_sides |= 1 << index }
     }
   }
 
@@ -94,7 +96,7 @@ fn Walker.leap_to_grid<n>(edit self) {
   claim every cell: [Int; n] { @is_pending(cell) == @timetable().counts(@corners, cell) }
 
   arrival = @cursor.timetable.arrival
-  @behind = 0
+  @countdown = 0
   @cursor.leap(arrival)
   proof arrives_at_boundary(@timetable(), @cursor.cell)
   prove every cell: [Int; n] {
@@ -177,7 +179,7 @@ fn Walker.pass_empty<n, E>(edit self, empty_block: fn([Int; n]) -> Block<n>? fai
   if @is_done { return false }
 
   // A cell that's grazed between two blocks may be the first hit, so it has to be empty too.
-  behind = @behind
+  countdown = @countdown
   if @next_grazed() is some(grazed) {
     is_empty = if @is_along_side() {
       @skip_along_side(grazed.cell, empty_block)
@@ -185,7 +187,7 @@ fn Walker.pass_empty<n, E>(edit self, empty_block: fn([Int; n]) -> Block<n>? fai
       declared_block(grazed.cell, empty_block) is not none
     }
 
-    if not is_empty { @behind = behind }
+    if not is_empty { @countdown = countdown }
     return is_empty
   }
 
@@ -214,7 +216,7 @@ pub inline fn Walker.next<n, E>(
     decreases @steps_left()
     invariant @is_valid() and @has_only_waited(old self)
 
-    if @behind != 0 and @next_grazed() is some(step) {
+    if @countdown != 0 and @next_grazed() is some(step) {
       spec after_first = self
       if not @is_along_side() or not @skip_along_side(step.cell, empty_block) { return step }
       run = @run_from(step)
@@ -235,7 +237,7 @@ pub inline fn Walker.next<n, E>(
 // Whether the ray goes on along the cell that was just grazed, on a high side. That cell is the one
 // across the side from the cursor's, and is the last of the grid's to be reported at `now`.
 inline fn Walker.is_along_side<n>(self) -> Bool {
-  @behind + 1 == @contact.high_sides and @now.is_less(@cursor.timetable.duration)
+  @countdown + 1 == @contact.high_sides and @now.is_less(@cursor.timetable.duration)
 }
 
 // Moves past the empty run that begins at that cell, or returns false if there's none.
@@ -248,11 +250,14 @@ inline fn Walker.skip_along_side<n, E>(
   claim if succeeds and not result { identical(self, old self) }
   claim if succeeds and result { @is_valid() and @has_moved_on(old self) }
   claim if succeeds and result { is_declared(first) and @settled_only_declared(old self) }
-  claim if succeeds and result { @is_sliding_from(first, (old @now).value()) }
+  claim if succeeds and result {
+    @timetable().is_along_high_side_from(first, (old @now).value()) and not @timetable().has_share()
+  }
+
   claim if succeeds and knows_no_block(empty_block) { not result }
   claim if succeeds { @is_after_run == old @is_after_run }
 
-  proof lead_is_slid_along(self, first)
+  proof lead_is_along_high_side(self, first)
   prove every cell: [Int; n] {
     @is_pending(cell) == (@timetable().counts(@corners, cell) and @cursor.is_before(cell))
   } by {
@@ -260,7 +265,7 @@ inline fn Walker.skip_along_side<n, E>(
   }
 
   if not @skip_empty(first, empty_block) { return false }
-  @behind = 0
+  @countdown = 0
   @leave_cell(@cursor.next_exit())
 
   true
@@ -276,7 +281,7 @@ inline fn Walker.run_from<n>(self, first: Step<n>) -> Step<n> {
 // grazes another of the grid's cells at each boundary. This isn't inline, to keep a walk's loop
 // small.
 fn Walker.pass_outside<n>(edit self) {
-  proved require @is_valid() and not @is_done and @behind == 0 and not @is_inside()
+  proved require @is_valid() and not @is_done and @countdown == 0 and not @is_inside()
   claim @is_valid() and @has_only_waited(old self) and 0 <= @steps_left() < (old self).steps_left()
 
   proof cursor_is_inside(self)
@@ -299,7 +304,7 @@ inline fn Walker.next_crossed<n, E>(
   edit self,
   empty_block: fn([Int; n]) -> Block<n>? fails E,
 ) -> Step<n> fails E {
-  proved require @is_valid() and not @is_done and @behind == 0 and @is_inside()
+  proved require @is_valid() and not @is_done and @countdown == 0 and @is_inside()
   claim if succeeds { @is_valid() and @is_same_walk(old self) }
   claim if succeeds { @took_step(old self, result) }
   claim if succeeds { @skipped_only_declared(old self, result) }
@@ -360,7 +365,7 @@ inline fn Walker.skip_empty<n, E>(
       or any exit in @cursor.exits { exit.value() <= @timetable().departure.value() }
   }
 
-  proof lead_is_alongside(self, first)
+  proof lead_is_between_edges(self, first)
   proof left_by_departure(@timetable(), @cursor.cell)
   tick = @empty_until(first, empty_block) else return false
   @cursor.leap(tick)
@@ -376,17 +381,17 @@ inline fn Walker.skip_empty<n, E>(
 // Returns the next cell that the policy reports at `now`, before the cursor's.
 fn Walker.next_grazed<n>(edit self) -> Step<n>? {
   proved require @is_valid() and not @is_done
-  claim identical(self, Walker { ..old self, behind: @behind })
+  claim identical(self, Walker { ..old self, countdown: @countdown })
   claim if result is some(step) {
     step.is_true_of(@timetable())
       and not step.is_skipped
       and step.entry_tick.value() == @now.value() == step.exit_tick.value()
       and (old self).is_pending(step.cell)
       and (old self).is_next(step.cell)
-      and @behind < old @behind
-      and @is_behind(step.cell, @behind + 1)
+      and @countdown < old @countdown
+      and @is_behind(step.cell, @countdown + 1)
   } else {
-    @behind == 0
+    @countdown == 0
   }
 
   claim every cell: [Int; n] {
@@ -394,10 +399,10 @@ fn Walker.next_grazed<n>(edit self) -> Step<n>? {
       == ((old self).is_pending(cell) and not (result is some(step) and step.cell == cell))
   }
 
-  while @behind != 0 {
+  while @countdown != 0 {
     spec before = self
-    behind = @behind
-    @behind -= 1
+    behind = @countdown
+    @countdown -= 1
     if is_reported(@corners, @contact, behind) {
       face = @face(@contact.crossed & ~behind)
       proof room_behind_contact(before, behind)
@@ -425,8 +430,9 @@ inline fn Walker.leave_cell<n>(edit self, take exit: Whole) {
     or any later in @cursor.exits { exit.value() == later.value() }
   proved require 2 <= n <= 3
     and not @is_done
-    and @behind == 0
+    and @countdown == 0
     and @is_lies_on_right()
+    and @are_high_sides_right()
     and (@has_edges or @timetable().edges.is_everything())
     and 0 < exit.value()
     and @timetable().arrival.value() <= exit.value() <= @timetable().departure.value()
@@ -439,7 +445,7 @@ inline fn Walker.leave_cell<n>(edit self, take exit: Whole) {
 
   if exit.is_less(@cursor.timetable.duration) or @touches_more_at_end() {
     @contact = Contact { ..@contact, crossed: @cursor.cross(exit), is_start: false }
-    if not @contact.is_plain() { @behind = @contact.crossed | @contact.lies_on }
+    if not @contact.is_plain() { @countdown = @contact.crossed | @contact.lies_on }
   } else {
     @is_done = true
   }
@@ -474,7 +480,7 @@ inline fn Walker.empty_until<n, E>(
     }
   }
 
-  proof lead_is_alongside(self, first)
+  proof lead_is_between_edges(self, first)
   prove every cell: [Int; n] {
     if @timetable().edges.has(cell) { @lane(cell) >= @contact.high_sides }
   } by {

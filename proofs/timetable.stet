@@ -533,22 +533,20 @@ pub spec fn Timetable.is_level_with_grid<n>(self, corners: Corners) -> Bool {
   }
 }
 
-// Whether the ray lies on the grid's high side on this axis.
-pub spec fn Timetable.is_on_high_side<n>(self, index: Int) -> Bool {
+// Whether the ray has some length, and all of it is on the grid's high side on this axis.
+pub spec fn Timetable.is_along_high_side<n>(self, index: Int) -> Bool {
   require 0 <= index < n
 
   axis = @axes[index]
-  axis.direction == 0 and axis.starts_on_boundary and axis.first_cell == @edges.high[index] + 1
+  axis.direction == 0
+    and axis.starts_on_boundary
+    and axis.first_cell == @edges.high[index] + 1
+    and any other in @axes { other.direction != 0 }
 }
 
-pub spec fn Timetable.has_length<n>(self) -> Bool {
-  any axis in @axes { axis.direction != 0 }
-}
-
-// Whether the ray lies on a high side, and is still on this cell after it has moved on from `tick`.
-pub spec fn Timetable.slides_along<n>(self, cell: [Int; n], tick: Int) -> Bool {
-  (any index in 0..n { @is_on_high_side(index) })
-    and @has_length()
+// Whether the ray is along a high side, and is still on this cell once it has moved on from `tick`.
+pub spec fn Timetable.is_along_high_side_from<n>(self, cell: [Int; n], tick: Int) -> Bool {
+  (any index in 0..n { @is_along_high_side(index) })
     and tick < @duration.value()
     and @holds(cell, tick + 1)
 }

@@ -28,6 +28,7 @@ spec fn Walker.is_contact_right<n>(self) -> Bool {
     and @contact.is_start == (@now.value() == 0)
     and (@contact.is_start or @contact.crossed != 0)
     and @is_lies_on_right()
+    and @are_high_sides_right()
     and every index, axis in @cursor.timetable.axes {
       has_axis(@contact.crossed, index)
         == (axis.direction != 0
@@ -36,13 +37,16 @@ spec fn Walker.is_contact_right<n>(self) -> Bool {
 }
 
 spec fn Walker.is_lies_on_right<n>(self) -> Bool {
-  @contact.lies_on < 1 << n
-    and @contact.high_sides < 1 << n
+  @contact.lies_on < 1 << n and every index, axis in @cursor.timetable.axes {
+    has_axis(@contact.lies_on, index) == (axis.direction == 0 and axis.starts_on_boundary)
+  }
+}
+
+spec fn Walker.are_high_sides_right<n>(self) -> Bool {
+  @contact.high_sides < 1 << n
     and (@contact.high_sides & ~@contact.lies_on) == 0
-    and every index, axis in @cursor.timetable.axes {
-      has_axis(@contact.lies_on, index) == (axis.direction == 0 and axis.starts_on_boundary)
-        and (not has_axis(@contact.high_sides, index)
-          or (@timetable().is_on_high_side(index) and @timetable().has_length()))
+    and every index in 0..n {
+      not has_axis(@contact.high_sides, index) or @timetable().is_along_high_side(index)
     }
 }
 
@@ -59,13 +63,13 @@ pub spec fn Walker.is_pending<n>(self, cell: [Int; n]) -> Bool {
 spec fn Walker.will_graze<n>(self, cell: [Int; n]) -> Bool {
   lag = @cursor.lag(cell)
   @timetable().holds(cell, @now.value())
-    and 0 < lag <= @behind
+    and 0 < lag <= @countdown
     and is_reported(@corners, @contact, lag)
 }
 
 // This falls with each step. Either a grazed cell is counted off, or time moves on.
 pub spec fn Walker.steps_left<n>(self) -> Int {
-  if @is_done { 0 } else { 8 * (@duration() - @now.value()) + @behind + 1 }
+  if @is_done { 0 } else { 8 * (@duration() - @now.value()) + @countdown + 1 }
 }
 
 // Whether this cell comes before all the others that are pending.
@@ -169,10 +173,6 @@ pub spec fn Walker.kept_runs_apart<n>(self, before: Walker<n>, step: Step<n>) ->
   @is_after_run == step.is_skipped and not (before.is_after_run and step.is_skipped)
 }
 
-spec fn Walker.is_sliding_from<n>(self, cell: [Int; n], tick: Int) -> Bool {
-  @timetable().slides_along(cell, tick) and not @timetable().has_share()
-}
-
 // A step that can begin a run is still true as one that ends wherever the walker has since moved.
 proof fn longer_run_is_a_step<n>(
   before: Walker<n>,
@@ -182,7 +182,9 @@ proof fn longer_run_is_a_step<n>(
   run: Step<n>,
 ) {
   require after_first.took_step(before, first)
-  require first.is_skipped or after.is_sliding_from(first.cell, first.entry_tick.value())
+  require first.is_skipped
+    or (after.timetable().is_along_high_side_from(first.cell, first.entry_tick.value())
+      and not after.timetable().has_share())
   require after.has_moved_on(after_first), after.now.value() <= after.duration()
   require identical(run, after.run_from(first))
   claim after.took_step(before, run)
@@ -308,7 +310,7 @@ proof fn axis_sets(contact: Contact, lag: AxisSet) {
 
 proof fn all_pending_at_start<n>(walker: Walker<n>, cell: [Int; n]) {
   require 2 <= n <= 3, walker.is_valid(), not walker.is_done, walker.now.value() == 0
-  require walker.behind == (walker.contact.crossed | walker.contact.lies_on)
+  require walker.countdown == (walker.contact.crossed | walker.contact.lies_on)
   claim walker.is_pending(cell) == walker.timetable().counts(walker.corners, cell)
 
   unfold walker.is_pending(cell)
@@ -323,16 +325,16 @@ proof fn all_pending_at_start<n>(walker: Walker<n>, cell: [Int; n]) {
 
 // Counting off a grazed cell settles that cell and no other.
 proof fn graze_settles_one<n>(walker: Walker<n>, grazed: [Int; n], cell: [Int; n]) {
-  require 2 <= n <= 3, walker.is_valid(), not walker.is_done, walker.behind > 0
-  require is_reported(walker.corners, walker.contact, walker.behind),
-    walker.is_behind(grazed, walker.behind)
+  require 2 <= n <= 3, walker.is_valid(), not walker.is_done, walker.countdown > 0
+  require is_reported(walker.corners, walker.contact, walker.countdown),
+    walker.is_behind(grazed, walker.countdown)
 
-  spec after = Walker { ..walker, behind: walker.behind - 1 }
+  spec after = Walker { ..walker, countdown: walker.countdown - 1 }
   claim after.is_pending(cell) == (walker.is_pending(cell) and cell != grazed)
   claim walker.is_pending(grazed) == walker.timetable().edges.has(grazed)
 
   grazed_cell_is_entered(walker, grazed)
-  prove walker.cursor.lag(grazed) == walker.behind
+  prove walker.cursor.lag(grazed) == walker.countdown
   grazed_if_counted(walker, grazed)
 }
 
@@ -347,7 +349,7 @@ proof fn crossing_loses_none<n>(before: Cursor<n>, walker: Walker<n>, cell: [Int
   }
 
   require walker.contact.crossed != 0
-  require walker.behind
+  require walker.countdown
     == if walker.contact.is_plain() { 0 } else { walker.contact.crossed | walker.contact.lies_on }
   claim walker.is_pending(cell)
     == (walker.timetable().counts(walker.corners, cell) and before.is_before(cell))
@@ -448,20 +450,20 @@ proof fn cursor_step_is_true<n>(walker: Walker<n>, step: Step<n>) {
 }
 
 proof fn grazed_cell_is_entered<n>(walker: Walker<n>, grazed: [Int; n]) {
-  require 2 <= n <= 3, walker.is_valid(), not walker.is_done, walker.behind > 0
-  require is_reported(walker.corners, walker.contact, walker.behind),
-    walker.is_behind(grazed, walker.behind)
+  require 2 <= n <= 3, walker.is_valid(), not walker.is_done, walker.countdown > 0
+  require is_reported(walker.corners, walker.contact, walker.countdown),
+    walker.is_behind(grazed, walker.countdown)
   claim walker.timetable().holds(grazed, walker.now.value())
   claim walker.timetable().first_tick(grazed)
     == walker.now.value()
     == walker.timetable().last_tick(grazed)
 
   prove walker.contact.is_start or any index in 0..n {
-    has_axis(walker.contact.crossed, index) and not has_axis(walker.behind, index)
+    has_axis(walker.contact.crossed, index) and not has_axis(walker.countdown, index)
   }
 
   prove any index in 0..n {
-    has_axis(walker.behind, index)
+    has_axis(walker.countdown, index)
       and (has_axis(walker.contact.crossed, index) or has_axis(walker.contact.lies_on, index))
   }
 }
@@ -488,10 +490,10 @@ proof fn face_is_entered<n>(walker: Walker<n>, cell: [Int; n], behind: AxisSet, 
   claim is_face_entered(face, walker.timetable(), cell, walker.now.value())
 }
 
-// Counting down through `behind` goes through a contact's cells in order, and ends at the cursor's.
+// Counting down goes through a contact's cells in order, and ends at the cursor's.
 proof fn countdown_is_in_order<n>(walker: Walker<n>, next: [Int; n]) {
   require 2 <= n <= 3, walker.is_valid(), not walker.is_done
-  require walker.is_behind(next, walker.behind), walker.behind < 1 << n
+  require walker.is_behind(next, walker.countdown), walker.countdown < 1 << n
   require walker.timetable().first_tick(next) == walker.now.value()
   claim walker.is_next(next)
 
@@ -500,7 +502,7 @@ proof fn countdown_is_in_order<n>(walker: Walker<n>, next: [Int; n]) {
   } by {
     unfold walker.is_pending(cell)
     unfold walker.timetable().comes_before(next, cell)
-    prove walker.cursor.lag(next) == walker.behind
+    prove walker.cursor.lag(next) == walker.countdown
     if walker.cursor.is_before(cell) {
       prove walker.timetable().first_tick(cell) > walker.now.value()
     } else {
@@ -542,22 +544,22 @@ spec fn Walker.leads_with<n>(self, first: [Int; n]) -> Bool {
   @is_behind(first, @contact.high_sides) and @timetable().edges.has(first)
 }
 
-// Whether the cursor is between the edges on each axis along which the ray moves.
-spec fn Walker.is_alongside_grid<n>(self) -> Bool {
+spec fn Walker.is_between_edges_on_moving_axes<n>(self) -> Bool {
   every index, axis in @cursor.timetable.axes {
     axis.direction == 0
       or @timetable().edges.low[index] <= @cursor.cell[index] <= @timetable().edges.high[index]
   }
 }
 
-proof fn lead_is_alongside<n>(walker: Walker<n>, first: [Int; n]) {
-  require 2 <= n <= 3, walker.is_lies_on_right(), walker.leads_with(first)
-  claim walker.is_alongside_grid()
+proof fn lead_is_between_edges<n>(walker: Walker<n>, first: [Int; n]) {
+  require 2 <= n <= 3, walker.are_high_sides_right(), walker.leads_with(first)
+  claim walker.is_between_edges_on_moving_axes()
 }
 
 // Each of the grid's cells is behind the cursor on all the high sides.
 proof fn grid_is_across_high_sides<n>(walker: Walker<n>, cell: [Int; n]) {
-  require 2 <= n <= 3, walker.is_lies_on_right(), walker.timetable().edges.has(cell)
+  require 2 <= n <= 3, walker.is_lies_on_right(), walker.are_high_sides_right()
+  require walker.timetable().edges.has(cell)
   claim walker.contact.high_sides <= walker.lane(cell) <= walker.cursor.lag(cell)
 
   lane_axes(walker, cell)
@@ -566,17 +568,18 @@ proof fn grid_is_across_high_sides<n>(walker: Walker<n>, cell: [Int; n]) {
 // Once the cell across the high sides has been grazed, only cells that are ahead are pending.
 proof fn side_leaves_only_cells_ahead<n>(walker: Walker<n>, cell: [Int; n]) {
   require 2 <= n <= 3, walker.is_valid(), not walker.is_done
-  require walker.behind < walker.contact.high_sides
+  require walker.countdown < walker.contact.high_sides
   claim walker.is_pending(cell)
     == (walker.timetable().counts(walker.corners, cell) and walker.cursor.is_before(cell))
 
   if walker.timetable().edges.has(cell) { grid_is_across_high_sides(walker, cell) }
 }
 
-proof fn lead_is_slid_along<n>(walker: Walker<n>, first: [Int; n]) {
+proof fn lead_is_along_high_side<n>(walker: Walker<n>, first: [Int; n]) {
   require 2 <= n <= 3, walker.is_valid(), not walker.is_done, walker.leads_with(first)
   require walker.contact.high_sides != 0, walker.now.value() < walker.duration()
-  claim walker.is_sliding_from(first, walker.now.value())
+  claim walker.timetable().is_along_high_side_from(first, walker.now.value())
+  claim not walker.timetable().has_share()
 
   unfold walker.timetable().has_share()
   prove any index in 0..n { has_axis(walker.contact.high_sides, index) }
@@ -593,7 +596,10 @@ proof fn nothing_after_end<n>(walker: Walker<n>, cell: [Int; n]) {
 
 // If a lane has a cell in the grid, then so is the one that's beside the cursor.
 proof fn lane_is_inside<n>(walker: Walker<n>, beside: [Int; n], tick: Int, cell: [Int; n]) {
-  require 2 <= n <= 3, walker.is_valid(), not walker.is_done, walker.is_alongside_grid()
+  require 2 <= n <= 3,
+    walker.is_valid(),
+    not walker.is_done,
+    walker.is_between_edges_on_moving_axes()
   require walker.meets_before(cell, tick), walker.is_behind(beside, walker.lane(cell))
   claim walker.timetable().edges.has(beside)
 }
