@@ -53,7 +53,7 @@ pub inline fn Cursor.next_exit<n>(self) -> Whole {
 
 // Moves over each boundary that the ray reaches at this tick, and returns their axes.
 pub inline fn Cursor.cross<n>(edit self, tick: Whole) -> AxisSet {
-  proved require tick.value() <= @timetable.duration.value()
+  proved require 2 <= n <= 3 and tick.value() <= @timetable.duration.value()
   claim identical(@timetable, old @timetable) and result < 1 << n
   claim every index, axis in @timetable.axes {
     if (old @exits)[index].value() == tick.value() {
@@ -67,16 +67,19 @@ pub inline fn Cursor.cross<n>(edit self, tick: Whole) -> AxisSet {
     }
   }
 
-  var crossed = 0
-  for index in 0..n {
-    if @exits[index].equals(tick) {
-      @cell[index] += @timetable.axes[index].direction
-      @exits[index] = @exits[index].add(@timetable.axes[index].period)
-      crossed |= 1 << index
-    }
-  }
+  // The compiler doesn't unroll a loop over the axes, which would add about a tenth to each step.
+  crossed = @cross_on(0, tick) | @cross_on(1, tick)
+  if n > 2 { crossed | @cross_on(n - 1, tick) } else { crossed }
+}
 
-  crossed
+// The same for one axis.
+inline fn Cursor.cross_on<n>(edit self, index: Int, tick: Whole) -> AxisSet {
+  proved require 0 <= index < n <= 3 and tick.value() <= @timetable.duration.value()
+
+  if not @exits[index].equals(tick) { return 0 }
+  @cell[index] += @timetable.axes[index].direction
+  @exits[index] = @exits[index].add(@timetable.axes[index].period)
+  1 << index
 }
 
 // Moves over every boundary that the ray reaches before this tick. Those that it reaches at the
@@ -189,4 +192,10 @@ pub spec fn Cursor.is_in_step<n>(self) -> Bool {
           and (entry < @timetable.duration.value() or exit.value() > @timetable.duration.value())
       })
   }
+}
+
+// Whether the ray leaves the cell by the time that it leaves the grid, unless it ends first.
+pub spec fn Cursor.is_left_by_departure<n>(self) -> Bool {
+  @timetable.departure.value() == @timetable.duration.value()
+    or any exit in @exits { exit.value() <= @timetable.departure.value() }
 }

@@ -181,19 +181,15 @@ fn Walker.pass_empty<n, E>(edit self, empty_block: fn([Int; n]) -> Block<n>? fai
   // A cell that's grazed between two blocks may be the first hit, so it has to be empty too.
   countdown = @countdown
   if @next_grazed() is some(grazed) {
-    is_empty = if @is_along_side() {
-      @skip_along_side(grazed.cell, empty_block)
-    } else {
-      declared_block(grazed.cell, empty_block) is not none
-    }
-
+    is_empty = declared_block(grazed.cell, empty_block) is not none
     if not is_empty { @countdown = countdown }
     return is_empty
   }
 
-  if not @cursor.timetable.edges.has(@cursor.cell) { return false }
-  proof grid_is_across_high_sides(self, @cursor.cell)
-  if not @skip_empty(@cursor.cell, empty_block) { return false }
+  lead = @lead() else return false
+  end = @empty_until(lead, empty_block) else return false
+  proof lead_is_pending(self, lead)
+  @skip_until(end)
   @leave_cell(@cursor.next_exit())
 
   true
@@ -212,63 +208,36 @@ pub inline fn Walker.next<n, E>(
   claim if succeeds and result is none { (old self).is_complete() }
   claim if succeeds { @is_after_run == old @is_after_run }
 
-  while not @is_done {
-    decreases @steps_left()
-    invariant @is_valid() and @has_only_waited(old self)
+  if @is_done { return none }
+  if @countdown != 0 and @next_grazed() is some(step) { return step }
+  @next_lead(try @lead(), empty_block)
+}
 
-    if @countdown != 0 and @next_grazed() is some(step) {
-      spec after_first = self
-      if not @is_along_side() or not @skip_along_side(step.cell, empty_block) { return step }
-      run = @run_from(step)
-      proof longer_run_is_a_step(old self, after_first, self, step, run)
-      return run
-    }
+// Whether the lead may begin a run. It can't at the ray's end, where it's touched at one point.
+inline fn Walker.may_begin_run<n>(self) -> Bool { @now.is_less(@cursor.timetable.duration) }
 
-    if not @has_edges or @cursor.timetable.edges.has(@cursor.cell) {
-      return @next_crossed(empty_block)
-    }
+// The axes on which the lead is behind the cursor's cell.
+inline fn Walker.lead_axes<n>(self) -> AxisSet {
+  if @contact.high_sides != 0 and @may_begin_run() { @contact.high_sides } else { 0 }
+}
 
-    @pass_outside()
+spec fn Walker.is_at_lead<n>(self) -> Bool { @countdown == @lead_axes() }
+
+// Returns the lead, or none if that's outside the grid, which the ray has then left.
+inline fn Walker.lead<n>(self) -> [Int; n]? {
+  proved require @is_valid() and not @is_done and @is_at_lead()
+  claim if result is some(cell) { @leads_with(cell) } else { @is_complete() }
+
+  proof room_behind_contact(self, @countdown)
+  var cell = @cursor.cell
+  if @countdown != 0 { cell = @cursor.cell_behind(@countdown) }
+  if not @has_edges or @cursor.timetable.edges.has(cell) {
+    proof grid_is_across_high_sides(self, cell)
+    return cell
   }
 
+  proof lead_outside_ends_the_walk(self, cell)
   none
-}
-
-// Whether the ray goes on along the cell that was just grazed, on a high side. That cell is the one
-// across the side from the cursor's, and is the last of the grid's to be reported at `now`.
-inline fn Walker.is_along_side<n>(self) -> Bool {
-  @countdown + 1 == @contact.high_sides and @now.is_less(@cursor.timetable.duration)
-}
-
-// Moves past the empty run that begins at that cell, or returns false if there's none.
-inline fn Walker.skip_along_side<n, E>(
-  edit self,
-  first: [Int; n],
-  empty_block: fn([Int; n]) -> Block<n>? fails E,
-) -> Bool fails E {
-  proved require @is_valid() and not @is_done and @is_along_side() and @leads_with(first)
-  claim if succeeds and not result { identical(self, old self) }
-  claim if succeeds and result { @is_valid() and @has_moved_on(old self) }
-  claim if succeeds and result { is_declared(first) and @settled_only_declared(old self) }
-  claim if succeeds and result {
-    @timetable().is_along_high_side_from(first, (old @now).value()) and not @timetable().has_share()
-  }
-
-  claim if succeeds and knows_no_block(empty_block) { not result }
-  claim if succeeds { @is_after_run == old @is_after_run }
-
-  proof lead_is_along_high_side(self, first)
-  prove every cell: [Int; n] {
-    @is_pending(cell) == (@timetable().counts(@corners, cell) and @cursor.is_before(cell))
-  } by {
-    side_leaves_only_cells_ahead(self, cell)
-  }
-
-  if not @skip_empty(first, empty_block) { return false }
-  @countdown = 0
-  @leave_cell(@cursor.next_exit())
-
-  true
 }
 
 // The run from this step until `now`. One along a high side has no share, so it exits as it enters.
@@ -277,111 +246,71 @@ inline fn Walker.run_from<n>(self, first: Step<n>) -> Step<n> {
   new_step(first.cell, first.face, true, first.entry_tick, exit, first.duration)
 }
 
-// The cursor is outside the grid if the ray has left it, or lies on one of its high sides. There it
-// grazes another of the grid's cells at each boundary. This isn't inline, to keep a walk's loop
-// small.
-fn Walker.pass_outside<n>(edit self) {
-  proved require @is_valid() and not @is_done and @countdown == 0 and not @is_inside()
-  claim @is_valid() and @has_only_waited(old self) and 0 <= @steps_left() < (old self).steps_left()
-
-  proof cursor_is_inside(self)
-  if @now.is_less(@cursor.timetable.departure) {
-    proof left_by_departure(@timetable(), @cursor.cell)
-    @leave_cell(@cursor.next_exit())
-  } else {
-    prove every cell: [Int; n] {
-      if @timetable().counts(@corners, cell) { not @cursor.is_before(cell) }
-    } by {
-      met_during_stay(@timetable(), @corners, cell)
-    }
-
-    @is_done = true
-  }
-}
-
-// Returns the step for the cursor's cell, or for the empty run that begins there, and moves on.
-inline fn Walker.next_crossed<n, E>(
+// Returns the step for the lead, or for the run that begins there, and moves on.
+inline fn Walker.next_lead<n, E>(
   edit self,
+  lead: [Int; n],
   empty_block: fn([Int; n]) -> Block<n>? fails E,
 ) -> Step<n> fails E {
-  proved require @is_valid() and not @is_done and @countdown == 0 and @is_inside()
+  proved require @is_valid() and not @is_done and @leads_with(lead)
   claim if succeeds { @is_valid() and @is_same_walk(old self) }
   claim if succeeds { @took_step(old self, result) }
   claim if succeeds { @skipped_only_declared(old self, result) }
   claim if succeeds and knows_no_block(empty_block) { not result.is_skipped }
 
-  proof cursor_is_inside(self)
-  proof grid_is_across_high_sides(self, @cursor.cell)
-  prove every later: [Int; n] {
-    if @now.value() == @duration() and @timetable().counts(@corners, later) {
-      not @cursor.is_before(later)
-    }
-  } by {
-    nothing_after_end(self, later)
+  proof lead_is_pending(self, lead)
+  proof lead_has_the_share(self, lead)
+
+  // The question comes first so that a cell with no block doesn't pay for the other test.
+  var is_skipped = false
+  if @empty_until(lead, empty_block) is some(end) and @may_begin_run() {
+    @skip_until(end)
+    is_skipped = true
   }
 
-  cell = @cursor.cell
-
-  // A cell that's entered at the ray's end is only grazed, so it can't begin a run. That's tested
-  // second so that a cell with no block doesn't pay for it.
-  is_skipped = @skip_empty(cell, empty_block) and @now.is_less(@cursor.timetable.duration)
   exit = @cursor.next_exit()
-  step = new_step(cell, @face(@contact.crossed), is_skipped, @now, exit, @cursor.timetable.duration)
-  proof cursor_step_is_true(old self, step)
-  proof countdown_is_in_order(old self, cell)
+  step = new_step(
+    lead,
+    @face(@contact.crossed),
+    is_skipped,
+    @now,
+    if @countdown == 0 { exit } else { @now },
+    @cursor.timetable.duration,
+  )
+
+  proof lead_step_is_true(old self, step)
   @leave_cell(exit)
 
   step
 }
 
-// Moves the cursor to the end of the empty run that begins at `first`, or returns false if there's
-// none. That cell is the cursor's own, or the one across a high side from it.
-inline fn Walker.skip_empty<n, E>(
-  edit self,
-  first: [Int; n],
-  empty_block: fn([Int; n]) -> Block<n>? fails E,
-) -> Bool fails E {
-  proved require @is_valid() and not @is_done and @leads_with(first)
+// Moves the cursor to the last cell of the run that goes from the lead until this tick.
+inline fn Walker.skip_until<n>(edit self, end: Whole) {
+  proved require @is_valid() and not @is_done and @is_between_edges_on_moving_axes()
+  proved require end.value() <= @timetable().departure.value()
   claim identical(self, Walker { ..old self, cursor: @cursor }) and @is_same_walk(old self)
-  claim if succeeds and not result { identical(self, old self) }
-  claim if succeeds and result { is_declared(first) }
-  claim if succeeds and knows_no_block(empty_block) { not result }
-  claim if succeeds {
-    every cell: [Int; n] {
-      if @cursor.is_before(cell) { (old @cursor).is_before(cell) }
-    }
+  claim every cell: [Int; n] {
+    if @cursor.is_before(cell) { (old @cursor).is_before(cell) }
   }
 
-  claim if succeeds {
-    @cursor.is_in_step() and every exit in @cursor.exits { exit.value() > @now.value() }
-  }
+  claim @cursor.is_in_step() and every exit in @cursor.exits { exit.value() > @now.value() }
+  claim every cell: [Int; n] { (old self).passes_only_met(@cursor, end.value(), cell) }
+  claim @cursor.is_left_by_departure()
 
-  claim if succeeds {
-    every cell: [Int; n] { passed_only_declared(@cursor, old @cursor, @corners, cell) }
-  }
-
-  claim if succeeds {
-    @timetable().departure.value() == @duration()
-      or any exit in @cursor.exits { exit.value() <= @timetable().departure.value() }
-  }
-
-  proof lead_is_between_edges(self, first)
   proof left_by_departure(@timetable(), @cursor.cell)
-  tick = @empty_until(first, empty_block) else return false
-  @cursor.leap(tick)
-  prove every cell: [Int; n] { passed_only_declared(@cursor, old @cursor, @corners, cell) } by {
-    leap_passes_only_met(old self, @cursor, tick.value(), cell)
+  @cursor.leap(end)
+  prove every cell: [Int; n] { (old self).passes_only_met(@cursor, end.value(), cell) } by {
+    leap_passes_only_met(old self, @cursor, end.value(), cell)
   }
 
   proof left_by_departure(@timetable(), @cursor.cell)
-
-  true
 }
 
-// Returns the next cell that the policy reports at `now`, before the cursor's.
-fn Walker.next_grazed<n>(edit self) -> Step<n>? {
+// Returns the next cell that the policy reports at `now`, before the lead.
+inline fn Walker.next_grazed<n>(edit self) -> Step<n>? {
   proved require @is_valid() and not @is_done
-  claim identical(self, Walker { ..old self, countdown: @countdown })
+  claim identical(self, Walker { ..old self, countdown: @countdown }) and @is_valid()
+  claim @countdown <= old @countdown
   claim if result is some(step) {
     step.is_true_of(@timetable())
       and not step.is_skipped
@@ -389,9 +318,8 @@ fn Walker.next_grazed<n>(edit self) -> Step<n>? {
       and (old self).is_pending(step.cell)
       and (old self).is_next(step.cell)
       and @countdown < old @countdown
-      and @is_behind(step.cell, @countdown + 1)
   } else {
-    @countdown == 0
+    @is_at_lead()
   }
 
   claim every cell: [Int; n] {
@@ -399,7 +327,8 @@ fn Walker.next_grazed<n>(edit self) -> Step<n>? {
       == ((old self).is_pending(cell) and not (result is some(step) and step.cell == cell))
   }
 
-  while @countdown != 0 {
+  lead_axes = @lead_axes()
+  while @countdown > lead_axes {
     spec before = self
     behind = @countdown
     @countdown -= 1
@@ -430,7 +359,7 @@ inline fn Walker.leave_cell<n>(edit self, take exit: Whole) {
     or any later in @cursor.exits { exit.value() == later.value() }
   proved require 2 <= n <= 3
     and not @is_done
-    and @countdown == 0
+    and @countdown <= @contact.lies_on
     and @is_lies_on_right()
     and @are_high_sides_right()
     and (@has_edges or @timetable().edges.is_everything())
@@ -444,7 +373,8 @@ inline fn Walker.leave_cell<n>(edit self, take exit: Whole) {
   }
 
   if exit.is_less(@cursor.timetable.duration) or @touches_more_at_end() {
-    @contact = Contact { ..@contact, crossed: @cursor.cross(exit), is_start: false }
+    @contact.crossed = @cursor.cross(exit)
+    @contact.is_start = false
     if not @contact.is_plain() { @countdown = @contact.crossed | @contact.lies_on }
   } else {
     @is_done = true
@@ -467,12 +397,12 @@ fn Walker.touches_more_at_end<n>(self) -> Bool {
 // one of them isn't even now.
 inline fn Walker.empty_until<n, E>(
   self,
-  first: [Int; n],
+  lead: [Int; n],
   empty_block: fn([Int; n]) -> Block<n>? fails E,
 ) -> Whole? fails E {
-  proved require @is_valid() and not @is_done and @leads_with(first)
+  proved require @is_valid() and not @is_done and @leads_with(lead)
   claim if succeeds and result is some(tick) { tick.value() <= @timetable().departure.value() }
-  claim if succeeds and result is not none { is_declared(first) }
+  claim if succeeds and result is not none { is_declared(lead) }
   claim if succeeds and knows_no_block(empty_block) { result is none }
   claim if succeeds and result is some(tick) {
     every cell: [Int; n] {
@@ -480,14 +410,14 @@ inline fn Walker.empty_until<n, E>(
     }
   }
 
-  proof lead_is_between_edges(self, first)
+  proof lead_is_between_edges(self, lead)
   prove every cell: [Int; n] {
     if @timetable().edges.has(cell) { @lane(cell) >= @contact.high_sides }
   } by {
     grid_is_across_high_sides(self, cell)
   }
 
-  var until = try @lane_empty_until(first, empty_block)
+  var until = try @lane_empty_until(lead, empty_block)
   if @corners is not :all_touched { return until }
 
   // A ray that lies on a boundary also touches the cells across it, which may be in other blocks.

@@ -649,6 +649,9 @@ pub proof fn inside_during_stay<n>(timetable: Timetable<n>, cell: [Int; n], tick
   }
 
   claim timetable.edges.has(cell) == timetable.has_share()
+  claim every index, axis in timetable.axes {
+    axis.direction == 0 or timetable.edges.low[index] <= cell[index] <= timetable.edges.high[index]
+  }
 
   unfold is_stay_in_grid(
     arrival,

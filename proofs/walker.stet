@@ -18,6 +18,7 @@ spec fn Walker.is_on_ray<n>(self) -> Bool {
     } else {
       @cursor.is_at(@now.value())
         and @is_contact_right()
+        and @countdown >= @lead_axes()
         and (@now.value() < @duration() or @corners is :all_touched)
         and @now.value() <= @timetable().departure.value()
     }
@@ -45,8 +46,9 @@ spec fn Walker.is_lies_on_right<n>(self) -> Bool {
 spec fn Walker.are_high_sides_right<n>(self) -> Bool {
   @contact.high_sides < 1 << n
     and (@contact.high_sides & ~@contact.lies_on) == 0
+    and (@contact.high_sides == 0 or @corners is :all_touched)
     and every index in 0..n {
-      not has_axis(@contact.high_sides, index) or @timetable().is_along_high_side(index)
+      has_axis(@contact.high_sides, index) == @timetable().is_along_high_side(index)
     }
 }
 
@@ -103,14 +105,6 @@ pub spec fn knows_no_block<n, E>(empty_block: fn([Int; n]) -> Block<n>? fails E)
 
 pub spec fn Walker.is_same_walk<n>(self, before: Walker<n>) -> Bool {
   identical(@timetable(), before.timetable()) and @corners == before.corners
-}
-
-// Whether no cell has been settled since `before`, and none of the grid's share has gone by.
-spec fn Walker.has_only_waited<n>(self, before: Walker<n>) -> Bool {
-  @is_same_walk(before)
-    and @steps_left() <= before.steps_left()
-    and (not @timetable().has_share() or @now.value() == before.now.value())
-    and every cell: [Int; n] { @is_pending(cell) == before.is_pending(cell) }
 }
 
 // Whether `step` is true, and accounts for all that has changed since `before`. A cell stops being
@@ -173,7 +167,7 @@ pub spec fn Walker.kept_runs_apart<n>(self, before: Walker<n>, step: Step<n>) ->
   @is_after_run == step.is_skipped and not (before.is_after_run and step.is_skipped)
 }
 
-// A step that can begin a run is still true as one that ends wherever the walker has since moved.
+// A run is still true as one that ends wherever the walker has since moved.
 proof fn longer_run_is_a_step<n>(
   before: Walker<n>,
   after_first: Walker<n>,
@@ -183,8 +177,6 @@ proof fn longer_run_is_a_step<n>(
 ) {
   require after_first.took_step(before, first)
   require first.is_skipped
-    or (after.timetable().is_along_high_side_from(first.cell, first.entry_tick.value())
-      and not after.timetable().has_share())
   require after.has_moved_on(after_first), after.now.value() <= after.duration()
   require identical(run, after.run_from(first))
   claim after.took_step(before, run)
@@ -195,15 +187,10 @@ proof fn same_cells_are_pending<n>(before: Walker<n>, after: Walker<n>) {
   claim every cell: [Int; n] { after.is_pending(cell) == before.is_pending(cell) }
 }
 
-// Whether the cursor hasn't moved past a cell since `before`, unless it's empty.
-spec fn passed_only_declared<n>(
-  after: Cursor<n>,
-  before: Cursor<n>,
-  corners: Corners,
-  cell: [Int; n],
-) -> Bool {
-  if before.timetable.counts(corners, cell) and before.is_before(cell) {
-    after.is_before(cell) or is_declared(cell)
+// Whether a cursor that leapt from the walker's has only passed the cell if it's met before `tick`.
+spec fn Walker.passes_only_met<n>(self, after: Cursor<n>, tick: Int, cell: [Int; n]) -> Bool {
+  if @timetable().counts(@corners, cell) and @cursor.is_before(cell) {
+    after.is_before(cell) or @meets_before(cell, tick)
   }
 }
 
@@ -392,9 +379,7 @@ proof fn leap_passes_only_met<n>(walker: Walker<n>, after: Cursor<n>, tick: Int,
       or (walker.now.value() < tick and after.exits[index].value() < tick + axis.period.value())
   }
 
-  claim if timetable.counts(walker.corners, cell) and walker.cursor.is_before(cell) {
-    after.is_before(cell) or walker.meets_before(cell, tick)
-  }
+  claim walker.passes_only_met(after, tick, cell)
 
   if timetable.counts(walker.corners, cell)
       and walker.cursor.is_before(cell)
@@ -430,21 +415,27 @@ proof fn block_covers_lane<n>(
   lane_axes(walker, cell)
 }
 
-proof fn cursor_step_is_true<n>(walker: Walker<n>, step: Step<n>) {
+proof fn lead_step_is_true<n>(walker: Walker<n>, step: Step<n>) {
+  spec exit = step.exit_tick.value()
+
   require 2 <= n <= 3, walker.is_valid(), not walker.is_done
-  require step.cell == walker.cursor.cell, step.duration.value() == walker.duration()
-  require walker.now.value()
-    == step.entry_tick.value()
-    <= step.exit_tick.value()
-    <= walker.duration()
+  require walker.leads_with(step.cell), step.duration.value() == walker.duration()
+  require walker.now.value() == step.entry_tick.value() <= exit <= walker.duration()
   require walker.is_face_of(walker.contact.crossed, step.face)
-  require step.is_skipped
-    or every exit in walker.cursor.exits { step.exit_tick.value() <= exit.value() }
-  require step.is_skipped
-    or step.exit_tick.value() == walker.duration()
-    or any exit in walker.cursor.exits { step.exit_tick.value() == exit.value() }
+  require if walker.countdown != 0 {
+    exit == walker.now.value()
+  } else if not step.is_skipped {
+    (every later in walker.cursor.exits { exit <= later.value() })
+      and (exit == walker.duration() or any later in walker.cursor.exits { exit == later.value() })
+  }
+
   claim step.is_true_of(walker.timetable())
-    and walker.timetable().holds(step.cell, walker.now.value())
+
+  if walker.countdown != 0 {
+    lead_is_reported(walker)
+    grazed_cell_is_entered(walker, step.cell)
+    face_is_entered(walker, step.cell, walker.countdown, step.face)
+  }
 
   unfold step.is_true_of(walker.timetable())
 }
@@ -524,24 +515,12 @@ proof fn room_behind_contact<n>(walker: Walker<n>, behind: AxisSet) {
   }
 }
 
-spec fn Walker.is_inside<n>(self) -> Bool { @timetable().edges.has(@cursor.cell) }
-
-// Until the departure, the cursor is inside the grid if the ray has any share there.
-proof fn cursor_is_inside<n>(walker: Walker<n>) {
-  require 2 <= n <= 3, walker.is_valid(), not walker.is_done
-  claim if walker.now.value() < walker.timetable().departure.value() {
-    walker.is_inside() == walker.timetable().has_share()
-  }
-
-  if walker.now.value() < walker.timetable().departure.value() {
-    inside_during_stay(walker.timetable(), walker.cursor.cell, walker.now.value())
-  }
-}
-
-// Whether this is the cell at which a run would begin. It's in the grid, and is the cursor's or the
-// one across the high sides from it.
-spec fn Walker.leads_with<n>(self, first: [Int; n]) -> Bool {
-  @is_behind(first, @contact.high_sides) and @timetable().edges.has(first)
+// Whether the countdown has come to the lead, which is this cell of the grid.
+spec fn Walker.leads_with<n>(self, lead: [Int; n]) -> Bool {
+  @is_at_lead()
+    and @countdown == @contact.high_sides
+    and @is_behind(lead, @countdown)
+    and @timetable().edges.has(lead)
 }
 
 spec fn Walker.is_between_edges_on_moving_axes<n>(self) -> Bool {
@@ -551,9 +530,117 @@ spec fn Walker.is_between_edges_on_moving_axes<n>(self) -> Bool {
   }
 }
 
-proof fn lead_is_between_edges<n>(walker: Walker<n>, first: [Int; n]) {
-  require 2 <= n <= 3, walker.are_high_sides_right(), walker.leads_with(first)
+proof fn lead_is_between_edges<n>(walker: Walker<n>, lead: [Int; n]) {
+  require 2 <= n <= 3, walker.are_high_sides_right(), walker.leads_with(lead)
   claim walker.is_between_edges_on_moving_axes()
+}
+
+// Along a high side, the policy reports the lead as it does any cell that's grazed.
+proof fn lead_is_reported<n>(walker: Walker<n>) {
+  require 2 <= n <= 3, walker.is_valid(), not walker.is_done, walker.contact.high_sides != 0
+  claim is_reported(walker.corners, walker.contact, walker.contact.high_sides)
+  claim (walker.contact.crossed & ~walker.contact.high_sides) == walker.contact.crossed
+
+  prove (walker.contact.crossed & walker.contact.lies_on) == 0
+}
+
+// The lead is the next cell, and the only others that are pending are ahead of the cursor.
+proof fn lead_is_pending<n>(walker: Walker<n>, lead: [Int; n]) {
+  require 2 <= n <= 3, walker.is_valid(), not walker.is_done, walker.leads_with(lead)
+  claim walker.is_between_edges_on_moving_axes() and walker.cursor.is_left_by_departure()
+  claim walker.timetable().counts(walker.corners, lead) and not walker.cursor.is_before(lead)
+  claim walker.is_pending(lead) and walker.is_next(lead)
+  claim every cell: [Int; n] {
+    walker.is_pending(cell)
+      == (cell == lead
+        or (walker.timetable().counts(walker.corners, cell) and walker.cursor.is_before(cell)))
+  }
+
+  lead_is_between_edges(walker, lead)
+  left_by_departure(walker.timetable(), walker.cursor.cell)
+  if walker.countdown != 0 {
+    lead_is_reported(walker)
+    grazed_cell_is_entered(walker, lead)
+    graze_settles_one(walker, lead, lead)
+  }
+
+  prove walker.is_pending(lead)
+  countdown_is_in_order(walker, lead)
+  prove every cell: [Int; n] {
+    if walker.is_pending(cell) { cell == lead or walker.cursor.is_before(cell) }
+  } by {
+    only_lead_is_left(walker, lead, cell)
+  }
+}
+
+// Of the cells that the ray is on at `now`, none comes after the lead.
+proof fn only_lead_is_left<n>(walker: Walker<n>, lead: [Int; n], cell: [Int; n]) {
+  require 2 <= n <= 3, walker.is_valid(), not walker.is_done
+  require walker.is_at_lead(), walker.is_behind(lead, walker.countdown), walker.is_pending(cell)
+  claim cell == lead or walker.cursor.is_before(cell)
+
+  unfold walker.is_pending(cell)
+  grid_is_across_high_sides(walker, cell)
+  if not walker.cursor.is_before(cell) and cell != walker.cursor.cell {
+    cells_at_contact(walker, cell)
+    prove walker.cursor.lag(cell) == walker.countdown
+  }
+}
+
+// Until the ray's end, the lead has a share unless it's along a high side. Then no cell has one.
+proof fn lead_has_the_share<n>(walker: Walker<n>, lead: [Int; n]) {
+  spec timetable = walker.timetable()
+  spec now = walker.now.value()
+
+  require 2 <= n <= 3, walker.is_valid(), not walker.is_done, walker.leads_with(lead)
+
+  claim if walker.countdown != 0 {
+    timetable.is_along_high_side_from(lead, now) and not timetable.has_share()
+  }
+
+  claim if walker.countdown == 0 and now < walker.duration() { timetable.has_share() }
+  claim every cell: [Int; n] {
+    if now == walker.duration() and timetable.counts(walker.corners, cell) {
+      not walker.cursor.is_before(cell)
+    }
+  }
+
+  lead_is_between_edges(walker, lead)
+  left_by_departure(timetable, walker.cursor.cell)
+  if walker.countdown != 0 {
+    unfold timetable.has_share()
+    prove any index in 0..n { has_axis(walker.contact.high_sides, index) }
+  } else if now < walker.duration() {
+    inside_during_stay(timetable, walker.cursor.cell, now)
+  }
+}
+
+// The lead is only outside the grid once the ray has left it, or if the ray has no length.
+proof fn lead_outside_ends_the_walk<n>(walker: Walker<n>, lead: [Int; n]) {
+  spec timetable = walker.timetable()
+  spec now = walker.now.value()
+
+  require 2 <= n <= 3, walker.is_valid(), not walker.is_done
+  require walker.is_at_lead(), walker.is_behind(lead, walker.countdown)
+  require not timetable.edges.has(lead)
+
+  claim walker.is_complete()
+
+  if now < timetable.departure.value() {
+    inside_during_stay(timetable, walker.cursor.cell, now)
+    prove walker.is_between_edges_on_moving_axes()
+    prove if timetable.has_share() { walker.contact.high_sides == 0 } by {
+      unfold timetable.has_share()
+    }
+  }
+
+  prove every cell: [Int; n] { not walker.is_pending(cell) } by {
+    if walker.is_pending(cell) {
+      only_lead_is_left(walker, lead, cell)
+      unfold walker.is_pending(cell)
+      met_during_stay(timetable, walker.corners, cell)
+    }
+  }
 }
 
 // Each of the grid's cells is behind the cursor on all the high sides.
@@ -563,35 +650,6 @@ proof fn grid_is_across_high_sides<n>(walker: Walker<n>, cell: [Int; n]) {
   claim walker.contact.high_sides <= walker.lane(cell) <= walker.cursor.lag(cell)
 
   lane_axes(walker, cell)
-}
-
-// Once the cell across the high sides has been grazed, only cells that are ahead are pending.
-proof fn side_leaves_only_cells_ahead<n>(walker: Walker<n>, cell: [Int; n]) {
-  require 2 <= n <= 3, walker.is_valid(), not walker.is_done
-  require walker.countdown < walker.contact.high_sides
-  claim walker.is_pending(cell)
-    == (walker.timetable().counts(walker.corners, cell) and walker.cursor.is_before(cell))
-
-  if walker.timetable().edges.has(cell) { grid_is_across_high_sides(walker, cell) }
-}
-
-proof fn lead_is_along_high_side<n>(walker: Walker<n>, first: [Int; n]) {
-  require 2 <= n <= 3, walker.is_valid(), not walker.is_done, walker.leads_with(first)
-  require walker.contact.high_sides != 0, walker.now.value() < walker.duration()
-  claim walker.timetable().is_along_high_side_from(first, walker.now.value())
-  claim not walker.timetable().has_share()
-
-  unfold walker.timetable().has_share()
-  prove any index in 0..n { has_axis(walker.contact.high_sides, index) }
-}
-
-// No cell is entered after the ray's end.
-proof fn nothing_after_end<n>(walker: Walker<n>, cell: [Int; n]) {
-  require 2 <= n <= 3, walker.is_valid(), not walker.is_done
-  claim if walker.now.value() == walker.duration()
-      and walker.timetable().counts(walker.corners, cell) {
-    not walker.cursor.is_before(cell)
-  }
 }
 
 // If a lane has a cell in the grid, then so is the one that's beside the cursor.
