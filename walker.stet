@@ -109,19 +109,13 @@ fn Walker.leap_to_grid<n>(edit self) {
 }
 
 // Returns the next step, with or without joining. This is inline so that a walk which never joins
-// has none of the code for it.
+// has none of the code for it, and a caller's proof sees the claims of the two that it calls.
 pub inline fn Walker.advance<n, E>(
   edit self,
   join_runs: Bool,
   empty_block: fn([Int; n]) -> Block<n>? fails E,
 ) -> Step<n>? fails E {
   proved require @is_valid()
-  claim if succeeds { @is_valid() and @is_same_walk(old self) }
-  claim if succeeds and result is some(step) { @took_step(old self, step) }
-  claim if succeeds and result is some(step) { @skipped_only_declared(old self, step) }
-  claim if succeeds and knows_no_block(empty_block) { result?.is_skipped != true }
-  claim if succeeds and result is none { (old self).is_complete() }
-  claim if succeeds and join_runs and result is some(step) { @kept_runs_apart(old self, step) }
 
   if join_runs { @next_joined(empty_block) } else { @next(empty_block) }
 }
@@ -131,10 +125,8 @@ fn Walker.next_joined<n, E>(edit self, empty_block: fn([Int; n]) -> Block<n>? fa
     fails E {
   proved require @is_valid()
   claim if succeeds { @is_valid() and @is_same_walk(old self) }
-  claim if succeeds and result is some(step) { @took_step(old self, step) }
-  claim if succeeds and result is some(step) { @skipped_only_declared(old self, step) }
+  claim if succeeds { @advanced_by(old self, result) }
   claim if succeeds and knows_no_block(empty_block) { result?.is_skipped != true }
-  claim if succeeds and result is none { (old self).is_complete() }
   claim if succeeds and result is some(step) { @kept_runs_apart(old self, step) }
   claim before ask<n>(question, _) { (old self).timetable().edges.has(question.cell) }
 
@@ -148,10 +140,10 @@ fn Walker.next_joined<n, E>(edit self, empty_block: fn([Int; n]) -> Block<n>? fa
   first = try @next(empty_block)
   if not first.is_skipped { return first }
   spec after_first = self
-  while @pass_empty(empty_block) {
+  while @extend_run(empty_block) {
     decreases @steps_left()
 
-    // This is what `pass_empty` requires, which each importer proves again.
+    // This is what `extend_run` requires, which each importer proves again.
     invariant @is_valid() and @is_same_walk(after_first)
 
     // The run only grows, and only by cells that are declared empty.
@@ -167,8 +159,8 @@ fn Walker.next_joined<n, E>(edit self, empty_block: fn([Int; n]) -> Block<n>? fa
   run
 }
 
-// Moves past the next step if that's declared empty, or else returns false.
-fn Walker.pass_empty<n, E>(edit self, empty_block: fn([Int; n]) -> Block<n>? fails E) -> Bool
+// Takes the next step into a joined run if that's declared empty, or else returns false.
+fn Walker.extend_run<n, E>(edit self, empty_block: fn([Int; n]) -> Block<n>? fails E) -> Bool
     fails E {
   proved require @is_valid()
   claim if succeeds { @is_valid() and @has_moved_on(old self) }
@@ -202,10 +194,8 @@ pub inline fn Walker.next<n, E>(
 ) -> Step<n>? fails E {
   proved require @is_valid()
   claim if succeeds { @is_valid() and @is_same_walk(old self) }
-  claim if succeeds and result is some(step) { @took_step(old self, step) }
-  claim if succeeds and result is some(step) { @skipped_only_declared(old self, step) }
+  claim if succeeds { @advanced_by(old self, result) }
   claim if succeeds and knows_no_block(empty_block) { result?.is_skipped != true }
-  claim if succeeds and result is none { (old self).is_complete() }
   claim if succeeds { @is_after_run == old @is_after_run }
 
   if @is_done { return none }
@@ -254,8 +244,7 @@ inline fn Walker.next_lead<n, E>(
 ) -> Step<n> fails E {
   proved require @is_valid() and not @is_done and @leads_with(lead)
   claim if succeeds { @is_valid() and @is_same_walk(old self) }
-  claim if succeeds { @took_step(old self, result) }
-  claim if succeeds { @skipped_only_declared(old self, result) }
+  claim if succeeds { @advanced_by(old self, result) }
   claim if succeeds and knows_no_block(empty_block) { not result.is_skipped }
 
   proof lead_is_pending(self, lead)

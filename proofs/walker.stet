@@ -135,9 +135,14 @@ pub spec fn Walker.took_step<n>(self, before: Walker<n>, step: Step<n>) -> Bool 
     }
 }
 
-// Whether a step that's skipped only passed cells that are declared empty.
-pub spec fn Walker.skipped_only_declared<n>(self, before: Walker<n>, step: Step<n>) -> Bool {
-  if step.is_skipped { @settled_only_declared(before) }
+// What each call for the next step promises. A step is the right one, and if it's a run then it
+// only passed cells that are declared empty. If there's no step, then nothing was left.
+pub spec fn Walker.advanced_by<n>(self, before: Walker<n>, next: Step<n>?) -> Bool {
+  if next is some(step) {
+    @took_step(before, step) and (not step.is_skipped or @settled_only_declared(before))
+  } else {
+    before.is_complete()
+  }
 }
 
 spec fn Walker.settled_only_declared<n>(self, before: Walker<n>) -> Bool {
