@@ -81,28 +81,6 @@ pub spec fn Walker.is_next<n>(self, next: [Int; n]) -> Bool {
   }
 }
 
-// A cell that `empty_block` is asked about. A claim can read this argument, but not a bare array.
-pub data Question<n> { cell: [Int; n] }
-
-// A block that `empty_block` gave, and the cell that it was asked about.
-pub data Answer<n> { asked: [Int; n], block: Block<n> }
-
-// This does nothing. A claim can't name the calls of a parameter, so it names these instead.
-inline fn note_answer<n>(_answer: Answer<n>) {}
-
-// Whether one of the blocks so far holds both this cell and the one that was asked about.
-pub spec fn is_declared<n>(cell: [Int; n]) -> Bool {
-  any note_answer<n>(answer) returned _ {
-    answer.block.has(answer.asked) and answer.block.has(cell)
-  }
-}
-
-// Whether the function never has a block to give, as in a plain walk. A proof can only call one
-// that changes nothing, so this stays out of the claims that have to hold for any function.
-pub spec fn knows_no_block<n, E>(empty_block: fn([Int; n]) -> Block<n>? fails E) -> Bool {
-  every cell: [Int; n] { empty_block(cell) returns none }
-}
-
 pub spec fn Walker.is_same_walk<n>(self, before: Walker<n>) -> Bool {
   identical(@timetable(), before.timetable()) and @corners == before.corners
 }
@@ -157,21 +135,6 @@ pub spec fn Walker.is_complete<n>(self) -> Bool {
     and every cell: [Int; n] { not @is_pending(cell) }
 }
 
-// Whether time has only gone forward since `before`, and no cell has become pending again.
-spec fn Walker.has_moved_on<n>(self, before: Walker<n>) -> Bool {
-  @is_same_walk(before)
-    and 0 <= @steps_left() <= before.steps_left()
-    and before.now.value() <= @now.value()
-    and every cell: [Int; n] {
-      if @is_pending(cell) { before.is_pending(cell) }
-    }
-}
-
-// Whether `step` isn't a second run in a row, and the walker remembers if it's a run.
-pub spec fn Walker.kept_runs_apart<n>(self, before: Walker<n>, step: Step<n>) -> Bool {
-  @is_after_run == step.is_skipped and not (before.is_after_run and step.is_skipped)
-}
-
 // A run is still true as one that ends wherever the walker has since moved.
 proof fn longer_run_is_a_step<n>(
   before: Walker<n>,
@@ -190,13 +153,6 @@ proof fn longer_run_is_a_step<n>(
 proof fn same_cells_are_pending<n>(before: Walker<n>, after: Walker<n>) {
   require identical(after, Walker { ..before, is_after_run: after.is_after_run })
   claim every cell: [Int; n] { after.is_pending(cell) == before.is_pending(cell) }
-}
-
-// Whether a cursor that leapt from the walker's has only passed the cell if it's met before `tick`.
-spec fn Walker.passes_only_met<n>(self, after: Cursor<n>, tick: Int, cell: [Int; n]) -> Bool {
-  if @timetable().counts(@corners, cell) and @cursor.is_before(cell) {
-    after.is_before(cell) or @meets_before(cell, tick)
-  }
 }
 
 // Whether the cell is one back from the cursor's on the axes in `behind`, and level on the rest.
@@ -358,22 +314,6 @@ proof fn crossing_loses_none<n>(before: Cursor<n>, walker: Walker<n>, cell: [Int
   }
 }
 
-// Whether the cell is in the grid, and on each axis the ray has yet to leave it and enters it
-// before `tick`.
-spec fn Walker.meets_before<n>(self, cell: [Int; n], tick: Int) -> Bool {
-  @timetable().edges.has(cell) and every index, axis in @cursor.timetable.axes {
-    if axis.direction == 0 {
-      cell[index] == axis.first_cell or (@corners is :all_touched and axis.lies_in(cell[index]))
-    } else {
-      (if axis.direction > 0 {
-        cell[index] >= @cursor.cell[index]
-      } else {
-        cell[index] <= @cursor.cell[index]
-      }) and axis.entry_to(cell[index]) < tick
-    }
-  }
-}
-
 // A leap only passes cells that the ray enters before the tick that it leaps to.
 proof fn leap_passes_only_met<n>(walker: Walker<n>, after: Cursor<n>, tick: Int, cell: [Int; n]) {
   spec timetable = walker.timetable()
@@ -393,13 +333,6 @@ proof fn leap_passes_only_met<n>(walker: Walker<n>, after: Cursor<n>, tick: Int,
       axis.direction != 0 and axis.entry_to(cell[index]) > walker.now.value()
     }
   }
-}
-
-// The axes on which the ray lies on a boundary and this cell is below it.
-spec fn Walker.lane<n>(self, cell: [Int; n]) -> Int {
-  claim 0 <= result <= @contact.lies_on
-
-  @cursor.lag(cell) & @contact.lies_on
 }
 
 // Until the ray passes a far side of a block that holds one cell of a lane, it holds them all.
@@ -464,18 +397,6 @@ proof fn grazed_cell_is_entered<n>(walker: Walker<n>, grazed: [Int; n]) {
   }
 }
 
-// Whether the face is on the last of these axes, and looks back along the ray.
-spec fn Walker.is_face_of<n>(self, crossed: AxisSet, face: Face?) -> Bool {
-  (face?.axis else -1) < n and every index, axis in @cursor.timetable.axes {
-    if face is some(entered) and index <= entered.axis {
-      index < entered.axis
-        or (has_axis(crossed, index) and entered.outward == if axis.direction < 0 { 1 } else { -1 })
-    } else {
-      not has_axis(crossed, index)
-    }
-  }
-}
-
 // A cell at a contact has just been entered on the crossed axes on which it isn't behind.
 proof fn face_is_entered<n>(walker: Walker<n>, cell: [Int; n], behind: AxisSet, face: Face?) {
   spec entered = walker.contact.crossed & ~behind
@@ -518,14 +439,6 @@ proof fn room_behind_contact<n>(walker: Walker<n>, behind: AxisSet) {
   prove every axis in walker.timetable().axes {
     axis.exit_from(axis.first_cell) == axis.first_exit.value()
   }
-}
-
-// Whether the countdown has come to the lead, which is this cell of the grid.
-spec fn Walker.leads_with<n>(self, lead: [Int; n]) -> Bool {
-  @is_at_lead()
-    and @countdown == @contact.high_sides
-    and @is_behind(lead, @countdown)
-    and @timetable().edges.has(lead)
 }
 
 spec fn Walker.is_between_edges_on_moving_axes<n>(self) -> Bool {
