@@ -161,7 +161,8 @@ pub spec fn Cursor.is_before<n>(self, cell: [Int; n]) -> Bool {
   }
 }
 
-// The axes on which this cell differs from the cursor's.
+// The axes on which this cell differs from the cursor's. For a cell that the ray is on at the same
+// moment, they're those on which it's behind.
 pub spec fn Cursor.lag<n>(self, cell: [Int; n]) -> Int {
   claim 0 <= result < 8
 

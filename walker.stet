@@ -4,11 +4,12 @@
 // A walk goes from one moment to the next at which the ray reaches a boundary. At each, it reports
 // the cells that are only grazed, and then the lead, which is the cell that the ray goes on
 // through. If the lead is in an empty block, the walk skips to the end of that run. The parts in
-// walker/ each do one of those jobs.
+// walker/ each do one of those jobs, and walker/state.stet has the terms that their claims share.
 
 part walker/starting, walker/grazing, walker/lead, walker/crossing
-part walker/asking, walker/runs, walker/joining
-part proofs/walker
+part walker/asking, walker/runs, walker/joining, walker/state
+part proofs/walker/contacts, proofs/walker/grazing, proofs/walker/lead
+part proofs/walker/lanes, proofs/walker/joining
 
 import ./block { Block }
 import ./corners { AxisSet, Contact, Corners, has_axis, is_reported }

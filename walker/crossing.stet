@@ -31,6 +31,8 @@ inline fn Walker.leave_cell<n>(edit self, take exit: Whole) {
   }
 
   @now = exit
+  prove @contact.high_sides <= @contact.lies_on <= (@contact.crossed | @contact.lies_on)
+  prove @is_done or @countdown >= @contact.high_sides
   prove every cell: [Int; n] {
     @is_pending(cell) == (@timetable().counts(@corners, cell) and (old @cursor).is_before(cell))
   } by {
