@@ -198,7 +198,7 @@ These hold in two and three dimensions, with any origin, with or without edges, 
   - **Even so, a program that says `must not panic` can't be released with this package.** Its release is refused because `walk` "may panic". That line covers all the code that you call, and the package has guards and calls of `panic` for cases that can't arise. The proof that a walk never reaches them is in proved.stet, which your release doesn't use. `Ray(…)` is refused too, for the checks under "What's checked at run time". Say `must only panic explicitly` instead, which covers only your own code, and the program can be released.
 - **Helpers.** A Fraction's `is_less`, `add`, `sub`, `mul` and `div` are exact, and `Block.around` gives the aligned chunk that holds the cell.
 
-The claims are in gridray.stet and proved.stet. geometry.stet says what "in a cell" means, and proofs/timetable.stet defines each policy's cells and their order.
+The claims are in gridray.stet and proved.stet. geometry.stet says what "in a cell" means, and timetable/definitions.stet defines each policy's cells and their order.
 
 ### Where the proofs stop
 - That each block which counts as declared really came from `empty_block` is proved only if that function changes nothing. The same code runs for one that keeps state, such as a cache.

@@ -6,7 +6,8 @@
 // A function named `compute_x` is the code for the spec function `x`, and is proved to equal it.
 // Keep the two apart, so that one slip can't change both.
 
-part proofs/timetable
+part timetable/definitions, timetable/validity
+part proofs/timetable/units, proofs/timetable/scene, proofs/timetable/cells, proofs/timetable/edges
 
 import ./block { Block }
 import ./corners { Corners }
