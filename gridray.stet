@@ -2,10 +2,13 @@
 //
 // On each axis, cell i runs from the origin plus i cell sizes to the origin plus i + 1 cell sizes.
 // The grid has no edges unless `Ray.with_edges` gives it some.
+//
+// The comment on a claim names the promises that it makes, from "What's proved" in README.md.
+// promises.stet defines the claims' terms, and proved.stet takes them on to the caller's fractions.
 
 pub module
 
-part promises
+part promises, proofs/loops
 
 import ./block
 import ./corners as policies
@@ -61,11 +64,14 @@ pub fn Ray.new<n>(
 
   spec scene = Scene { from, to, cell_size, origin }
 
-  claim terminates
+  claim terminates  // Ending
+
+  // The other calls' promises are about this timetable.
   claim if succeeds {
     result.timetable.follows(scene) and result.timetable.has_no_edges()
   }
 
+  // Refusals
   claim succeeds == every index in 0..n {
     cell_size[index].top.value() > 0 and scene.is_in_range(index)
   }
@@ -94,9 +100,13 @@ pub fn Ray.new<n>(
 // refer to the whole ray. These edges replace any that it had.
 pub fn Ray.with_edges<n>(self, low: [Int; n], high: [Int; n]) -> Ray<n> fails EdgesError {
   require 2 <= n <= 3
-  claim terminates
+  claim terminates  // Ending
+
+  // Refusals
   claim succeeds == every axis in 0..n { low[axis] <= high[axis] }
   claim if fails EdgesError { axis } { 0 <= axis < n and low[axis] > high[axis] }
+
+  // Edges
   claim if succeeds {
     result.timetable.is_same_ray(@timetable) and result.timetable.edges == Block { low, high }
   }
@@ -115,7 +125,9 @@ pub fn Ray.shares<n>(self) -> Shares {
 
   spec ticks = @timetable.duration.value()
 
-  claim terminates
+  claim terminates  // Ending
+
+  // Shares
   claim result.before.is_ratio(@timetable.ticks_before(), ticks)
   claim result.inside.is_ratio(@timetable.ticks_inside(), ticks)
   claim result.after.is_ratio(ticks - @timetable.ticks_before() - @timetable.ticks_inside(), ticks)
@@ -139,17 +151,14 @@ pub fn Ray.shares<n>(self) -> Shares {
 pub inline fn Ray.walk<n, E>(self, corners: Corners, visit: fn(Step<n>) -> Next fails E) -> Step<n>?
     fails E {
   require 2 <= n <= 3
-  claim terminates
-  claim before show(_, _) { is_going_on() }
+  claim terminates                                                     // Ending
+  claim before show(_, _) { is_going_on() }                            // Stopping
+  claim if succeeds { ended_with(result, @timetable, corners) }        // Stopping, Shares
+  claim if succeeds { showed_each_cell(result, @timetable, corners) }  // Cells
+
+  // Shares, No gaps, Edges, Times, Faces, Cells, Order
   claim before show<n>(step, _) {
     comes_next(step, @timetable, corners) and not step.is_skipped
-  }
-
-  claim if succeeds { ended_with(result, @timetable, corners) }
-  claim if succeeds {
-    every cell: [Int; n] {
-      if is_passed(cell, result, @timetable, corners) { went_on_from(cell) }
-    }
   }
 
   @walk_skipping(corners, _ => none, visit)
@@ -179,52 +188,25 @@ pub inline fn Ray.walk_skipping<n, E>(
   join_runs: Bool = false,
 ) -> Step<n>? fails E {
   require 2 <= n <= 3
-  claim terminates
-  claim before show(_, _) { is_going_on() }
+  claim terminates  // Ending
+  claim before show(_, _) { is_going_on() }  // Stopping
+  claim if succeeds { ended_with(result, @timetable, corners) }  // Stopping, Shares
+  claim before walker.ask<n>(question, _) { @timetable.edges.has(question.cell) }  // Edges
+  claim if succeeds { showed_each_undeclared_cell(result, @timetable, corners) }  // Skipping
+  claim before show<n>(step, _) { is_sound_if_run(step, @timetable) }  // Skipping, Runs
+  claim before show<n>(step, _) { not (join_runs and is_second_run(step)) }  // Joining
+
+  // Shares, No gaps, Edges, Times, Faces, Order
   claim before show<n>(step, _) { comes_next(step, @timetable, corners) }
-  claim before walker.ask<n>(question, _) { @timetable.edges.has(question.cell) }
-  claim before show<n>(step, _) {
-    if step.is_skipped { is_declared(step.cell) }
-  }
 
-  claim before show<n>(step, _) { step.has_length_if_skipped(@timetable) }
-  claim before show<n>(step, _) {
-    not (join_runs and step.is_skipped and has_just_shown_a_run<n>())
-  }
-
+  // There's no run without a block. `walk` gives none, so this is how it keeps the promise Cells.
   claim if succeeds { not (has_shown_a_run<n>() and knows_no_block(empty_block)) }
-  claim if succeeds { ended_with(result, @timetable, corners) }
-  claim if succeeds {
-    every cell: [Int; n] {
-      if is_passed(cell, result, @timetable, corners) {
-        went_on_from(cell) or (has_shown_a_run<n>() and is_declared(cell))
-      }
-    }
-  }
 
   var walker = Walker(@timetable, corners)
   while walker.advance(join_runs, empty_block) is some(step) {
     decreases walker.steps_left()
-
-    // This is what `next` requires, which each importer proves again.
-    invariant walker.is_valid()
-      and identical(walker.timetable(), @timetable)
-      and walker.corners == corners
-    invariant if join_runs { walker.is_after_run == has_just_shown_a_run<n>() }
-    invariant is_going_on() and has_shown_until(walker.now.value(), @timetable)
-    invariant every show<n>(earlier, _) returned _ {
-      every cell: [Int; n] {
-        if walker.is_pending(cell) { @timetable.comes_before(earlier.cell, cell) }
-      }
-    }
-
-    invariant every cell: [Int; n] {
-      if @timetable.counts(corners, cell) {
-        walker.is_pending(cell)
-          or went_on_from(cell)
-          or (has_shown_a_run<n>() and is_declared(cell))
-      }
-    }
+    invariant is_walking(walker, @timetable, corners)
+    invariant has_shown_up_to(walker, @timetable, corners, join_runs)
 
     if show(step, visit) is :stop { return step }
   }
@@ -240,12 +222,16 @@ inline fn show<n, E>(step: Step<n>, visit: fn(Step<n>) -> Next fails E) -> Next 
 // Returns all the steps of a complete `walk`.
 pub fn Ray.steps<n>(self, corners: Corners) -> List<Step<n>> {
   require 2 <= n <= 3
-  claim terminates
-  claim shares_add_up(result, @timetable)
-  claim is_in_order(result, @timetable)
-    and every step in result { step.is_true_of(@timetable) and not step.is_skipped }
+  claim terminates                                                // Ending
+  claim shares_add_up(result, @timetable)                         // Shares
+  claim has_no_gaps(result, @timetable)                           // No gaps
+  claim has_no_repeats(result) and is_sorted(result, @timetable)  // Cells, Order
+
+  // Times, Faces
+  claim every step in result { step.is_true_of(@timetable) and not step.is_skipped }
+
+  // Cells, Edges
   claim every cell: [Int; n] { reports(result, cell) == @timetable.counts(corners, cell) }
-  claim has_no_repeats(result) and is_sorted(result, @timetable)
 
   @steps_skipping(corners, _ => none)
 }
@@ -259,95 +245,25 @@ pub inline fn Ray.steps_skipping<n, E>(
   join_runs: Bool = false,
 ) -> List<Step<n>> fails E {
   require 2 <= n <= 3
-  claim terminates
-  claim before walker.ask<n>(question, _) { @timetable.edges.has(question.cell) }
-  claim if succeeds { shares_add_up(result, @timetable) }
-  claim if succeeds {
-    every step in result {
-      step.is_true_of(@timetable) and @timetable.counts(corners, step.cell)
-    }
-  }
+  claim terminates  // Ending
+  claim before walker.ask<n>(question, _) { @timetable.edges.has(question.cell) }  // Edges
+  claim if succeeds { shares_add_up(result, @timetable) }  // Shares
+  claim if succeeds { has_no_gaps(result, @timetable) }  // No gaps
+  claim if succeeds { has_only_true_steps(result, @timetable, corners) }  // Edges, Times, Faces
+  claim if succeeds { has_no_repeats(result) and is_sorted(result, @timetable) }  // Order
+  claim if succeeds { has_each_undeclared_cell(result, @timetable, corners) }  // Skipping
+  claim if succeeds { has_only_sound_runs(result, @timetable) }  // Skipping, Runs
+  claim if succeeds and join_runs { has_no_two_runs_in_a_row(result) }  // Joining
 
-  claim if succeeds { is_in_order(result, @timetable) }
-  claim if succeeds {
-    every step in result {
-      if step.is_skipped { is_declared(step.cell) }
-    }
-  }
-
-  claim if succeeds {
-    every step in result { step.has_length_if_skipped(@timetable) }
-  }
-
-  claim if succeeds {
-    every cell: [Int; n] {
-      if @timetable.counts(corners, cell) { reports(result, cell) or is_declared(cell) }
-    }
-  }
-
-  claim if succeeds and not has_a_run(result) {
-    every cell: [Int; n] {
-      if @timetable.counts(corners, cell) { reports(result, cell) }
-    }
-  }
-
+  // There's no run without a block. `steps` gives none, so this is how it keeps the promise Cells.
   claim if succeeds { not (has_a_run(result) and knows_no_block(empty_block)) }
-  claim if succeeds { has_no_repeats(result) and is_sorted(result, @timetable) }
-  claim if succeeds and join_runs { has_no_two_runs_in_a_row(result) }
 
   var walker = Walker(@timetable, corners), found = List<Step<n>>()
   while walker.advance(join_runs, empty_block) is some(step) {
     decreases walker.steps_left()
-    invariant walker.is_valid() and identical(walker.timetable(), @timetable)
+    invariant is_walking(walker, @timetable, corners)
+    invariant has_listed_up_to(walker, found, @timetable, corners, join_runs)
     invariant not (has_a_run(found) and knows_no_block(empty_block))
-    invariant found.sum(earlier => earlier.ticks())
-      == if @timetable.has_share() { walker.now.value() - @timetable.ticks_before() } else { 0 }
-    invariant every earlier in found {
-      earlier.duration.value() == walker.duration()
-        and earlier.ticks() >= 0
-        and earlier.is_true_of(@timetable)
-        and earlier.has_length_if_skipped(@timetable)
-        and @timetable.counts(corners, earlier.cell)
-    }
-
-    invariant walker.corners == corners
-    invariant is_in_order(found, @timetable)
-    invariant if @timetable.has_share() {
-      walker.now.value()
-        == if found.is_empty() {
-          @timetable.ticks_before()
-        } else {
-          found[found.size - 1].exit_tick.value()
-        }
-    }
-
-    invariant every earlier in found {
-      if earlier.is_skipped { is_declared(earlier.cell) }
-    }
-
-    invariant every cell: [Int; n] {
-      if @timetable.counts(corners, cell) {
-        walker.is_pending(cell) or reports(found, cell) or is_declared(cell)
-      }
-    }
-
-    invariant has_a_run(found) or every cell: [Int; n] {
-      if @timetable.counts(corners, cell) { walker.is_pending(cell) or reports(found, cell) }
-    }
-
-    invariant has_no_repeats(found)
-      and every earlier in found { not walker.is_pending(earlier.cell) }
-
-    invariant is_sorted(found, @timetable) and every earlier in found {
-      every cell: [Int; n] {
-        if walker.is_pending(cell) { @timetable.comes_before(earlier.cell, cell) }
-      }
-    }
-
-    invariant if join_runs {
-      has_no_two_runs_in_a_row(found)
-        and walker.is_after_run == (not found.is_empty() and found[found.size - 1].is_skipped)
-    }
 
     found.push(step)
   }
@@ -359,11 +275,14 @@ pub inline fn Ray.steps_skipping<n, E>(
 // than adding the steps' fractions, and just as exact. Every corner policy has the same total.
 pub fn Ray.weighted_sum<n, E>(self, weight: fn([Int; n]) -> Int fails E) -> Fraction fails E {
   require 2 <= n <= 3
-  claim terminates
+  claim terminates  // Ending
+
+  // Sums, Edges
   claim before weigh<n>(step, _) {
     @timetable.counts(:diagonal, step.cell) and not has_weighed(step.cell)
   }
 
+  // Sums
   claim if succeeds {
     any sum: Sum<n> {
       sum.is_for(@timetable) and result.is_ratio(sum.ticks(), @timetable.duration.value())
@@ -374,16 +293,8 @@ pub fn Ray.weighted_sum<n, E>(self, weight: fn([Int; n]) -> Int fails E) -> Frac
   spec var sum = Sum<n> { terms: [] }
   while walker.next(_ => none) is some(step) {
     decreases walker.steps_left()
-
-    // This is what `next` requires, which each importer proves again.
-    invariant walker.is_valid()
-      and identical(walker.timetable(), @timetable)
-      and walker.corners is :diagonal
-    invariant total.value() == sum.ticks() and sum.is_true_of(@timetable)
-    invariant every weigh<n>(earlier, _) returned _ { not walker.is_pending(earlier.cell) }
-    invariant every cell: [Int; n] {
-      if @timetable.counts(:diagonal, cell) { walker.is_pending(cell) or sum.has(cell) }
-    }
+    invariant is_walking(walker, @timetable, :diagonal)
+    invariant total.value() == sum.ticks() and has_summed_up_to(walker, sum, @timetable)
 
     factor = weigh(step, weight)
     total = total.add(Whole(factor).mul(step.exit_tick.sub(step.entry_tick)))

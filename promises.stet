@@ -2,6 +2,11 @@
 
 part of gridray
 
+// Whether a run begins at a cell that's declared empty, and stands for some of the ray's length.
+spec fn is_sound_if_run<n>(step: Step<n>, timetable: Timetable<n>) -> Bool {
+  step.has_length_if_skipped(timetable) and (not step.is_skipped or is_declared(step.cell))
+}
+
 // These are about the steps that a walk has shown to its `visit` function so far.
 
 // Whether `visit` has neither said to stop nor failed.
@@ -53,6 +58,28 @@ internal spec fn is_passed<n>(
     and (hit is not some(final) or timetable.comes_before(cell, final.cell))
 }
 
+// Whether `visit` was shown each cell that the walk passed, and said to go on.
+spec fn showed_each_cell<n>(hit: Step<n>?, timetable: Timetable<n>, corners: Corners) -> Bool {
+  every cell: [Int; n] {
+    if is_passed(cell, hit, timetable, corners) { went_on_from(cell) }
+  }
+}
+
+// The same, except that a run may have hidden cells that are declared empty.
+spec fn showed_each_undeclared_cell<n>(
+  hit: Step<n>?,
+  timetable: Timetable<n>,
+  corners: Corners,
+) -> Bool {
+  every cell: [Int; n] {
+    if is_passed(cell, hit, timetable, corners) { was_shown_or_skipped(cell) }
+  }
+}
+
+spec fn was_shown_or_skipped<n>(cell: [Int; n]) -> Bool {
+  went_on_from(cell) or (has_shown_a_run<n>() and is_declared(cell))
+}
+
 spec fn went_on_from<n>(cell: [Int; n]) -> Bool {
   any show<n>(step, _) returned :go_on { step.cell == cell }
 }
@@ -65,6 +92,8 @@ spec fn has_just_shown_a_run<n>() -> Bool {
   last show<n>(latest, _) returned _ and latest.is_skipped
 }
 
+spec fn is_second_run<n>(step: Step<n>) -> Bool { step.is_skipped and has_just_shown_a_run<n>() }
+
 // These are about a list of steps.
 
 // Each share is ticks / duration, so this says that none is negative, and that their sum is the
@@ -73,6 +102,33 @@ spec fn shares_add_up<n>(all: [Step<n>], timetable: Timetable<n>) -> Bool {
   all.sum(step => step.ticks()) == timetable.ticks_inside() and every step in all {
     step.duration.value() == timetable.duration.value() and step.ticks() >= 0
   }
+}
+
+// Whether each step has the true times and face of one of the grid's cells that the policy reports.
+spec fn has_only_true_steps<n>(all: [Step<n>], timetable: Timetable<n>, corners: Corners) -> Bool {
+  every step in all {
+    step.is_true_of(timetable) and timetable.counts(corners, step.cell)
+  }
+}
+
+spec fn has_only_sound_runs<n>(all: [Step<n>], timetable: Timetable<n>) -> Bool {
+  every step in all { is_sound_if_run(step, timetable) }
+}
+
+// Whether each cell that the policy reports has a step, unless it's declared empty and a run may
+// have hidden it.
+spec fn has_each_undeclared_cell<n>(
+  all: [Step<n>],
+  timetable: Timetable<n>,
+  corners: Corners,
+) -> Bool {
+  every cell: [Int; n] {
+    if timetable.counts(corners, cell) { is_listed_or_skipped(all, cell) }
+  }
+}
+
+spec fn is_listed_or_skipped<n>(all: [Step<n>], cell: [Int; n]) -> Bool {
+  reports(all, cell) or (has_a_run(all) and is_declared(cell))
 }
 
 internal spec fn reports<n>(all: [Step<n>], cell: [Int; n]) -> Bool {
@@ -102,7 +158,7 @@ internal spec fn is_sorted<n>(all: [Step<n>], timetable: Timetable<n>) -> Bool {
 // Whether the first step begins when the share before the grid ends, and each of the others when
 // the one before it ends. A ray that has no share in the grid may leave gaps between the cells it
 // grazes.
-internal spec fn is_in_order<n>(all: [Step<n>], timetable: Timetable<n>) -> Bool {
+spec fn has_no_gaps<n>(all: [Step<n>], timetable: Timetable<n>) -> Bool {
   not timetable.has_share() or every index, step in all {
     step.entry_tick.value()
       == if index == 0 { timetable.ticks_before() } else { all[index - 1].exit_tick.value() }
