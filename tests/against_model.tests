@@ -27,15 +27,28 @@ fn extents_of<n>(scene: Scene<n>) -> List<Extent> {
   })
 }
 
-fn expect_model<n>(scene: Scene<n>) {
-  extents = extents_of(scene)
-  ray = scene.ray()
-  expect visits(ray.steps(:diagonal)) == model.crossed(extents)
-  expect visits(ray.steps(:staircase)) == model.staircase(extents)
-  expect visits(ray.steps(:all_touched)) == model.touched(extents)
+fn expect_model<n>(scene: Scene<n>) { expect_model_in_each(scene, [scene.edges]) }
 
-  for corners in Corners.all { expect_shares_fill_the_grid(scene, ray.steps(corners)) }
-  expect_reversible(scene)
+// Tries the ray with each of these in place of its edges, and only runs the slow model once.
+fn expect_model_in_each<n>(original: Scene<n>, grids: [Block<n>?]) {
+  extents = extents_of(original)
+  walks = [
+    (Corners.diagonal, model.crossed(extents)),
+    (Corners.staircase, model.staircase(extents)),
+    (Corners.all_touched, model.touched(extents)),
+  ]
+
+  for edges in grids {
+    scene = Scene { ..original, edges }
+    for (corners, all) in walks {
+      steps = scene.ray().steps(corners)
+      kept = if edges is some(grid) { model.within(all, grid.low, grid.high) } else { all }
+      expect visits(steps) == kept
+      expect_shares_fill_the_grid(scene, steps)
+    }
+
+    expect_reversible(scene)
+  }
 }
 
 fn expect_reversible<n>(scene: Scene<n>) {
@@ -73,49 +86,28 @@ test "a ray that misses a corner by 2^-1074 is seen to miss it" {
   expect_model(Scene { from, to, cell_size: point([1, 1]) })
 }
 
-fn expect_model_with_edges<n>(endless: Scene<n>, grids: [Block<n>]) {
-  extents = extents_of(endless)
-  walks = [
-    (Corners.diagonal, model.crossed(extents)),
-    (Corners.staircase, model.staircase(extents)),
-    (Corners.all_touched, model.touched(extents)),
-  ]
-
-  for edges in grids {
-    scene = Scene { ..endless, edges }
-    for (corners, all) in walks {
-      steps = scene.ray().steps(corners)
-      expect visits(steps) == model.within(all, edges.low, edges.high)
-      expect_shares_fill_the_grid(scene, steps)
-    }
-
-    expect_reversible(scene)
-  }
-}
-
 test "every flat ray between half cells matches the model, within edges" {
-  grids = [
+  grids: List<Block<2>?> = [
     Block { low: [0, 0], high: [0, 0] },
     Block { low: [-1, 0], high: [0, 1] },
     Block { low: [1, -9], high: [9, -1] },
   ]
 
-  each_small_scene<2>([-4, -2, 0, 1, 2, 5], scene => expect_model_with_edges(scene, grids))
+  each_small_scene<2>([-4, -2, 0, 1, 2, 5], scene => expect_model_in_each(scene, grids))
 }
 
 test "every short solid ray between half cells matches the model, within edges" {
-  grids = [Block { low: [0; 3], high: [0; 3] }, Block { low: [-1, 0, -1], high: [0, 1, -1] }]
-  each_small_scene<3>([-2, 0, 1, 4], scene => expect_model_with_edges(scene, grids))
+  grids: List<Block<3>?> = [
+    Block { low: [0; 3], high: [0; 3] },
+    Block { low: [-1, 0, -1], high: [0, 1, -1] },
+  ]
+  each_small_scene<3>([-2, 0, 1, 4], scene => expect_model_in_each(scene, grids))
 }
 
 test "a ray with any fractions matches the model, within edges" (
   flat: [NearEdges; 2],
   solid: [NearEdges; 3],
 ) {
-  expect_model_within_its_edges(near_scene_with_edges(flat))
-  expect_model_within_its_edges(near_scene_with_edges(solid))
-}
-
-fn expect_model_within_its_edges<n>(scene: Scene<n>) {
-  expect_model_with_edges(scene, [scene.edges else panic("it has edges")])
+  expect_model(near_scene_with_edges(flat))
+  expect_model(near_scene_with_edges(solid))
 }

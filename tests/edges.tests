@@ -1,6 +1,6 @@
 import gridray { Block, Corners, EdgesError, Fraction, Ray, Shares }
 import ./helpers {
-  NearEdges, Scene, cells, describe, each_small_scene, near_scene_with_edges, point, ray,
+  NearEdges, Scene, cells, describe, each_small_scene, near_scene_with_edges, far, point, ray,
 }
 
 // A ray in a grid of two cells by two.
@@ -98,8 +98,6 @@ test "a walk within edges stops where it's told to, and one that misses finds no
 }
 
 expect shares(ray([-9, 4], [5, 1])) == "0, 1, 0"
-
-const far = 1_000_000_000_000_000
 
 test "a scan from far away weighs only the grid's cells" {
   beam = ray([-2 * far, 1, 1], [2 * far, 1, 1], 2).with_edges([0; 3], [127; 3])

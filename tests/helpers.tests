@@ -1,5 +1,11 @@
 import gridray { Block, Corners, Fraction, Ray, Shares, Step }
 
+// No test could go through this many cells one at a time.
+pub const far = 1_000_000_000_000_000
+
+// What a caller's function fails with, for a cell that it knows nothing about.
+pub data Unloaded { x: Int }
+
 // A point whose coordinates are these numbers divided by `denominator`.
 pub fn point<n>(numerators: [Int; n], denominator: Int = 1) -> [Fraction; n] {
   var coordinates = [Fraction(0); n]
@@ -27,20 +33,30 @@ pub fn describe_runs<n>(steps: [Step<n>]) -> List<Text> {
   steps.map(step => (if step.is_skipped { "run " } else { "" }) + describe([step])[0])
 }
 
-// Describes a complete walk that skips, whose list has to be the same.
-pub fn describe_walk<n>(
+// The steps that a complete walk that skips gives to its `visit`.
+pub fn skipping_steps<n>(
   beam: Ray<n>,
   corners: Corners,
   empty_block: fn([Int; n]) -> Block<n>?,
-  join_runs: Bool,
-) -> List<Text> {
+  join_runs: Bool = false,
+) -> List<Step<n>> {
   var steps = List<Step<n>>()
   _ = beam.walk_skipping(corners, empty_block, step => {
     steps.push(step)
     :go_on
   }, join_runs)
 
-  described = describe_runs(steps)
+  steps
+}
+
+// Describes those steps, and expects the walk's list to be the same.
+pub fn describe_walk<n>(
+  beam: Ray<n>,
+  corners: Corners,
+  empty_block: fn([Int; n]) -> Block<n>?,
+  join_runs: Bool,
+) -> List<Text> {
+  described = describe_runs(skipping_steps(beam, corners, empty_block, join_runs))
   expect describe_runs(beam.steps_skipping(corners, empty_block, join_runs)) == described
   described
 }
@@ -50,6 +66,11 @@ pub fn chunk(cell: [Int; 2]) -> Block<2> { Block.around(cell, [4, 4]) }
 // Declares each chunk empty, unless it holds one of these cells.
 pub fn chunk_without(occupied: [[Int; 2]], cell: [Int; 2]) -> Block<2>? {
   if occupied.any(other => chunk(cell).has(other)) { none } else { chunk(cell) }
+}
+
+// The first of these blocks that holds the cell.
+pub fn block_holding<n>(blocks: [Block<n>], cell: [Int; n]) -> Block<n>? {
+  blocks.first_where(block => block.has(cell))
 }
 
 pub data Scene<n> {

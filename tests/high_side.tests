@@ -1,6 +1,6 @@
 // A ray along one of the grid's high sides is outside it, but skips as one along a low side does.
 import gridray { Block, Corners, Fraction, Ray, Shares }
-import ./helpers { chunk, chunk_without, describe, describe_walk, point, ray }
+import ./helpers { chunk, chunk_without, describe, describe_walk, far, point, ray }
 
 // A ray in a grid of three chunks in a row, whose high side is at y = 4.
 fn in_row(from: [Int; 2], to: [Int; 2]) -> Ray<2> { ray(from, to).with_edges([0, 0], [11, 3]) }
@@ -44,8 +44,6 @@ test "a chunk that isn't empty parts two runs along a high side, and I can stop 
 
   expect hit?.entry() == Fraction(1, 2)
 }
-
-const far = 1_000_000_000_000_000
 
 test "a run along a high side takes no time for each cell" {
   beam = ray([0, 16], [far, 16]).with_edges([0, 0], [far - 1, 15])
@@ -93,7 +91,7 @@ test "a cell of a high side that's touched at only one point doesn't begin a run
     == ["[3, 3] inside 0 +0", "run [4, 3] low_x 0 +0"]
 }
 
-test "nor does one that a ray of no length touches" {
+test "a ray of no length has no run on a high side" {
   expect describe_walk(in_row([4, 4], [4, 4]), :all_touched, cell => chunk(cell), each(false, true))
     == ["[3, 3] inside 0 +0", "[4, 3] inside 0 +0"]
 }

@@ -2,7 +2,7 @@ import gridray { Block, Corners, Fraction, Ray, Step }
 import random
 import ./helpers {
   Near, NearEdges, Scene, chunk, chunk_without, describe_runs, describe_walk, each_small_scene,
-  each_small_scene_with_edges, near_scene, near_scene_with_edges, ray,
+  each_small_scene_with_edges, near_scene, near_scene_with_edges, ray, Unloaded, block_holding, far,
 }
 
 fn joined<n>(beam: Ray<n>, corners: Corners, empty_block: fn([Int; n]) -> Block<n>?) -> List<Text> {
@@ -95,7 +95,7 @@ test "a run goes backward through blocks that overlap and aren't aligned" {
   ]
 
   beam = ray([25, 1], [1, 1], 2)
-  expect joined(beam, each(Corners.all), cell => blocks.first_where(block => block.has(cell)))
+  expect joined(beam, each(Corners.all), cell => block_holding(blocks, cell))
     == ["[12, 0] inside 0 +1/24", "[11, 0] high_x 1/24 +1/12", "run [10, 0] high_x 1/8 +7/8"]
 }
 
@@ -105,7 +105,7 @@ test "a joined run is cut off at the edges" {
 }
 
 test "a joined run asks for no block past the edges" {
-  beam = ray([1, 1], [2_000_000_000_000_001, 1], 2).with_edges([0, 0], [999, 15])
+  beam = ray([1, 1], [2 * far + 1, 1], 2).with_edges([0, 0], [999, 15])
   var asked = 0
   steps = beam.steps_skipping(:all_touched, cell => {
     asked += 1
@@ -116,39 +116,40 @@ test "a joined run asks for no block past the edges" {
 }
 
 test "a joined run takes no time for each cell" {
-  beam = ray([1, 1, 1], [2_000_000_000_000_000, 7, 1], 2)
-  expect joined(beam, each(Corners.all), cell => Block.around(cell, [1_000_000_000_000; 3]))
+  beam = ray([1, 1, 1], [2 * far, 7, 1], 2)
+  expect joined(beam, each(Corners.all), cell => Block.around(cell, [far / 1000; 3]))
     == ["run [0, 0, 0] inside 0 +1"]
 }
 
-test "nor does one that meets a corner at each cell, or lies on an edge between blocks" {
-  (far, size, corners) = (2_000_000_000_000_001, [1_000_000_000_000; 3], each(Corners.all))
-  expect joined(ray([1; 3], [far; 3], 2), corners, cell => Block.around(cell, size))
+test "a joined run takes no time for each cell, even through corners or along an edge" {
+  (end, size, corners) = (2 * far + 1, [far / 1000; 3], each(Corners.all))
+  expect joined(ray([1; 3], [end; 3], 2), corners, cell => Block.around(cell, size))
     == ["run [0, 0, 0] inside 0 +1"]
 
-  steps = joined(ray([1, 0, 0], [far, 0, 0], 2), corners, cell => Block.around(cell, size))
+  steps = joined(ray([1, 0, 0], [end, 0, 0], 2), corners, cell => Block.around(cell, size))
   expect steps.last() == "run [0, 0, 0] inside 0 +1"
   expect steps.size == if corners is :all_touched { 4 } else { 1 }
 }
 
-data Unloaded {}
-
 fn loaded_chunk(cell: [Int; 2]) -> Block<2>? {
-  if cell[0] >= 8 { fail Unloaded {} }
+  if cell[0] >= 8 { fail Unloaded { x: cell[0] } }
   chunk(cell)
 }
 
 test "a walk and a list fail if my function for blocks does in the middle of a run" {
   (beam, corners) = (ray([1, 1], [33, 1], 2), each(Corners.all))
-  expect beam.walk_skipping(corners, loaded_chunk, _ => :go_on, join_runs: true) fails Unloaded {}
-  expect beam.steps_skipping(corners, loaded_chunk, join_runs: true) fails Unloaded {}
+  expect beam.walk_skipping(corners, loaded_chunk, _ => :go_on, join_runs: true) fails Unloaded {
+    x: 8,
+  }
+
+  expect beam.steps_skipping(corners, loaded_chunk, join_runs: true) fails Unloaded { x: 8 }
 }
 
 test "a failure at a grazed cell is passed on, unless the policy leaves that cell out" {
   beam = ray([1, 1], [16, 16], 2).with_edges([0, 0], [8, 7])
   expect joined(beam, :staircase, cell => loaded_chunk(cell) catch _ { panic("it's not reported") })
     == ["run [0, 0] inside 0 +1"]
-  expect beam.steps_skipping(:all_touched, loaded_chunk, join_runs: true) fails Unloaded {}
+  expect beam.steps_skipping(:all_touched, loaded_chunk, join_runs: true) fails Unloaded { x: 8 }
 }
 
 test "the cell that ends a run isn't asked about again" {
@@ -250,7 +251,7 @@ fn scattered_blocks<n>(scene: Scene<n>, edit rng: random.Rng) -> List<Block<n>> 
 fn expect_runs_joined<n>(scene: Scene<n>, edit rng: random.Rng) {
   (beam, blocks) = (scene.ray(), scattered_blocks(scene, edit rng))
   for corners in Corners.all {
-    expect joined(beam, corners, cell => blocks.first_where(block => block.has(cell)))
+    expect joined(beam, corners, cell => block_holding(blocks, cell))
       == joined_by_model(scene, corners, cell => blocks.any(block => block.has(cell)))
     expect_no_question_past_a_run(beam, corners, blocks)
   }
@@ -261,11 +262,7 @@ fn expect_runs_joined<n>(scene: Scene<n>, edit rng: random.Rng) {
 // after its exit if it's along a high side.
 fn expect_no_question_past_a_run<n>(beam: Ray<n>, corners: Corners, blocks: [Block<n>]) {
   plain = beam.steps(corners)
-  steps = beam.steps_skipping(
-    corners,
-    cell => blocks.first_where(block => block.has(cell)),
-    join_runs: true,
-  )
+  steps = beam.steps_skipping(corners, cell => block_holding(blocks, cell), join_runs: true)
 
   for index, last in steps {
     end = if last.is_skipped {
@@ -278,7 +275,7 @@ fn expect_no_question_past_a_run<n>(beam: Ray<n>, corners: Corners, blocks: [Blo
       corners,
       cell => {
         expect plain.any(step => step.cell == cell and not end.is_less(step.entry()))
-        blocks.first_where(block => block.has(cell))
+        block_holding(blocks, cell)
       },
       step => if step.cell == last.cell { :stop } else { :go_on },
       join_runs: true,

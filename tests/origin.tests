@@ -25,8 +25,8 @@ test "moving a ray and the origin together changes no step, even at corners" {
 }
 
 test "the indexes that have to fit in an Int are counted from the origin" {
-  far = [Fraction(1, 2), Fraction(Int.max_value()).mul(Fraction(4))]
+  distant = [Fraction(1, 2), Fraction(Int.max_value()).mul(Fraction(4))]
   near = point([1, 1], 2)
-  expect cells(Ray(far, far, origin: far).steps(:diagonal)) == [[0, 0]]
-  expect Ray(near, near, origin: far) fails :out_of_range(1)
+  expect cells(Ray(distant, distant, origin: distant).steps(:diagonal)) == [[0, 0]]
+  expect Ray(near, near, origin: distant) fails :out_of_range(1)
 }

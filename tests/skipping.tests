@@ -2,22 +2,8 @@ import gridray { Block, Corners, Face, Fraction, Ray, Step }
 import random
 import ./helpers {
   Near, NearEdges, each_small_scene_with_edges, near_scene_with_edges, Scene, cells, describe,
-  each_small_scene, expect_shares_fill_the_grid, near_scene, ray,
-}
-
-fn skipping_steps<n>(
-  beam: Ray<n>,
-  corners: Corners,
-  empty_block: fn([Int; n]) -> Block<n>?,
-  join_runs: Bool = false,
-) -> List<Step<n>> {
-  var steps = List<Step<n>>()
-  _ = beam.walk_skipping(corners, empty_block, step => {
-    steps.push(step)
-    :go_on
-  }, join_runs)
-
-  steps
+  each_small_scene, expect_shares_fill_the_grid, near_scene, ray, Unloaded, block_holding, far,
+  skipping_steps,
 }
 
 // Each policy, without joining and with it.
@@ -87,11 +73,13 @@ test "one step can cross the whole range of cells" {
   expect steps_to_wall.last()?.cell == [high - 1, low + 1, 6]
 }
 
-data Unloaded {}
-
 test "a walk ends if the function that finds blocks fails" {
-  expect ray([0, 0], [9, 1])
-    .walk_skipping(:diagonal, _ => fail Unloaded {}, _ => :go_on) fails Unloaded {}
+  beam = ray([0, 0], [9, 1])
+  expect beam.walk_skipping(
+    :diagonal,
+    cell => fail Unloaded { x: cell[0] },
+    _ => :go_on,
+  ) fails Unloaded { x: 0 }
 }
 
 // The caller may know nothing of the cells that are off the ray or behind the first wall, so a walk
@@ -105,7 +93,7 @@ fn expect_no_stray_question<n>(scene: Scene<n>, edit rng: random.Rng) {
       hit = beam.walk_skipping(
         corners,
         cell => {
-          if not loaded.has(cell) { fail Unloaded {} }
+          if not loaded.has(cell) { fail Unloaded { x: cell[0] } }
           empty_block_near(cell, wall, edit rng)
         },
         step => if step.cell == wall { :stop } else { :go_on },
@@ -319,7 +307,7 @@ test "a block that reaches past the edges is cut off at them, even along a low s
   beam = ray([-20, y], [60, y], 2).with_edges(grid.low, grid.high)
   steps = skipping_steps(beam, corners, cell => {
     expect grid.has(cell)
-    blocks.first_where(block => block.has(cell))
+    block_holding(blocks, cell)
   })
 
   expect describe(steps) == [
@@ -399,7 +387,6 @@ fn expect_one_run_at_most<n>(scene: Scene<n>, grid: Block<n>) {
 }
 
 test "every ray crosses a huge empty grid in a few steps, even along its sides and edges" {
-  far = 1_000_000_000_000_000
   halves = [-far, 0, 1, far, 2 * far, 3 * far]
   each_small_scene<2>(halves, scene => {
     expect_one_run_at_most(scene, Block { low: [0; 2], high: [far - 1; 2] })

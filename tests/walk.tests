@@ -1,5 +1,7 @@
 import gridray { Corners, Fraction, Ray, RayError, Step }
-import ./helpers { Near, Scene, cells, describe, each_small_scene, near_scene, point, ray }
+import ./helpers {
+  Near, Scene, Unloaded, cells, describe, each_small_scene, near_scene, point, ray,
+}
 
 test "each step has its cell, face, entry time and share" {
   expect describe(ray([1, 1], [7, 3], 2).steps(:diagonal)) == [
@@ -96,8 +98,6 @@ test "a weighted sum asks once about each cell that has a share, and about no ot
   each_small_scene<2>([-3, -2, 0, 1, 2, 4], expect_each_share_weighed_once)
   each_small_scene<3>([-2, 1, 4], expect_each_share_weighed_once)
 }
-
-data Unloaded { x: Int }
 
 test "a walk ends at its function's first failure" {
   expect ray([0, 0], [9, 1]).walk(:diagonal, step => {
