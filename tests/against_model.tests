@@ -80,7 +80,7 @@ test "a solid ray with any fractions matches the model" (axes: [Near; 3]) {
 
 test "a ray that misses a corner by 2^-1074 is seen to miss it" {
   tiny = Fraction.from_float(F64.from_bits(1)) else panic("it's finite")
-  from = point([1, 1], 2)
+  from = point([1, 1], divided_by: 2)
   to = [Fraction(3, 2), Fraction(3, 2).add(tiny)]
   expect cells(Ray(from, to).steps(:diagonal)) == [[0, 0], [0, 1], [1, 1]]
   expect_model(Scene { from, to, cell_size: point([1, 1]) })

@@ -4,8 +4,8 @@ import ./helpers {
 }
 
 // A ray in a grid of two cells by two.
-fn in_square(from: [Int; 2], to: [Int; 2], denominator: Int = 1) -> Ray<2> {
-  ray(from, to, denominator).with_edges([0, 0], [1, 1])
+fn in_square(from: [Int; 2], to: [Int; 2], divided_by: Int = 1) -> Ray<2> {
+  ray(from, to, divided_by).with_edges([0, 0], [1, 1])
 }
 
 // Gives the shares before, inside and after.
@@ -17,8 +17,12 @@ fn shares<n>(beam: Ray<n>) -> Text {
 data Asked {}
 
 test "a grid can have an origin, cell sizes and edges" {
-  beam = Ray(point([16, -1], 2), point([36, 1], 2), point([4, 1], 2), point([20, -1], 2))
-    .with_edges([0, 0], [2, 1])
+  beam = Ray(
+    point([16, -1], divided_by: 2),
+    point([36, 1], divided_by: 2),
+    point([4, 1], divided_by: 2),
+    point([20, -1], divided_by: 2),
+  ).with_edges([0, 0], [2, 1])
   expect shares(beam) == "1/5, 3/5, 1/5"
   expect describe(beam.steps(each(Corners.all))) == [
     "[0, 0] low_x 1/5 +1/5",
@@ -76,8 +80,8 @@ test "a ray along a high side only grazes the grid" {
 
 test "a ray can start inside the grid, or have no length" {
   corners = each(Corners.all)
-  expect shares(in_square([1, 1], [9, 1], 2)) == "0, 3/8, 5/8"
-  expect describe(in_square([1, 1], [9, 1], 2).steps(corners))
+  expect shares(in_square([1, 1], [9, 1], divided_by: 2)) == "0, 3/8, 5/8"
+  expect describe(in_square([1, 1], [9, 1], divided_by: 2).steps(corners))
     == ["[0, 0] inside 0 +1/8", "[1, 0] low_x 1/8 +1/4"]
 
   expect shares(in_square([0, 0], [0, 0])) == "0, 1, 0"
@@ -93,14 +97,15 @@ test "a ray of no length at the grid's high corner only grazes it" {
 
 test "a walk within edges stops where it's told to, and one that misses finds nothing" {
   corners = each(Corners.all)
-  expect in_square([-5, 1], [9, 1], 2).walk(corners, _ => :stop)?.entry() == Fraction(5, 14)
-  expect in_square([-5, 9], [9, 5], 2).walk(corners, _ => fail Asked {}) is none
+  expect in_square([-5, 1], [9, 1], divided_by: 2).walk(corners, _ => :stop)?.entry()
+    == Fraction(5, 14)
+  expect in_square([-5, 9], [9, 5], divided_by: 2).walk(corners, _ => fail Asked {}) is none
 }
 
 expect shares(ray([-9, 4], [5, 1])) == "0, 1, 0"
 
 test "a scan from far away weighs only the grid's cells" {
-  beam = ray([-2 * far, 1, 1], [2 * far, 1, 1], 2).with_edges([0; 3], [127; 3])
+  beam = ray([-2 * far, 1, 1], [2 * far, 1, 1], divided_by: 2).with_edges([0; 3], [127; 3])
   var asked = 0
   total = beam.weighted_sum(cell => {
     asked += 1
@@ -109,7 +114,7 @@ test "a scan from far away weighs only the grid's cells" {
 
   expect total == Fraction(127, 31_250_000_000_000) and asked == 128
 
-  miss = ray([-2 * far, 400, 1], [2 * far, 400, 1], 2).with_edges([0; 3], [127; 3])
+  miss = ray([-2 * far, 400, 1], [2 * far, 400, 1], divided_by: 2).with_edges([0; 3], [127; 3])
   expect miss.steps(each(Corners.all)).is_empty()
   expect miss.weighted_sum(_ => fail Asked {}) == Fraction(0)
 }
@@ -194,7 +199,7 @@ test "the sums of a grid's halves add up with any fractions" (
 }
 
 test "the lowest cell can't be above the highest, but can be the same" {
-  beam = ray([-9, 9], [9, 9], 2)
+  beam = ray([-9, 9], [9, 9], divided_by: 2)
   expect beam.with_edges([0, 5], [9, 4]) fails EdgesError { axis: 1 }
   expect cells(beam.with_edges([-3, 4], [-3, 4]).steps(each(Corners.all))) == [[-3, 4]]
 }
@@ -202,6 +207,7 @@ test "the lowest cell can't be above the highest, but can be the same" {
 expect "{EdgesError { axis: 1 }}" == "the lowest cell is above the highest on axis 1"
 
 test "new edges replace the old ones" {
-  expect cells(in_square([-9, 1], [9, 1], 2).with_edges([1, 0], [2, 0]).steps(:diagonal))
-    == [[1, 0], [2, 0]]
+  expect cells(
+    in_square([-9, 1], [9, 1], divided_by: 2).with_edges([1, 0], [2, 0]).steps(:diagonal)
+  ) == [[1, 0], [2, 0]]
 }

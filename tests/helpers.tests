@@ -6,19 +6,18 @@ pub const far = 1_000_000_000_000_000
 // What a caller's function fails with, for a cell that it knows nothing about.
 pub data Unloaded { x: Int }
 
-// A point whose coordinates are these numbers divided by `denominator`.
-pub fn point<n>(numerators: [Int; n], denominator: Int = 1) -> [Fraction; n] {
+// A point whose coordinates are whole numbers, all divided by the same one.
+pub fn point<n>(numerators: [Int; n], divided_by: Int = 1) -> [Fraction; n] {
   var coordinates = [Fraction(0); n]
-  for index in 0..n {
-    coordinates[index] = Fraction(numerators[index], denominator)
-  }
+  for index in 0..n { coordinates[index] = Fraction(numerators[index], divided_by) }
 
   coordinates
 }
 
-// A ray through cells of size 1.
-pub fn ray<n>(from: [Int; n], to: [Int; n], denominator: Int = 1) -> Ray<n> {
-  Ray(point(from, denominator), point(to, denominator))
+// A ray through cells of size 1. `ray([1, 1], [7, 3], divided_by: 2)` is from (1/2, 1/2) to
+// (7/2, 3/2).
+pub fn ray<n>(from: [Int; n], to: [Int; n], divided_by: Int = 1) -> Ray<n> {
+  Ray(point(from, divided_by), point(to, divided_by))
 }
 
 pub fn cells<n>(steps: [Step<n>]) -> List<[Int; n]> { steps.map(step => step.cell) }
@@ -96,7 +95,11 @@ pub fn each_small_scene<n, E>(halves: [Int], check: fn(Scene<n>) fails E) fails 
       to[axis] = halves[choice / halves.size.pow(n + axis) % halves.size]
     }
 
-    check(Scene { from: point(from, 2), to: point(to, 2), cell_size: point([1; n]) })
+    check(Scene {
+      from: point(from, divided_by: 2),
+      to: point(to, divided_by: 2),
+      cell_size: point([1; n]),
+    })
   }
 }
 

@@ -58,7 +58,7 @@ test "a run along a high side takes no time for each cell" {
 
 test "a ray between two rows of a high side skips only if both are empty" {
   grid = Block { low: [0; 3], high: [7, 3, 7] }
-  beam = ray([1, 8, 8], [17, 8, 8], 2).with_edges(grid.low, grid.high)
+  beam = ray([1, 8, 8], [17, 8, 8], divided_by: 2).with_edges(grid.low, grid.high)
   join_runs = each(false, true)
   expect describe_walk(beam, :all_touched, _ => grid, join_runs)
     == ["[0, 3, 3] inside 0 +0", "run [0, 3, 4] inside 0 +0"]
@@ -68,8 +68,12 @@ test "a ray between two rows of a high side skips only if both are empty" {
 }
 
 test "a ray along a high side skips in a grid that has an origin and cell sizes" {
-  beam = Ray(point([40, -1], 2), point([0, -1], 2), point([4, 1], 2), point([20, -1], 2))
-    .with_edges([-4, -2], [3, -1])
+  beam = Ray(
+    point([40, -1], divided_by: 2),
+    point([0, -1], divided_by: 2),
+    point([4, 1], divided_by: 2),
+    point([20, -1], divided_by: 2),
+  ).with_edges([-4, -2], [3, -1])
   runs: List<Text> = ["run [3, -1] high_x 1/10 +0", "run [-1, -1] high_x 1/2 +0"]
   expect describe_walk(beam, :all_touched, cell => chunk(cell), join_runs: false) == runs
   expect describe_walk(beam, :all_touched, cell => chunk(cell), join_runs: true) == runs[..1]

@@ -10,7 +10,7 @@ fn joined<n>(beam: Ray<n>, corners: Corners, empty_block: fn([Int; n]) -> Block<
 }
 
 test "the runs through neighboring chunks are joined, but only if I ask" {
-  (beam, corners) = (ray([1, 1], [33, 1], 2), each(Corners.all))
+  (beam, corners) = (ray([1, 1], [33, 1], divided_by: 2), each(Corners.all))
   expect joined(beam, corners, cell => chunk(cell)) == ["run [0, 0] inside 0 +1"]
   expect describe_runs(beam.steps_skipping(corners, cell => chunk(cell))) == [
     "run [0, 0] inside 0 +7/32",
@@ -22,7 +22,7 @@ test "the runs through neighboring chunks are joined, but only if I ask" {
 }
 
 test "a chunk that isn't empty parts two runs, and I can stop in it" {
-  (beam, corners) = (ray([1, 1], [33, 1], 2), each(Corners.all))
+  (beam, corners) = (ray([1, 1], [33, 1], divided_by: 2), each(Corners.all))
   all = joined(beam, corners, cell => chunk_without([[8, 0]], cell))
   expect all == [
     "run [0, 0] inside 0 +15/32",
@@ -49,18 +49,18 @@ test "a chunk that isn't empty parts two runs, and I can stop in it" {
 }
 
 test "a run goes through the corners between chunks" {
-  expect joined(ray([1, 1], [21, 21], 2), each(Corners.all), cell => chunk(cell))
+  expect joined(ray([1, 1], [21, 21], divided_by: 2), each(Corners.all), cell => chunk(cell))
     == ["run [0, 0] inside 0 +1"]
 }
 
 test "a run goes along the boundary between chunks" {
-  (beam, corners) = (ray([1, 8], [21, 8], 2), each(Corners.all))
+  (beam, corners) = (ray([1, 8], [21, 8], divided_by: 2), each(Corners.all))
   grazed: List<Text> = if corners is :all_touched { ["[0, 3] inside 0 +0"] } else { [] }
   expect joined(beam, corners, cell => chunk(cell)) == grazed + ["run [0, 4] inside 0 +1"]
 }
 
 test "a grazed cell that may be occupied ends a run, if the policy reports it" {
-  beam = ray([1, 1], [21, 21], 2)
+  beam = ray([1, 1], [21, 21], divided_by: 2)
   (whole, first, second) =
     ("run [0, 0] inside 0 +1", "run [0, 0] inside 0 +7/20", "run [4, 4] low_y 7/20 +13/20")
   (across_x, across_y) = ("[4, 3] low_x 7/20 +0", "[3, 4] low_y 7/20 +0")
@@ -77,14 +77,19 @@ test "a grazed cell that may be occupied ends a run, if the policy reports it" {
 }
 
 test "cells come one at a time along a boundary whose other side isn't empty" {
-  expect joined(ray([1, 8], [19, 8], 2), :all_touched, cell => chunk_without([[8, 3]], cell)) == [
-    "[0, 3] inside 0 +0",
-    "run [0, 4] inside 0 +5/6",
-    "[8, 3] low_x 5/6 +0",
-    "[8, 4] low_x 5/6 +1/9",
-    "[9, 3] low_x 17/18 +0",
-    "[9, 4] low_x 17/18 +1/18",
-  ]
+  expect joined(
+    ray([1, 8], [19, 8], divided_by: 2),
+    :all_touched,
+    cell => chunk_without([[8, 3]], cell),
+  )
+    == [
+      "[0, 3] inside 0 +0",
+      "run [0, 4] inside 0 +5/6",
+      "[8, 3] low_x 5/6 +0",
+      "[8, 4] low_x 5/6 +1/9",
+      "[9, 3] low_x 17/18 +0",
+      "[9, 4] low_x 17/18 +1/18",
+    ]
 }
 
 test "a run goes backward through blocks that overlap and aren't aligned" {
@@ -94,18 +99,18 @@ test "a run goes backward through blocks that overlap and aren't aligned" {
     Block { low: [10, 0], high: [10, 0] },
   ]
 
-  beam = ray([25, 1], [1, 1], 2)
+  beam = ray([25, 1], [1, 1], divided_by: 2)
   expect joined(beam, each(Corners.all), cell => block_holding(blocks, cell))
     == ["[12, 0] inside 0 +1/24", "[11, 0] high_x 1/24 +1/12", "run [10, 0] high_x 1/8 +7/8"]
 }
 
 test "a joined run is cut off at the edges" {
-  beam = ray([-20, 1], [60, 1], 2).with_edges([0, 0], [9, 9])
+  beam = ray([-20, 1], [60, 1], divided_by: 2).with_edges([0, 0], [9, 9])
   expect joined(beam, each(Corners.all), cell => chunk(cell)) == ["run [0, 0] low_x 1/4 +1/4"]
 }
 
 test "a joined run asks for no block past the edges" {
-  beam = ray([1, 1], [2 * far + 1, 1], 2).with_edges([0, 0], [999, 15])
+  beam = ray([1, 1], [2 * far + 1, 1], divided_by: 2).with_edges([0, 0], [999, 15])
   var asked = 0
   steps = beam.steps_skipping(:all_touched, cell => {
     asked += 1
@@ -116,17 +121,18 @@ test "a joined run asks for no block past the edges" {
 }
 
 test "a joined run takes no time for each cell" {
-  beam = ray([1, 1, 1], [2 * far, 7, 1], 2)
+  beam = ray([1, 1, 1], [2 * far, 7, 1], divided_by: 2)
   expect joined(beam, each(Corners.all), cell => Block.around(cell, [far / 1000; 3]))
     == ["run [0, 0, 0] inside 0 +1"]
 }
 
 test "a joined run takes no time for each cell, even through corners or along an edge" {
   (end, size, corners) = (2 * far + 1, [far / 1000; 3], each(Corners.all))
-  expect joined(ray([1; 3], [end; 3], 2), corners, cell => Block.around(cell, size))
+  expect joined(ray([1; 3], [end; 3], divided_by: 2), corners, cell => Block.around(cell, size))
     == ["run [0, 0, 0] inside 0 +1"]
 
-  steps = joined(ray([1, 0, 0], [end, 0, 0], 2), corners, cell => Block.around(cell, size))
+  steps =
+    joined(ray([1, 0, 0], [end, 0, 0], divided_by: 2), corners, cell => Block.around(cell, size))
   expect steps.last() == "run [0, 0, 0] inside 0 +1"
   expect steps.size == if corners is :all_touched { 4 } else { 1 }
 }
@@ -137,7 +143,7 @@ fn loaded_chunk(cell: [Int; 2]) -> Block<2>? {
 }
 
 test "a walk and a list fail if my function for blocks does in the middle of a run" {
-  (beam, corners) = (ray([1, 1], [33, 1], 2), each(Corners.all))
+  (beam, corners) = (ray([1, 1], [33, 1], divided_by: 2), each(Corners.all))
   expect beam.walk_skipping(corners, loaded_chunk, _ => :go_on, join_runs: true) fails Unloaded {
     x: 8,
   }
@@ -146,7 +152,7 @@ test "a walk and a list fail if my function for blocks does in the middle of a r
 }
 
 test "a failure at a grazed cell is passed on, unless the policy leaves that cell out" {
-  beam = ray([1, 1], [16, 16], 2).with_edges([0, 0], [8, 7])
+  beam = ray([1, 1], [16, 16], divided_by: 2).with_edges([0, 0], [8, 7])
   expect joined(beam, :staircase, cell => loaded_chunk(cell) catch _ { panic("it's not reported") })
     == ["run [0, 0] inside 0 +1"]
   expect beam.steps_skipping(:all_touched, loaded_chunk, join_runs: true) fails Unloaded { x: 8 }
@@ -154,7 +160,7 @@ test "a failure at a grazed cell is passed on, unless the policy leaves that cel
 
 test "the cell that ends a run isn't asked about again" {
   var asked = List<[Int; 2]>()
-  _ = ray([1, 1], [19, 1], 2).steps_skipping(each(Corners.all), cell => {
+  _ = ray([1, 1], [19, 1], divided_by: 2).steps_skipping(each(Corners.all), cell => {
     asked.push(cell)
     chunk_without([[8, 0]], cell)
   }, join_runs: true)
@@ -165,7 +171,7 @@ test "the cell that ends a run isn't asked about again" {
 test "a walk that stops at its first run has asked past that block only if it joins" {
   join_runs = each(false, true)
   var asked = List<[Int; 2]>()
-  hit = ray([1, 1], [19, 1], 2).walk_skipping(
+  hit = ray([1, 1], [19, 1], divided_by: 2).walk_skipping(
     :all_touched,
     cell => {
       asked.push(cell)

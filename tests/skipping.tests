@@ -26,8 +26,11 @@ expect Block.around([Int.min_value(), Int.max_value()], [3, 3]) == Block {
 }
 
 test "a run through an empty block is one step, with the whole run's share" {
-  steps =
-    skipping_steps(ray([1, 1], [13, 3], 2), :diagonal, _ => Block { low: [1, 0], high: [4, 9] })
+  steps = skipping_steps(ray([1, 1], [13, 3], divided_by: 2), :diagonal, _ => Block {
+    low: [1, 0],
+    high: [4, 9],
+  })
+
   expect describe(steps) == [
     "[0, 0] inside 0 +1/12",
     "[1, 0] low_x 1/12 +2/3",
@@ -39,14 +42,17 @@ test "a run through an empty block is one step, with the whole run's share" {
 }
 
 test "cells that are grazed at a block's corner are still reported" {
-  steps =
-    skipping_steps(ray([1, 1], [9, 9], 2), :all_touched, _ => Block { low: [0, 0], high: [3, 3] })
+  steps = skipping_steps(ray([1, 1], [9, 9], divided_by: 2), :all_touched, _ => Block {
+    low: [0, 0],
+    high: [3, 3],
+  })
+
   expect cells(steps) == [[0, 0], [4, 3], [3, 4], [4, 4]]
 }
 
 test "a ray along the side of an empty block still hits what's across the boundary" {
   sky = Block { low: [0, 0], high: [99, 99] }
-  hit = ray([1, 0], [99, 0], 2).walk_skipping(
+  hit = ray([1, 0], [99, 0], divided_by: 2).walk_skipping(
     :all_touched,
     _ => sky,
     step => {
@@ -58,7 +64,7 @@ test "a ray along the side of an empty block still hits what's across the bounda
 }
 
 test "a ray along the edge between four empty blocks skips them all" {
-  beam = ray([1, 0, 0], [(1 << 61) + 1, 0, 0], 2)
+  beam = ray([1, 0, 0], [(1 << 61) + 1, 0, 0], divided_by: 2)
   steps = skipping_steps(beam, :all_touched, cell => Block.around(cell, [1 << 59; 3]))
   expect steps.count(step => step.is_skipped) == 3 and steps.size == 12
 }
@@ -304,7 +310,7 @@ test "a block that reaches past the edges is cut off at them, even along a low s
   (corners, y) = (each(Corners.all), each(1, 0))
   grid = Block { low: [0, 0], high: [9, 9] }
   blocks = [Block { low: [-100, -100], high: [3, 100] }, Block { low: [6, -100], high: [100, 100] }]
-  beam = ray([-20, y], [60, y], 2).with_edges(grid.low, grid.high)
+  beam = ray([-20, y], [60, y], divided_by: 2).with_edges(grid.low, grid.high)
   steps = skipping_steps(beam, corners, cell => {
     expect grid.has(cell)
     block_holding(blocks, cell)

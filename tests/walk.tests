@@ -4,7 +4,7 @@ import ./helpers {
 }
 
 test "each step has its cell, face, entry time and share" {
-  expect describe(ray([1, 1], [7, 3], 2).steps(:diagonal)) == [
+  expect describe(ray([1, 1], [7, 3], divided_by: 2).steps(:diagonal)) == [
     "[0, 0] inside 0 +1/6",
     "[1, 0] low_x 1/6 +1/3",
     "[2, 1] low_y 1/2 +1/3",
@@ -13,8 +13,11 @@ test "each step has its cell, face, entry time and share" {
 }
 
 test "cells can have a different size on each axis, and negative indexes" {
-  beam =
-    Ray(point([1, 1, 1], 4), point([-3, 1, -11], 4), [Fraction(1, 2), Fraction(1, 7), Fraction(2)])
+  beam = Ray(point([1, 1, 1], divided_by: 4), point([-3, 1, -11], divided_by: 4), [
+    Fraction(1, 2),
+    Fraction(1, 7),
+    Fraction(2),
+  ])
   expect describe(beam.steps(:diagonal)) == [
     "[0, 1, 0] inside 0 +1/12",
     "[0, 1, -1] high_z 1/12 +1/6",
@@ -24,9 +27,9 @@ test "cells can have a different size on each axis, and negative indexes" {
 }
 
 test "a ray between two boundaries visits only the cells between them" {
-  expect describe(ray([0, 1], [4, 1], 2).steps(:diagonal))
+  expect describe(ray([0, 1], [4, 1], divided_by: 2).steps(:diagonal))
     == ["[0, 0] low_x 0 +1/2", "[1, 0] low_x 1/2 +1/2"]
-  expect describe(ray([4, 1], [0, 1], 2).steps(:diagonal))
+  expect describe(ray([4, 1], [0, 1], divided_by: 2).steps(:diagonal))
     == ["[1, 0] high_x 0 +1/2", "[0, 0] high_x 1/2 +1/2"]
 }
 
@@ -34,14 +37,15 @@ test "a face's axis and direction lead back to the cell that the ray came from" 
   (axis, way) = (each(0..3), each(-1, 1))
   var to = [1; 3]
   to[axis] += 2 * way
-  [start, entered] = ray([1; 3], to, 2).steps(:diagonal) else panic("it crosses one boundary")
+  [start, entered] =
+    ray([1; 3], to, divided_by: 2).steps(:diagonal) else panic("it crosses one boundary")
   face = entered.face else panic("it came from outside")
   expect face.name == "{if way > 0 { "low" } else { "high" }}_{["x", "y", "z"][axis]}"
   expect face.axis == axis and entered.cell[axis] + face.outward == start.cell[axis]
 }
 
 test "a ray of no length is wholly in one cell" {
-  expect describe(ray([-1, 4], [-1, 4], 2).steps(:diagonal)) == ["[-1, 2] inside 0 +1"]
+  expect describe(ray([-1, 4], [-1, 4], divided_by: 2).steps(:diagonal)) == ["[-1, 2] inside 0 +1"]
 }
 
 test "a walk ends at the step that says stop, and returns it" {
@@ -56,7 +60,7 @@ test "a walk ends at the step that says stop, and returns it" {
 }
 
 test "a walk's function can start another walk along the same ray" {
-  beam = ray([1, 1], [7, 3], 2)
+  beam = ray([1, 1], [7, 3], divided_by: 2)
   var found = List<Step<2>>()
   _ = beam.walk(:all_touched, step => {
     again = beam.walk(:all_touched, other => if other.cell == step.cell { :stop } else { :go_on })
@@ -67,7 +71,7 @@ test "a walk's function can start another walk along the same ray" {
   expect describe(found) == describe(beam.steps(:all_touched))
 }
 
-expect ray([1, 1], [7, 3], 2).weighted_sum(cell => 10 * cell[0]) == Fraction(15)
+expect ray([1, 1], [7, 3], divided_by: 2).weighted_sum(cell => 10 * cell[0]) == Fraction(15)
 
 test "a weighted sum adds up each weight times its share" (
   axes: [Near; 3],
