@@ -33,12 +33,9 @@ fn first_wall(beam: Ray<2>, corners: Corners, join_runs: Bool, edit cache: Cache
 
 test "a walk loads the chunks up to the first wall, and no others" {
   var cache = Cache { walls: [[40, 0]] }
-  expect first_wall(
-    ray([1, 1], [200, 1], divided_by: 2),
-    each(Corners.all),
-    each(false, true),
-    edit cache,
-  ) == "[40, 0] low_x 79/199 +2/199"
+  beam = ray([1, 1], [200, 1], divided_by: 2)
+  expect first_wall(beam, each(Corners.all), each(false, true), edit cache)
+    == "[40, 0] low_x 79/199 +2/199"
   expect cache.loaded == [[0, 0], [16, 0], [32, 0]]
 }
 

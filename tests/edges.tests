@@ -1,7 +1,6 @@
 import gridray { Block, Corners, EdgesError, Fraction, Ray, Shares }
-import ./helpers {
-  NearEdges, Scene, cells, describe, each_small_scene, near_scene_with_edges, far, point, ray,
-}
+import ./generators/scenes { NearEdges, Scene, each_small_scene, near_scene_with_edges }
+import ./helpers { cells, describe, far, point, ray }
 
 // A ray in a grid of two cells by two.
 fn in_square(from: [Int; 2], to: [Int; 2], divided_by: Int = 1) -> Ray<2> {

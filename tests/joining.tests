@@ -1,8 +1,7 @@
-import gridray { Block, Corners, Fraction, Ray, Step }
-import random
+// Examples of joined runs. joining_generated.tests compares them with a slow model.
+import gridray { Block, Corners, Ray, Step }
 import ./helpers {
-  Near, NearEdges, Scene, chunk, chunk_without, describe_runs, describe_walk, each_small_scene,
-  each_small_scene_with_edges, near_scene, near_scene_with_edges, ray, Unloaded, block_holding, far,
+  Unloaded, block_holding, chunk, chunk_without, describe_runs, describe_walk, far, ray,
 }
 
 fn joined<n>(beam: Ray<n>, corners: Corners, empty_block: fn([Int; n]) -> Block<n>?) -> List<Text> {
@@ -187,146 +186,4 @@ test "a walk that stops at its first run has asked past that block only if it jo
   } else {
     expect run == "run [0, 0] inside 0 +7/18" and asked == [[0, 0]]
   }
-}
-
-// A slow model of joining, which merges a plain walk's steps. It knows only which cells are empty,
-// and nothing of blocks.
-fn joined_by_model<n>(
-  scene: Scene<n>,
-  corners: Corners,
-  is_empty: fn([Int; n]) -> Bool,
-) -> List<Text> {
-  course = scene.course(corners)
-  var merged = List<Merged<n>>()
-  for step in scene.ray().steps(corners) {
-    is_grazed = not course.has((step.cell, step.entry()))
-    is_clear = is_empty(step.cell)
-      and (is_grazed or cells_across(scene, corners, step.cell).all(cell => is_empty(cell)))
-
-    if is_clear and merged.last()?.is_run == true {
-      edit run = merged[merged.size - 1]
-      run.share = run.share.add(step.share())
-    } else {
-      merged.push(Merged { first: step, share: step.share(), is_run: is_clear and not is_grazed })
-    }
-  }
-
-  merged.map(Merged { first, share, is_run } => {
-    start = "{first.cell} {first.face?.name else "inside"} {first.entry()}"
-    "{if is_run { "run " } else { "" }}{start} +{share}"
-  })
-}
-
-data Merged<n> { first: Step<n>, share: Fraction, is_run: Bool }
-
-// The grid's cells that the policy reports along with this one, since the ray lies on their walls.
-fn cells_across<n>(scene: Scene<n>, corners: Corners, cell: [Int; n]) -> List<[Int; n]> {
-  if corners is not :all_touched { return [] }
-
-  var found: List<[Int; n]> = [cell]
-  for axis in 0..n {
-    if not scene.lies_on(axis, cell[axis]) { continue }
-    for other in copy found {
-      var below = other
-      below[axis] -= 1
-      found.push(below)
-    }
-  }
-
-  found[1..].filter(other => scene.has(other))
-}
-
-// Blocks around most of the cells that the ray touches. They overlap, and aren't aligned.
-fn scattered_blocks<n>(scene: Scene<n>, edit rng: random.Rng) -> List<Block<n>> {
-  reach = 1 + rng.below(3)
-  var blocks = List<Block<n>>()
-  for step in scene.ray().steps(:all_touched) {
-    if rng.below(reach + 2) > 1 { continue }
-    var block = Block { low: step.cell, high: step.cell }
-    for axis in 0..n {
-      block.low[axis] -= rng.below(reach)
-      block.high[axis] += rng.below(reach)
-    }
-
-    blocks.push(block)
-  }
-
-  blocks
-}
-
-fn expect_runs_joined<n>(scene: Scene<n>, edit rng: random.Rng) {
-  (beam, blocks) = (scene.ray(), scattered_blocks(scene, edit rng))
-  for corners in Corners.all {
-    expect joined(beam, corners, cell => block_holding(blocks, cell))
-      == joined_by_model(scene, corners, cell => blocks.any(block => block.has(cell)))
-    expect_no_question_past_a_run(beam, corners, blocks)
-  }
-}
-
-// Stops at each step in turn. By then the walk has only asked about cells that the policy reports,
-// and that are entered by the end of that step. A run ends when the next step begins, which is
-// after its exit if it's along a high side.
-fn expect_no_question_past_a_run<n>(beam: Ray<n>, corners: Corners, blocks: [Block<n>]) {
-  plain = beam.steps(corners)
-  steps = beam.steps_skipping(corners, cell => block_holding(blocks, cell), join_runs: true)
-
-  for index, last in steps {
-    end = if last.is_skipped {
-      steps.get(index + 1)?.entry() else Fraction(1)
-    } else {
-      last.entry()
-    }
-
-    hit = beam.walk_skipping(
-      corners,
-      cell => {
-        expect plain.any(step => step.cell == cell and not end.is_less(step.entry()))
-        block_holding(blocks, cell)
-      },
-      step => if step.cell == last.cell { :stop } else { :go_on },
-      join_runs: true,
-    )
-
-    expect hit.map(step => describe_runs([step])) == describe_runs([last])
-  }
-}
-
-test "joined runs match the model on flat rays between half cells" {
-  var rng = random.new(1)
-  each_small_scene<2>([-8, -3, 0, 1, 4, 8], scene => expect_runs_joined(scene, edit rng))
-  each_small_scene_with_edges<2>([-6, -2, 0, 1, 4, 7], scene => expect_runs_joined(scene, edit rng))
-}
-
-test "joined runs match the model on solid rays between half cells" {
-  var rng = random.new(2)
-  each_small_scene<3>([-4, 0, 1, 4], scene => expect_runs_joined(scene, edit rng))
-}
-
-test "joined runs match the model within edges, on solid rays between half cells" {
-  var rng = random.new(3)
-  each_small_scene_with_edges<3>([-2, 0, 4], scene => expect_runs_joined(scene, edit rng))
-}
-
-test "joined runs match the model on rays with any fractions" (
-  flat: [NearEdges; 2],
-  solid: [NearEdges; 3],
-  endless: [Near; 3],
-  seed: u64,
-) {
-  var rng = random.new(seed)
-  expect_runs_joined(near_scene_with_edges(flat), edit rng)
-  expect_runs_joined(near_scene_with_edges(solid), edit rng)
-  expect_runs_joined(near_scene(endless), edit rng)
-}
-
-test "joined runs match the model along a high side, on rays with any fractions" (
-  flat: [NearEdges; 2],
-  solid: [NearEdges; 3],
-  seed: u64,
-) {
-  var rng = random.new(seed)
-  expect_runs_joined(near_scene_with_edges(flat).onto_high_side(rng.below(2)), edit rng)
-  on_side = near_scene_with_edges(solid).onto_high_side(rng.below(3))
-  expect_runs_joined(on_side, edit rng)
-  expect_runs_joined(on_side.onto_high_side(rng.below(3)), edit rng)
 }

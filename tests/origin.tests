@@ -1,5 +1,6 @@
 import gridray { Corners, Fraction, Ray }
-import ./helpers { cells, describe, each_small_scene, point }
+import ./generators/scenes { each_small_scene }
+import ./helpers { cells, describe, point }
 
 test "cells are counted from the origin" {
   beam = Ray(

@@ -1,21 +1,7 @@
-import gridray { Block, Corners, Face, Fraction, Ray, Step }
-import random
+// Examples of skipping empty blocks. skipping_generated.tests tries its rules on many rays.
+import gridray { Block, Corners, Fraction }
 import ./helpers {
-  Near, NearEdges, each_small_scene_with_edges, near_scene_with_edges, Scene, cells, describe,
-  each_small_scene, expect_shares_fill_the_grid, near_scene, ray, Unloaded, block_holding, far,
-  skipping_steps,
-}
-
-// Each policy, without joining and with it.
-fn ways_to_skip() -> List<(Corners, Bool)> {
-  Corners.all.map(corners => (corners, false)) + Corners.all.map(corners => (corners, true))
-}
-
-test "the lists of steps are those that the walks give" (axes: [Near; 3], corners: Corners) {
-  beam = near_scene(axes).ray()
-  expect describe(beam.steps(corners)) == describe(skipping_steps(beam, corners, _ => none))
-  expect describe(beam.steps_skipping(corners, cell => Block.around(cell, [2, 3, 4])))
-    == describe(skipping_steps(beam, corners, cell => Block.around(cell, [2, 3, 4])))
+  Unloaded, block_holding, cells, chunk, describe, describe_walk, ray, skipping_steps,
 }
 
 expect Block.around([-1, 17], [16, 4]) == Block { low: [-16, 16], high: [-1, 19] }
@@ -88,224 +74,6 @@ test "a walk ends if the function that finds blocks fails" {
   ) fails Unloaded { x: 0 }
 }
 
-// The caller may know nothing of the cells that are off the ray or behind the first wall, so a walk
-// that asked about one could fail where a plain walk has a hit.
-fn expect_no_stray_question<n>(scene: Scene<n>, edit rng: random.Rng) {
-  beam = scene.ray()
-  for (corners, join_runs) in ways_to_skip() {
-    plain = cells(beam.steps(corners))
-    for index, wall in plain {
-      loaded = plain[..index + 1]
-      hit = beam.walk_skipping(
-        corners,
-        cell => {
-          if not loaded.has(cell) { fail Unloaded { x: cell[0] } }
-          empty_block_near(cell, wall, edit rng)
-        },
-        step => if step.cell == wall { :stop } else { :go_on },
-        join_runs,
-      )
-
-      expect hit?.cell == wall
-    }
-  }
-}
-
-test "a walk only asks for blocks around its own cells, and none past the hit" {
-  var rng = random.new(5)
-  each_small_scene<2>([-4, -3, 0, 1, 4, 6], scene => expect_no_stray_question(scene, edit rng))
-  each_small_scene<3>([-2, 1, 4], scene => expect_no_stray_question(scene, edit rng))
-}
-
-// Tries each touched cell in turn as the only occupied one. The blocks are drawn afresh at each
-// call, so they overlap, aren't aligned, and sometimes miss the cell that was asked about.
-fn expect_same_hits<n>(scene: Scene<n>, edit rng: random.Rng) {
-  beam = scene.ray()
-  for occupied in cells(beam.steps(:all_touched)) {
-    for (corners, join_runs) in ways_to_skip() {
-      plain = beam.steps(corners)
-      skipping =
-        skipping_steps(beam, corners, cell => empty_block_near(cell, occupied, edit rng), join_runs)
-      expect describe(skipping.filter(step => step.cell == occupied))
-        == describe(plain.filter(step => step.cell == occupied))
-
-      // Skipping adds no step, and leaves no gap in the shares.
-      all_plain = describe(plain)
-      expect describe(skipping.filter(step => not step.is_skipped)).all(step => all_plain.has(step))
-      expect_shares_fill_the_grid(scene, skipping)
-
-      // Even when the answers change, a joined run is never followed by another.
-      for index in 1..skipping.size {
-        expect not (join_runs and skipping[index - 1].is_skipped and skipping[index].is_skipped)
-      }
-    }
-  }
-}
-
-fn empty_block_near<n>(cell: [Int; n], occupied: [Int; n], edit rng: random.Rng) -> Block<n>? {
-  block = block_near(cell, edit rng)
-  if block.has(occupied) { none } else { block }
-}
-
-fn block_near<n>(cell: [Int; n], edit rng: random.Rng) -> Block<n> {
-  var block = Block { low: cell, high: cell }
-  for axis in 0..n {
-    block.low[axis] -= rng.below(4)
-    block.high[axis] += if rng.below(20) == 0 { -1 } else { rng.below(4) }
-  }
-
-  block
-}
-
-test "skipping changes no hit on flat rays between half cells" {
-  var rng = random.new(1)
-  each_small_scene<2>([-4, -3, 0, 1, 4, 6], scene => expect_same_hits(scene, edit rng))
-}
-
-test "skipping changes no hit on solid rays between half cells" {
-  var rng = random.new(2)
-  each_small_scene<3>([-2, 1, 4], scene => expect_same_hits(scene, edit rng))
-}
-
-test "skipping changes no hit on a ray with any fractions" (axes: [Near; 3], seed: u64) {
-  var rng = random.new(seed)
-  expect_same_hits(near_scene(axes), edit rng)
-}
-
-// A slow model of skipping, which merges a plain walk's steps. Gives each step as its cell, its
-// face, its entry time and whether it's skipped.
-fn merged_steps<n>(
-  scene: Scene<n>,
-  corners: Corners,
-  empty_block: fn([Int; n]) -> Block<n>?,
-) -> List<([Int; n], Face?, Fraction, Bool)> {
-  course = scene.course(corners)
-  var merged = List<([Int; n], Face?, Fraction, Bool)>(), resumes_at = Fraction(0)
-  for step in scene.ray().steps(corners) {
-    if step.entry().is_less(resumes_at) { continue }
-    is_grazed = not course.has((step.cell, step.entry()))
-    run_end = if is_grazed { none } else { end_of_run(scene, corners, step, empty_block) }
-    merged.push((step.cell, step.face, step.entry(), run_end is not none))
-    resumes_at = run_end else resumes_at
-  }
-
-  merged
-}
-
-// A run lasts until the ray leaves its first cell's block, or the grid. Under :all_touched, a ray
-// that lies on a boundary also has to stay beside the block that's across it, unless that's
-// outside.
-fn end_of_run<n>(
-  scene: Scene<n>,
-  corners: Corners,
-  first: Step<n>,
-  empty_block: fn([Int; n]) -> Block<n>?,
-) -> Fraction? {
-  var offsets: List<[Int; n]> = [[0; n]]
-  for axis in 0..n {
-    if corners is :all_touched and scene.lies_on(axis, first.cell[axis]) {
-      var down = [0; n]
-      down[axis] = -1
-      offsets += offsets.map(offset => moved(offset, down))
-    }
-  }
-
-  ahead = scene.course(corners).filter(((_, entry)) => first.entry().is_less(entry))
-  var end = ahead.first_where(((cell, _)) => not scene.has(cell))?.1 else Fraction(1)
-  for offset in offsets {
-    if not scene.has(moved(first.cell, offset)) { continue }
-    block = try empty_block(moved(first.cell, offset))
-    if not block.has(moved(first.cell, offset)) { return none }
-    if ahead.first_where(((cell, _)) => not block.has(moved(cell, offset))) is some((_, entry))
-        and entry.is_less(end) {
-      end = entry
-    }
-  }
-
-  end
-}
-
-fn moved<n>(cell: [Int; n], offset: [Int; n]) -> [Int; n] {
-  var sum = cell
-  for axis in 0..n { sum[axis] += offset[axis] }
-  sum
-}
-
-// The same cell always gets the same block, but its neighbors' blocks overlap it in any way.
-fn block_by_seed<n>(cell: [Int; n], seed: u64) -> Block<n>? {
-  var mixed = seed
-  for index in cell { mixed = mixed *% 1_000_003 +% u64.wrap(index) }
-  var rng = random.new(mixed)
-  if rng.below(6) == 0 { none } else { block_near(cell, edit rng) }
-}
-
-fn expect_whole_runs_skipped<n>(scene: Scene<n>, seed: u64) {
-  for corners in Corners.all {
-    steps = skipping_steps(scene.ray(), corners, cell => block_by_seed(cell, seed))
-    expect steps.map(step => (step.cell, step.face, step.entry(), step.is_skipped))
-      == merged_steps(scene, corners, cell => block_by_seed(cell, seed))
-  }
-}
-
-test "each run through a block is one step, on rays between half cells" {
-  var rng = random.new(4)
-  each_small_scene<2>([-8, -3, 0, 1, 4, 8], scene => {
-    expect_whole_runs_skipped(scene, u64(rng.below(1000)))
-  })
-
-  each_small_scene<3>([-4, 0, 1, 4], scene => {
-    expect_whole_runs_skipped(scene, u64(rng.below(1000)))
-  })
-}
-
-test "each run through a block is one step, on rays with any fractions" (
-  flat: [Near; 2],
-  solid: [Near; 3],
-  seed: u64,
-) {
-  expect_whole_runs_skipped(near_scene(flat), seed)
-  expect_whole_runs_skipped(near_scene(solid), seed)
-}
-
-// Several cells are occupied here, so it also matters which comes first where they meet at a
-// corner.
-fn expect_same_first_hit<n>(scene: Scene<n>, edit rng: random.Rng) {
-  beam = scene.ray()
-  occupied = cells(beam.steps(:all_touched)).filter(_ => rng.below(4) == 0)
-  for (corners, join_runs) in ways_to_skip() {
-    plain = beam.walk(corners, step => if occupied.has(step.cell) { :stop } else { :go_on })
-    var has_stopped = false
-    skipping = beam.walk_skipping(
-      corners,
-      cell => largest_empty_chunk(cell, occupied),
-      step => {
-        expect not has_stopped
-        has_stopped = occupied.has(step.cell)
-        if has_stopped { :stop } else { :go_on }
-      },
-      join_runs,
-    )
-
-    expect skipping.map(hit => describe([hit])) == plain.map(hit => describe([hit]))
-  }
-}
-
-// Answers as an octree would.
-fn largest_empty_chunk<n>(cell: [Int; n], occupied: [[Int; n]]) -> Block<n>? {
-  for size in [8, 4, 2, 1] {
-    chunk = Block.around(cell, [size; n])
-    if not occupied.any(other => chunk.has(other)) { return chunk }
-  }
-
-  none
-}
-
-test "an octree's empty blocks don't change the first hit" {
-  var rng = random.new(3)
-  each_small_scene<2>([-8, -3, 0, 1, 4, 8], scene => expect_same_first_hit(scene, edit rng))
-  each_small_scene<3>([-4, 0, 1, 4], scene => expect_same_first_hit(scene, edit rng))
-}
-
 test "a block that reaches past the edges is cut off at them, even along a low side" {
   (corners, y) = (each(Corners.all), each(1, 0))
   grid = Block { low: [0, 0], high: [9, 9] }
@@ -332,73 +100,36 @@ test "a ray along the edge between two low sides crosses a long grid in one step
   expect describe(beam.steps_skipping(each(Corners.all), _ => grid)) == ["[0, 0, 0] low_x 1/4 +1/4"]
 }
 
-fn expect_skipping_within_edges<n>(scene: Scene<n>, edit rng: random.Rng) {
-  expect_no_stray_question(scene, edit rng)
-  expect_same_hits(scene, edit rng)
-  expect_same_first_hit(scene, edit rng)
-  expect_whole_runs_skipped(scene, u64(rng.below(1000)))
+// A run stands for a clear stretch of the ray, so it can't begin in a cell that's only grazed.
+test "a ray that ends on the wall of an empty block only grazes it" {
+  empty = Block { low: [4, 0], high: [7, 3] }
+  expect describe_walk(
+    ray([5, 1], [8, 1], divided_by: 2),
+    :all_touched,
+    _ => empty,
+    each(false, true),
+  ) == ["[2, 0] inside 0 +1/3", "[3, 0] low_x 1/3 +2/3", "[4, 0] low_x 1 +0"]
 }
 
-test "skipping keeps all its rules within edges, on flat rays between half cells" {
-  var rng = random.new(6)
-  each_small_scene_with_edges<2>([-6, -2, 0, 1, 4, 7], scene => {
-    expect_skipping_within_edges(scene, edit rng)
-  })
+test "the empty cell past the ray's end is a plain step, unless a joined run takes it in" {
+  beam = ray([1, 1], [16, 1], divided_by: 2)
+  expect describe_walk(beam, :all_touched, cell => chunk(cell), join_runs: false)
+    == ["run [0, 0] inside 0 +7/15", "run [4, 0] low_x 7/15 +8/15", "[8, 0] low_x 1 +0"]
+  expect describe_walk(beam, :all_touched, cell => chunk(cell), join_runs: true)
+    == ["run [0, 0] inside 0 +1"]
 }
 
-test "skipping keeps all its rules within edges, on solid rays between half cells" {
-  var rng = random.new(7)
-  each_small_scene_with_edges<3>([-2, 0, 4], scene => expect_skipping_within_edges(scene, edit rng))
+test "a ray that ends on the grid's side only grazes it" {
+  beam = ray([-4, 1], [0, 1], divided_by: 2).with_edges([0, 0], [9, 9])
+  expect describe_walk(beam, :all_touched, cell => chunk(cell), each(false, true))
+    == ["[0, 0] low_x 1 +0"]
 }
 
-test "skipping keeps all its rules within edges, on rays with any fractions" (
-  flat: [NearEdges; 2],
-  solid: [NearEdges; 3],
-  seed: u64,
-) {
-  var rng = random.new(seed)
-  expect_skipping_within_edges(near_scene_with_edges(flat), edit rng)
-  expect_skipping_within_edges(near_scene_with_edges(solid), edit rng)
-}
-
-test "skipping keeps all its rules along a high side, on rays with any fractions" (
-  flat: [NearEdges; 2],
-  solid: [NearEdges; 3],
-  seed: u64,
-) {
-  var rng = random.new(seed)
-  expect_skipping_within_edges(near_scene_with_edges(flat).onto_high_side(rng.below(2)), edit rng)
-  on_side = near_scene_with_edges(solid).onto_high_side(rng.below(3))
-  expect_skipping_within_edges(on_side, edit rng)
-  expect_skipping_within_edges(on_side.onto_high_side(rng.below(3)), edit rng)
-}
-
-// However long the ray is, it can only graze the cells around the two ends of its run.
-fn expect_one_run_at_most<n>(scene: Scene<n>, grid: Block<n>) {
-  beam = Scene { ..scene, edges: grid }.ray()
-  for (corners, join_runs) in ways_to_skip() {
-    var runs = 0, steps = 0
-    _ = beam.walk_skipping(
-      corners,
-      _ => grid,
-      step => {
-        runs += Int(step.is_skipped)
-        steps += 1
-        expect runs <= 1 and steps <= 2 << n
-        :go_on
-      },
-      join_runs,
-    )
-  }
-}
-
-test "every ray crosses a huge empty grid in a few steps, even along its sides and edges" {
-  halves = [-far, 0, 1, far, 2 * far, 3 * far]
-  each_small_scene<2>(halves, scene => {
-    expect_one_run_at_most(scene, Block { low: [0; 2], high: [far - 1; 2] })
-  })
-
-  each_small_scene<3>(halves, scene => {
-    expect_one_run_at_most(scene, Block { low: [0; 3], high: [far - 1; 3] })
-  })
+test "a ray of no length has a share of 1, so it can be a run" {
+  expect describe_walk(
+    ray([2, 1], [2, 1], divided_by: 2),
+    :all_touched,
+    cell => chunk(cell),
+    each(false, true),
+  ) == ["[0, 0] inside 0 +0", "run [1, 0] inside 0 +1"]
 }

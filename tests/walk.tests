@@ -1,7 +1,6 @@
 import gridray { Corners, Fraction, Ray, RayError, Step }
-import ./helpers {
-  Near, Scene, Unloaded, cells, describe, each_small_scene, near_scene, point, ray,
-}
+import ./generators/scenes { Near, Scene, each_small_scene, near_scene }
+import ./helpers { Unloaded, cells, describe, point, ray }
 
 test "each step has its cell, face, entry time and share" {
   expect describe(ray([1, 1], [7, 3], divided_by: 2).steps(:diagonal)) == [

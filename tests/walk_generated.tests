@@ -1,9 +1,11 @@
+// Compares plain walks with a slow model of the geometry, on many rays.
 import gridray { Block, Corners, Fraction, Ray, Step }
-import ./helpers {
-  Near, NearEdges, near_scene_with_edges, Scene, cells, each_small_scene,
-  expect_shares_fill_the_grid, near_scene, point,
+import ./generators/scenes {
+  Near, NearEdges, Scene, each_small_scene, expect_shares_fill_the_grid, near_scene,
+  near_scene_with_edges,
 }
-import ./model { Extent, Rational, Visit }
+import ./helpers { cells, point }
+import ./models/geometry { Extent, Rational, Visit }
 
 fn rational(fraction: Fraction) -> Rational {
   Rational { top: fraction.numerator(), bottom: fraction.denominator() }
@@ -33,16 +35,16 @@ fn expect_model<n>(scene: Scene<n>) { expect_model_in_each(scene, [scene.edges])
 fn expect_model_in_each<n>(original: Scene<n>, grids: [Block<n>?]) {
   extents = extents_of(original)
   walks = [
-    (Corners.diagonal, model.crossed(extents)),
-    (Corners.staircase, model.staircase(extents)),
-    (Corners.all_touched, model.touched(extents)),
+    (Corners.diagonal, geometry.crossed(extents)),
+    (Corners.staircase, geometry.staircase(extents)),
+    (Corners.all_touched, geometry.touched(extents)),
   ]
 
   for edges in grids {
     scene = Scene { ..original, edges }
     for (corners, all) in walks {
       steps = scene.ray().steps(corners)
-      kept = if edges is some(grid) { model.within(all, grid.low, grid.high) } else { all }
+      kept = if edges is some(grid) { geometry.within(all, grid.low, grid.high) } else { all }
       expect visits(steps) == kept
       expect_shares_fill_the_grid(scene, steps)
     }
