@@ -255,8 +255,10 @@ pub inline fn Ray.steps_skipping<n, E>(
   claim if succeeds { has_only_sound_runs(result, @timetable) }  // Skipping, Runs
   claim if succeeds and join_runs { has_no_two_runs_in_a_row(result) }  // Joining
 
-  // There's no run without a block. `steps` gives none, so this is how it keeps the promise Cells.
+  // There's no run without a block, and no cell is left out without a run. `steps` gives no block,
+  // so this is how it keeps the promise Cells.
   claim if succeeds { not (has_a_run(result) and knows_no_block(empty_block)) }
+  claim if succeeds and not has_a_run(result) { has_each_cell(result, @timetable, corners) }
 
   var walker = Walker(@timetable, corners), found = List<Step<n>>()
   while walker.advance(join_runs, empty_block) is some(step) {
@@ -264,6 +266,7 @@ pub inline fn Ray.steps_skipping<n, E>(
     invariant is_walking(walker, @timetable, corners)
     invariant has_listed_up_to(walker, found, @timetable, corners, join_runs)
     invariant not (has_a_run(found) and knows_no_block(empty_block))
+    invariant has_a_run(found) or has_lost_no_cell(walker, found, @timetable, corners)
 
     found.push(step)
   }

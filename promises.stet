@@ -115,20 +115,22 @@ spec fn has_only_sound_runs<n>(all: [Step<n>], timetable: Timetable<n>) -> Bool 
   every step in all { is_sound_if_run(step, timetable) }
 }
 
-// Whether each cell that the policy reports has a step, unless it's declared empty and a run may
-// have hidden it.
+// Whether each cell that the policy reports has a step.
+spec fn has_each_cell<n>(all: [Step<n>], timetable: Timetable<n>, corners: Corners) -> Bool {
+  every cell: [Int; n] {
+    if timetable.counts(corners, cell) { reports(all, cell) }
+  }
+}
+
+// The same, except for cells that are declared empty.
 spec fn has_each_undeclared_cell<n>(
   all: [Step<n>],
   timetable: Timetable<n>,
   corners: Corners,
 ) -> Bool {
   every cell: [Int; n] {
-    if timetable.counts(corners, cell) { is_listed_or_skipped(all, cell) }
+    if timetable.counts(corners, cell) { reports(all, cell) or is_declared(cell) }
   }
-}
-
-spec fn is_listed_or_skipped<n>(all: [Step<n>], cell: [Int; n]) -> Bool {
-  reports(all, cell) or (has_a_run(all) and is_declared(cell))
 }
 
 internal spec fn reports<n>(all: [Step<n>], cell: [Int; n]) -> Bool {

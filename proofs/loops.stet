@@ -46,9 +46,21 @@ spec fn has_listed_up_to<n>(
     })
     and every cell: [Int; n] {
       if timetable.counts(corners, cell) {
-        walker.is_pending(cell) or is_listed_or_skipped(found, cell)
+        walker.is_pending(cell) or reports(found, cell) or is_declared(cell)
       }
     }
+}
+
+// For `steps_skipping`, until its first run.
+spec fn has_lost_no_cell<n>(
+  walker: Walker<n>,
+  found: [Step<n>],
+  timetable: Timetable<n>,
+  corners: Corners,
+) -> Bool {
+  every cell: [Int; n] {
+    if timetable.counts(corners, cell) { walker.is_pending(cell) or reports(found, cell) }
+  }
 }
 
 // For `weighted_sum`.
