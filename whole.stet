@@ -84,7 +84,8 @@ pub fn Whole.sub(self, other: Whole) -> Whole {
   Whole.from_big(@to_big().sub(other.to_big()))
 }
 
-pub fn Whole.mul(self, other: Whole) -> Whole {
+// This is inline because a weighted sum multiplies at each step.
+pub inline fn Whole.mul(self, other: Whole) -> Whole {
   claim result.value() == @value() * other.value()
 
   if self is :small(a) and other is :small(b) and a.checked_mul(b) is some(product) {

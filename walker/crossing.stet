@@ -2,14 +2,15 @@
 
 part of walker
 
-// Moves `now` to the exit from the cursor's cell, and crosses each boundary that's there.
+// Moves `now` to the exit from the cursor's cell, and crosses each boundary that's there. If the
+// policy may report cells that are grazed there, the countdown starts again.
 inline fn Walker.leave_cell<n>(edit self, take exit: Whole) {
   proved require every later in @cursor.exits { exit.value() <= later.value() }
   proved require exit.value() == @duration()
     or any later in @cursor.exits { exit.value() == later.value() }
   proved require 2 <= n <= 3
     and not @is_done
-    and @countdown <= @contact.lies_on
+    and (@countdown == 0 or @contact.high_sides != 0)
     and @is_lies_on_right()
     and @are_high_sides_right()
     and (@has_edges or @timetable().edges.is_everything())
@@ -25,7 +26,9 @@ inline fn Walker.leave_cell<n>(edit self, take exit: Whole) {
   if exit.is_less(@cursor.timetable.duration) or @touches_more_at_end() {
     @contact.crossed = @cursor.cross(exit)
     @contact.is_start = false
-    if not @contact.is_plain() { @countdown = @contact.crossed | @contact.lies_on }
+    if not @contact.is_plain() and @corners is not :diagonal {
+      @countdown = @contact.crossed | @contact.lies_on
+    }
   } else {
     @is_done = true
   }

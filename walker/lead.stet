@@ -22,8 +22,7 @@ inline fn Walker.lead<n>(self) -> [Int; n]? {
   claim if result is some(cell) { @leads_with(cell) } else { @is_complete() }
 
   proof room_behind_contact(self, @countdown)
-  var cell = @cursor.cell
-  if @countdown != 0 { cell = @cursor.cell_behind(@countdown) }
+  cell = if @countdown == 0 { @cursor.cell } else { @cursor.cell_behind(@countdown) }
   if not @has_edges or @cursor.timetable.edges.has(cell) {
     proof grid_is_across_high_sides(self, cell)
     return cell
@@ -46,6 +45,7 @@ inline fn Walker.next_lead<n, E>(
 
   proof lead_is_pending(self, lead)
   proof lead_has_the_share(self, lead)
+  face = @face(@contact.crossed)
 
   // The question comes first so that a cell with no block doesn't pay for the other test.
   var is_skipped = false
@@ -58,10 +58,10 @@ inline fn Walker.next_lead<n, E>(
   exit = @cursor.next_exit()
   step = new_step(
     lead,
-    @face(@contact.crossed),
+    face,
     is_skipped,
     @now,
-    if @countdown == 0 { exit } else { @now },
+    if @contact.high_sides == 0 { exit } else { @now },
     @cursor.timetable.duration,
   )
 

@@ -30,7 +30,12 @@ proof fn crossing_loses_none<n>(before: Cursor<n>, walker: Walker<n>, cell: [Int
 
   require walker.contact.crossed != 0
   require walker.countdown
-    == if walker.contact.is_plain() { 0 } else { walker.contact.crossed | walker.contact.lies_on }
+    == if walker.contact.is_plain() or walker.corners is :diagonal {
+      0
+    } else {
+      walker.contact.crossed | walker.contact.lies_on
+    }
+
   claim walker.is_pending(cell)
     == (walker.timetable().counts(walker.corners, cell) and before.is_before(cell))
 
