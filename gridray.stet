@@ -296,6 +296,8 @@ pub fn Ray.weighted_sum<n, E>(self, weight: fn([Int; n]) -> Int fails E) -> Frac
   spec var sum = Sum<n> { terms: [] }
   while walker.next(_ => none) is some(step) {
     decreases walker.steps_left()
+
+    // This is what `next` requires, which each importer proves again.
     invariant is_walking(walker, @timetable, :diagonal)
     invariant total.value() == sum.ticks() and has_summed_up_to(walker, sum, @timetable)
 

@@ -25,7 +25,6 @@ pub proof fn met_during_stay<n>(timetable: Timetable<n>, corners: Corners, cell:
     timetable.duration.value(),
     timetable.edges,
   )
-  prove timetable.touches(cell)
 
   // On each axis, the ray is only between the cell's walls while it's between the edges.
   prove every index, axis in timetable.axes {

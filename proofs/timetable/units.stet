@@ -99,8 +99,9 @@ pub proof fn follows_scene<n>(timetable: Timetable<n>, spans: [Span; n], scene: 
     (from, to, width) = scene.on_axis(index)
     axis.follows(from, to, width, timetable.duration.value())
   } by {
-    // The scene has the span's measurements in a finer unit.
     (from, to, width) = scene.on_axis(index)
+
+    // The scene has the span's measurements in a finer unit.
     unit_is_ignored(axis, spans[index], from, to, width, timetable.duration.value())
   }
 }

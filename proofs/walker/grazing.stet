@@ -39,7 +39,6 @@ proof fn crossing_loses_none<n>(before: Cursor<n>, walker: Walker<n>, cell: [Int
   claim walker.is_pending(cell)
     == (walker.timetable().counts(walker.corners, cell) and before.is_before(cell))
 
-  unfold walker.is_pending(cell)
   is_passed = not walker.cursor.is_before(cell) and cell != walker.cursor.cell
   if is_passed and walker.timetable().counts(walker.corners, cell) {
     if walker.timetable().holds(cell, walker.now.value()) {

@@ -41,7 +41,6 @@ proof fn only_lead_is_left<n>(walker: Walker<n>, lead: [Int; n], cell: [Int; n])
   grid_is_across_high_sides(walker, cell)
   if not walker.cursor.is_before(cell) and cell != walker.cursor.cell {
     cells_at_contact(walker, cell)
-    prove walker.cursor.lag(cell) == walker.countdown
   }
 }
 
