@@ -15,7 +15,7 @@ README.md defines the words that are used here.
 8. Except along a high side, every skipped step has a share above 0.
 
 ## Other rules
-- A ray of no length has a share of 1, in the cell that holds the point. That step can be a run, but on a high side such a ray has none.
+- A ray of no length has a share of 1, in the cell that holds the point. That step can be a run. On a high side, such a ray only grazes the grid's cells, and has no run.
 - A ray that starts on a boundary begins in the cell that it moves into, and enters it by that face at time 0. Only `:all_touched` reports the cell behind it, or the cell past an end that's on a boundary.
 - A ray that touches a cell whose index doesn't fit in an Int is refused, even if that cell would be outside the edges.
 - A joined run takes in the empty cells that are grazed as it ends, up to the first for which `empty_block` gives no block. Those after that one come one at a time, as do those that are grazed as a run begins.

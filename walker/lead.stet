@@ -47,7 +47,8 @@ inline fn Walker.next_lead<n, E>(
   proof lead_has_the_share(self, lead)
   face = @face(@contact.crossed)
 
-  // The question comes first so that a cell with no block doesn't pay for the other test.
+  // The question comes first so that a cell with no block doesn't pay for the other test. So
+  // `empty_block` is asked about a lead at the ray's end too, though that's never a run.
   var is_skipped = false
   if @empty_until(lead, empty_block) is some(end) and @may_begin_run() {
     @skip_until(end)
